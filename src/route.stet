@@ -1,0 +1,62 @@
+// The buses, and the search for a way home.
+//
+// The line joins each of the user's numbers to the next. Step i is the part from number i to
+// number i + 1, and a bus can stop anywhere along a step.
+import ./height { Height }
+
+pub type Line = List<Height> where it.size >= 1
+
+// The most steps that one ride may touch.
+pub type Limit = Size where it >= 1
+
+// He gets on where step `first` is at the height `from`, and off where step `last` is at `to`.
+pub data Ride { first: Size, last: Size, from: Height, to: Height }
+
+pub type Way =
+  | buses(List<Ride>)
+  | stuck(nearest: Height)  // No bus gets nearer to the house than this.
+
+type Heading = up | down
+
+// Finds the route with the fewest buses, among those whose rides are within the limit.
+//
+// It's always best to get as near to the house as one bus can, since a bus that leaves from further
+// away has to come past that height, and he can get on it there.
+pub fn find(line: Line, house: Height, limit: Limit) -> Way {
+  var here = line[line.size - 1], rides = List<Ride>()
+  heading: Heading = if house < here { :down } else { :up }
+  while here != house {
+    ride = furthest_ride(line, heading, here, house, limit) else return :stuck(here)
+    rides.push(ride)
+    here = ride.to
+  }
+
+  :buses(rides)
+}
+
+// Turns the chart so that home is always downward.
+fn Heading.level(self, height: Height) -> Height {
+  if self is :down { height } else { -height }
+}
+
+// Finds a ride from here that ends as near to the house as any can.
+fn furthest_ride(line: Line, heading: Heading, here: Height, house: Height, limit: Limit) -> Ride? {
+  var best: Ride? = none, reach = here
+  var behind: Size? = none  // The latest number that's no nearer to the house than he is.
+  for at, number in line {
+    if heading.level(number) >= heading.level(here) {
+      behind = at
+    } else if behind is some(first) and at - first <= limit {
+      if heading.level(number) <= heading.level(house) {
+        return Ride { first, last: at - 1, from: here, to: house }
+      }
+
+      if heading.level(number) < heading.level(reach) {
+        reach = number
+        best = Ride { first, last: at - 1, from: here, to: reach }
+      }
+    }
+  }
+
+  best
+}

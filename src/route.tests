@@ -1,0 +1,76 @@
+import ./height { whole }
+
+// There are few heights, so that ties and flat steps are common.
+type Small = i32 where -4 <= it <= 4
+type Smalls = List<Small> where 1 <= it.size <= 14
+type ShortLimit = Int where 1 <= it <= 14
+
+fn line_of(numbers: [i32]) -> Line { numbers.map(n => whole(n)) }
+
+fn ride(first: Size, last: Size, from: i32, to: i32) -> Ride {
+  Ride { first, last, from: whole(from), to: whole(to) }
+}
+
+test "one bus goes all the way" {
+  expect find(line_of([1, 5, 3, 1, 5]), whole(1), 9) == :buses([ride(1, 2, 5, 1)])
+}
+
+test "he gets on and off between two numbers" {
+  expect find(line_of([0, 10, -5, 3]), whole(0), 1) == :buses([ride(1, 1, 3, 0)])
+}
+
+test "he changes to an earlier bus, since none runs backward" {
+  expect find(line_of([1, 4, 1, 7, 3, 6]), whole(1), 1)
+    == :buses([ride(3, 3, 6, 3), ride(1, 1, 3, 1)])
+}
+
+test "he's stuck where the line never went his way" {
+  expect find(line_of([1, 2, 3]), whole(1), 9) == :stuck(whole(3))
+  expect find(line_of([1, 5, 3, 4]), whole(1), 9) == :stuck(whole(3))
+  expect find(line_of([3, 1, 2]), whole(3), 9) == :stuck(whole(2))
+  expect find(line_of([3]), whole(4), 9) == :stuck(whole(3))
+}
+
+test "he needs no bus if he's home" {
+  expect find(line_of([2]), whole(2), 1) == :buses([])
+  expect find(line_of([2, 9, 2]), whole(2), 1) == :buses([])
+}
+
+// The model. It walks the line one unit at a time, and lists each height with the step it's on.
+fn walk(numbers: [Small]) -> List<(Int, Int)> {
+  var spots = List<(Int, Int)>()
+  for step in 0..numbers.size - 1 {
+    rise = Int(numbers[step + 1] - numbers[step])
+    for part in 0..=rise.abs() { spots.push((step, numbers[step] + part * rise.sign())) }
+  }
+
+  spots
+}
+
+// Tries every ride from every height, and returns how many buses it takes to get to each.
+fn buses_needed(numbers: Smalls, limit: Int) -> Map<Int, Int> {
+  spots = walk(numbers)
+  var needed = Map.of_pairs([(Int(numbers[numbers.size - 1]), 0)])
+  for round in 0..9 {
+    for at, (first, from) in spots {
+      if needed.get(from) != round { continue }
+      for (last, to) in spots[at..] {
+        if last - first < limit and not needed.has(to) { needed[to] = round + 1 }
+      }
+    }
+  }
+
+  needed
+}
+
+test "he does as well as trying every ride" (numbers: Smalls, house: Small, limit: ShortLimit) {
+  needed = buses_needed(numbers, limit)
+  match find(line_of(numbers), whole(house), limit) {
+    :buses(rides) => expect needed.get(house) == rides.size
+    :stuck(nearest) => {
+      expect not needed.has(house)
+      closest = needed.keys().min_by(n => (n - house).abs()) else panic("he's somewhere")
+      expect nearest == whole(i32(closest))
+    }
+  }
+}
