@@ -27,7 +27,7 @@ pub fn find(line: Line, house: Height, limit: Limit) -> Way {
   heading: Heading = if house < here { :down } else { :up }
   while here != house {
     ride = furthest_ride(line, heading, here, house, limit) else return :stuck(here)
-    rides.push(ride)
+    rides.push(scenic_ride(line, heading, ride, limit))
     here = ride.to
   }
 
@@ -59,4 +59,30 @@ fn furthest_ride(line: Line, heading: Heading, here: Height, house: Height, limi
   }
 
   best
+}
+
+// Finds the longest ride between the same two heights that doesn't go past his stop on the way, and
+// the latest if there's a tie. The quickest would be a dull straight line, often only a dot long.
+fn scenic_ride(line: Line, heading: Heading, quick: Ride, limit: Limit) -> Ride {
+  var best = quick
+  var earliest: Size = 0  // A ride that began before this step would have reached his stop already.
+  for last in 0..line.size - 1 {
+    if heading.level(line[last + 1]) > heading.level(quick.to) { continue }
+    if heading.level(line[last]) > heading.level(quick.to) {
+      for first in max(earliest, last + 1 - limit)..last + 1 {
+        if not can_board(line[first], line[first + 1], quick.from) { continue }
+        if last - first >= best.last - best.first { best = Ride { ..quick, first, last } }
+        break
+      }
+    }
+
+    earliest = last + 1
+  }
+
+  best
+}
+
+// The very end of a step doesn't count, since that's the start of the next one.
+fn can_board(start: Height, end: Height, height: Height) -> Bool {
+  start <= height < end or end < height <= start
 }

@@ -24,6 +24,28 @@ test "he changes to an earlier bus, since none runs backward" {
     == :buses([ride(3, 3, 6, 3), ride(1, 1, 3, 1)])
 }
 
+test "he takes the long way round, as far as the limit allows" {
+  line = line_of([1, 6, 8, 7, 1, 5])
+  expect find(line, whole(1), 4) == :buses([ride(0, 3, 5, 1)])
+  expect find(line, whole(1), 3) == :buses([ride(3, 3, 5, 1)])
+}
+
+test "he never rides past his stop, or over the same ground twice" (
+  numbers: Smalls,
+  house: Small,
+  limit: ShortLimit,
+) {
+  line = line_of(numbers)
+  :buses(rides) = find(line, whole(house), limit) else return
+  for at, bus in rides {
+    for passed in line[bus.first + 1..bus.last + 1] {
+      expect (passed - bus.to).sign() == (bus.from - bus.to).sign()
+    }
+
+    for other in rides[..at] { expect other.last <= bus.first or bus.last <= other.first }
+  }
+}
+
 test "he's stuck where the line never went his way" {
   expect find(line_of([1, 2, 3]), whole(1), 9) == :stuck(whole(3))
   expect find(line_of([1, 5, 3, 4]), whole(1), 9) == :stuck(whole(3))
