@@ -7,7 +7,7 @@ import ./height { Height }
 pub type Line = List<Height> where it.size >= 1
 
 // The most steps that one ride may touch.
-pub type Limit = Size where it >= 1
+type Limit = Size where it >= 1
 
 // He gets on where step `first` is at the height `from`, and off where step `last` is at `to`.
 pub data Ride { first: Size, last: Size, from: Height, to: Height }
@@ -16,13 +16,42 @@ pub type Way =
   | buses(List<Ride>)
   | stuck(nearest: Height)  // No bus gets nearer to the house than this.
 
+pub type Trip { pub readonly line: Line, pub readonly house: Height, pub readonly way: Way }
+
 type Heading = up | down
+
+// He likes short rides: a sixth of the line at most, or three steps if that's more.
+pub fn Trip.plan(line: Line, house: Height) -> Trip {
+  Trip { line, house, way: find(line, house, max(line.size / 6, 3)) }
+}
+
+// Lets the rides grow just enough to save a bus. Returns false if no route has fewer.
+pub fn Trip.take_fewer_buses(edit self) -> Bool {
+  :buses(rides) = @way else return false
+  var best = find_fewer(@line, @house, @line.size, rides.size) else return false
+  var too_short = 0, enough = @line.size
+  while enough - too_short > 1 {
+    limit = (too_short + enough) / 2
+    if find_fewer(@line, @house, limit, rides.size) is some(fewer) {
+      (best, enough) = (fewer, limit)
+    } else {
+      too_short = limit
+    }
+  }
+
+  @way = :buses(best)
+  true
+}
+
+fn find_fewer(line: Line, house: Height, limit: Limit, than: Size) -> List<Ride>? {
+  if find(line, house, limit) is :buses(rides) and rides.size < than { rides } else { none }
+}
 
 // Finds the route with the fewest buses, among those whose rides are within the limit.
 //
 // It's always best to get as near to the house as one bus can, since a bus that leaves from further
 // away has to come past that height, and he can get on it there.
-pub fn find(line: Line, house: Height, limit: Limit) -> Way {
+fn find(line: Line, house: Height, limit: Limit) -> Way {
   var here = line[line.size - 1], rides = List<Ride>()
   heading: Heading = if house < here { :down } else { :up }
   while here != house {

@@ -96,3 +96,21 @@ test "he does as well as trying every ride" (numbers: Smalls, house: Small, limi
     }
   }
 }
+
+fn Trip.bus_count(self) -> Int? {
+  if @way is :buses(rides) { rides.size } else { none }
+}
+
+test "each time he's asked, he saves as little as he can" {
+  var trip = Trip.plan(line_of([0, 9, 8, 7, 6, 5, 4, 3, 2, 1, 0, 9]), whole(0))
+  expect trip.bus_count() == 3
+  expect trip.take_fewer_buses() and trip.bus_count() == 2
+  expect trip.take_fewer_buses() and trip.bus_count() == 1
+  expect not trip.take_fewer_buses() and trip.bus_count() == 1
+}
+
+test "asking again and again ends at the fewest buses of all" (numbers: Smalls, house: Small) {
+  var trip = Trip.plan(line_of(numbers), whole(house))
+  while trip.take_fewer_buses() {}
+  expect trip.bus_count() == buses_needed(numbers, numbers.size).get(house)
+}
