@@ -1,0 +1,82 @@
+// Reads the numbers on one pasted line.
+import printf
+import time
+import ./height { Height }
+
+// One of the user's numbers, and what they called it, such as "2026-03" or "Tuesday".
+pub data Reading { height: Height, name: Text? = none }
+
+pub type Unreadable =
+  | bad_word(word: Text, height.Misfit)
+  | unclear_name  // Part of the name is a number, which might have been meant for the chart.
+
+const separators = ascii_set(" \t;|\"[]")
+
+// A line is either a list of numbers, or a name and then one number.
+pub fn read_line(line: Str) -> List<Reading> {
+  (name, rest) = cut_name(line)
+  words = split_words(rest)
+  last = words.last() else return if name is none { [] } else { fail bad_word(line) }
+  if name is not none and words.size == 1 { return [named(name else "", last)] }
+  if name is not none or words.size == 1 or words.all(word => is_number(word)) {
+    return words.map(word => Reading { height: number(word) })
+  }
+
+  name_words = words[..words.size - 1]
+  reading = named(name_words.join(" "), last)
+  if not is_clearly_a_name(name_words) { fail Unreadable.unclear_name }
+  [reading]
+}
+
+// Returns 3 for "March" or "mar".
+pub fn month_number(word: Str) -> Int? {
+  start = word.trim_suffix(".").lower_ascii()
+  if start.size < 3 { return none }
+  1 + try time.month_names.find_where(month => month.lower_ascii().starts_with(start))
+}
+
+// A colon ends a name, and so does the tab between a spreadsheet's two columns.
+fn cut_name(line: Str) -> (Str?, Str) {
+  if line.cut_text(": ") is (name, some(rest)) { return (name, rest) }
+  if line.trim().cut('\t') is (name, some(rest)) and not rest.has('\t') { return (name, rest) }
+  (none, line)
+}
+
+// A comma separates words, unless it marks the thousands of a number.
+fn split_words(text: Str) -> List<Str> {
+  var words = List<Str>()
+  for part in text.split_in(separators) {
+    word = part.trim_chars(",")
+    if is_number(word) { words.push(word) } else { words.append(word.split(',').list()) }
+  }
+
+  words.filter(word => not word.is_empty())
+}
+
+// The only numbers that can be in a name with no colon are a date's day and year.
+fn is_clearly_a_name(words: [Str]) -> Bool {
+  numbers = words.filter(word => is_number(word))
+  is_day = numbers.map(word => word.size <= 2 and height.is_digits(word))
+  is_year = numbers.map(word => word.size == 4 and height.is_digits(word))
+  numbers.is_empty()
+    or (words.any(word => month_number(word) is not none)
+      and (is_day == [true] or is_year == [true] or (is_day == [true, false] and is_year[1])))
+}
+
+fn named(name: Str, word: Str) -> Reading {
+  Reading { height: number(word), name: printf.replace_control_chars(name.trim()) }
+}
+
+// A number that's too long still counts, so that it isn't taken for a name.
+fn is_number(word: Str) -> Bool {
+  _ = height.parse(word) catch misfit { return misfit is :too_long }
+  true
+}
+
+fn number(word: Str) -> Height {
+  height.parse(word) catch misfit { fail bad_word(word, misfit) }
+}
+
+fn bad_word(word: Str, misfit: height.Misfit = :not_a_number) -> Unreadable {
+  :bad_word(printf.replace_control_chars(word), misfit)
+}

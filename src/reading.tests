@@ -1,0 +1,48 @@
+import ./height { whole }
+
+fn plain(numbers: [i32]) -> List<Reading> { numbers.map(n => Reading { height: whole(n) }) }
+
+fn called(name: Str, n: i32) -> List<Reading> { [Reading { height: whole(n), name }] }
+
+test "a list can be written in many ways" {
+  line = each("7 8 -6", "7,8,-6", " 7, 8, -6,", "[7, 8, -6]", "7;8;-6", "7\t8\t-6", "naps: 7 8 -6")
+  expect read_line(line) == plain([7, 8, -6])
+}
+
+test "a comma before three digits marks thousands" {
+  expect read_line("$1,200, $1,350 900") == plain([1200, 1350, 900])
+  expect read_line("1200,1350") == plain([1200, 1350])
+}
+
+test "a number can have a name" {
+  line = each("2026-03 1200", "2026-03,1200", `"2026-03","1,200"`, "2026-03: $1,200")
+  expect read_line(line) == called("2026-03", 1200)
+  expect read_line("2024\t5") == called("2024", 5)
+  expect read_line("week 3: 5") == called("week 3", 5)
+  expect read_line("Mar 2026,1200") == called("Mar 2026", 1200)
+  expect read_line("March 3, 2026 7") == called("March 3 2026", 7)
+}
+
+test "a number is never swallowed by a name" {
+  expect read_line(
+    each("1 2 x 4", "week 3 5", "2026-03-01,5,6", "March 5 6 7", "May 7.5 8")
+  ) fails :unclear_name
+}
+
+test "the word that isn't a number is named" {
+  expect read_line("7 8 9x") fails :bad_word("9x", :not_a_number)
+  expect read_line("7:30") fails :bad_word("7:30", :not_a_number)
+  expect read_line("12345678901234567 1") fails :bad_word("12345678901234567", :too_long)
+}
+
+test "a name can't send commands to the terminal" {
+  expect read_line("a\u{1b}c 1") == called("a\u{fffd}c", 1)
+}
+
+test "a list reads back whole and in order" (heights: List<Height>) {
+  expect read_line(heights.map(h => height.show(h)).join(", ")).map(r => r.height) == heights
+}
+
+test "no line makes the reader panic" (line: Text) {
+  _ = read_line(line) catch _ { [] }
+}
