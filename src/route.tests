@@ -1,8 +1,6 @@
 import ./height { whole }
+import ./helpers { Small, Smalls }
 
-// There are few heights, so that ties and flat steps are common.
-type Small = i32 where -4 <= it <= 4
-type Smalls = List<Small> where 1 <= it.size <= 14
 type ShortLimit = Int where 1 <= it <= 14
 
 fn line_of(numbers: [i32]) -> Line { numbers.map(n => whole(n)) }

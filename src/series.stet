@@ -1,0 +1,96 @@
+// Puts the user's numbers in order, and works out when each one happened.
+import time { Date }
+import ./height
+import ./reading { Reading }
+import ./route { Line }
+
+pub type Calendar =
+  | undated
+  | daily(List<Date>)
+  | monthly(List<Date>)  // Each is the first of its month.
+
+// The lists have one item for each number, oldest first.
+pub type Series {
+  pub readonly line: Line,
+  pub readonly names: List<Text?>,
+  pub readonly calendar: Calendar,
+}
+
+// If every name is a date, the dates decide the order. Otherwise it stays as it was pasted.
+pub fn Series.of(readings: [Reading]) -> Series {
+  require readings.size >= 1
+
+  days = dated(readings, name => read_day(name))
+  months = dated(readings, name => read_month(name))
+  if days is some(sorted) {
+    return build(sorted.map(pair => pair.1), :daily(sorted.map(pair => pair.0)))
+  }
+
+  if months is some(sorted) {
+    return build(sorted.map(pair => pair.1), :monthly(sorted.map(pair => pair.0)))
+  }
+
+  build(readings, :undated)
+}
+
+// How long after the first number this one came, in days, in months or else in steps.
+pub fn Series.time(self, at: Size) -> Int {
+  match @calendar {
+    :undated => at
+    :daily(dates) => time.days_between(dates[0], dates[at])
+    :monthly(dates) => dates[0].months_until(dates[at])
+  }
+}
+
+pub fn Series.name(self, at: Size) -> Text { @names[at] else "number {at + 1}" }
+
+fn build(readings: [Reading], take calendar: Calendar) -> Series {
+  Series { line: readings.map(r => r.height), names: readings.map(r => r.name), calendar }
+}
+
+// Sorts the readings by date. Returns none if one has no date, or if they all have the same one.
+fn dated(readings: [Reading], read_date: fn(Str) -> Date?) -> List<(Date, Reading)>? {
+  var pairs = List<(Date, Reading)>()
+  for each in readings { pairs.push((try read_date(try each.name), each)) }
+  if pairs.all(pair => pair.0 == pairs[0].0) { return none }
+
+  // In a statement that starts with its newest day, each day's numbers are backward too.
+  if pairs[0].0 > pairs[pairs.size - 1].0 { pairs.reverse() }
+  pairs.sort_by(pair => pair.0)
+  pairs
+}
+
+// Reads 2026-03-14, 2026/3/14, 14 March 2026 or March 14 2026.
+fn read_day(name: Str) -> Date? {
+  match date_parts(name) {
+    [year, month, day] if year.size == 4 and height.is_digits(year) => date(year, month, day)
+    [month, day, year] if reading.month_number(month) is not none => date(year, month, day)
+    [day, month, year] if reading.month_number(month) is not none => date(year, month, day)
+    else => none
+  }
+}
+
+// Reads 2026-03 or March 2026.
+fn read_month(name: Str) -> Date? {
+  [first, second] = date_parts(name) else return none
+  if reading.month_number(first) is none {
+    date(first, second, "1")
+  } else {
+    date(second, first, "1")
+  }
+}
+
+const date_separators = ascii_set(" ,-/")
+
+fn date_parts(name: Str) -> List<Str> {
+  name.split_in(date_separators).filter(part => not part.is_empty())
+}
+
+fn date(year: Str, month: Str, day: Str) -> Date? {
+  if year.size != 4 { return none }
+  Date.of(
+    try year.to_int(),
+    try (reading.month_number(month) else month.to_int()),
+    try day.to_int(),
+  )
+}

@@ -1,0 +1,35 @@
+import ./helpers { pasted }
+
+// Lists each number after its time.
+fn timeline(text: Str) -> Text {
+  series = pasted(text)
+  List
+    .filled_by(series.line.size, at => "{series.time(at)}:{height.show(series.line[at])}")
+    .join(" ")
+}
+
+test "numbers without dates are evenly spaced, as they were pasted" {
+  expect timeline("5 3\n9") == "0:5 1:3 2:9"
+  expect timeline("Wed 5\nMon 3") == "0:5 1:3"
+}
+
+test "dates give the spacing" {
+  expect timeline("2025-11 5\nDec 2025 3\n2026-03 9") == "0:5 1:3 4:9"
+  expect timeline("2026-02-27 5\n1 March 2026 3\nMarch 4, 2026: 9\n2026/3/5 1") == "0:5 2:3 5:9 6:1"
+  expect timeline("0001-01-01 5\n9999-12-31 3") == "0:5 3652058:3"
+}
+
+test "dates give the order" {
+  expect timeline("2026-03 9\n2026-01 5\n2026-04 1") == "0:5 2:9 3:1"
+  expect timeline("2026-01-02 3\n2026-01-02 2\n2026-01-01 1") == "0:1 1:2 1:3"
+}
+
+test "dates are only names unless every number has a clear one" {
+  other = each("2026-02-30 3", "3", "2026-01 3", "1/2/2026 3", "2026-03-09 3")
+  expect timeline("2026-03-09 5\n{other}") == "0:5 1:3"
+}
+
+test "a number with no name is counted" {
+  series = pasted("Mon 5\n3")
+  expect series.name(0) == "Mon" and series.name(1) == "number 2"
+}
