@@ -64,6 +64,8 @@ pub fn Trip.plan(line: Line, house: Height) -> Trip {
   Trip { line, house, way: find(line, house, max(line.size / 6, 3)) }
 }
 
+pub fn Trip.start(self) -> Height { @line[@line.size - 1] }
+
 // Lets the rides grow just enough to save a bus. Returns false if no route has fewer.
 pub fn Trip.take_fewer_buses(edit self) -> Bool {
   claim @line == old @line and @house == old @house
