@@ -1,0 +1,60 @@
+// Draws the true part of the picture: the line and its axis.
+import random { Rng }
+import ./canvas { Canvas, dots_down }
+import ./crayon { Ink }
+import ./height
+import ./layout { Layout, Panel, Spot }
+import ./series { Series }
+
+pub fn draw(edit paper: Canvas, plan: Layout, series: Series, edit hand: Rng) {
+  draw_axis(edit paper, plan)
+  scribble(edit paper, plan, plan.past, layout.past_spots(series), :crayon(:green), edit hand)
+}
+
+fn draw_axis(edit paper: Canvas, plan: Layout) {
+  right = plan.past.left - layout.house_columns - 1
+  for label in plan.labels {
+    text = height.show(label)
+    row = plan.row(label)
+    if paper.is_clear(0, row, right, 1) {
+      paper.stamp(right - text.size, row, [text], :crayon(:pencil))
+    }
+  }
+}
+
+// Joins the spots with straight strokes. Every step is drawn, even if many share a column, so a
+// spike is never lost.
+fn scribble(
+  edit paper: Canvas,
+  plan: Layout,
+  panel: Panel,
+  spots: [Spot],
+  ink: Ink,
+  edit hand: Rng,
+) {
+  var x0 = panel.x(spots[0].time), y0 = plan.y(spots[0].height)
+  for spot in spots {
+    (x1, y1) = (panel.x(spot.time), plan.y(spot.height))
+    length = max(max((x1 - x0).abs(), (y1 - y0).abs()), 1)
+    for part in 1..=length {
+      (x, y) = (along(x0, x1, part, length), along(y0, y1, part, length))
+      paper.dot(x, y, ink)
+      smear(edit paper, x, y, ink, edit hand)
+    }
+
+    (x0, y0) = (x1, y1)
+  }
+}
+
+// The nearest whole number to the point that's `part` out of `length` of the way.
+fn along(from: Int, to: Int, part: Int, length: Int) -> Int {
+  (2 * (from * (length - part) + to * part) + length) / (2 * length)
+}
+
+// Leaves crumbs of wax next to a dot, but never in another character, where they would tell a lie.
+fn smear(edit paper: Canvas, x: Size, y: Size, ink: Ink, edit hand: Rng) {
+  if hand.chance(0.45) { paper.dot(x ^ 1, y, ink) }
+  for crumb in [y - 1, y + 1] {
+    if crumb / dots_down == y / dots_down and hand.chance(0.5) { paper.dot(x, crumb, ink) }
+  }
+}

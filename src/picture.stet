@@ -1,0 +1,66 @@
+// Puts the whole page together: the drawing, and the captions below it.
+import random
+import unicode
+import unicode/wrapping
+import ./canvas { Canvas }
+import ./chart
+import ./crayon { Ink, Stroke }
+import ./layout { Layout }
+import ./route { Trip }
+import ./series { Series }
+import ./story { Caption }
+
+pub type Row = List<Stroke>
+
+pub fn page(series: Series, trip: Trip, notes: [Caption], width: Size) -> List<Row> {
+  plan = Layout.of(series, trip, width)
+  var paper = Canvas(plan.columns, layout.ruler_row + 1)
+  var hand = random.new(u64(series.line.size))  // The same numbers always make the same picture.
+  chart.draw(edit paper, plan, series, edit hand)
+
+  var rows = List.filled_by(paper.rows, row => paper.strokes(row))
+  rows.push(time_axis(plan, series))
+  rows.push(padded([], plan.columns))
+  rows + captions(story.tell(series, trip) + notes, plan.columns)
+}
+
+pub fn captions(all: [Caption], width: Size) -> List<Row> {
+  all.flat_map(caption => match caption {
+    :said(words) => paragraph(" ", words, :crayon(:pencil), width)
+    :bus(number, words, ticket) => {
+      bullet = " {number}. "
+      paragraph(bullet, words, :glowing(crayon.bus_color(number)), width)
+        + paragraph(" ".repeat(bullet.size), ticket, :crayon(:faint), width)
+    }
+  })
+}
+
+fn time_axis(plan: Layout, series: Series) -> Row {
+  start = unicode.truncate(series.names[0] else "the start", plan.past.columns)
+  gap = " ".repeat(plan.past.columns - unicode.display_width(start) + 4)
+  padded(
+    [Stroke { text: "{" ".repeat(plan.past.left)}{start}{gap}today", ink: :crayon(:pencil) }],
+    plan.columns,
+  )
+}
+
+// Wraps the words, with the bullet before the first row and the others indented to match.
+fn paragraph(bullet: Str, words: Str, ink: Ink, width: Size) -> List<Row> {
+  var rows = List<Row>()
+  for text in wrapping.at_spaces(
+    words,
+    F64(width - bullet.size - 1),
+    word => F64(unicode.display_width(word)),
+  ) {
+    lead = if rows.is_empty() { "{bullet}" } else { " ".repeat(bullet.size) }
+    rows.push(padded([Stroke { text: lead, ink: :crayon(:pencil) }, Stroke { text, ink }], width))
+  }
+
+  rows
+}
+
+// Carries the paper on to the right edge.
+fn padded(take row: Row, width: Size) -> Row {
+  used = row.sum(stroke => unicode.display_width(stroke.text))
+  row + [Stroke { text: " ".repeat(max(width - used, 0)), ink: :crayon(:pencil) }]
+}
