@@ -35,6 +35,11 @@ pub fn captions(all: [Caption], width: Size) -> List<Row> {
   })
 }
 
+// For lines that are already laid out.
+pub fn verbatim(lines: [Str], width: Size) -> List<Row> {
+  lines.map(line => padded([Stroke { text: " {line}", ink: :crayon(:pencil) }], width))
+}
+
 fn time_axis(plan: Layout, series: Series) -> Row {
   start = unicode.truncate(series.names[0] else "the start", plan.past.columns)
   gap = " ".repeat(plan.past.columns - unicode.display_width(start) + 4)

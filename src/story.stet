@@ -61,6 +61,19 @@ pub fn tickets(series: Series, rides: [Ride]) -> List<Caption> {
   List.filled_by(rides.size, at => bus_caption(series, rides, at))
 }
 
+pub fn why_not_fewer(trip: Trip) -> Text {
+  :buses(rides) = trip.way else return "there are no buses home at all. he is still looking at you."
+  match rides.size {
+    0 => "he isn't taking any buses. you can't have less than that."
+    1 => "it's only one bus. he doesn't change at all."
+    else => "i tried all the ways. he can't do it with fewer than {changes(rides)}."
+  }
+}
+
+fn changes(rides: [Ride]) -> Text {
+  if rides.size == 1 { "no changes" } else { (rides.size - 1).with_noun("change", "changes") }
+}
+
 fn opening(trip: Trip) -> Text {
   house = if trip.house == trip.line[0] {
     "the house is at {show(trip.house)}, where you began."
@@ -101,16 +114,10 @@ fn riding(series: Series, rides: [Ride]) -> List<Caption> {
     )
   }
 
-  changes = if rides.size == 1 {
-    "no changes"
-  } else {
-    (rides.size - 1).with_noun("change", "changes")
-  }
-
   homecoming = homecomings[rides[0].last % homecomings.size]
   captions + [
     :said(
-      "then he was home, with {changes}. {homecoming} i drew the house twice so he can get in."
+      "then he was home, with {changes(rides)}. {homecoming} i drew the house twice so he can get in."
     ),
   ]
 }

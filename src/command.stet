@@ -1,0 +1,38 @@
+// The things that the user can say, apart from numbers.
+import ./height { Height }
+
+pub type Command =
+  | move_house(Height?)  // With no height, it goes back to the first number.
+  | fewer
+  | usual
+  | tickets
+  | help
+  | quit
+
+pub const help: [Str; 8] = [
+  "numbers     paste a list, or one on each line like \"2026-03 1200\".",
+  "            an empty line means you've finished.",
+  "house 50    move the house. just \"house\" puts it back.",
+  "fewer       ask for fewer changes. the rides get longer.",
+  "usual       go back to his usual buses.",
+  "tickets     see every bus he took.",
+  "help        this.",
+  "quit        go in for tea.",
+]
+
+// These are skipped, so that "move the house to 5" and "fewer changes please" work.
+const small_words: [Str; 6] = ["move", "the", "to", "changes", "buses", "please"]
+
+pub fn parse(line: Str) -> Command? {
+  lowered = line.lower_ascii()
+  match lowered.words().filter(word => not small_words.has(word)) {
+    ["house"] => :move_house(none)
+    ["house", place] => :move_house(height.parse(place) catch _ { return none })
+    ["fewer"] => :fewer
+    ["usual"] => :usual
+    ["tickets"] => :tickets
+    ["help"] | ["?"] => :help
+    ["quit"] | ["q"] | ["exit"] | ["bye"] => :quit
+    else => none
+  }
+}
