@@ -1,14 +1,41 @@
-// Draws the true part of the picture: the line and its axis.
+// Draws the true part of the picture: the line, its axis, and each ride in the past and the future.
 import random { Rng }
 import ./canvas { Canvas, dots_down }
 import ./crayon { Ink }
 import ./height
-import ./layout { Layout, Panel, Spot }
+import ./layout { Layout, Panel, Spot, ruler_row }
 import ./series { Series }
 
 pub fn draw(edit paper: Canvas, plan: Layout, series: Series, edit hand: Rng) {
   draw_axis(edit paper, plan)
   scribble(edit paper, plan, plan.past, layout.past_spots(series), :crayon(:green), edit hand)
+  for at, leg in plan.legs {
+    color = crayon.bus_color(at + 1)
+    scribble(edit paper, plan, plan.past, leg.source, :glowing(color), edit hand)
+    scribble(edit paper, plan, plan.future, leg.replay, :pale(color), edit hand)
+    draw_bracket(edit paper, plan.past, leg.source, at + 1, :glowing(color))
+    draw_bracket(edit paper, plan.future, leg.replay, at + 1, :pale(color))
+  }
+}
+
+// Marks a ride's columns with its number, so that it can be matched up without color.
+fn draw_bracket(edit paper: Canvas, panel: Panel, spots: [Spot], number: Size, ink: Ink) {
+  var left = panel.column(spots[0].time), right = panel.column(spots[spots.size - 1].time)
+
+  // Rides that meet share a column, which the first of them keeps.
+  while left <= right and not paper.is_clear(left, ruler_row, 1, 1) { left += 1 }
+  while left <= right and not paper.is_clear(right, ruler_row, 1, 1) { right -= 1 }
+
+  label = "{number}"
+  spare = right - left + 1 - label.size
+  if spare < 0 { return }
+  bracket = match spare {
+    0 => label
+    1 => "{label}╯"
+    else => "╰{"─".repeat((spare - 2) / 2)}{label}{"─".repeat((spare - 1) / 2)}╯"
+  }
+
+  paper.stamp(left, ruler_row, [bracket], ink)
 }
 
 fn draw_axis(edit paper: Canvas, plan: Layout) {
@@ -39,7 +66,7 @@ fn scribble(
     for part in 1..=length {
       (x, y) = (along(x0, x1, part, length), along(y0, y1, part, length))
       paper.dot(x, y, ink)
-      smear(edit paper, x, y, ink, edit hand)
+      if ink is not :pale(_) { smear(edit paper, x, y, ink, edit hand) }
     }
 
     (x0, y0) = (x1, y1)

@@ -12,6 +12,7 @@ pub const ruler_row = grass_row + 1
 pub const house_columns = 8
 pub const stop_columns = 12
 const fewest_line_columns = 24
+const columns_for_a_ride = 9  // A future that's narrower than this is stretched, to be seen.
 
 // A place on the line. Its time is counted as `Series.time` does, but may be part of a step.
 pub data Spot { time: F64, height: Height }
@@ -19,10 +20,16 @@ pub data Spot { time: F64, height: Height }
 // Some columns, and how much time they show.
 pub data Panel { left: Size, columns: Size, duration: F64 }
 
+// One ride, where it was in the past, and where it's copied to in the future.
+pub data Leg { source: List<Spot>, replay: List<Spot> }
+
 pub data Layout {
   scale: Scale,
   labels: List<Height>,  // The heights to write on the axis, most important first.
   past: Panel,
+  future: Panel,
+  legs: List<Leg>,
+  is_close_up: Bool,  // The future has more columns than its time deserves.
   columns: Size,
 }
 
@@ -31,11 +38,25 @@ pub fn Layout.of(series: Series, trip: Trip, width: Size) -> Layout {
   fit = Scale.around(series.line, trip.house)
   labels: List<Height> = [fit.high, fit.low, trip.house, trip.start()]
   margin = (labels.map(label => height.show(label).size).max() else 0) + 2
-  fixed = margin + house_columns + stop_columns + 1
+
+  legs = if trip.way is :buses(rides) { stitch(series, rides) } else { [] }
+  fixed =
+    margin + house_columns + stop_columns + (if legs.is_empty() { 0 } else { house_columns }) + 1
   room = max(width - fixed, fewest_line_columns)
-  duration = F64(series.time(series.line.size - 1))
-  past = Panel { left: margin + house_columns, columns: room, duration }
-  Layout { scale: fit, labels, past, columns: fixed + room }
+
+  past_time = F64(series.time(series.line.size - 1))
+  future_time = legs.last()?.replay.last()?.time else 0.0
+  fair_columns = if legs.is_empty() {
+    0
+  } else {
+    share_of(room, future_time / (past_time + future_time))
+  }
+
+  future_columns = max(fair_columns, min(legs.size * columns_for_a_ride, room / 3))
+  past = Panel { left: margin + house_columns, columns: room - future_columns, duration: past_time }
+  future = Panel { left: past.end() + stop_columns, columns: future_columns, duration: future_time }
+  is_close_up = future_columns > fair_columns
+  Layout { scale: fit, labels, past, future, legs, is_close_up, columns: fixed + room }
 }
 
 pub fn Layout.y(self, height: Height) -> Size { sky_rows * dots_down + @scale.dot(height) }
@@ -48,8 +69,10 @@ pub fn Panel.end(self) -> Size { @left + @columns }
 pub fn Panel.x(self, time: F64) -> Size {
   last_dot = @columns * dots_across - 1
   share = if @duration > 0.0 { time / @duration } else { 1.0 }
-  @left * dots_across + (share * F64(last_dot)).round().to_int_clamped(0, last_dot)
+  @left * dots_across + share_of(last_dot, share)
 }
+
+pub fn Panel.column(self, time: F64) -> Size { @x(time) / dots_across }
 
 pub fn past_spots(series: Series) -> List<Spot> {
   List.filled_by(series.line.size, at => number_spot(series, at))
@@ -57,4 +80,32 @@ pub fn past_spots(series: Series) -> List<Spot> {
 
 fn number_spot(series: Series, at: Size) -> Spot {
   Spot { time: F64(series.time(at)), height: series.line[at] }
+}
+
+// Lays the rides end to end. Only their times change, never their heights.
+fn stitch(series: Series, rides: [Ride]) -> List<Leg> {
+  var legs = List<Leg>(), now = 0.0
+  for ride in rides {
+    var source: List<Spot> = [spot_on_step(series, ride.first, ride.from)]
+    for at in ride.first + 1..=ride.last { source.push(number_spot(series, at)) }
+    source.push(spot_on_step(series, ride.last, ride.to))
+
+    replay = source.map(spot => Spot { ..spot, time: now + (spot.time - source[0].time) })
+    now = replay[replay.size - 1].time
+    legs.push(Leg { source, replay })
+  }
+
+  legs
+}
+
+// Finds the moment at which a step passes through a height.
+fn spot_on_step(series: Series, step: Size, height: Height) -> Spot {
+  (start, end) = (number_spot(series, step), number_spot(series, step + 1))
+  if height == start.height { return start }
+  share = F64(height - start.height) / F64(end.height - start.height)
+  Spot { time: start.time + share * (end.time - start.time), height }
+}
+
+fn share_of(whole: Size, share: F64) -> Size {
+  (share * F64(whole)).round().to_int(0, whole) else panic("a share is from 0 to 1")
 }

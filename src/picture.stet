@@ -42,11 +42,17 @@ pub fn verbatim(lines: [Str], width: Size) -> List<Row> {
 
 fn time_axis(plan: Layout, series: Series) -> Row {
   start = unicode.truncate(series.names[0] else "the start", plan.past.columns)
-  gap = " ".repeat(plan.past.columns - unicode.display_width(start) + 4)
-  padded(
-    [Stroke { text: "{" ".repeat(plan.past.left)}{start}{gap}today", ink: :crayon(:pencil) }],
-    plan.columns,
-  )
+  gap = " ".repeat(plan.past.columns - unicode.display_width(start))
+  later = if plan.legs.is_empty() {
+    ""
+  } else if plan.is_close_up {
+    "after (close up)"
+  } else {
+    "after"
+  }
+
+  text = "{" ".repeat(plan.past.left)}{start}{gap}{"   today".pad_end(layout.stop_columns)}{later}"
+  padded([Stroke { text, ink: :crayon(:pencil) }], plan.columns)
 }
 
 // Wraps the words, with the bullet before the first row and the others indented to match.

@@ -1,6 +1,6 @@
 // These read the finished page back, as a user would, and compare it with the numbers.
 import ./height { whole }
-import ./helpers { pasted }
+import ./helpers { Small, Smalls, pasted }
 
 type Number = i32 where -1000 <= it <= 1000
 type Numbers = List<Number> where 2 <= it.size <= 120
@@ -102,4 +102,61 @@ test "the longest numbers and a lone one can be drawn" {
   huge = "999999999999999.99999999999999999999"
   expect sheet(each("5", "5 5", "{huge} -{huge} 0", "-{huge} {huge} -{huge} 1"), 5, 40).grid.size
     > 20
+}
+
+test "the future is the past's own spots, end to end, from the pigeon to the house" (
+  numbers: Smalls,
+  house: Small,
+) {
+  drawn = sheet(listed(numbers), house, 80)
+  var here = layout.Spot { time: 0.0, height: whole(numbers[numbers.size - 1]) }
+  for leg in drawn.plan.legs {
+    expect leg.replay[0] == here
+    expect leg.replay.map(spot => spot.height) == leg.source.map(spot => spot.height)
+    for at, spot in leg.source {
+      expect (height_at(numbers, spot.time) - F64(spot.height) / F64(whole(1))).abs() < 1e-9
+      expect at == 0 or leg.source[at - 1].time < spot.time
+      replayed = leg.replay[at]
+      expect (replayed.time - here.time - (spot.time - leg.source[0].time)).abs() < 1e-9
+      expect drawn.has_dot(drawn.plan.future.x(replayed.time), drawn.plan.y(spot.height))
+    }
+
+    here = leg.replay[leg.replay.size - 1]
+  }
+
+  expect drawn.plan.legs.is_empty() or here.height == whole(house)
+}
+
+fn height_at(numbers: [Small], time: F64) -> F64 {
+  step = time.floor().to_int_clamped(0, numbers.size - 2)
+  F64(numbers[step]) + (time - F64(step)) * F64(numbers[step + 1] - numbers[step])
+}
+
+// Lists the columns in which the line has this ink.
+fn inked_columns(rows: [Row], ink: Ink) -> List<Int> {
+  var columns = Set<Int>()
+  for row in rows[..layout.grass_row] {
+    for column, char_ink in row.flat_map(
+      stroke => stroke.text.char_list().map(char => (char, stroke.ink))
+    ) {
+      if char_ink.1 == ink and Int(char_ink.0) > 0x2800 { columns.add(column) }
+    }
+  }
+
+  columns.keys().sorted()
+}
+
+test "a source glows in its bus's color, and its copy is pale" {
+  series = pasted("0 1 2 3 4 9 6 3 0 9")
+  rows = page(series, Trip.plan(series.line, whole(0)), [], 80)
+
+  // The past has 72 dots from column 11, so the ride runs from its dot 39 to its dot 63.
+  expect inked_columns(rows, :glowing(:magenta)) == List.filled_by(13, at => 30 + at)
+  expect inked_columns(rows, :pale(:magenta)) == List.filled_by(12, at => 59 + at)
+  expect crayon.print_row(rows[layout.ruler_row], :plain).words().list()
+    == ["╰─────1─────╯", "╰────1─────╯"]
+}
+
+test "a ride that takes no time can be drawn" {
+  expect sheet("2026-01-01 0\n2026-01-02 5\n2026-01-02 0\n2026-01-02 4", 0, 80).plan.legs.size == 1
 }
