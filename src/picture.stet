@@ -5,6 +5,7 @@ import unicode/wrapping
 import ./canvas { Canvas }
 import ./chart
 import ./crayon { Ink, Stroke }
+import ./doodles
 import ./layout { Layout }
 import ./route { Trip }
 import ./series { Series }
@@ -17,6 +18,7 @@ pub fn page(series: Series, trip: Trip, notes: [Caption], width: Size) -> List<R
   var paper = Canvas(plan.columns, layout.ruler_row + 1)
   var hand = random.new(u64(series.line.size))  // The same numbers always make the same picture.
   chart.draw(edit paper, plan, series, edit hand)
+  doodles.draw(edit paper, plan, trip, edit hand)
 
   var rows = List.filled_by(paper.rows, row => paper.strokes(row))
   rows.push(time_axis(plan, series))

@@ -160,3 +160,22 @@ test "a source glows in its bus's color, and its copy is pale" {
 test "a ride that takes no time can be drawn" {
   expect sheet("2026-01-01 0\n2026-01-02 5\n2026-01-02 0\n2026-01-02 4", 0, 80).plan.legs.size == 1
 }
+
+test "the pigeon and the house stand at their heights, in one piece" (
+  numbers: Smalls,
+  house: Small,
+) {
+  drawn = sheet(listed(numbers), house, 80)
+  (stop, home) = (drawn.plan.row(whole(numbers[numbers.size - 1])), drawn.plan.row(whole(house)))
+  expect drawn.text(home).count("|__|_||") == if drawn.plan.legs.is_empty() { 1 } else { 2 }
+
+  is_stuck = drawn.plan.legs.is_empty() and numbers[numbers.size - 1] != house
+  expect drawn.text(stop).contains(if is_stuck { "======^=^===" } else { "======LL====" })
+  expect drawn.text(stop - 3).contains(if is_stuck { "(ovo)" } else { "(o>" })
+}
+
+test "the sun is always out, and a ride has its bus" {
+  drawn = sheet("0 1 2 3 4 9 6 3 0 9", 0, each(60, 80, 200))
+  expect drawn.text(2).contains("( o  O )")
+  expect any row in 0..layout.grass_row { drawn.text(row).contains("|1 [][") }
+}
