@@ -20,7 +20,7 @@ const excuses: [Str; 5] = [
 ]
 
 const remarks: [Str; 17] = [
-  "he was the only one on it.",
+  "he saw you out of the window. you were busy.",
   "he sat at the front and did the steering.",
   "there was a chip under the seat.",
   "the driver remembered you.",
@@ -28,7 +28,7 @@ const remarks: [Str; 17] = [
   "he knew what was going to happen but he didn't tell.",
   "he was too small to press the bell so he shouted.",
   "it was raining the same rain.",
-  "he saw you out of the window. you were busy.",
+  "he was the only one on it.",
   "he paid with a crumb.",
   "it was not as bad the second time.",
   "he stood up the whole way. he can't really sit.",
@@ -127,7 +127,7 @@ fn bus_caption(series: Series, rides: [Ride], at: Size) -> Caption {
   lead = if at == 0 { "he" } else { "then he" }
   remark = remarks[(rides[0].last + at) % remarks.size]
   heights = "{show(ride.from)} {direction(ride.from, ride.to)} to {show(ride.to)}"
-  places = "on {place(series, ride.first, ride.from)}, off {place(series, ride.last, ride.to)}"
+  places = "got on {place(series, ride.first, ride.from)}, off {place(series, ride.last, ride.to)}"
   :bus(at + 1, "{lead} took {stretch(series, ride)} again. {remark}", "{heights}: {places}")
 }
 
@@ -139,7 +139,7 @@ fn direction(from: Height, to: Height) -> Str {
 fn place(series: Series, step: Size, height: Height) -> Text {
   if series.line[step] == height { return "at {series.name(step)}" }
   if series.line[step + 1] == height { return "at {series.name(step + 1)}" }
-  "on the way to {series.name(step + 1)}"
+  "before {series.name(step + 1)}"
 }
 
 // A step is called after the number that it leads to, as March's savings are counted at its end.
@@ -147,11 +147,20 @@ fn stretch(series: Series, ride: Ride) -> Text {
   (first, last) = (ride.first + 1, ride.last + 1)
   match series.calendar {
     :monthly(dates) => months_of(dates, first, last)
-    :daily(dates) => "a bit of {months_of(dates, first, last)}"
+    :daily(dates) => "{part_of_month(dates[first], dates[last])} of {months_of(dates, first, last)}"
     :undated => match (series.names[first], series.names[last]) {
       (some(from), some(to)) => if first == last { from } else { "{from} to {to}" }
       else => "the {shape(series, ride)} {whereabouts(series, ride)}"
     }
+  }
+}
+
+fn part_of_month(from: Date, to: Date) -> Str {
+  if from.year_month() != to.year_month() or to.day - from.day > 10 { return "a bit" }
+  match (from.day + to.day) / 2 {
+    1..=10 => "the start"
+    11..=20 => "the middle"
+    else => "the end"
   }
 }
 

@@ -15,7 +15,7 @@ test "a ride is told by its month, with a ticket" {
     .contains("he is looking at you")
   expect told("2026-02 9\n2026-03 2\n2026-04 12\n2027-01 1\n2027-02 2") == """
     i drew your 5 numbers. the house is at 9, where you began. the pigeon is at 2. he will not fly.
-    1. he took last April again. he sat at the front and did the steering. (2 up to 9: on at 2026-03, off on the way to 2026-04)
+    1. he took last April again. he sat at the front and did the steering. (2 up to 9: got on at 2026-03, off before 2026-04)
     then he was home, with no changes. the light was still on. i drew the house twice so he can get in.
     """
 }
@@ -36,7 +36,9 @@ test "months are counted back from the last number" {
 
 test "other rides are told by their days, their names or their shape" {
   expect told("2026-03-01 1\n2026-03-02 5\n2026-03-03 1\n2026-04-01 5")
-    .contains("a bit of last March")
+    .contains("the start of last March")
+  expect told("2026-03-01 1\n2026-03-30 5\n2026-04-02 1\n2026-05-01 4")
+    .contains("a bit of last March to April")
   expect told("Mon 1\nTue 5\nWed 3\nThu 1\nFri 5").contains("he took Wed to Thu again")
   expect told("1 5 1 5").contains("the slide in the middle")
   expect told("1 6 1 2 3 4 5").contains("the hump near the start")
