@@ -1,21 +1,24 @@
 // The things that the user can say, apart from numbers.
 import ./height { Height }
+import ./samples { Sample }
 
 pub type Command =
   | move_house(Height?)  // With no height, it goes back to the first number.
   | fewer
   | usual
   | tickets
+  | sample(Sample)
   | help
   | quit
 
-pub const help: [Str; 8] = [
-  "numbers     paste a list, or one on each line like \"2026-03 1200\".",
+pub const help: [Str; 9] = [
+  "numbers     paste a list, or lines like \"2026-03 1200\".",
   "            an empty line means you've finished.",
   "house 50    move the house. just \"house\" puts it back.",
   "fewer       ask for fewer changes. the rides get longer.",
   "usual       go back to his usual buses.",
   "tickets     see every bus he took.",
+  "sample      use mine. or sample sleep, or sample tall.",
   "help        this.",
   "quit        go in for tea.",
 ]
@@ -31,6 +34,8 @@ pub fn parse(line: Str) -> Command? {
     ["fewer"] => :fewer
     ["usual"] => :usual
     ["tickets"] => :tickets
+    ["sample"] => :sample(:savings)
+    ["sample", name] => :sample(try Sample.from_name(name))
     ["help"] | ["?"] => :help
     ["quit"] | ["q"] | ["exit"] | ["bye"] => :quit
     else => none

@@ -54,6 +54,17 @@ test "tickets lists every bus" with scenarios {
   })
 }
 
+test "the samples show a trip, fewer changes and a wait" with scenarios {
+  with_tool(() => {
+    savings = reply("sample\nfewer")
+    expect savings.contains("he took last March again. he was the only one on it.")
+    expect savings.contains("with 3 changes") and savings.contains("with 2 changes")
+    expect reply("sample sleep").contains("then he was home")
+    expect reply("sample tall").contains("he is looking at you")
+    expect not reply("sample\nsample sleep\nsample tall").contains("skipped")
+  })
+}
+
 test "a command needs a drawing" with scenarios {
   with_tool(() => {
     expect reply(each("fewer", "house 3", "usual", "tickets")).contains("haven't drawn anything")

@@ -5,6 +5,7 @@ import ./height { Height }
 import ./picture { Row }
 import ./reading { Reading, Unreadable }
 import ./route { Trip }
+import ./samples { Sample }
 import ./series { Series }
 import ./story { Caption }
 
@@ -27,7 +28,9 @@ pub fn Session.new(width: Size) -> Session { Session { width } }
 pub fn Session.has_drawn(self) -> Bool { @drawing is not none }
 
 pub fn Session.greeting(self) -> List<Row> {
-  @say("paste some numbers and then an empty line, and i will draw them. or say \"help\".")
+  @say(
+    "paste some numbers and then an empty line, and i will draw them.\nor say \"sample\", or \"help\"."
+  )
 }
 
 pub fn Session.hear(edit self, line: Str) -> List<Row> {
@@ -65,6 +68,7 @@ fn Session.obey(edit self, order: Command) -> List<Row> {
   width = @width
   match order {
     :help => picture.verbatim(command.help, width)
+    :sample(sample) => @draw_sample(sample)
     :quit => {
       @is_over = true
       @say("bye. the pigeon says nothing.")
@@ -74,6 +78,12 @@ fn Session.obey(edit self, order: Command) -> List<Row> {
     :fewer => @with_drawing((edit drawing) => drawing.ask_for_fewer(width))
     :tickets => @with_drawing((edit drawing) => drawing.tickets(width))
   }
+}
+
+fn Session.draw_sample(edit self, sample: Sample) -> List<Row> {
+  var rows = @say(sample.about)
+  for line in sample.file.utf8_lossy().lines() { rows += @add_to_paste(line) }
+  rows + @end_paste()
 }
 
 fn Session.with_drawing(edit self, act: fn(edit Drawing) -> List<Row>) -> List<Row> {
