@@ -36,7 +36,7 @@ pub fn draw(edit paper: Canvas, plan: Layout, trip: Trip, edit hand: Rng) {
     :crayon(:yellow),
   )
   for at, leg in plan.legs { draw_bus(edit paper, plan, leg, at + 1) }
-  color_in_hill(edit paper, plan, edit hand)
+  if trip.line.size > 1 { color_in_hill(edit paper, plan, edit hand) }
   draw_grass(edit paper, edit hand)
 }
 

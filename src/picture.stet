@@ -20,10 +20,11 @@ pub fn page(series: Series, trip: Trip, notes: [Caption], width: Size) -> List<R
   chart.draw(edit paper, plan, series, edit hand)
   doodles.draw(edit paper, plan, trip, edit hand)
 
+  blank = padded([], plan.columns)
   var rows = List.filled_by(paper.rows, row => paper.strokes(row))
-  rows.push(time_axis(plan, series))
-  rows.push(padded([], plan.columns))
-  rows + captions(story.tell(series, trip) + notes, plan.columns)
+  rows += [time_axis(plan, series), blank]
+  rows += captions(story.tell(series, trip) + notes, plan.columns)
+  rows + [blank]
 }
 
 pub fn captions(all: [Caption], width: Size) -> List<Row> {

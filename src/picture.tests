@@ -179,3 +179,5 @@ test "the sun is always out, and a ride has its bus" {
   expect drawn.text(2).contains("( o  O )")
   expect any row in 0..layout.grass_row { drawn.text(row).contains("|1 [][") }
 }
+
+test "a lone number has no hill" { expect not sheet("5", 5, 80).text(5).has('/') }
