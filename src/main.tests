@@ -28,6 +28,14 @@ test "a paste ends at an empty line, a command or the end of the input" with sce
   })
 }
 
+test "commas mark thousands, unless that leaves only one number" with scenarios {
+  with_tool(() => {
+    expect reply("120,135,150").contains("your 3 numbers. the house is at 120,")
+    expect reply("120,135,150\n99").contains("your 2 numbers. the house is at 120,135,150,")
+    expect reply(each("1,200", "1,000,000")).contains("your 1 number.")
+  })
+}
+
 test "the house can be moved and put back" with scenarios {
   with_tool(() => {
     expect reply("1 5 3 4\nMove the house to 3.5").contains("4 down to 3.5:")

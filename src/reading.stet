@@ -25,7 +25,20 @@ pub fn read_line(line: Str) -> List<Reading> {
   name_words = words[..words.size - 1]
   reading = named(name_words.join(" "), last)
   if not is_clearly_a_name(name_words) { fail Unreadable.unclear_name }
+
+  // "March 2026," is a date whose number is missing.
+  if line.trim().ends_with(",") and names_a_month(name_words) { fail Unreadable.unclear_name }
   [reading]
+}
+
+// "120,135,150" could be one big number or three small ones. Returns the small ones.
+pub fn read_as_tight_list(line: Str) -> List<Reading>? {
+  groups = line.trim().split(',').list()
+  if groups.size < 3 or groups.any(group => not height.is_digits(group) or group.starts_with("0")) {
+    return none
+  }
+
+  read_line(groups.join(" ")) catch _ { return none }
 }
 
 // Returns 3 for "March" or "mar".
@@ -38,7 +51,10 @@ pub fn month_number(word: Str) -> Int? {
 // A colon ends a name, and so does the tab between a spreadsheet's two columns.
 fn cut_name(line: Str) -> (Str?, Str) {
   if line.cut_text(": ") is (name, some(rest)) { return (name, rest) }
-  if line.trim().cut('\t') is (name, some(rest)) and not rest.has('\t') { return (name, rest) }
+  if line.trim_start().cut('\t') is (name, some(rest)) and not rest.has('\t') {
+    return (name, rest)
+  }
+
   (none, line)
 }
 
@@ -59,9 +75,11 @@ fn is_clearly_a_name(words: [Str]) -> Bool {
   is_day = numbers.map(word => word.size <= 2 and height.is_digits(word))
   is_year = numbers.map(word => word.size == 4 and height.is_digits(word))
   numbers.is_empty()
-    or (words.any(word => month_number(word) is not none)
+    or (names_a_month(words)
       and (is_day == [true] or is_year == [true] or (is_day == [true, false] and is_year[1])))
 }
+
+fn names_a_month(words: [Str]) -> Bool { words.any(word => month_number(word) is not none) }
 
 fn named(name: Str, word: Str) -> Reading {
   Reading { height: number(word), name: printf.replace_control_chars(name.trim()) }

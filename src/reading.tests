@@ -29,6 +29,11 @@ test "a number is never swallowed by a name" {
   ) fails :unclear_name
 }
 
+test "a date whose number is missing isn't drawn as its year" {
+  expect read_line("Mar 2026,") fails :unclear_name
+  expect read_line(each("2024\t", "Mar 2026\t", "2024: ")) fails :bad_word(_, :not_a_number)
+}
+
 test "the word that isn't a number is named" {
   expect read_line("7 8 9x") fails :bad_word("9x", :not_a_number)
   expect read_line("7:30") fails :bad_word("7:30", :not_a_number)

@@ -10,7 +10,11 @@ import ./series { Series }
 import ./story { Caption }
 
 // The lines that have come since the last picture.
-type Paste { readings: List<Reading> = [], left_out: Size = 0 }
+type Paste {
+  readings: List<Reading> = [],
+  first_line: Text = "",  // The one that gave the first reading.
+  left_out: Size = 0,
+}
 
 type Drawing { series: Series, trip: Trip, left_out: Size }
   // The buses run on the same numbers that are drawn.
@@ -48,6 +52,7 @@ pub fn Session.add_to_paste(edit self, line: Str) -> List<Row> {
     return @say(complaint(problem))
   }
 
+  if @paste.readings.is_empty() { @paste.first_line = line }
   @paste.readings.append(readings)
   []
 }
@@ -56,7 +61,15 @@ pub fn Session.add_to_paste(edit self, line: Str) -> List<Row> {
 pub fn Session.end_paste(edit self) -> List<Row> {
   paste = replace(edit @paste, Paste {})
   if paste.readings.is_empty() { return [] }
-  numbers = Series.of(paste.readings)
+
+  // One number isn't much of a chart, so its commas were probably meant to separate several.
+  several = if paste.readings.size == 1 {
+    reading.read_as_tight_list(paste.first_line)
+  } else {
+    none
+  }
+
+  numbers = Series.of(several else paste.readings)
   trip = Trip.plan(numbers.line, numbers.line[0])
   drawing = Drawing { series: numbers, trip, left_out: paste.left_out }
   rows = drawing.page(@width)
