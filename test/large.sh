@@ -1,0 +1,18 @@
+#!/bin/sh
+# Runs the built program, $PROGRAM, on a very long line and on a trip with very many buses.
+set -eu
+
+expect_text() {
+  tr '\n' ' ' < out | tr -s ' ' | grep -qF -- "$1" || { echo "expected '$1' in:"; tail out; exit 1; }
+}
+
+# A million numbers: one jump, one long slide and one jump back.
+{ echo 0; seq 999997 -1 0; echo 999997; echo fewer; } | "$PROGRAM" > out
+expect_text 'i drew your 1,000,000 numbers'
+expect_text 'with 6 changes'
+expect_text 'with 5 changes'
+
+# Two steps up and one down, so that each bus only takes him down by one.
+{ seq 0 4999 | awk '{ print $1, $1 + 2 }'; echo 5000; echo 'house 1'; echo tickets; } | "$PROGRAM" > out
+expect_text 'never went down from 1,'
+expect_text '4999. then he took'
