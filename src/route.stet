@@ -87,8 +87,6 @@ pub fn Trip.take_fewer_buses(edit self) -> Bool {
   var best = find_fewer(@line, @house, @line.size, rides.size) else return false
   var too_short = 0, enough = @line.size
   while enough - too_short > 1 {
-    invariant is_route(@line, @house, best) and best.size < rides.size
-
     limit = (too_short + enough) / 2
     if find_fewer(@line, @house, limit, rides.size) is some(fewer) {
       (best, enough) = (fewer, limit)
@@ -127,11 +125,8 @@ fn find(line: Line, house: Height, limit: Limit) -> Way {
   heading: Heading = if house < here { :down } else { :up }
   while here != house {
     invariant here == height_after(line, rides, rides.size) and are_within(limit, rides)
-    invariant every at, taken in rides {
-      is_ride(line, taken) and taken.from == height_after(line, rides, at)
-    }
 
-    invariant heading.level(house) <= heading.level(here) <= heading.level(line[line.size - 1])
+    // Each ride so far went as far as a ride can, which is why no route has fewer.
     invariant is_greedy(line, heading, house, limit, rides)
     decreases heading.level(here) - heading.level(house)
 

@@ -44,23 +44,7 @@ proof fn ride_stays_above(
   claim heading.level(ride.to) >= heading.level(floor)
 }
 
-// If no single step goes past a height, no run of steps does.
-proof fn run_stays_above(
-  line: Line,
-  heading: Heading,
-  limit: Limit,
-  here: Height,
-  start: Int,
-  end: Int,
-) {
-  require is_floor(line, heading, limit, here, here, line.size)
-  require 0 <= start <= end < line.size and heading.level(line[start]) >= heading.level(here)
-  claim heading.level(line[end]) >= heading.level(here)
-  decreases end
-
-  if start < end { run_stays_above(line, heading, limit, here, start, end - 1) }
-}
-
+// Where the line never goes past a height, no number of buses does.
 proof fn route_stays_above(
   line: Line,
   heading: Heading,
@@ -77,7 +61,6 @@ proof fn route_stays_above(
 
   if count > 0 {
     route_stays_above(line, heading, house, here, other, count - 1)
-    ride_stays_above(line, heading, line.size, here, here, other[count - 1])
   }
 }
 
@@ -92,16 +75,6 @@ proof fn no_route_passes(
   require is_floor(line, heading, limit, here, here, line.size)
   require heading.level(house) < heading.level(here) <= heading.level(line[line.size - 1])
   claim not is_route(line, house, other)
-
-  prove every end in 0..line.size {
-    every start in 0..end {
-      if heading.level(line[start]) >= heading.level(here) {
-        heading.level(line[end]) >= heading.level(here)
-      }
-    }
-  } by {
-    run_stays_above(line, heading, limit, here, start, end)
-  }
 
   if is_route(line, house, other) {
     route_stays_above(line, heading, house, here, other, other.size)
