@@ -18,3 +18,30 @@
    house.
 4. If there's any way home, he finds one. He only waits, facing me, when there's none.
 5. When I ask for fewer changes I get fewer, unless no route has fewer.
+
+## Other rules
+- A usual ride touches at most a sixth of the line's steps, or three if that's more.
+- Between the same two heights he takes the longest ride that's allowed and doesn't pass his stop.
+- If he can't get all the way home, he doesn't set out. The caption names the nearest house that he
+  could reach.
+- Moving the house goes back to the usual buses. The scale grows to hold the house.
+- A new paste replaces the old numbers. A command or the end of the input also ends a paste. A FILE
+  is one paste, whatever empty lines it has.
+- Numbers are kept exactly, with up to 15 digits before the point and 20 after. A longer one is
+  refused, never rounded.
+- A line that can't be read is skipped whole, with a remark at once and a count under each picture.
+  A heading isn't counted. Skipped lines don't change the exit code, but a bad option or an
+  unreadable FILE gives 2.
+- A name with a number in it needs a colon or a tab after it, unless it's a date. So `2024 5` is two
+  numbers, and `2024: 5` is one.
+- `120,135,150` is three numbers if it's the whole paste, and otherwise one.
+- If every name is a day, or every name is a month, the numbers are sorted and spaced by date.
+  Otherwise they're evenly spaced, as pasted. `1/2/2026` is only a name, since it could be two dates.
+- "Today" is the last number, not the clock, and "last March" is counted back from it. A step is
+  called after the number that it leads to.
+- No time passes along the bus stop's platform. The future has the past's time scale, unless that's
+  too narrow to see, and then it's stretched and labeled "close up".
+- Wax stays next to the line, and inside the characters that the line passes through.
+- A trip of more than seven buses has captions for the first five and the last.
+- The picture is as wide as the terminal, from 60 to 120 columns, or 80 in a pipe. Very long numbers
+  on the axis can make it wider.
