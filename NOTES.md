@@ -1,15 +1,5 @@
 # Notes
 
-## Open questions
-- **May a bus be shifted up or down?** The spec says both "replayed from the height where it now
-  stands" and "transfers happen only at matching heights". We take it that a bus is never shifted:
-  he can only get on where the old line was at exactly his height.
-- **May he get on or off between two numbers?** We say yes, anywhere along the straight line that
-  joins them. Savings hardly ever repeat to the cent, so otherwise he would nearly always wait, or
-  "matching" would have to mean "roughly matching".
-- **Fewer changes than what?** The spec doesn't say which route comes first. Ours has the fewest
-  changes that short rides allow, and `fewer` lets the rides grow just enough to save a change.
-
 ## Rules that must always hold
 1. My numbers are drawn where they really are. No scribble or doodle moves or hides one, and none
    is left out without my being told.
@@ -18,9 +8,14 @@
    house.
 4. If there's any way home, he finds one. He only waits, facing me, when there's none.
 5. When I ask for fewer changes I get fewer, unless no route has fewer.
+6. A bus is never shifted up or down. He can only get on where the old line was at his height.
+7. He may get on or off between two numbers, anywhere along the straight line that joins them.
+8. The usual route has the fewest changes that short rides allow. `fewer` lets the rides grow just
+   enough to save a change.
 
 ## Other rules
-- A usual ride touches at most a sixth of the line's steps, or three if that's more.
+- A usual ride touches at most one step for every six of my numbers, rounded down, or three steps if
+  that's more. So with 24 numbers it can touch four.
 - Between the same two heights he takes the longest ride that's allowed and doesn't pass his stop.
 - If he can't get all the way home, he doesn't set out. The caption names the nearest house that he
   could reach.

@@ -55,7 +55,7 @@ spec fn are_within(limit: Int, rides: [Ride]) -> Bool {
   every ride in rides { ride.last - ride.first < limit }
 }
 
-// He likes short rides: a sixth of the line at most, or three steps if that's more.
+// He likes short rides: at most one step for every six numbers, or three steps if that's more.
 pub fn Trip.plan(line: Line, house: Height) -> Trip {
   claim result.line == line and result.house == house
   claim terminates

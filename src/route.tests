@@ -99,6 +99,14 @@ fn Trip.bus_count(self) -> Int? {
   if @way is :buses(rides) { rides.size } else { none }
 }
 
+test "a usual ride touches one step for every six numbers, or three" {
+  (size, steps) = each((12, 3), (23, 3), (24, 4), (29, 4), (30, 5))
+  slide = List.filled_by(size - 2, at => i32(size - 3 - at))
+  trip = Trip.plan(line_of([0] + slide + [slide[0]]), whole(0))
+  :buses(rides) = trip.way else panic("the slide goes all the way home")
+  expect rides.map(bus => bus.last - bus.first + 1).max() == steps
+}
+
 test "each time he's asked, he saves as little as he can" {
   var trip = Trip.plan(line_of([0, 9, 8, 7, 6, 5, 4, 3, 2, 1, 0, 9]), whole(0))
   expect trip.bus_count() == 3
