@@ -4,16 +4,21 @@ import server/scenarios { CommandResult, becomes_true, run_command, start_comman
 fn with_tool(scene: fn()) {
   files: List<(Str, [u8])> = [
     ("naps.csv", "day,hours\r\nMon,1\r\n\r\nTue,5\r\nWed,1\r\nThu,4"),
+    ("years.csv", "year,count\n\n2019,50\n2020,25\n2021,18\n"),
     ("empty", ""),
   ]
   scenarios.run(main, autostart: false, files: files, scene)
 }
 
-// Returns what's printed, as one line, so that it doesn't matter where captions wrap.
-fn reply(input: [u8], arguments: Str = "") -> Text {
+fn printed(input: [u8], arguments: Str = "") -> Text {
   result = run_command(arguments, input: input)
   expect result.exit_code == 0 and result.stderr == ""
-  result.stdout.words().list().join(" ")
+  result.stdout
+}
+
+// Returns what's printed, as one line, so that it doesn't matter where captions wrap.
+fn reply(input: [u8], arguments: Str = "") -> Text {
+  printed(input, arguments).words().list().join(" ")
 }
 
 const staircase = "0 9 8 7 6 5 4 3 2 1 0 9\n"
@@ -33,6 +38,40 @@ test "commas mark thousands, unless that leaves only one number" with scenarios 
     expect reply("120,135,150").contains("your 3 numbers. the house is at 120,")
     expect reply("120,135,150\n99").contains("your 2 numbers. the house is at 120,135,150,")
     expect reply(each("1,200", "1,000,000")).contains("your 1 number.")
+  })
+}
+
+const greeting = """
+   paste some numbers and then an empty line, and i will draw them.
+   or say "sample", or "help".
+
+  """
+
+fn wont_guess(line: Int) -> Text {
+  " line {line} has two numbers and i won't guess, so i didn't draw these.\n"
+    + " put one on each line, like \"7.5\" or \"2019: 50\".\n"
+}
+
+test "two numbers on a line aren't guessed at" with scenarios {
+  with_tool(() => {
+    expect printed("2026-01-01\t7,5\n2026-01-02\t6,5\n2026-01-03\t8\n") == greeting + wont_guess(1)
+    expect printed("", "years.csv")
+      == " \"count\" isn't a number, so i skipped that line. you can say \"help\".\n"
+        + wont_guess(3)
+        + greeting
+
+    before = printed("{staircase}fewer")
+    with_tickets = printed("{staircase}fewer\ntickets")
+    expect printed("{staircase}fewer\n900\n1 200\n1 350\ntickets\n")
+      == before + wont_guess(2) + with_tickets[before.size..]
+  })
+}
+
+test "one line, or a line of three numbers, is still a list" with scenarios {
+  with_tool(() => {
+    expect reply("1 4 1\n7 3\n6\n").contains("i drew your 6 numbers. the house is at 1,")
+    expect reply(each("7,5", "naps\n7 5\nn/a")).contains("your 2 numbers. the house is at 7,")
+    expect reply("1,200\n1,350").contains("your 2 numbers. the house is at 1,200,")
   })
 }
 
