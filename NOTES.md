@@ -12,6 +12,7 @@
 7. He may get on or off between two numbers, anywhere along the straight line that joins them.
 8. The usual route has the fewest changes that short rides allow. `fewer` lets the rides grow just
    enough to save a change.
+9. A paste that's refused changes nothing that I had before.
 
 ## Other rules
 - A usual ride touches at most one step for every six of my numbers, rounded down, or three steps if
@@ -20,8 +21,12 @@
 - If he can't get all the way home, he doesn't set out. The caption names the nearest house that he
   could reach.
 - Moving the house goes back to the usual buses. The scale grows to hold the house.
-- A new paste replaces the old numbers. A command or the end of the input also ends a paste. A FILE
-  is one paste, whatever empty lines it has.
+- A new paste replaces the old numbers, unless it's refused. A command or the end of the input also
+  ends a paste, and the command is obeyed either way. A FILE is one paste, whatever empty lines it
+  has.
+- A paste that's refused for two numbers on a line names the first such line. Lines count from 1 at
+  the start of the paste, with skipped lines and a FILE's empty ones. No refusal changes the exit
+  code.
 - Numbers are kept exactly, with up to 15 digits before the point and 20 after. A longer one is
   refused, never rounded.
 - A line that can't be read is skipped whole, with a remark at once and a count under each picture.

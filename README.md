@@ -49,6 +49,12 @@ Paste a list such as `7, 6.5, 8`, or one number on each line after its name, suc
 `2026-03 $1,200`, `14 March 2026, 7.5` or `week 3: 82`. An empty line ends the paste. Decimals take
 a point, and a comma before three digits marks thousands. With dates, the captions know the months.
 
+It won't guess:
+- Two numbers on a line may really be one, as in `7,5` or `2019,50`. So a paste is refused if two or
+  more of its lines give numbers, some line gives exactly two, and none gives more. Write `7.5` or
+  `2019: 50`. A paste of one line, or with a line of three or more numbers, is still a list, so
+  `7,5` alone is drawn as 7 and 5. `1,200` is one number.
+
 | Say | To |
 |-|-|
 | `house 2500` | move the house. `house` alone puts it back |

@@ -25,7 +25,7 @@ const staircase = "0 9 8 7 6 5 4 3 2 1 0 9\n"
 
 test "a paste ends at an empty line, a command or the end of the input" with scenarios {
   with_tool(() => {
-    expect reply(each("1 5\n1 4", "1\n5\n1\n4\n\n", "1 5 1 4\nhelp")).count("i drew your 4 numbers")
+    expect reply(each("1 5 1\n4", "1\n5\n1\n4\n\n", "1 5 1 4\nhelp")).count("i drew your 4 numbers")
       == 1
     expect reply("1 2\n\n3 4 5").contains("i drew your 3 numbers")
     expect not reply("").contains("i drew")
@@ -64,6 +64,14 @@ test "two numbers on a line aren't guessed at" with scenarios {
     with_tickets = printed("{staircase}fewer\ntickets")
     expect printed("{staircase}fewer\n900\n1 200\n1 350\ntickets\n")
       == before + wont_guess(2) + with_tickets[before.size..]
+  })
+}
+
+test "the line with two numbers is counted from the start of its own paste" with scenarios {
+  with_tool(() => {
+    earlier = each("", "\n\n", "1 2 3\n\n", "1 2\n3\n\n", "naps\n\n", "sample\n", "5\nhelp\n")
+    expect printed("{earlier}hours\n7\nn/a\n,\n6,5\n8,5").ends_with(wont_guess(5))
+    expect printed("{earlier}{"1\n".repeat(1200)}2 3").ends_with(wont_guess(1201))
   })
 }
 

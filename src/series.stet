@@ -19,6 +19,7 @@ pub type Series {
 // If every name is a date, the dates decide the order. Otherwise it stays as it was pasted.
 pub fn Series.of(readings: [Reading]) -> Series {
   require readings.size >= 1
+  claim result.line.size == readings.size
 
   days = dated(readings, name => read_day(name))
   months = dated(readings, name => read_month(name))

@@ -9,12 +9,15 @@ import ./samples { Sample }
 import ./series { Series }
 import ./story { Caption }
 
-// The lines that have come since the last picture.
+// The lines that have come since the last paste ended.
 type Paste {
   readings: List<Reading> = [],
-  first_line: Text = "",  // The one that gave the first reading.
+  counts: List<Size> = [],  // How many readings each line gave, even an empty or a skipped one.
+  first_line: Text = "",    // The one that gave the first reading.
   left_out: Size = 0,
 }
+
+type Refusal = two_on_a_line(line_number: Size)
 
 type Drawing { series: Series, trip: Trip, left_out: Size }
   // The buses run on the same numbers that are drawn.
@@ -47,29 +50,42 @@ pub fn Session.hear(edit self, line: Str) -> List<Row> {
 // Says so at once if the line can't be read.
 pub fn Session.add_to_paste(edit self, line: Str) -> List<Row> {
   readings = reading.read_line(line) catch problem {
+    @paste.counts.push(0)
+
     // A heading or a misspelled command isn't a lost number.
     if not @paste.readings.is_empty() or line.bytes.any(b => b.is_digit()) { @paste.left_out += 1 }
     return @say(complaint(problem))
   }
 
   if @paste.readings.is_empty() { @paste.first_line = line }
+  @paste.counts.push(readings.size)
   @paste.readings.append(readings)
   []
 }
 
 // Draws the numbers that have been pasted, if there are any, in place of the old ones.
 pub fn Session.end_paste(edit self) -> List<Row> {
-  paste = replace(edit @paste, Paste {})
+  var paste = replace(edit @paste, Paste {})
   if paste.readings.is_empty() { return [] }
 
-  // One number isn't much of a chart, so its commas were probably meant to separate several.
-  several = if paste.readings.size == 1 {
-    reading.read_as_tight_list(paste.first_line)
-  } else {
-    none
+  paste.split_tight_list()
+  @draw(paste) catch refusal { @say(explanation(refusal)) }
+}
+
+fn Session.draw(edit self, paste: Paste) -> List<Row> {
+  require paste.readings.size >= 1
+
+  // A paste that's refused changes nothing.
+  claim if fails { self == old self }
+
+  // Otherwise every number that's in it is drawn.
+  claim if succeeds {
+    @drawing is some(drawn) and drawn.series.line.size == paste.readings.size
   }
 
-  numbers = Series.of(several else paste.readings)
+  if paste.doubtful_line() is some(at) { fail Refusal.two_on_a_line(at + 1) }
+
+  numbers = Series.of(paste.readings)
   trip = Trip.plan(numbers.line, numbers.line[0])
   drawing = Drawing { series: numbers, trip, left_out: paste.left_out }
   rows = drawing.page(@width)
@@ -108,6 +124,21 @@ fn Session.say(self, words: Str) -> List<Row> { said(words, @width) }
 
 fn said(words: Str, width: Size) -> List<Row> { picture.captions([:said(words)], width) }
 
+// One number isn't much of a chart, so its commas were probably meant to separate several.
+fn Paste.split_tight_list(edit self) {
+  if @readings.size == 1 and reading.read_as_tight_list(@first_line) is some(several) {
+    @counts = @counts.map(count => if count == 0 { 0 } else { several.size })
+    @readings = several
+  }
+}
+
+// In a column, two numbers on a line may really be one, as in "7,5" or "2019,50". Finds the first
+// such line, unless the paste is plainly a list, with only one line or with a longer one.
+fn Paste.doubtful_line(self) -> Size? {
+  is_list = @counts.count(count => count > 0) == 1 or @counts.any(count => count > 2)
+  if is_list { none } else { @counts.find(2) }
+}
+
 fn Drawing.page(self, width: Size) -> List<Row> {
   var notes = List<Caption>()
   if @left_out > 0 {
@@ -140,5 +171,13 @@ fn complaint(problem: Unreadable) -> Text {
     :bad_word(word, misfit) => "\"{unicode.truncate(word, 40)}\" {misfit.complaint}, so i skipped that line. you can say \"help\"."
     :unclear_name =>
       "that line has words and numbers mixed up, so i skipped it. write it like \"week 3: 7.5\"."
+  }
+}
+
+fn explanation(refusal: Refusal) -> Text {
+  match refusal {
+    :two_on_a_line(line_number) =>
+      "line {line_number} has two numbers and i won't guess, so i didn't draw these.\n"
+        + "put one on each line, like \"7.5\" or \"2019: 50\"."
   }
 }

@@ -13,6 +13,6 @@ expect_text 'with 6 changes'
 expect_text 'with 5 changes'
 
 # Two steps up and one down, so that each bus only takes him down by one.
-{ seq 0 4999 | awk '{ print $1, $1 + 2 }'; echo 5000; echo 'house 1'; echo tickets; } | "$PROGRAM" > out
+{ seq 0 4999 | awk '{ print $1; print $1 + 2 }'; echo 5000; echo 'house 1'; echo tickets; } | "$PROGRAM" > out
 expect_text 'never went down from 1,'
 expect_text '4999. then he took'
