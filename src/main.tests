@@ -83,6 +83,28 @@ test "one line, or a line of three numbers, is still a list" with scenarios {
   })
 }
 
+test "a title's year isn't drawn" with scenarios {
+  with_tool(() => {
+    months = "2026-01 900\n2026-02 1200\n2026-03 400\n2026-04 1100\n"
+    remark = " i think 2026 is part of your title, so i didn't draw it.\n"
+    without_title = printed("{months}house 400")
+    expect printed("Savings 2026\n{months}house 400")
+      == greeting + remark + without_title[greeting.size..]
+
+    text = reply("Savings 2026\n{months}")
+    expect text.contains("i drew your 4 numbers. the house is at 900, where you began.")
+    expect text.contains("last February to March") and text.contains("with no changes")
+  })
+}
+
+test "a first number that only looks like a year is drawn" with scenarios {
+  with_tool(() => {
+    expect reply("Jan 2000\nFeb 1900\nMar 2080\nApr 2050\n")
+      .contains("i drew your 4 numbers. the house is at 2,000, where you began.")
+    expect reply("Savings 2026\n5").contains("i drew your 2 numbers. the house is at 2,026,")
+  })
+}
+
 test "the house can be moved and put back" with scenarios {
   with_tool(() => {
     expect reply("1 5 3 4\nMove the house to 3.5").contains("4 down to 3.5:")
