@@ -1,3 +1,4 @@
+import sim
 import ./crayon
 
 // Returns what's printed for these lines, and for the empty one that ends them.
@@ -58,4 +59,94 @@ test "a column is drawn as it was meant, or else i'm told and nothing changes" (
   } else {
     expect talk.drawing?.series.line == written.map(pair => height.parse(pair.1))
   }
+}
+
+type Year = Int where 1900 <= it <= 2099
+type Naming = unnamed | days | months | days_and_months
+type Numbers = List<Digit> where 2 <= it.size <= 5
+
+// Lines that give no number.
+table Clutter | line: Str {
+  heading     | "month,amount"
+  smudge      | "2..5"
+  commas      | ",,"
+}
+
+type Clutters = List<Clutter> where it.size <= 2
+
+// The dates repeat and are out of order.
+fn Naming.write(self, numbers: [Digit]) -> List<Text> {
+  numbers.map(n => match self {
+    :unnamed => "{n}"
+    :days => "{n} March 2026: {n}"
+    :months => "2026-0{n} {n}"
+    :days_and_months => if n > 4 { "2026-0{n} {n}" } else { "2026-01-0{n} {n}" }
+  })
+}
+
+fn clutter_lines(clutters: [Clutter]) -> List<Text> { clutters.map(clutter => "{clutter.line}") }
+
+// The page is the same as with no title, but for one remark above the picture.
+fn expect_title(above: [Text], title: Str, year: Year, below: [Text]) {
+  var titled = Session(80), untitled = Session(80)
+  for line in above + ["{title}"] + below { _ = titled.hear(line) }
+  for line in above + below { _ = untitled.hear(line) }
+  expect titled.reply([])
+    == " i think {year} is part of your title, so i didn't draw it.\n{untitled.reply([])}"
+  expect titled == untitled
+}
+
+test "a title changes nothing that's drawn" (
+  year: Year,
+  naming: Naming,
+  numbers: Numbers,
+  above: Clutters,
+  between: Clutters,
+  after: Clutters,
+) {
+  title = sim.one_of(["Savings {year}", " my naps,  {year} ", "March {year}"])
+  below = clutter_lines(between) + naming.write(numbers) + clutter_lines(after)
+  expect_title(clutter_lines(above), title, year, below)
+}
+
+test "a list of one line may have a title" {
+  expect_title([], "Naps 1900", 1900, [each("7 5", "7,5", "7 5 8", "naps: 7 5", "120,135,150")])
+}
+
+// The first line's number is drawn, and the heading after it may have been a number too.
+fn expect_no_title(first: Str, below: [Text]) {
+  var talk = Session(80)
+  text = talk.reply(["{first}", "n/a"] + below)
+  expect not text.contains("title") and text.contains("i left out 1 line")
+  expect text.contains("i drew your {1 + below.size} numbers")
+}
+
+test "a line that isn't written like a title is a number" {
+  first = each(
+    "2026",
+    "Savings 1899",
+    "Savings 2100",
+    "Savings 02026",
+    "Savings 2,026",
+    "Savings $2026",
+    "Savings +2026",
+    "Savings 2026.0",
+    "Savings 2026%",
+    "Savings,2026",
+    "Savings: 2026",
+    "Savings :  2026",
+    "Savings\t2026",
+    "Savings \t 2026",
+    "Savings\t\t 2026",
+    "2025-12 2026",
+    "2025-12-31 2026",
+    "Dec 2025 2026",
+    "31 December 2025 2026",
+  )
+  expect_no_title(first, each(Naming.all).write([3, 5]))
+}
+
+test "a title needs two numbers after it, with no names or else all with dates" {
+  below = each("5", "2026-01 5", "Jan 9\nFeb 5", "2026-01 9\n5", "9\nFeb 5", "2026-01 9\n2026-13 5")
+  expect_no_title("Savings 2026", below.lines().map(line => "{line}"))
 }
