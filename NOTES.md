@@ -1,5 +1,11 @@
 # Notes
 
+## Open questions
+- **May a list of one line have a title?** We say yes: the title is set aside before anything else is
+  decided. So `Naps 2026` over `7 5` isn't refused, and over `120,135,150` it gives three numbers.
+- **Is `Savings 2026,` a title?** A spreadsheet may save one that way, or in quotes. We say no, since
+  its digits aren't bare, so its year is still drawn.
+
 ## Rules that must always hold
 1. My numbers are drawn where they really are. No scribble or doodle moves or hides one, and none
    is left out without my being told.
@@ -34,7 +40,11 @@
   unreadable FILE gives 2.
 - A name with a number in it needs a colon or a tab after it, unless it's a date. So `2024 5` is two
   numbers, and `2024: 5` is one.
-- `120,135,150` is three numbers if it's the whole paste, and otherwise one.
+- `120,135,150` is three numbers if it's the whole paste, title aside, and otherwise one.
+- A title's year is owned up to once, just before the first picture. It isn't counted as left out,
+  and nor is a heading right below it.
+- In the rule for titles, a date is a day or a month with its year. `March` is only a name, so
+  `March 2026` can be a title.
 - If every name is a day, or every name is a month, the numbers are sorted and spaced by date.
   Otherwise they're evenly spaced, as pasted. `1/2/2026` is only a name, since it could be two dates.
 - "Today" is the last number, not the clock, and "last March" is counted back from it. A step is

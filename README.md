@@ -49,11 +49,15 @@ Paste a list such as `7, 6.5, 8`, or one number on each line after its name, suc
 `2026-03 $1,200`, `14 March 2026, 7.5` or `week 3: 82`. An empty line ends the paste. Decimals take
 a point, and a comma before three digits marks thousands. With dates, the captions know the months.
 
-It won't guess:
+So that it draws your numbers and no others:
 - Two numbers on a line may really be one, as in `7,5` or `2019,50`. So a paste is refused if two or
   more of its lines give numbers, some line gives exactly two, and none gives more. Write `7.5` or
   `2019: 50`. A paste of one line, or with a line of three or more numbers, is still a list, so
   `7,5` alone is drawn as 7 and 5. `1,200` is one number.
+- The first line with a number is a title if it's like `Savings 2026`: a name that isn't a date, a
+  space, and four bare digits from 1900 to 2099, with no colon or tab after the name. Two or more
+  numbers have to follow, either with no names or all named by dates. The year isn't drawn, and
+  you're told. A title over other named lines, such as `Jan 900`, is still read as a number.
 
 | Say | To |
 |-|-|

@@ -97,6 +97,12 @@ test "a title's year isn't drawn" with scenarios {
   })
 }
 
+test "a title's line is counted in a refusal, which has no remark on it" with scenarios {
+  with_tool(() => {
+    expect printed("Naps 2026\n8\n7,5") == greeting + wont_guess(3)
+  })
+}
+
 test "a first number that only looks like a year is drawn" with scenarios {
   with_tool(() => {
     expect reply("Jan 2000\nFeb 1900\nMar 2080\nApr 2050\n")

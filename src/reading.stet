@@ -41,6 +41,15 @@ pub fn read_as_tight_list(line: Str) -> List<Reading>? {
   read_line(groups.join(" ")) catch _ { return none }
 }
 
+// Returns 2026 for a line that's written like "Savings 2026". Whether it's really a title depends
+// on its name and on the lines after it.
+pub fn title_year(line: Str) -> Int? {
+  (name, some(digits)) = line.trim().cut_last(' ') else return none
+  if cut_name(line).0 is not none or name.trim_chars(" ").ends_with("\t") { return none }
+  year = try digits.parse_digits(10)
+  if digits.size == 4 and 1900 <= year <= 2099 { year } else { none }
+}
+
 // Returns 3 for "March" or "mar".
 pub fn month_number(word: Str) -> Int? {
   start = word.trim_suffix(".").lower_ascii()

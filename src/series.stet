@@ -45,6 +45,10 @@ pub fn Series.time(self, at: Size) -> Int {
 
 pub fn Series.name(self, at: Size) -> Text { @names[at] else "number {at + 1}" }
 
+pub fn is_dated(each: Reading) -> Bool {
+  each.name is some(name) and (read_day(name) else read_month(name)) is not none
+}
+
 fn build(readings: [Reading], take calendar: Calendar) -> Series {
   Series { line: readings.map(r => r.height), names: readings.map(r => r.name), calendar }
 }

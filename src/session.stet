@@ -6,15 +6,16 @@ import ./picture { Row }
 import ./reading { Reading, Unreadable }
 import ./route { Trip }
 import ./samples { Sample }
-import ./series { Series }
+import ./series { Series, is_dated }
 import ./story { Caption }
 
 // The lines that have come since the last paste ended.
 type Paste {
   readings: List<Reading> = [],
   counts: List<Size> = [],  // How many readings each line gave, even an empty or a skipped one.
-  first_line: Text = "",    // The one that gave the first reading.
+  first_lines: List<Text> = [],  // The first two that gave any, since one may be a title.
   left_out: Size = 0,
+  subheadings: Size = 0,  // How many of those are only headings, if the first reading is a title.
 }
 
 type Refusal = two_on_a_line(line_number: Size)
@@ -53,11 +54,13 @@ pub fn Session.add_to_paste(edit self, line: Str) -> List<Row> {
     @paste.counts.push(0)
 
     // A heading or a misspelled command isn't a lost number.
-    if not @paste.readings.is_empty() or line.bytes.any(b => b.is_digit()) { @paste.left_out += 1 }
+    has_digits = line.bytes.any(b => b.is_digit())
+    if not @paste.readings.is_empty() or has_digits { @paste.left_out += 1 }
+    if @paste.readings.size == 1 and not has_digits { @paste.subheadings += 1 }
     return @say(complaint(problem))
   }
 
-  if @paste.readings.is_empty() { @paste.first_line = line }
+  if not readings.is_empty() and @paste.first_lines.size < 2 { @paste.first_lines.push(line) }
   @paste.counts.push(readings.size)
   @paste.readings.append(readings)
   []
@@ -68,8 +71,11 @@ pub fn Session.end_paste(edit self) -> List<Row> {
   var paste = replace(edit @paste, Paste {})
   if paste.readings.is_empty() { return [] }
 
+  title = paste.drop_title()
   paste.split_tight_list()
-  @draw(paste) catch refusal { @say(explanation(refusal)) }
+  page = @draw(paste) catch refusal { return @say(explanation(refusal)) }
+  year = title else return page
+  @say("i think {year} is part of your title, so i didn't draw it.") + page
 }
 
 fn Session.draw(edit self, paste: Paste) -> List<Row> {
@@ -124,9 +130,31 @@ fn Session.say(self, words: Str) -> List<Row> { said(words, @width) }
 
 fn said(words: Str, width: Size) -> List<Row> { picture.captions([:said(words)], width) }
 
+// If the first reading is a title, leaves the paste as if that line were empty, and returns its
+// year.
+fn Paste.drop_title(edit self) -> Int? {
+  require @readings.size >= 1
+  claim @readings == if result is none { old @readings } else { (old @readings)[1..] }
+
+  year = try reading.title_year(@first_lines[0])
+  if @readings[0].name is none or is_dated(@readings[0]) { return none }
+
+  rest = @readings[1..]
+  are_several =
+    rest.size >= 2 or (rest.size == 1 and reading.read_as_tight_list(@first_lines[1]) is not none)
+  are_alike = rest.all(each => each.name is none) or rest.all(each => is_dated(each))
+  if not (are_several and are_alike) { return none }
+
+  @readings.remove(0)
+  @first_lines.remove(0)
+  @counts[@counts.find(1) else panic("the title gave one reading")] = 0
+  @left_out -= @subheadings
+  year
+}
+
 // One number isn't much of a chart, so its commas were probably meant to separate several.
 fn Paste.split_tight_list(edit self) {
-  if @readings.size == 1 and reading.read_as_tight_list(@first_line) is some(several) {
+  if @readings.size == 1 and reading.read_as_tight_list(@first_lines[0]) is some(several) {
     @counts = @counts.map(count => if count == 0 { 0 } else { several.size })
     @readings = several
   }

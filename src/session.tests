@@ -124,6 +124,7 @@ fn expect_no_title(first: Str, below: [Text]) {
 test "a line that isn't written like a title is a number" {
   first = each(
     "2026",
+    ", 2026",
     "Savings 1899",
     "Savings 2100",
     "Savings 02026",
@@ -149,4 +150,9 @@ test "a line that isn't written like a title is a number" {
 test "a title needs two numbers after it, with no names or else all with dates" {
   below = each("5", "2026-01 5", "Jan 9\nFeb 5", "2026-01 9\n5", "9\nFeb 5", "2026-01 9\n2026-13 5")
   expect_no_title("Savings 2026", below.lines().map(line => "{line}"))
+}
+
+test "a list that ends in a year isn't a title" {
+  var talk = Session(80)
+  expect talk.reply(["1 2 2026", "3", "5"]).contains("i drew your 5 numbers")
 }
