@@ -119,6 +119,27 @@ test "the house can be moved and put back" with scenarios {
   })
 }
 
+test "there are other ways to ask for the house" with scenarios {
+  with_tool(() => {
+    expect printed("1 4 1 7 3 6\n\nhouse at 4\nput the house at 3\n")
+      == printed("1 4 1 7 3 6\n\nhouse 4\nhouse 3\n")
+
+    (words, before) = (each("house at", "Put the house at"), each("", "1 4 1 7 3 6\n"))
+    place = each("4", "-$1,200.5", "up")
+    expect printed("{before}{words} {place}") == printed("{before}house {place}")
+  })
+}
+
+test "a slip doesn't wipe my drawing" with scenarios {
+  with_tool(() => {
+    before = printed("1 4 1 7 3 6\n\n")
+    with_tickets = printed("1 4 1 7 3 6\n\ntickets\n")
+    remark = " that's only one number, so i kept the old picture. you can say \"help\".\n"
+    expect printed("1 4 1 7 3 6\n\nhous 4\ntickets\n")
+      == before + remark + with_tickets[before.size..]
+  })
+}
+
 test "he takes fewer buses until he can't, and can go back" with scenarios {
   with_tool(() => {
     text = reply("{staircase}fewer\nfewer changes\nfewer\nusual")
