@@ -30,6 +30,13 @@ pub type Session {
   drawing: Drawing? = none,
   pub readonly is_over: Bool = false,
 }
+  // Whatever is said, the drawn numbers are never wiped, and only give way to two or more.
+  claim every method {
+    if old @drawing is some(before) {
+      @drawing is some(after)
+        and (after.series.line == before.series.line or after.series.line.size >= 2)
+    }
+  }
 
 pub fn Session.new(width: Size) -> Session { Session { width } }
 
