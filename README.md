@@ -58,10 +58,14 @@ So that it draws your numbers and no others:
   space, and four bare digits from 1900 to 2099, with no colon or tab after the name. Two or more
   numbers have to follow, either with no names or all named by dates. The year isn't drawn, and
   you're told. A title over other named lines, such as `Jan 900`, is still read as a number.
+- Once there's a drawing, a paste of only one number is refused, since it's probably a slip such as
+  `hous 4`.
+
+After a refusal, your old numbers, house and route are as they were.
 
 | Say | To |
 |-|-|
-| `house 2500` | move the house. `house` alone puts it back |
+| `house 2500`, `house at 2500`, `put the house at 2500` | move the house. `house` alone puts it back |
 | `fewer` | ask for fewer changes |
 | `usual` | go back to his usual buses |
 | `tickets` | list every bus of a long trip |
@@ -82,8 +86,15 @@ For any numbers and any house:
   bigger one below a smaller.
 - Drawing a doodle never changes a character that the line is in.
 
+For any conversation:
+- Once there's a drawing, its numbers are never wiped, or replaced by a single number.
+- The step that takes in a paste either refuses it, and leaves the numbers, the house and the route
+  as they were, or makes a line of as many numbers as it was given. Setting a title aside takes the
+  first number and no other. Gathering the numbers, and which pastes are refused, are only tested.
+
 ## What's only tested
 
-Reading the paste and its dates, the commands, the captions (including the nearest house that they
-suggest), and turning the numbers and the trip into the finished picture. The tests read the dots
-back off the page, and check that every number has one and that none strays from the true line.
+Reading the paste and its dates, telling a title from a number, the commands, the remarks and
+captions (including the nearest house that they suggest), and turning the numbers and the trip into
+the finished picture. The tests read the dots back off the page, and check that every number has one
+and that none strays from the true line.

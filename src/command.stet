@@ -30,7 +30,8 @@ pub fn parse(line: Str) -> Command? {
   lowered = line.lower_ascii()
   match lowered.words().filter(word => not small_words.has(word)) {
     ["house"] => :move_house(none)
-    ["house", place] => :move_house(height.parse(place) catch _ { return none })
+    ["house", place] | ["house", "at", place] | ["put", "house", "at", place] =>
+      :move_house(height.parse(place) catch _ { return none })
     ["fewer"] => :fewer
     ["usual"] => :usual
     ["tickets"] => :tickets

@@ -18,7 +18,7 @@ type Paste {
   subheadings: Size = 0,  // How many of those are only headings, if the first reading is a title.
 }
 
-type Refusal = two_on_a_line(line_number: Size)
+type Refusal = two_on_a_line(line_number: Size) | lone_number
 
 type Drawing { series: Series, trip: Trip, left_out: Size }
   // The buses run on the same numbers that are drawn.
@@ -73,7 +73,7 @@ pub fn Session.add_to_paste(edit self, line: Str) -> List<Row> {
   []
 }
 
-// Draws the numbers that have been pasted, if there are any, in place of the old ones.
+// Draws the numbers that have been pasted, if there are any, or says why it won't.
 pub fn Session.end_paste(edit self) -> List<Row> {
   var paste = replace(edit @paste, Paste {})
   if paste.readings.is_empty() { return [] }
@@ -97,6 +97,7 @@ fn Session.draw(edit self, paste: Paste) -> List<Row> {
   }
 
   if paste.doubtful_line() is some(at) { fail Refusal.two_on_a_line(at + 1) }
+  if paste.readings.size == 1 and @has_drawn() { fail Refusal.lone_number }
 
   numbers = Series.of(paste.readings)
   trip = Trip.plan(numbers.line, numbers.line[0])
@@ -214,5 +215,6 @@ fn explanation(refusal: Refusal) -> Text {
     :two_on_a_line(line_number) =>
       "line {line_number} has two numbers and i won't guess, so i didn't draw these.\n"
         + "put one on each line, like \"7.5\" or \"2019: 50\"."
+    :lone_number => "that's only one number, so i kept the old picture. you can say \"help\"."
   }
 }

@@ -156,3 +156,16 @@ test "a list that ends in a year isn't a title" {
   var talk = Session(80)
   expect talk.reply(["1 2 2026", "3", "5"]).contains("i drew your 5 numbers")
 }
+
+test "a lone number is only drawn if nothing else has been" {
+  lines = each("4", "hous 4", "1,200", "Savings 2026", "naps\n4\nn/a").lines().map(line => "{line}")
+  var talk = under_way(), fresh = Session(80)
+  expect talk.reply(lines).contains("that's only one number") and talk == under_way()
+  expect fresh.reply(lines).contains("i drew your 1 number.")
+  expect fresh.reply(["5"]).contains("that's only one number")
+}
+
+test "one line of several numbers still replaces the drawing" {
+  var talk = under_way()
+  expect talk.reply([each("7,5", "120,135,150")]).contains("i drew your")
+}
