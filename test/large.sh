@@ -12,6 +12,13 @@ expect_text 'i drew your 1,000,000 numbers'
 expect_text 'with 6 changes'
 expect_text 'with 5 changes'
 
+# A million numbers under a title, and then a million more that are refused at their last line.
+{ echo Savings 2026; seq 1000000; echo; seq 1000000; echo 7,5; echo 'house at 9'; } | "$PROGRAM" > out
+expect_text 'i think 2026 is part of your title'
+expect_text 'i drew your 1,000,000 numbers. the house is at 1,'
+expect_text 'line 1000001 has two numbers'
+expect_text 'i drew your 1,000,000 numbers. i moved the house to 9.'
+
 # Two steps up and one down, so that each bus only takes him down by one.
 { seq 0 4999 | awk '{ print $1; print $1 + 2 }'; echo 5000; echo 'house 1'; echo tickets; } | "$PROGRAM" > out
 expect_text 'never went down from 1,'
