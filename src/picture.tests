@@ -1,106 +1,106 @@
 // These read the finished page back, as a user would, and compare it with the numbers.
 import ./height { whole }
 import ./helpers { Small, Smalls, pasted }
+import ./sheet { Point, Sheet }
+import ./truth { Path, Truth, rounding }
 
 type Number = i32 where -1000 <= it <= 1000
 type Numbers = List<Number> where 2 <= it.size <= 120
 type Width = Int where 40 <= it <= 200
 
-// The text of a page, and where its parts are meant to be.
-data Sheet { grid: List<List<Char>>, plan: Layout }
-
-fn sheet(text: Str, house: i32, width: Width) -> Sheet {
+fn drawing(text: Str, house: i32, width: Width) -> Sheet {
   series = pasted(text)
-  trip = Trip.plan(series.line, whole(house))
-  grid = page(series, trip, [], width).map(row => row.flat_map(stroke => stroke.text.char_list()))
-  Sheet { grid, plan: Layout.of(series, trip, width) }
+  Sheet.read(page(series, Trip.plan(series.line, whole(house)), [], width))
+}
+
+fn plan_of(numbers: [i32], house: i32) -> Layout {
+  series = pasted(listed(numbers))
+  Layout.of(series, Trip.plan(series.line, whole(house)), 80)
 }
 
 fn listed(numbers: [i32]) -> Text { numbers.map(n => "{n}").join(" ") }
 
-// Decodes braille from the Unicode chart, whose dots are numbered 1237 down the left and 4568 down
-// the right.
-fn Sheet.has_dot(self, x: Int, y: Int) -> Bool {
-  code = Int(@grid[y / 4][x / 2]) - 0x2800
-  dot_number = [[1, 2, 3, 7], [4, 5, 6, 8]][x % 2][y % 4]
-  0 <= code < 256 and ((code >> (dot_number - 1)) & 1) == 1
+// A page, and what it should show.
+data Trial { drawn: Sheet, meant: Truth }
+
+fn trial(numbers: [i32], house: i32, width: Width) -> Trial {
+  drawn = drawing(listed(numbers), house, width)
+  trip = Trip.plan(numbers.map(n => whole(n)), whole(house))
+  Trial { drawn, meant: Truth.of(List.filled_by(numbers.size, at => at), trip, drawn) }
 }
 
-fn Sheet.text(self, row: Int) -> Text { @grid[row].map(char => "{char}").join("") }
+// Each corner has a dot in its true place, and the strokes between them have no gaps.
+fn Trial.expect_drawn(self, path: Path) {
+  for corner in path.corners { expect @drawn.has_dot_near(corner) }
 
-// Where each number belongs, in dots, worked out with floats and none of the program's scales.
-fn true_places(numbers: Numbers, house: Number, past: layout.Panel) -> List<(F64, F64)> {
-  all = numbers + [house]
-  (low, high) = (F64(all.min() else 0), F64(all.max() else 0))
-  List.filled_by(
-    numbers.size,
-    at => (
-      F64(2 * past.left) + F64(2 * past.columns - 1) * F64(at) / F64(numbers.size - 1),
-      20.0 + if low == high { 27.0 } else { 55.0 * (high - F64(numbers[at])) / (high - low) },
-    ),
-  )
+  dots = @drawn.patches().flat_map(patch => patch.dots)
+  for place in path.samples() {
+    expect dots.any(dot => truth.distance(dot, place) < rounding + 0.5)
+  }
 }
 
-// The one or two whole numbers that are nearest.
-fn nearest(place: F64) -> List<Int> {
-  [place - 1e-6, place + 1e-6].map(side => side.round().to_int() else panic("it's on the page"))
-}
-
-fn Sheet.has_dot_near(self, x: F64, y: F64) -> Bool {
-  nearest(x).any(across => nearest(y).any(down => @has_dot(across, down)))
-}
-
-test "every number has a dot in its true place" (numbers: Numbers, house: Number, width: Width) {
-  drawn = sheet(listed(numbers), house, width)
-  for (x, y) in true_places(numbers, house, drawn.plan.past) { expect drawn.has_dot_near(x, y) }
-}
-
-fn distance_to_step(x: F64, y: F64, from: (F64, F64), to: (F64, F64)) -> F64 {
-  (dx, dy) = (to.0 - from.0, to.1 - from.1)
-  share = (((x - from.0) * dx + (y - from.1) * dy) / (dx * dx + dy * dy)).clamp(0.0, 1.0)
-  ((x - from.0 - share * dx).powi(2) + (y - from.1 - share * dy).powi(2)).sqrt()
-}
-
-// Rounding the ends of a stroke can move it 0.71 of a dot, rounding along it 0.5, and wax one more.
-test "no dot strays from the true line" (numbers: Numbers, house: Number, width: Width) {
-  drawn = sheet(listed(numbers), house, width)
-  places = true_places(numbers, house, drawn.plan.past)
-  for x in 0..2 * drawn.plan.past.end() {
-    for y in 0..4 * layout.ruler_row {
-      if not drawn.has_dot(x, y) { continue }
-      expect any at in 1..places.size {
-        distance_to_step(F64(x), F64(y), places[at - 1], places[at]) < 2.21
+// Wax can be one dot further from the line than rounding puts it, but it never has a character to
+// itself, and the future has none.
+fn Trial.expect_no_strays(self) {
+  for patch in @drawn.patches() {
+    if @drawn.past.has(patch.column) {
+      expect patch.dots.any(dot => @meant.line.is_within(rounding, dot))
+      for dot in patch.dots { expect @meant.line.is_within(rounding + 1.0, dot) }
+    } else {
+      expect @drawn.future is some(future) and future.has(patch.column)
+      for dot in patch.dots {
+        expect @meant.replays.any(path => path.is_within(rounding, dot))
       }
     }
   }
 }
 
+test "every number has a dot in its true place" (numbers: Numbers, house: Number, width: Width) {
+  tried = trial(numbers, house, width)
+  tried.expect_drawn(tried.meant.line)
+}
+
+test "no dot strays from the true line" (numbers: Numbers, house: Number, width: Width) {
+  trial(numbers, house, width).expect_no_strays()
+}
+
+test "the future is each ride's true shape, end to end, and nothing else" (
+  numbers: Smalls,
+  house: Small,
+  width: Width,
+) {
+  // A climb and a slide at the start give him buses to every house.
+  tried = trial([-4, 4, 2, 3, 0, 1, -2, -1, -4] + numbers, house, width)
+  for replay in tried.meant.replays { tried.expect_drawn(replay) }
+  tried.expect_no_strays()
+}
+
 test "one spike among thousands of numbers shows" {
-  drawn = sheet("{"0 ".repeat(2000)}9{" 0".repeat(2000)}", 0, 80)
-  (x, y) = (2 * drawn.plan.past.left + drawn.plan.past.columns, 20)
+  drawn = drawing("{"0 ".repeat(2000)}9{" 0".repeat(2000)}", 0, 80)
+  (x, y) = (2 * drawn.past.left + drawn.past.width(), 20)
   expect drawn.has_dot(x - 1, y) or drawn.has_dot(x, y)
 }
 
 test "a gap between dates is as wide as it was long" {
-  drawn = sheet("2026-01 0\n2026-02 9\n2026-11 0", 0, 80)
-  past = drawn.plan.past
-  expect drawn.has_dot_near(F64(2 * past.left) + F64(2 * past.columns - 1) / 10.0, 20.0)
+  drawn = drawing("2026-01 0\n2026-02 9\n2026-11 0", 0, 80)
+  x = F64(2 * drawn.past.left) + F64(2 * drawn.past.width() - 1) / 10.0
+  expect drawn.has_dot_near(Point { x, y: 20.0 })
 }
 
 test "the axis has the top, the bottom, the house and the pigeon" {
-  drawn = sheet("0 5500 2000", 4000, 80)
+  drawn = drawing("0 5500 2000", 4000, 80)
   for (row, label) in [(5, " 5,500 "), (8, " 4,000 "), (13, " 2,000 "), (18, "     0 ")] {
     expect drawn.text(row).starts_with(label)
   }
 }
 
 test "the paper is as wide as it was asked to be" (numbers: Numbers, house: Number) {
-  for row in sheet(listed(numbers), house, 80).grid { expect row.size == 80 }
+  for row in drawing(listed(numbers), house, 80).grid { expect row.size == 80 }
 }
 
 test "the longest numbers and a lone one can be drawn" {
   huge = "999999999999999.99999999999999999999"
-  expect sheet(each("5", "5 5", "{huge} -{huge} 0", "-{huge} {huge} -{huge} 1"), 5, 40).grid.size
+  expect drawing(each("5", "5 5", "{huge} -{huge} 0", "-{huge} {huge} -{huge} 1"), 5, 40).grid.size
     > 20
 }
 
@@ -108,9 +108,9 @@ test "the future is the past's own spots, end to end, from the pigeon to the hou
   numbers: Smalls,
   house: Small,
 ) {
-  drawn = sheet(listed(numbers), house, 80)
+  (drawn, plan) = (drawing(listed(numbers), house, 80), plan_of(numbers, house))
   var here = layout.Spot { time: 0.0, height: whole(numbers[numbers.size - 1]) }
-  for leg in drawn.plan.legs {
+  for leg in plan.legs {
     expect leg.replay[0] == here
     expect leg.replay.map(spot => spot.height) == leg.source.map(spot => spot.height)
     for at, spot in leg.source {
@@ -118,13 +118,13 @@ test "the future is the past's own spots, end to end, from the pigeon to the hou
       expect at == 0 or leg.source[at - 1].time < spot.time
       replayed = leg.replay[at]
       expect (replayed.time - here.time - (spot.time - leg.source[0].time)).abs() < 1e-9
-      expect drawn.has_dot(drawn.plan.future.x(replayed.time), drawn.plan.y(spot.height))
+      expect drawn.has_dot(plan.future.x(replayed.time), plan.y(spot.height))
     }
 
     here = leg.replay[leg.replay.size - 1]
   }
 
-  expect drawn.plan.legs.is_empty() or here.height == whole(house)
+  expect plan.legs.is_empty() or here.height == whole(house)
 }
 
 fn height_at(numbers: [Small], time: F64) -> F64 {
@@ -158,26 +158,28 @@ test "a source glows in its bus's color, and its copy is pale" {
 }
 
 test "a ride that takes no time can be drawn" {
-  expect sheet("2026-01-01 0\n2026-01-02 5\n2026-01-02 0\n2026-01-02 4", 0, 80).plan.legs.size == 1
+  drawn = drawing("2026-01-01 0\n2026-01-02 5\n2026-01-02 0\n2026-01-02 4", 0, 80)
+  expect any row in 0..drawn.grid.size { drawn.text(row).contains("with no changes") }
+  expect drawn.future is not none
 }
 
 test "the pigeon and the house stand at their heights, in one piece" (
   numbers: Smalls,
   house: Small,
 ) {
-  drawn = sheet(listed(numbers), house, 80)
-  (stop, home) = (drawn.plan.row(whole(numbers[numbers.size - 1])), drawn.plan.row(whole(house)))
-  expect drawn.text(home).count("|__|_||") == if drawn.plan.legs.is_empty() { 1 } else { 2 }
+  (drawn, plan) = (drawing(listed(numbers), house, 80), plan_of(numbers, house))
+  (stop, home) = (plan.row(whole(numbers[numbers.size - 1])), plan.row(whole(house)))
+  expect drawn.text(home).count("|__|_||") == if plan.legs.is_empty() { 1 } else { 2 }
 
-  is_stuck = drawn.plan.legs.is_empty() and numbers[numbers.size - 1] != house
+  is_stuck = plan.legs.is_empty() and numbers[numbers.size - 1] != house
   expect drawn.text(stop).contains(if is_stuck { "======^=^===" } else { "======LL====" })
   expect drawn.text(stop - 3).contains(if is_stuck { "(ovo)" } else { "(o>" })
 }
 
 test "the sun is always out, and a ride has its bus" {
-  drawn = sheet("0 1 2 3 4 9 6 3 0 9", 0, each(60, 80, 200))
+  drawn = drawing("0 1 2 3 4 9 6 3 0 9", 0, each(60, 80, 200))
   expect drawn.text(2).contains("( o  O )")
   expect any row in 0..layout.grass_row { drawn.text(row).contains("|1 [][") }
 }
 
-test "a lone number has no hill" { expect not sheet("5", 5, 80).text(5).has('/') }
+test "a lone number has no hill" { expect not drawing("5", 5, 80).text(5).has('/') }
