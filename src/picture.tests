@@ -1,5 +1,6 @@
 // These read the finished page back, as a user would, and compare it with the numbers.
-import ./height { whole }
+import ./diary { Diary }
+import ./height { Height, whole }
 import ./helpers { Small, Smalls, pasted }
 import ./sheet { Point, Sheet }
 import ./truth { Path, Truth, rounding }
@@ -21,12 +22,18 @@ fn plan_of(numbers: [i32], house: i32) -> Layout {
 fn listed(numbers: [i32]) -> Text { numbers.map(n => "{n}").join(" ") }
 
 // A page, and what it should show.
-data Trial { drawn: Sheet, meant: Truth }
+data Trial { drawn: Sheet, meant: Truth, trip: Trip }
 
 fn trial(numbers: [i32], house: i32, width: Width) -> Trial {
   drawn = drawing(listed(numbers), house, width)
   trip = Trip.plan(numbers.map(n => whole(n)), whole(house))
-  Trial { drawn, meant: Truth.of(List.filled_by(numbers.size, at => at), trip, drawn) }
+  Trial { drawn, meant: Truth.of(List.filled_by(numbers.size, at => at), trip, drawn), trip }
+}
+
+fn diary_trial(diary: Diary, width: Width) -> Trial {
+  trip = diary.trip()
+  drawn = Sheet.read(page(diary.series(), trip, [], width))
+  Trial { drawn, meant: Truth.of(diary.entries().map(entry => entry.time), trip, drawn), trip }
 }
 
 // Each corner has a dot in its true place, and the strokes between them have no gaps.
@@ -73,6 +80,55 @@ test "the future is each ride's true shape, end to end, and nothing else" (
   tried = trial([-4, 4, 2, 3, 0, 1, -2, -1, -4] + numbers, house, width)
   for replay in tried.meant.replays { tried.expect_drawn(replay) }
   tried.expect_no_strays()
+}
+
+test "the past and the future are both true to the dates" (diary: Diary, width: Width) {
+  tried = diary_trial(diary, width)
+  for path in [tried.meant.line] + tried.meant.replays { tried.expect_drawn(path) }
+  tried.expect_no_strays()
+}
+
+test "the future has the past's time scale, unless it says that it's a close up" (
+  diary: Diary,
+  width: Width,
+) {
+  tried = diary_trial(diary, width)
+  (past, labels) = (tried.drawn.past, tried.drawn.text(sheet.time_row))
+  first_name = diary.entries()[0].name else "the start"
+  expect labels.find_bytes(first_name[..4]) == past.left
+  expect past.width() < first_name.size or labels.contains(first_name)
+
+  future = tried.drawn.future else {
+    expect not labels.contains("after")
+    return
+  }
+
+  // The sources are on the past's scale, so they say how much time the future holds.
+  ridden = tried.meant.sources.sum(source => source.width()) / tried.meant.line.width()
+  fair_columns = F64(past.width() + future.width()) * ridden / (1.0 + ridden)
+  extra = F64(future.width()) - fair_columns
+  expect if labels.contains("after (close up)") { extra > 0.499 } else { extra.abs() < 0.501 }
+}
+
+// The one or two rows that a height may be in, as it's rounded to a dot.
+fn Trial.rows_of(self, height: Height) -> List<Int> {
+  sheet.nearest(truth.level(@trip, height)).map(y => y / 4)
+}
+
+test "each label, house and bus stop is at its true height" (diary: Diary, width: Width) {
+  tried = diary_trial(diary, width)
+  for row in 0..sheet.grass_row {
+    text = tried.drawn.text(row)
+    label = text[..tried.drawn.past.left - 7].trim()
+    if label != "" { expect tried.rows_of(height.parse(label)).has(row) }
+    if text.contains("|__|_||") {
+      expect label != "" and tried.rows_of(tried.trip.house).has(row)
+    }
+
+    if text.contains("======") {
+      expect label != "" and tried.rows_of(tried.trip.start()).has(row)
+    }
+  }
 }
 
 test "one spike among thousands of numbers shows" {

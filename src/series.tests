@@ -1,3 +1,4 @@
+import ./diary { Diary }
 import ./helpers { pasted }
 
 // Lists each number after its time.
@@ -32,4 +33,23 @@ test "dates are only names unless every number has a clear one" {
 test "a number with no name is counted" {
   series = pasted("Mon 5\n3")
   expect series.name(0) == "Mon" and series.name(1) == "number 2"
+}
+
+test "each name and date stays with its own number, however the lines are ordered" (diary: Diary) {
+  (series, entries) = (diary.series(), diary.entries())
+  expect series.line == entries.map(entry => entry.height)
+  expect series.names == entries.map(entry => entry.name)
+  for at, entry in entries { expect series.time(at) == entry.time }
+
+  dates = entries.filter_map(entry => entry.date)
+  expect series.calendar == match diary.naming {
+    :days => Calendar.daily(dates)
+    :months => :monthly(dates)
+    :unnamed | :words | :some_words => :undated
+  }
+}
+
+test "numbers that share a date keep their order, unless the paste ends earlier than it began" {
+  expect timeline("2026-02 1\n2026-01 2\n2026-01 3\n2026-02 4") == "0:2 0:3 1:1 1:4"
+  expect timeline("2026-02 1\n2026-03 2\n2026-03 3\n2026-01 4") == "0:4 1:1 2:3 2:2"
 }

@@ -3,6 +3,7 @@
 import ./crayon { Ink, Stroke }
 
 pub const grass_row = 19
+pub const time_row = 21
 
 pub data Cell { char: Char, ink: Ink }
 

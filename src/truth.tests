@@ -29,15 +29,13 @@ pub fn Truth.of(times: [Int], trip: Trip, paper: Sheet) -> Truth {
     future_time += source[source.size - 1].time - source[0].time
   }
 
-  heights = trip.line + [trip.house]
-  (low, high) = (heights.min() else trip.house, heights.max() else trip.house)
-  past = Frame { span: paper.past, duration: numbers[numbers.size - 1].time, low, high }
+  past = Frame { span: paper.past, duration: numbers[numbers.size - 1].time }
   Truth {
-    line: past.path(numbers),
-    sources: sources.map(source => past.path(source)),
+    line: past.path(numbers, trip),
+    sources: sources.map(source => past.path(source, trip)),
     replays: replays.map(replay => {
       span = paper.future else panic("a trip with buses has a future")
-      Frame { span, duration: future_time, low, high }.path(replay)
+      Frame { span, duration: future_time }.path(replay, trip)
     }),
   }
 }
@@ -57,18 +55,26 @@ fn crossing(before: Turn, after: Turn, height: Height) -> Turn {
   Turn { time: (before.time * left + after.time * gone) / (gone + left), height }
 }
 
-data Frame { span: Span, duration: F64, low: Height, high: Height }
-
 // The chart is 56 dots tall, below 20 dots of sky.
-fn Frame.path(self, turns: [Turn]) -> Path {
+pub fn level(trip: Trip, height: Height) -> F64 {
+  heights = trip.line + [trip.house]
+  (low, high) = (heights.min() else trip.house, heights.max() else trip.house)
+  20.0 + if low == high { 27.0 } else { 55.0 * F64(high - height) / F64(high - low) }
+}
+
+data Frame { span: Span, duration: F64 }
+
+fn Frame.path(self, turns: [Turn], trip: Trip) -> Path {
   corners = turns.map(turn => {
     across = if @duration < 1e-9 { 1.0 } else { turn.time / @duration }
-    down = if @low == @high { 27.0 } else { 55.0 * F64(@high - turn.height) / F64(@high - @low) }
-    Point { x: F64(2 * @span.left) + F64(2 * @span.width() - 1) * across, y: 20.0 + down }
+    x = F64(2 * @span.left) + F64(2 * @span.width() - 1) * across
+    Point { x, y: level(trip, turn.height) }
   })
 
   Path { corners }
 }
+
+pub fn Path.width(self) -> F64 { @corners[@corners.size - 1].x - @corners[0].x }
 
 pub fn Path.is_within(self, reach: F64, place: Point) -> Bool {
   any at in 1..@corners.size {
