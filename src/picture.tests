@@ -2,7 +2,7 @@
 import ./diary { Diary }
 import ./height { Height, whole }
 import ./helpers { Small, Smalls, pasted }
-import ./sheet { Point, Sheet }
+import ./sheet { Patch, Point, Sheet, Span }
 import ./truth { Path, Truth, rounding }
 
 type Number = i32 where -1000 <= it <= 1000
@@ -211,6 +211,99 @@ test "a source glows in its bus's color, and its copy is pale" {
   expect inked_columns(rows, :pale(:magenta)) == List.filled_by(12, at => 59 + at)
   expect crayon.print_row(rows[layout.ruler_row], :plain).words().list()
     == ["╰─────1─────╯", "╰────1─────╯"]
+}
+
+// One ride in the past or in the future, and the ink that it should have there.
+data Trace { number: Int, path: Path, ink: Ink }
+
+fn Trial.traces(self) -> List<Trace> {
+  var traces = List<Trace>()
+  for at, source in @meant.sources {
+    color = truth.color_of_bus(at + 1)
+    traces.push(Trace { number: at + 1, path: source, ink: :glowing(color) })
+    traces.push(Trace { number: at + 1, path: @meant.replays[at], ink: :pale(color) })
+  }
+
+  traces
+}
+
+fn Trace.has_inked(self, patch: Patch) -> Bool {
+  patch.ink == @ink and patch.dots.any(dot => @path.is_within(rounding, dot))
+}
+
+// A character has one ink, so where two rides pass through it, it may have either's.
+fn Trial.expect_true_inks(self) {
+  (traces, patches) = (@traces(), @drawn.patches())
+  for patch in patches {
+    is_plain_past = patch.ink == :crayon(:green) and @drawn.past.has(patch.column)
+    expect is_plain_past or traces.any(trace => trace.has_inked(patch))
+  }
+
+  colored = patches.filter(patch => patch.ink is not :crayon(_)).flat_map(patch => patch.dots)
+  for trace in traces {
+    for place in trace.path.corners + trace.path.samples() {
+      expect colored.any(dot => truth.distance(dot, place) < rounding + 0.5)
+    }
+  }
+}
+
+// Every column that it may touch, whichever way a tie is rounded.
+fn Trace.columns(self) -> Span {
+  (first, last) = (@path.corners[0], @path.corners[@path.corners.size - 1])
+  Span { left: sheet.nearest(first.x)[0] / 2, end: sheet.nearest(last.x)[1] / 2 + 1 }
+}
+
+// Without color, the numbered brackets are all that ties a ride to its source.
+fn Trial.expect_true_brackets(self) {
+  (traces, ruler) = (@traces(), @drawn.grid[sheet.ruler_row])
+  for column, cell in ruler {
+    expect cell.char == ' ' or traces.any(trace => {
+      trace.ink == cell.ink
+        and trace.columns().has(column)
+        and "╰─╯{trace.number}".char_list().has(cell.char)
+    })
+  }
+
+  // A ride may lose a column at each end to its neighbors, and one to a tie.
+  for trace in traces {
+    (span, label) = (trace.columns(), "{trace.number}")
+    own = ruler[span.left..span.end].filter(cell => cell.ink == trace.ink)
+    expect own.size >= span.width() - 4 or span.width() < label.size + 4
+    expect sheet.text_of(own).contains(label) or span.width() < label.size + 4
+  }
+}
+
+test "each glow is on its own source, and its copy is pale in the same color" (
+  diary: Diary,
+  width: Width,
+) {
+  diary_trial(diary, width).expect_true_inks()
+}
+
+test "each bracket is below its own ride, in the past and in the future" (
+  diary: Diary,
+  width: Width,
+) {
+  diary_trial(diary, width).expect_true_brackets()
+}
+
+test "each bus is parked in the future, in its own color" (diary: Diary, width: Width) {
+  tried = diary_trial(diary, width)
+  for number in 1..=tried.meant.replays.size {
+    for (column, cell) in tried.drawn.find("|{number} [][") {
+      expect column >= tried.drawn.past.end + 12 and cell.ink == :pale(truth.color_of_bus(number))
+    }
+  }
+}
+
+test "a trip of 39 buses is drawn as truly as a short one" {
+  numbers = List.filled_by(81, at => i32(at / 2 + 2 * (at % 2)))
+  tried = trial(numbers, 1, each(60, 120, 200))
+  expect tried.meant.replays.size == 39
+  for path in [tried.meant.line] + tried.meant.replays { tried.expect_drawn(path) }
+  tried.expect_no_strays()
+  tried.expect_true_inks()
+  tried.expect_true_brackets()
 }
 
 test "a ride that takes no time can be drawn" {

@@ -3,6 +3,7 @@
 import ./crayon { Ink, Stroke }
 
 pub const grass_row = 19
+pub const ruler_row = 20
 pub const time_row = 21
 
 pub data Cell { char: Char, ink: Ink }
@@ -17,8 +18,8 @@ pub data Point { x: F64, y: F64 }
 
 pub fn Sheet.read(rows: [List<Stroke>]) -> Sheet {
   grid = rows.map(row => cells_of(row))
-  houses = columns_of(grid, "|__|_||")
-  [stop] = columns_of(grid, "======") else panic("there's one bus stop")
+  houses = find_in(grid, "|__|_||").map(found => found.0)
+  [(stop, _)] = find_in(grid, "======") else panic("there's one bus stop")
   future = houses.get(1).map(end => Span { left: stop + 12, end })
   Sheet { grid, past: Span { left: houses[0] + 7, end: stop }, future }
 }
@@ -27,19 +28,26 @@ fn cells_of(row: [Stroke]) -> List<Cell> {
   row.flat_map(stroke => stroke.text.char_list().map(char => Cell { char, ink: stroke.ink }))
 }
 
-fn columns_of(grid: [List<Cell>], doodle: Str) -> List<Int> {
+// Lists the column and the first cell of each copy of a doodle.
+fn find_in(grid: [List<Cell>], doodle: Str) -> List<(Int, Cell)> {
   chars = doodle.char_list()
-  var columns = List<Int>()
+  var found = List<(Int, Cell)>()
   for row in grid[..grass_row] {
     for column in 0..=row.size - chars.size {
-      if every at, char in chars { row[column + at].char == char } { columns.push(column) }
+      if every at, char in chars { row[column + at].char == char } {
+        found.push((column, row[column]))
+      }
     }
   }
 
-  columns
+  found
 }
 
-pub fn Sheet.text(self, row: Int) -> Text { @grid[row].map(cell => "{cell.char}").join("") }
+pub fn Sheet.find(self, doodle: Str) -> List<(Int, Cell)> { find_in(@grid, doodle) }
+
+pub fn text_of(cells: [Cell]) -> Text { cells.map(cell => "{cell.char}").join("") }
+
+pub fn Sheet.text(self, row: Int) -> Text { text_of(@grid[row]) }
 
 // Decodes braille from the Unicode chart, whose dots are numbered 1237 down the left and 4568 down
 // the right.

@@ -1,5 +1,6 @@
 // Works out where the line and the rides belong on a sheet, with floats and none of the program's
 // scales. The rides themselves come from the trip, whose route is proved.
+import ./crayon { BusColor }
 import ./height { Height }
 import ./route { Ride, Trip }
 import ./sheet { Point, Sheet, Span }
@@ -43,6 +44,10 @@ pub fn Truth.of(times: [Int], trip: Trip, paper: Sheet) -> Truth {
 pub fn rides_of(trip: Trip) -> List<Ride> {
   if trip.way is :buses(rides) { rides } else { [] }
 }
+
+const bus_colors: [BusColor; 4] = [:magenta, :blue, :orange, :purple]
+
+pub fn color_of_bus(number: Int) -> BusColor { bus_colors[(number - 1) % 4] }
 
 fn stretch(numbers: [Turn], ride: Ride) -> List<Turn> {
   var turns: List<Turn> = [crossing(numbers[ride.first], numbers[ride.first + 1], ride.from)]
