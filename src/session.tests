@@ -1,13 +1,16 @@
 import sim
 import ./crayon
+import ./jottings { Jotting, Jottings, Meaning }
 
 // Returns what's printed for these lines, and for the empty one that ends them.
 fn Session.reply(edit self, lines: [Text]) -> Text {
   var rows = List<Row>()
   for line in lines { rows += @hear(line) }
   rows += @hear("")
-  rows.map(row => crayon.print_row(row, :plain)).join("\n")
+  text_of(rows)
 }
+
+fn text_of(rows: [Row]) -> Text { rows.map(row => crayon.print_row(row, :plain)).join("\n") }
 
 // A session whose house and route aren't the ones that it began with.
 fn under_way() -> Session {
@@ -59,6 +62,67 @@ test "a column is drawn as it was meant, or else i'm told and nothing changes" (
   } else {
     expect talk.drawing?.series.line == written.map(pair => height.parse(pair.1))
   }
+}
+
+// Each line that's skipped is remarked on at once. Then all of the other lines' numbers are drawn,
+// or else i'm told why none are.
+fn Session.expect_paste(edit self, lines: [Jotting]) {
+  (before, meant) = (copy self, Meaning.of(lines))
+  for line in lines {
+    remark = text_of(@hear(line.text())).words().list().join(" ")
+    expect if line.is_skipped() { remark.contains("so i skipped") } else { remark == "" }
+  }
+
+  text = @reply([])
+  if meant.readings.is_empty() {
+    expect text == "" and self == before
+  } else if meant.doubtful_line is some(number) {
+    expect text.starts_with(" line {number} has two numbers") and self == before
+  } else if meant.readings.size == 1 and before.has_drawn() {
+    expect text.starts_with(" that's only one number") and self == before
+  } else {
+    series = Series.of(meant.readings)
+    trip = Trip.plan(series.line, series.line[0])
+    expect @drawing == Drawing { series, trip, left_out: meant.left_out }
+
+    title = if meant.has_title {
+      " i think 2026 is part of your title, so i didn't draw it.\n"
+    } else {
+      ""
+    }
+
+    expect text == title + page_text(series, trip, meant.left_out)
+  }
+}
+
+fn page_text(series: Series, trip: Trip, left_out: Size) -> Text {
+  note =
+    "i left out {left_out} {if left_out == 1 { "line" } else { "lines" }} that i couldn't read."
+  text_of(picture.page(series, trip, if left_out == 0 { [] } else { [:said(note)] }, 80))
+}
+
+test "none of my numbers is left out without my being told" (
+  lines: Jottings,
+  has_title: Bool,
+  has_drawn: Bool,
+) {
+  var talk = if has_drawn { under_way() } else { Session(80) }
+  talk.expect_paste(if has_title { [:title] + lines } else { lines })
+}
+
+// Generated pastes seldom have just the few lines that titles and tight lists depend on.
+test "nor in any paste of four lines or fewer, of a few kinds" {
+  kinds: List<Jotting> = [
+    :title,
+    :smudge(:heading),
+    :smudge(:typo),
+    :number(:unlabeled, 1, 5, :ones),
+    :number(:month, 2, 7, :dollars),
+    :list(:commas, [3, 4], :ones),
+    :tight_list([120, 135, 150]),
+  ]
+  var talk = Session(80)
+  talk.expect_paste(List.filled_by(each(1..=4), _ => each(kinds)))
 }
 
 type Year = Int where 1900 <= it <= 2099
