@@ -6,7 +6,7 @@ import ./reading { Reading }
 type Amount = i32 where -99 <= it <= 99
 type Amounts = List<Amount> where 2 <= it.size <= 40
 type Group = i32 where 100 <= it <= 999
-type Groups = List<Group> where 3 <= it.size <= 5
+type MoreGroups = List<Group> where it.size <= 2
 type Day = Int where 1 <= it <= 9
 
 pub type Unit = ones | quarters | dollars | percent
@@ -28,7 +28,7 @@ pub table Smudge | line: Str {
 pub type Jotting =
   | number(Label, Day, Amount, Unit)
   | list(Joint, Amounts, Unit)
-  | tight_list(Groups)  // "120,135,150"
+  | tight_list([Group; 3], MoreGroups)  // "120,135,150"
   | title
   | smudge(Smudge)
   | spoiled_list(Amounts, at: Size)  // It has a word among its numbers.
@@ -86,7 +86,7 @@ pub fn Jotting.text(self) -> Text {
   match self {
     :number(label, day, amount, unit) => label.write(day).0 + unit.write(amount)
     :list(joint, amounts, unit) => joint.write(amounts.map(amount => unit.write(amount)))
-    :tight_list(groups) => groups.map(group => "{group}").join(",")
+    :tight_list(groups, more) => (groups[..] + more).map(group => "{group}").join(",")
     :title => "Savings 2026"
     :smudge(smudge) => smudge.line
     :spoiled_list(amounts, at) => {
@@ -111,10 +111,11 @@ fn Jotting.readings(self, is_alone: Bool) -> List<Reading> {
       Reading { height: unit.height(amount), name: label.write(day).1 },
     ]
     :list(_, amounts, unit) => amounts.map(amount => Reading { height: unit.height(amount) })
-    :tight_list(groups) if is_alone => groups.map(group => Reading { height: whole(group) })
-    :tight_list(groups) => {
+    :tight_list(groups, more) if is_alone =>
+      (groups[..] + more).map(group => Reading { height: whole(group) })
+    :tight_list(groups, more) => {
       var height: i128 = 0
-      for group in groups { height = 1000 * height + whole(group) }
+      for group in groups[..] + more { height = 1000 * height + whole(group) }
       [Reading { height }]
     }
     :title => [Reading { height: whole(2026), name: "Savings" }]

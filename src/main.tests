@@ -202,6 +202,41 @@ test "there's color on request, and none in a pipe" with scenarios {
   })
 }
 
+// The grass runs the whole way across, but for a column at each side.
+fn picture_width(output: Str) -> Int {
+  rows = output.lines()
+  ruler = rows.find_where(row => row.contains("╯")) else panic("the rides have brackets")
+  rows[ruler - 1].size + 1
+}
+
+test "the picture is 80 wide in a pipe, or as wide as it's asked to be" with scenarios {
+  with_tool(() => {
+    expect picture_width(printed(staircase)) == 80
+    width = each(60, 61, 150, 1000)
+    expect picture_width(printed(staircase, "--width {width}")) == width
+  })
+}
+
+test "on a terminal it's in color and as wide as the terminal, from 60 to 120" with scenarios {
+  with_tool(() => {
+    (columns, width) = each((40, 60), (100, 100), (300, 120))
+    process = start_command("", has_terminal: true)
+    process.resize(columns, 50)
+    process.type_text("{staircase}quit\n")
+    expect process.wait_for_exit(1s) == 0 and process.stdout().has(0x1b)
+    expect picture_width(without_colors(process.stdout())) == width
+  })
+}
+
+fn without_colors(output: Str) -> Text {
+  output.split(0x1b)
+    .map(part => part.cut('m').1 else "")
+    .join("")
+    .lines()
+    .map(row => row.trim_end())
+    .join("\n")
+}
+
 test "it answers each line as it comes" with scenarios {
   with_tool(() => {
     process = start_command("")

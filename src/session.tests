@@ -1,5 +1,7 @@
 import sim
 import ./crayon
+import ./diary { Diary }
+import ./helpers { Small }
 import ./jottings { Jotting, Jottings, Meaning }
 
 // Returns what's printed for these lines, and for the empty one that ends them.
@@ -119,10 +121,83 @@ test "nor in any paste of four lines or fewer, of a few kinds" {
     :number(:unlabeled, 1, 5, :ones),
     :number(:month, 2, 7, :dollars),
     :list(:commas, [3, 4], :ones),
-    :tight_list([120, 135, 150]),
+    :tight_list([120, 135, 150], []),
   ]
   var talk = Session(80)
   talk.expect_paste(List.filled_by(each(1..=4), _ => each(kinds)))
+}
+
+type Request = house_at(Small) | house_back | usual | fewer | tickets
+type Remark = paste(Jottings) | diary(Diary, has_typo: Bool) | request(Request)
+type Conversation = List<Remark> where it.size <= 8
+
+// A request never changes my numbers, and each picture still owns up to what was left out.
+fn Session.expect_request(edit self, request: Request) {
+  before = copy @drawing
+  Drawing { series, trip, left_out } = before else panic("there's a drawing")
+  var wanted = copy trip
+  (words, is_redrawn) = match request {
+    :house_at(place) => {
+      wanted = Trip.plan(series.line, height.whole(place))
+      ("house {place}", true)
+    }
+    :house_back => {
+      wanted = Trip.plan(series.line, series.line[0])
+      ("house", true)
+    }
+    :usual => {
+      wanted = Trip.plan(series.line, trip.house)
+      ("usual", true)
+    }
+    :fewer => ("fewer", wanted.take_fewer_buses())
+    :tickets => ("tickets", false)
+  }
+
+  text = text_of(@hear(words))
+  expect @drawing == Drawing { series, trip: wanted, left_out }
+  expect if is_redrawn {
+    text == page_text(series, wanted, left_out)
+  } else {
+    not text.contains("i drew")
+  }
+
+  if request is :tickets and wanted.way is :buses(rides) and not rides.is_empty() {
+    expect text == text_of(picture.captions(story.tickets(series, rides), 80))
+  }
+}
+
+test "each picture in a conversation is of my latest numbers, house and route" (
+  remarks: Conversation,
+) {
+  var talk = under_way()
+  for remark in remarks {
+    match remark {
+      :paste(lines) => talk.expect_paste(lines)
+      :diary(diary, has_typo) => {
+        _ = talk.reply(if has_typo { diary.lines() + ["2..5"] } else { diary.lines() })
+        expect talk.drawing?.series == diary.series()
+        expect talk.drawing?.left_out == if has_typo { 1 } else { 0 }
+      }
+      :request(request) => talk.expect_request(request)
+    }
+  }
+}
+
+test "any three requests keep my numbers, and the count of lines left out" {
+  requests: List<Request> = [:house_at(1), :house_back, :usual, :fewer, :tickets]
+  var talk = Session(80)
+  _ = talk.reply(["0 9 8 7 6 5 4 3 2 1 0 9", "2..5"])
+  for _ in 0..3 { talk.expect_request(each(requests)) }
+}
+
+test "a command ends a paste just as an empty line does" (lines: Jottings, has_drawn: Bool) {
+  var hurried = if has_drawn { under_way() } else { Session(80) }
+  for line in lines { _ = hurried.hear(line.text()) }
+  var patient = copy hurried
+  words = sim.one_of(["house 2", "fewer", "usual", "tickets", "sample tall", "help", "quit"])
+  ended = patient.hear("")
+  expect hurried.hear(words) == ended + patient.hear(words)
+  expect hurried == patient
 }
 
 type Year = Int where 1900 <= it <= 2099
