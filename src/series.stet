@@ -15,11 +15,53 @@ pub type Series {
   pub readonly names: List<Text?>,
   pub readonly calendar: Calendar,
 }
+  claim @names.size == @line.size
+
+  // Each date is the one that its own number's name gives, and time never runs backward.
+  claim fits(@calendar, @names)
+
+spec fn fits(calendar: Calendar, names: [Text?]) -> Bool {
+  match calendar {
+    :undated => true
+    :daily(dates) => is_timeline(dates, names.size)
+      and every at, name in names { name is some(text) and read_day(text) == dates[at] }
+    :monthly(dates) => is_timeline(dates, names.size)
+      and every at, name in names { name is some(text) and read_month(text) == dates[at] }
+  }
+}
+
+spec fn is_timeline(dates: [Date], size: Int) -> Bool {
+  dates.size == size and every at in 1..size { dates[at - 1] <= dates[at] }
+}
+
+spec fn are_dated(readings: [Reading], read_date: fn(Str) -> Date?) -> Bool {
+  (every each in readings { each.name is some(name) and read_date(name) is not none })
+    and any each in readings {
+      each.name is some(name)
+        and readings[0].name is some(first)
+        and read_date(name) != read_date(first)
+    }
+}
+
+// Each number with its name, in the order that they're drawn.
+pub spec fn Series.readings(self) -> [Reading] {
+  range_list(0, @line.size).map(at => Reading { height: @line[at], name: @names[at] })
+}
 
 // If every name is a date, the dates decide the order. Otherwise it stays as it was pasted.
 pub fn Series.of(readings: [Reading]) -> Series {
   require readings.size >= 1
   claim result.line.size == readings.size
+
+  // No number is lost, repeated or changed, and each keeps its own name.
+  claim is_permutation(result.readings(), readings)
+  claim if result.calendar is :undated { result.readings() == readings }
+
+  // Dates are never ignored, if every number has one and they aren't all the same.
+  claim if are_dated(readings, name => read_day(name))
+      or are_dated(readings, name => read_month(name)) {
+    result.calendar is not :undated
+  }
 
   days = dated(readings, name => read_day(name))
   months = dated(readings, name => read_month(name))
@@ -50,18 +92,37 @@ pub fn is_dated(each: Reading) -> Bool {
 }
 
 fn build(readings: [Reading], take calendar: Calendar) -> Series {
+  proved require fits(calendar, readings.map(r => r.name))
+  claim result.readings() == readings and result.calendar == calendar
+
   Series { line: readings.map(r => r.height), names: readings.map(r => r.name), calendar }
 }
 
 // Sorts the readings by date. Returns none if one has no date, or if they all have the same one.
 fn dated(readings: [Reading], read_date: fn(Str) -> Date?) -> List<(Date, Reading)>? {
+  claim if are_dated(readings, read_date) { result is not none }
+  claim if result is some(sorted) {
+    is_permutation(sorted.map(pair => pair.1), readings)
+      and is_timeline(sorted.map(pair => pair.0), readings.size)
+      and every pair in sorted { pair.1.name is some(name) and read_date(name) == pair.0 }
+  }
+
   var pairs = List<(Date, Reading)>()
-  for each in readings { pairs.push((try read_date(try each.name), each)) }
+  for at, each in readings {
+    invariant pairs.map(pair => pair.1) == readings[..at]
+    invariant every pair in pairs { pair.1.name is some(name) and read_date(name) == pair.0 }
+
+    pairs.push((try read_date(try each.name), each))
+  }
+
+  spec as_pasted = pairs
   if pairs.all(pair => pair.0 == pairs[0].0) { return none }
 
   // In a statement that starts with its newest day, each day's numbers are backward too.
   if pairs[0].0 > pairs[pairs.size - 1].0 { pairs.reverse() }
   pairs.sort_by(pair => pair.0)
+  prove is_permutation(pairs, as_pasted)
+  proof permutation_map(pairs, as_pasted, pair => pair.1)
   pairs
 }
 
