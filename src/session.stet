@@ -49,14 +49,41 @@ pub fn Session.greeting(self) -> List<Row> {
 }
 
 pub fn Session.hear(edit self, line: Str) -> List<Row> {
+  // A line that's neither empty nor a command goes into the paste.
+  claim if not unicode.trim(line).is_empty() and command.parse(line) is none {
+    is_heard(line, old self, self, result)
+  }
+
   if unicode.trim(line).is_empty() { return @end_paste() }
   order = command.parse(line) else return @add_to_paste(line)
   drawn = @end_paste()
   drawn + @obey(order)
 }
 
+// Either all of the line's numbers join the paste, or else i'm told at once that it was skipped. If
+// it has a digit, it's also counted, and not as a heading that a title could excuse.
+spec fn is_heard(line: Str, before: Session, after: Session, reply: [Row]) -> Bool {
+  (had, has) = (before.paste, after.paste)
+  after.drawing == before.drawing
+    and (if reading.read_line(line) returns readings {
+      has.readings == had.readings + readings
+        and has.left_out == had.left_out
+        and has.subheadings == had.subheadings
+    })
+    and (if reading.read_line(line) fails problem {
+      has.readings == had.readings
+        and reply == before.say(complaint(problem))
+        and (if line.bytes.any(b => '0' <= b <= '9') {
+          has.left_out == had.left_out + 1 and has.subheadings == had.subheadings
+        })
+        and has.left_out - has.subheadings >= had.left_out - had.subheadings
+    })
+}
+
 // Says so at once if the line can't be read.
 pub fn Session.add_to_paste(edit self, line: Str) -> List<Row> {
+  claim is_heard(line, old self, self, result)
+
   readings = reading.read_line(line) catch problem {
     @paste.counts.push(0)
 
@@ -75,6 +102,22 @@ pub fn Session.add_to_paste(edit self, line: Str) -> List<Row> {
 
 // Draws the numbers that have been pasted, if there are any, or says why it won't.
 pub fn Session.end_paste(edit self) -> List<Row> {
+  spec pasted = old @paste
+  claim @paste == Paste {}
+  claim if pasted.readings.is_empty() { @drawing == old @drawing and result.is_empty() }
+
+  // Either i'm told why nothing has changed, or all is drawn, or all but a title that i'm told of.
+  claim if not pasted.readings.is_empty() {
+    (@drawing == old @drawing and any refusal: Refusal { result == @say(explanation(refusal)) })
+      or (@drawing is some(drawn)
+        and drawn.is_of(pasted.numbers_from(0), pasted.left_out)
+        and result == drawn.page(@width))
+      or (@drawing is some(drawn)
+        and reading.title_year(pasted.first_lines[0]) is some(year)
+        and drawn.is_of(pasted.numbers_from(1), pasted.left_out - pasted.subheadings)
+        and result == @say(title_remark(year)) + drawn.page(@width))
+  }
+
   var paste = replace(edit @paste, Paste {})
   if paste.readings.is_empty() { return [] }
 
@@ -82,7 +125,26 @@ pub fn Session.end_paste(edit self) -> List<Row> {
   paste.split_tight_list()
   page = @draw(paste) catch refusal { return @say(explanation(refusal)) }
   year = title else return page
-  @say("i think {year} is part of your title, so i didn't draw it.") + page
+  @say(title_remark(year)) + page
+}
+
+// The readings from `start` on. If there's only one, its line may be a tight list of several.
+spec fn Paste.numbers_from(self, start: Size) -> [Reading] {
+  if @readings.size == start + 1
+      and @first_lines.get(start) is some(line)
+      and reading.read_as_tight_list(line) is some(several) {
+    several
+  } else {
+    @readings[min(start, @readings.size)..]
+  }
+}
+
+// It has just these numbers, each with its name, and the house is where they began.
+spec fn Drawing.is_of(self, readings: [Reading], left_out: Int) -> Bool {
+  is_permutation(@series.readings(), readings)
+    and (if @series.calendar is :undated { @series.readings() == readings })
+    and @trip.house == @series.line[0]
+    and @left_out == left_out
 }
 
 fn Session.draw(edit self, paste: Paste) -> List<Row> {
@@ -93,7 +155,15 @@ fn Session.draw(edit self, paste: Paste) -> List<Row> {
 
   // Otherwise every number that's in it is drawn.
   claim if succeeds {
-    @drawing is some(drawn) and drawn.series.line.size == paste.readings.size
+    @drawing is some(drawn)
+      and drawn.series.line.size == paste.readings.size
+      and drawn.is_of(paste.readings, paste.left_out)
+      and result == drawn.page(@width)
+  }
+
+  // Only a doubtful line or a lone number gets a paste refused.
+  claim if fails {
+    paste.counts.has(2) or (paste.readings.size == 1 and @has_drawn())
   }
 
   if paste.doubtful_line() is some(at) { fail Refusal.two_on_a_line(at + 1) }
@@ -143,6 +213,13 @@ fn said(words: Str, width: Size) -> List<Row> { picture.captions([:said(words)],
 fn Paste.drop_title(edit self) -> Int? {
   require @readings.size >= 1
   claim @readings == if result is none { old @readings } else { (old @readings)[1..] }
+  claim if result is none {
+    self == old self
+  } else {
+    result == reading.title_year((old @first_lines)[0])
+      and @numbers_from(0) == (old self).numbers_from(1)
+      and @left_out == old @left_out - old @subheadings
+  }
 
   year = try reading.title_year(@first_lines[0])
   if @readings[0].name is none or is_dated(@readings[0]) { return none }
@@ -162,6 +239,8 @@ fn Paste.drop_title(edit self) -> Int? {
 
 // One number isn't much of a chart, so its commas were probably meant to separate several.
 fn Paste.split_tight_list(edit self) {
+  claim @readings == (old self).numbers_from(0) and @left_out == old @left_out
+
   if @readings.size == 1 and reading.read_as_tight_list(@first_lines[0]) is some(several) {
     @counts = @counts.map(count => if count == 0 { 0 } else { several.size })
     @readings = several
@@ -209,6 +288,8 @@ fn complaint(problem: Unreadable) -> Text {
       "that line has words and numbers mixed up, so i skipped it. write it like \"week 3: 7.5\"."
   }
 }
+
+fn title_remark(year: Int) -> Text { "i think {year} is part of your title, so i didn't draw it." }
 
 fn explanation(refusal: Refusal) -> Text {
   match refusal {
