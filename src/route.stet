@@ -22,10 +22,16 @@ pub type Trip { pub readonly line: Line, pub readonly house: Height, pub readonl
   // Whatever trip is drawn or told, its buses are a real route.
   claim if @way is :buses(rides) { is_route(@line, @house, rides) }
 
+  // He takes no bus if he's home already.
+  claim if @way is :buses(rides) and @line[@line.size - 1] == @house { rides.is_empty() }
+
   // He only waits if there's no route at all.
   claim if @way is :stuck(_) {
     every rides: List<Ride> { not is_route(@line, @house, rides) }
   }
+
+  // The house that's suggested instead can be reached, and none that's nearer to mine can.
+  claim if @way is :stuck(nearest) { is_nearest(@line, @house, nearest) }
 
 type Heading = up | down
 
@@ -51,6 +57,14 @@ pub spec fn is_route(line: Line, house: Height, rides: [Ride]) -> Bool {
   }
 }
 
+spec fn is_nearest(line: Line, house: Height, nearest: Height) -> Bool {
+  (any rides: List<Ride> { is_route(line, nearest, rides) }) and every other: Height {
+    if (other - house).abs() < (nearest - house).abs() {
+      every rides: List<Ride> { not is_route(line, other, rides) }
+    }
+  }
+}
+
 spec fn are_within(limit: Int, rides: [Ride]) -> Bool {
   every ride in rides { ride.last - ride.first < limit }
 }
@@ -58,6 +72,15 @@ spec fn are_within(limit: Int, rides: [Ride]) -> Bool {
 // He likes short rides: at most one step for every six numbers, or three steps if that's more.
 pub fn Trip.plan(line: Line, house: Height) -> Trip {
   claim result.line == line and result.house == house
+
+  // His rides are short, and no route of short rides has fewer.
+  spec short = max(line.size / 6, 3)
+  claim if result.way is :buses(rides) {
+    are_within(short, rides) and every other: List<Ride> {
+      if is_route(line, house, other) and are_within(short, other) { other.size >= rides.size }
+    }
+  }
+
   claim terminates
   claim never panics
 
@@ -71,6 +94,19 @@ pub fn Trip.take_fewer_buses(edit self) -> Bool {
   claim @line == old @line and @house == old @house
   claim if result {
     old @way is :buses(before) and @way is :buses(after) and after.size < before.size
+  }
+
+  // No route that saves a bus can do it with a shorter longest ride.
+  claim if result and old @way is :buses(before) and @way is :buses(after) {
+    every other: List<Ride> {
+      every limit: Size {
+        if is_route(@line, @house, other)
+            and other.size < before.size
+            and are_within(limit, other) {
+          are_within(limit, after)
+        }
+      }
+    }
   }
 
   claim if not result { @way == old @way }
@@ -87,6 +123,13 @@ pub fn Trip.take_fewer_buses(edit self) -> Bool {
   var best = find_fewer(@line, @house, @line.size, rides.size) else return false
   var too_short = 0, enough = @line.size
   while enough - too_short > 1 {
+    invariant are_within(enough, best)
+    invariant every other: List<Ride> {
+      if is_route(@line, @house, other) and are_within(too_short, other) {
+        other.size >= rides.size
+      }
+    }
+
     limit = (too_short + enough) / 2
     if find_fewer(@line, @house, limit, rides.size) is some(fewer) {
       (best, enough) = (fewer, limit)
@@ -119,6 +162,7 @@ fn find(line: Line, house: Height, limit: Limit) -> Way {
     every other: List<Ride> { not is_route(line, house, other) }
   }
 
+  claim if result is :stuck(nearest) { is_nearest(line, house, nearest) }
   claim terminates
 
   var here = line[line.size - 1], rides = List<Ride>()
@@ -135,6 +179,8 @@ fn find(line: Line, house: Height, limit: Limit) -> Way {
         no_route_passes(line, heading, house, limit, here, other)
       }
 
+      prove is_route(line, here, rides)
+      proof floor_is_nearest(line, heading, house, limit, here, rides)
       return :stuck(here)
     }
 

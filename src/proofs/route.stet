@@ -81,6 +81,30 @@ proof fn no_route_passes(
   }
 }
 
+// Every height that's nearer to the house is past the floor too.
+proof fn floor_is_nearest(
+  line: Line,
+  heading: Heading,
+  house: Height,
+  limit: Limit,
+  here: Height,
+  rides: List<Ride>,
+) {
+  require is_floor(line, heading, limit, here, here, line.size) and is_route(line, here, rides)
+  require heading.level(house) < heading.level(here) <= heading.level(line[line.size - 1])
+  claim is_nearest(line, house, here)
+
+  prove every other: Height {
+    every route: List<Ride> {
+      if heading.level(other) < heading.level(here) { not is_route(line, other, route) }
+    }
+  } by {
+    if heading.level(other) < heading.level(here) {
+      no_route_passes(line, heading, other, limit, here, route)
+    }
+  }
+}
+
 // After any number of buses, no other route is ahead of the greedy one.
 proof fn greedy_stays_ahead(
   line: Line,
