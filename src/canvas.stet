@@ -16,8 +16,33 @@ pub fn Canvas.new(columns: Size, rows: Size) -> Canvas {
   Canvas { columns, rows, cells: List.filled(columns * rows, Cell {}) }
 }
 
+pub spec fn Canvas.has_dot(self, x: Int, y: Int) -> Bool {
+  0 <= x < @columns * dots_across
+    and 0 <= y
+    and @cells.get(y / dots_down * @columns + x / dots_across) is some(cell)
+    and cell.mark is :dots(bits)
+    and (bits & dot_bits[y % dots_down][x % dots_across]) != 0
+}
+
+pub spec fn Canvas.keeps_dots_of(self, before: Canvas) -> Bool {
+  every x: Size {
+    every y: Size {
+      if before.has_dot(x, y) { @has_dot(x, y) }
+    }
+  }
+}
+
+// The line is in the same characters of both, with the same dots and inks.
+pub spec fn Canvas.has_same_line(self, other: Canvas) -> Bool {
+  @columns == other.columns and @cells.size == other.cells.size and every at, cell in other.cells {
+    if cell.mark is :dots(_) or @cells[at].mark is :dots(_) { @cells[at] == cell }
+  }
+}
+
 // Adds a dot of the line, which goes over any doodle. The whole character takes its ink.
 pub fn Canvas.dot(edit self, x: Size, y: Size, ink: Ink) {
+  claim @has_dot(x, y) and @keeps_dots_of(old self)
+
   at = @index(x / dots_across, y / dots_down)
   before: u8 = if @cells[at].mark is :dots(bits) { bits } else { 0 }
   @cells[at] = Cell { mark: :dots(before | dot_bits[y % dots_down][x % dots_across]), ink }
@@ -25,11 +50,8 @@ pub fn Canvas.dot(edit self, x: Size, y: Size, ink: Ink) {
 
 // Draws one character, unless something is there already.
 pub fn Canvas.doodle(edit self, column: Size, row: Size, char: Char, ink: Ink) {
-  // No doodle ever hides or recolors a part of the line.
-  claim @cells.size == old @cells.size
-  claim every at, cell in old @cells {
-    if cell.mark is :dots(_) { @cells[at] == cell }
-  }
+  // No doodle ever hides, recolors or adds to the line.
+  claim @has_same_line(old self)
 
   at = @index(column, row)
   if @cells[at].mark is :blank { @cells[at] = Cell { mark: :doodle(char), ink } }
@@ -37,6 +59,8 @@ pub fn Canvas.doodle(edit self, column: Size, row: Size, char: Char, ink: Ink) {
 
 // Doodles some lines of text, from their top left corner. Spaces are left clear.
 pub fn Canvas.stamp(edit self, column: Size, row: Size, lines: [Str], ink: Ink) {
+  claim @has_same_line(old self)
+
   for down, line in lines {
     for across, char in line.char_list() {
       if char != ' ' { @doodle(column + across, row + down, char, ink) }

@@ -27,6 +27,8 @@ const looking_at_you = Pose {
 }
 
 pub fn draw(edit paper: Canvas, plan: Layout, trip: Trip, edit hand: Rng) {
+  claim paper.has_same_line(old paper)
+
   draw_stop(edit paper, plan, trip)
   draw_houses(edit paper, plan, trip)
   paper.stamp(
@@ -42,6 +44,8 @@ pub fn draw(edit paper: Canvas, plan: Layout, trip: Trip, edit hand: Rng) {
 
 // The stop is a platform at the height of the last number. No time passes along it.
 fn draw_stop(edit paper: Canvas, plan: Layout, trip: Trip) {
+  claim paper.has_same_line(old paper)
+
   (left, floor) = (plan.past.end(), plan.row(trip.start()))
   pose = if trip.way is :stuck(_) { looking_at_you } else { looking_for_the_bus }
   paper.stamp(left + 3, floor - 4, pose.body, :crayon(:pigeon))
@@ -53,6 +57,8 @@ fn draw_stop(edit paper: Canvas, plan: Layout, trip: Trip) {
 }
 
 fn draw_houses(edit paper: Canvas, plan: Layout, trip: Trip) {
+  claim paper.has_same_line(old paper)
+
   (left, floor) = (plan.past.left - layout.house_columns + 1, plan.row(trip.house))
   draw_house(edit paper, left, floor, :red, :brown)
   if trip.house != trip.line[0] {
@@ -66,6 +72,8 @@ fn draw_houses(edit paper: Canvas, plan: Layout, trip: Trip) {
 }
 
 fn draw_house(edit paper: Canvas, left: Size, floor: Size, roof: Crayon, walls: Crayon) {
+  claim paper.has_same_line(old paper)
+
   paper.stamp(left, floor - 4, [`     ~~`], :crayon(:faint))
   paper.stamp(left, floor - 3, [`  /\_n`, `/_____\`], :crayon(roof))
   paper.stamp(left, floor - 1, [`|+  _ |`, `|__|_||`], :crayon(walls))
@@ -73,6 +81,8 @@ fn draw_house(edit paper: Canvas, left: Size, floor: Size, roof: Crayon, walls: 
 
 // Parks a bus as near as it can to the middle of its ride, or leaves it out if there's no room.
 fn draw_bus(edit paper: Canvas, plan: Layout, leg: Leg, number: Size) {
+  claim paper.has_same_line(old paper)
+
   side = "|{number} [][\\"
   (roof, wheels) = (" {"_".repeat(side.size - 2)}", "'o{"-".repeat(side.size - 4)}o'")
   (start, end) = (leg.replay[0], leg.replay[leg.replay.size - 1])
@@ -93,6 +103,8 @@ fn draw_bus(edit paper: Canvas, plan: Layout, leg: Leg, number: Size) {
 
 // Slanting strokes from the grass up to the line, with the gaps that a crayon leaves.
 fn color_in_hill(edit paper: Canvas, plan: Layout, edit hand: Rng) {
+  claim paper.has_same_line(old paper)
+
   for column in plan.past.left..plan.past.end() {
     var row = grass_row - 1
     while paper.is_clear(column, row, 1, 1) and row >= layout.sky_rows {
@@ -106,6 +118,8 @@ fn color_in_hill(edit paper: Canvas, plan: Layout, edit hand: Rng) {
 }
 
 fn draw_grass(edit paper: Canvas, edit hand: Rng) {
+  claim paper.has_same_line(old paper)
+
   blades = `wwvv,,.W"`.char_list()
   for column in 1..paper.columns - 1 {
     if hand.chance(0.05) {

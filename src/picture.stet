@@ -15,16 +15,28 @@ pub type Row = List<Stroke>
 
 pub fn page(series: Series, trip: Trip, notes: [Caption], width: Size) -> List<Row> {
   plan = Layout.of(series, trip, width)
-  var paper = Canvas(plan.columns, layout.ruler_row + 1)
-  var hand = random.new(u64(series.line.size))  // The same numbers always make the same picture.
-  chart.draw(edit paper, plan, series, edit hand)
-  doodles.draw(edit paper, plan, trip, edit hand)
+  paper = paint(plan, series, trip)
 
   blank = padded([], plan.columns)
   var rows = List.filled_by(paper.rows, row => paper.strokes(row))
   rows += [time_axis(plan, series), blank]
   rows += captions(story.tell(series, trip) + notes, plan.columns)
   rows + [blank]
+}
+
+fn paint(plan: Layout, series: Series, trip: Trip) -> Canvas {
+  // When all is drawn, each of my numbers has its dot, and so does each turn of the future.
+  claim every at, number in series.line {
+    result.has_dot(plan.past.x(F64(series.time(at))), plan.y(number))
+  }
+
+  claim every leg in plan.legs { chart.shows(result, plan, plan.future, leg.replay) }
+
+  var paper = Canvas(plan.columns, layout.ruler_row + 1)
+  var hand = random.new(u64(series.line.size))  // The same numbers always make the same picture.
+  chart.draw(edit paper, plan, series, edit hand)
+  doodles.draw(edit paper, plan, trip, edit hand)
+  paper
 }
 
 pub fn captions(all: [Caption], width: Size) -> List<Row> {
