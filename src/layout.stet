@@ -33,8 +33,27 @@ pub data Layout {
   columns: Size,
 }
 
+// A bus is never shifted up or down. Both copies of a ride have the heights of its own stretch.
+spec fn is_copy(leg: Leg, line: [Height], ride: Ride) -> Bool {
+  ride.first <= ride.last < line.size
+    and leg.source.map(spot => spot.height)
+      == [ride.from] + line[ride.first + 1..ride.last + 1] + [ride.to]
+    and leg.replay.map(spot => spot.height) == leg.source.map(spot => spot.height)
+}
+
+spec fn are_copies(legs: [Leg], line: [Height], rides: [Ride]) -> Bool {
+  legs.size == rides.size and every at, ride in rides { is_copy(legs[at], line, ride) }
+}
+
 // The picture is wider than `width` only if the labels leave too little room for the line.
 pub fn Layout.of(series: Series, trip: Trip, width: Size) -> Layout {
+  claim result.scale == Scale.around(series.line, trip.house)
+  claim if trip.way is :buses(rides) {
+    are_copies(result.legs, series.line, rides)
+  } else {
+    result.legs.is_empty()
+  }
+
   fit = Scale.around(series.line, trip.house)
   labels: List<Height> = [fit.high, fit.low, trip.house, trip.start()]
   margin = (labels.map(label => height.show(label).size).max() else 0) + 2
@@ -84,10 +103,21 @@ fn number_spot(series: Series, at: Size) -> Spot {
 
 // Lays the rides end to end. Only their times change, never their heights.
 fn stitch(series: Series, rides: [Ride]) -> List<Leg> {
+  proved require every ride in rides { ride.first <= ride.last }
+  claim are_copies(result, series.line, rides)
+
   var legs = List<Leg>(), now = 0.0
-  for ride in rides {
+  for done, ride in rides {
+    invariant are_copies(legs, series.line, rides[..done])
+
     var source: List<Spot> = [spot_on_step(series, ride.first, ride.from)]
-    for at in ride.first + 1..=ride.last { source.push(number_spot(series, at)) }
+    for at in ride.first + 1..ride.last + 1 {
+      invariant at <= series.line.size
+        and source.map(spot => spot.height) == [ride.from] + series.line[ride.first + 1..at]
+
+      source.push(number_spot(series, at))
+    }
+
     source.push(spot_on_step(series, ride.last, ride.to))
 
     replay = source.map(spot => Spot { ..spot, time: now + (spot.time - source[0].time) })
