@@ -178,6 +178,19 @@ fn Session.draw(edit self, paste: Paste) -> List<Row> {
 }
 
 fn Session.obey(edit self, order: Command) -> List<Row> {
+  // Only a sample changes my numbers, and the house only moves to where I ask for it.
+  claim if order is not :sample(_) and old @drawing is some(before) {
+    @drawing is some(after)
+      and after.series == before.series
+      and after.left_out == before.left_out
+      and after.trip.house
+        == if order is :move_house(place) {
+          place else before.series.line[0]
+        } else {
+          before.trip.house
+        }
+  }
+
   width = @width
   match order {
     :help => picture.verbatim(command.help, width)
