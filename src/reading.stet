@@ -14,6 +14,16 @@ const separators = ascii_set(" \t;|\"[]")
 
 // A line is either a list of numbers, or a name and then one number.
 pub fn read_line(line: Str) -> List<Reading> {
+  // A line is never read in part. After any colon or tab that ends a name, each word that's a
+  // number is taken, unless it's the day or the year of a date.
+  spec all = split_words(cut_name(line).1)
+  claim if succeeds {
+    are_taken(all, result)
+      or (all.size >= 2
+        and has_no_amount(all[..all.size - 1])
+        and are_taken(all[all.size - 1..], result))
+  }
+
   (name, rest) = cut_name(line)
   words = split_words(rest)
   last = words.last() else return if name is none { [] } else { fail bad_word(line) }
@@ -29,6 +39,23 @@ pub fn read_line(line: Str) -> List<Reading> {
   // "March 2026," is a date whose number is missing.
   if line.trim().ends_with(",") and names_a_month(name_words) { fail Unreadable.unclear_name }
   [reading]
+}
+
+spec fn are_taken(words: [Str], readings: [Reading]) -> Bool {
+  readings.size == words.size and every at, word in words { is_read_as(word, readings[at].height) }
+}
+
+spec fn is_read_as(word: Str, value: Height) -> Bool {
+  opaque
+  height.parse(word) returns parsed and parsed == value
+}
+
+spec fn has_no_amount(words: [Str]) -> Bool {
+  words.count(word => is_number(word)) <= 2 and every word in words {
+    if is_number(word) {
+      names_a_month(words) and height.is_digits(word) and (word.size <= 2 or word.size == 4)
+    }
+  }
 }
 
 // "120,135,150" could be one big number or three small ones. Returns the small ones.
@@ -80,6 +107,8 @@ fn split_words(text: Str) -> List<Str> {
 
 // The only numbers that can be in a name with no colon are a date's day and year.
 fn is_clearly_a_name(words: [Str]) -> Bool {
+  claim if result { has_no_amount(words) }
+
   numbers = words.filter(word => is_number(word))
   is_day = numbers.map(word => word.size <= 2 and height.is_digits(word))
   is_year = numbers.map(word => word.size == 4 and height.is_digits(word))
@@ -101,6 +130,8 @@ fn is_number(word: Str) -> Bool {
 }
 
 fn number(word: Str) -> Height {
+  claim if succeeds { is_read_as(word, result) }
+
   height.parse(word) catch misfit { fail bad_word(word, misfit) }
 }
 
