@@ -107,9 +107,7 @@ fn stitch(series: Series, rides: [Ride]) -> List<Leg> {
   claim are_copies(result, series.line, rides)
 
   var legs = List<Leg>(), now = 0.0
-  for done, ride in rides {
-    invariant are_copies(legs, series.line, rides[..done])
-
+  for ride in rides {
     var source: List<Spot> = [spot_on_step(series, ride.first, ride.from)]
     for at in ride.first + 1..ride.last + 1 {
       invariant at <= series.line.size

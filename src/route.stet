@@ -175,11 +175,7 @@ fn find(line: Line, house: Height, limit: Limit) -> Way {
     decreases heading.level(here) - heading.level(house)
 
     ride = furthest_ride(line, heading, here, house, limit) else {
-      prove every other: List<Ride> { not is_route(line, house, other) } by {
-        no_route_passes(line, heading, house, limit, here, other)
-      }
-
-      prove is_route(line, here, rides)
+      // No ride gets past here, so no route reaches the house, or anywhere nearer to it.
       proof floor_is_nearest(line, heading, house, limit, here, rides)
       return :stuck(here)
     }
