@@ -23,3 +23,16 @@ expect_text 'i drew your 1,000,000 numbers. i moved the house to 9.'
 { seq 0 4999 | awk '{ print $1; print $1 + 2 }'; echo 5000; echo 'house 1'; echo tickets; } | "$PROGRAM" > out
 expect_text 'never went down from 1,'
 expect_text '4999. then he took'
+
+# A million numbers in lists, with lines that can't be read among them.
+{ seq -s ', ' 500000; yes '2..5' | head -n 1200; seq -s ' ' 500001 1000000; } | "$PROGRAM" > out
+expect_text 'i drew your 1,000,000 numbers. the house is at 1, where you began. the pigeon is at 1,000,000.'
+expect_text 'i left out 1,200 lines'
+
+# Nine thousand years of months, newest first. The only slide is in the year 5000.
+awk 'BEGIN {
+  for (year = 9999; year >= 1000; year--) for (month = 12; month >= 1; month--)
+    printf "%d-%02d %d\n", year, month, (year == 1000 || (year == 5000 && month == 3)) ? 0 : 7
+}' | "$PROGRAM" > out
+expect_text 'i drew your 108,000 numbers. the house is at 0,'
+expect_text '7 down to 0: got on at 5000-02, off at 5000-03'
