@@ -1,6 +1,16 @@
 # Notes
 
 ## Open questions
+The first three are names that may really be numbers. If they are, rule 1 is broken, since nothing is
+said. Each is also a fair way to write a name, so we've kept the reading that it had.
+- **Is `Jan 7,5` the 7th of January, or seven and a half?** We say it's a date, so 5 is drawn. Likewise
+  `Jan 1 200` gives 200. Refusing them, like `7,5`, would also refuse a sheet of days with no year.
+- **Does one tab always end a name?** We say yes. So `1 2 3`, a tab and `4 5 6` gives only the last
+  three, and a grid whose last row is `4`, a tab and `5` loses the 4.
+- **Is a word such as `7h`, `2k` or `1e3` a name?** We say yes, if it comes before a line's only
+  number. So `7h 8h 6` gives 6.
+- **Should a tight list have more than five numbers?** `120,135,150,165,180,195` is skipped with a
+  remark, as one number that's too long, though a shorter one is drawn as a list.
 - **May a list of one line have a title?** We say yes: the title is set aside before anything else is
   decided. So `Naps 2026` over `7 5` isn't refused, and over `120,135,150` it gives three numbers.
 - **Is `Savings 2026,` a title?** A spreadsheet may save one that way, or in quotes. We say no, since
@@ -47,10 +57,15 @@
   `March 2026` can be a title.
 - If every name is a day, or every name is a month, the numbers are sorted and spaced by date.
   Otherwise they're evenly spaced, as pasted. `1/2/2026` is only a name, since it could be two dates.
+- Numbers that share a date keep their order, or are reversed if the paste's first date is later than
+  its last. If they all have the same date, they're evenly spaced, as pasted.
 - "Today" is the last number, not the clock, and "last March" is counted back from it. A step is
   called after the number that it leads to.
 - No time passes along the bus stop's platform. The future has the past's time scale, unless that's
-  too narrow to see, and then it's stretched and labeled "close up".
+  too narrow to see, and then it's stretched and labeled "close up". A future that takes no time at
+  all is drawn beside the house.
+- The buses are magenta, blue, orange and purple in turn. A character that two rides pass through has
+  one of their colors, and a bracket or a bus that has no room is left out.
 - Wax stays next to the line, and inside the characters that the line passes through.
 - A trip of more than seven buses has captions for the first five and the last.
 - The picture is as wide as the terminal, from 60 to 120 columns, or 80 in a pipe. Very long numbers

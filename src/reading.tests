@@ -29,6 +29,14 @@ test "a number is never swallowed by a name" {
   ) fails :unclear_name
 }
 
+// Each of these may also be a number that's lost. They're open questions in NOTES.md.
+test "a name may be a month and a day, a word with digits, or whatever is before one tab" {
+  expect read_line("Jan 7,5") == called("Jan 7", 5)
+  expect read_line("7h 8h 6") == called("7h 8h", 6)
+  expect read_line("4\t5") == called("4", 5)
+  expect read_line("1 2 3\t4 5 6") == plain([4, 5, 6])
+}
+
 test "a date whose number is missing isn't drawn as its year" {
   expect read_line("Mar 2026,") fails :unclear_name
   expect read_line(each("2024\t", "Mar 2026\t", "2024: ")) fails :bad_word(_, :not_a_number)
