@@ -60,18 +60,20 @@ pub fn Session.hear(edit self, line: Str) -> List<Row> {
   drawn + @obey(order)
 }
 
-// Either all of the line's numbers join the paste, or else i'm told at once that it was skipped. If
+// Either all of the line's numbers join the paste, or else I'm told at once that it was skipped. If
 // it has a digit, it's also counted, and not as a heading that a title could excuse.
 spec fn is_heard(line: Str, before: Session, after: Session, reply: [Row]) -> Bool {
   (had, has) = (before.paste, after.paste)
   after.drawing == before.drawing
     and (if reading.read_line(line) returns readings {
       has.readings == had.readings + readings
+        and has.counts == had.counts + [readings.size]
         and has.left_out == had.left_out
         and has.subheadings == had.subheadings
     })
     and (if reading.read_line(line) fails problem {
       has.readings == had.readings
+        and has.counts == had.counts + [0]
         and reply == before.say(complaint(problem))
         and (if line.bytes.any(b => '0' <= b <= '9') {
           has.left_out == had.left_out + 1 and has.subheadings == had.subheadings
@@ -106,9 +108,12 @@ pub fn Session.end_paste(edit self) -> List<Row> {
   claim @paste == Paste {}
   claim if pasted.readings.is_empty() { @drawing == old @drawing and result.is_empty() }
 
-  // Either i'm told why nothing has changed, or all is drawn, or all but a title that i'm told of.
+  // Either I'm told why nothing has changed, or all is drawn, or all but a title that I'm told of.
+  // Three or more numbers are only refused if some line has exactly two.
   claim if not pasted.readings.is_empty() {
-    (@drawing == old @drawing and any refusal: Refusal { result == @say(explanation(refusal)) })
+    ((pasted.counts.has(2) or pasted.readings.size <= 2)
+        and @drawing == old @drawing
+        and any refusal: Refusal { result == @say(explanation(refusal)) })
       or (@drawing is some(drawn)
         and drawn.is_of(pasted.numbers_from(0), pasted.left_out)
         and result == drawn.page(@width))
@@ -232,6 +237,7 @@ fn Paste.drop_title(edit self) -> Int? {
     result == reading.title_year((old @first_lines)[0])
       and @numbers_from(0) == (old self).numbers_from(1)
       and @left_out == old @left_out - old @subheadings
+      and (if @counts.has(2) { (old @counts).has(2) })
   }
 
   year = try reading.title_year(@first_lines[0])
@@ -253,6 +259,7 @@ fn Paste.drop_title(edit self) -> Int? {
 // One number isn't much of a chart, so its commas were probably meant to separate several.
 fn Paste.split_tight_list(edit self) {
   claim @readings == (old self).numbers_from(0) and @left_out == old @left_out
+  claim if old @readings.size != 1 { self == old self }
 
   if @readings.size == 1 and reading.read_as_tight_list(@first_lines[0]) is some(several) {
     @counts = @counts.map(count => if count == 0 { 0 } else { several.size })

@@ -67,7 +67,7 @@ test "a column is drawn as it was meant, or else i'm told and nothing changes" (
 }
 
 // Each line that's skipped is remarked on at once. Then all of the other lines' numbers are drawn,
-// or else i'm told why none are.
+// or else I'm told why none are.
 fn Session.expect_paste(edit self, lines: [Jotting]) {
   (before, meant) = (copy self, Meaning.of(lines))
   for line in lines {
