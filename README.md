@@ -77,24 +77,61 @@ so 100,000 numbers that need 50,000 buses take ten seconds or so for each search
 
 ## What's proved
 
-For any numbers and any house:
+The route, for any numbers and any house:
 - Every ride in a planned trip is a stretch of the line, running forward. The first starts at the
   last number, each starts exactly where the one before ended, and the last ends at the house.
-- He's only left waiting if there's no such route. Planning always ends, and never crashes.
-- `fewer` finds a route with fewer buses, unless no route has fewer.
+- He's only left waiting if there's no such route. The trip then holds the nearest height that he can
+  reach. Planning always ends, and never crashes.
+- The usual route has only short rides, and no route of short rides has fewer.
+- `fewer` finds a route with fewer buses, unless no route has fewer. Its longest ride is as short as
+  that of any route that saves a bus.
+
+Your numbers, for any paste:
+- A line is read whole or not at all. After any colon or tab that ends a name, each word that's a
+  number is taken, except for a day or a year beside a month's name. Cutting off the name, splitting
+  the words and reading their digits are only tested.
+- Either a line's numbers all join the paste, or the reply is the remark that it was skipped. A
+  skipped line with a digit in it is always counted. Printing that count is only tested.
+- Ending a paste that has numbers does one of two things. It replies with a refusal, and leaves the
+  numbers, the house and the route as they were. Or it replies with the picture of just those
+  numbers, with the house at the first. It may leave out the first reading as a title, with a
+  remark, and may split a lone `120,135,150`.
+- A paste of three or more numbers is never refused unless a line has exactly two. The rest of the
+  rule for refusing, and what counts as a title, are only tested.
+- Sorting by date never loses, repeats or changes a number. Each keeps its own name, its date is the
+  one read from that name, and the dates are in order. With no dates, the order is as pasted. Reading
+  a date from a name is only tested.
+- Once there's a drawing, its numbers are never wiped, or replaced by a single number. Obeying a
+  command other than `sample` leaves them alone, and only moves the house to where you asked.
+
+The drawing:
 - The scale holds every number, puts each within half a dot of its true height, and never puts a
   bigger one below a smaller.
-- Drawing a doodle never changes a character that the line is in.
+- Each ride is laid out at the heights of its own stretch, both in the past and in the future.
+- When all is drawn, every number, and every turn of the future, has a dot at the place that the
+  layout gives it. That the place is the right one across the page is only tested.
+- The doodles never hide, recolor or add to the line.
 
-For any conversation:
-- Once there's a drawing, its numbers are never wiped, or replaced by a single number.
-- The step that takes in a paste either refuses it, and leaves the numbers, the house and the route
-  as they were, or makes a line of as many numbers as it was given. Setting a title aside takes the
-  first number and no other. Gathering the numbers, and which pastes are refused, are only tested.
+The proofs stop at the canvas, and at which reply is chosen. They don't cover the words of a remark
+or a caption, turning the canvas into characters, or printing. That a command ends the paste before
+it, and that `usual` and `fewer` ask for the right route, are only tested. Only planning is proved
+never to crash. The rest has checks at run time, such as that a dot is on the paper, which would stop
+the program.
 
 ## What's only tested
 
-Reading the paste and its dates, telling a title from a number, the commands, the remarks and
-captions (including the nearest house that they suggest), and turning the numbers and the trip into
-the finished picture. The tests read the dots back off the page, and check that every number has one
-and that none strays from the true line.
+These tests use generated inputs, and work out the answer without the code that they check.
+- **The picture** is read back off the page, for numbers spaced evenly, by day and by month. Every
+  number and every ride is drawn in its true place with no gaps, and no dot strays from the true
+  line, in the past or in the future. Each glow, pale copy and bracket is on its own ride. The axis
+  labels, the houses and the bus stop are at their heights, and a close up says that it is one.
+- **The tickets** are read back too. Each has its ride's heights, places and color, and calls the
+  stretch by its months, its names or its shape.
+- **Pastes** of up to 30 lines mix lists of up to 40 numbers, names, dates, titles and lines that
+  can't be read. Every number is drawn or owned up to. NOTES.md lists a few names that may really be
+  numbers, and these tests leave them out.
+- **Conversations** mix pastes and commands, and each picture is of the latest numbers, house and
+  route.
+
+Examples alone cover the other remarks (including the one that names the nearest house), the ways to
+word a command, files and options. The scripts in test/ run the built program on a million numbers.
