@@ -111,6 +111,19 @@ test "a first number that only looks like a year is drawn" with scenarios {
   })
 }
 
+test "a month with no number isn't drawn as its year" with scenarios {
+  with_tool(() => {
+    text = reply(
+      each(
+        "\"Jan 2026\",\"900\"\n\"Feb 2026\",\"\"\n\"Mar 2026\",\"400\"",
+        "Jan 2026;900\nFeb 2026;\nMar 2026;400",
+        "Jan 2026 900\nFeb 2026\nMar 2026 400",
+      )
+    )
+    expect text.contains("i drew your 2 numbers") and text.contains("i left out 1 line ")
+  })
+}
+
 test "the house can be moved and put back" with scenarios {
   with_tool(() => {
     expect reply("1 5 3 4\nMove the house to 3.5").contains("4 down to 3.5:")
