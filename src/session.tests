@@ -3,6 +3,7 @@ import ./crayon
 import ./diary { Diary }
 import ./helpers { Small }
 import ./jottings { Jotting, Jottings, Meaning }
+import ./spreadsheet { Spreadsheet }
 
 // Returns what's printed for these lines, and for the empty one that ends them.
 fn Session.reply(edit self, lines: [Text]) -> Text {
@@ -307,4 +308,19 @@ test "a lone number is only drawn if nothing else has been" {
 test "one line of several numbers still replaces the drawing" {
   var talk = under_way()
   expect talk.reply([each("7,5", "120,135,150")]).contains("i drew your")
+}
+
+test "a sheet's numbers are drawn and no others, however it was saved" (sheet: Spreadsheet) {
+  // Nothing can tell "Mar 14" with no number from 14 in March.
+  if sheet.saving is :spaces and sheet.dating is :no_year { return }
+
+  var talk = Session(80)
+  text = talk.reply(sheet.lines())
+  drawing = talk.drawing else panic("there's a drawing")
+  expect drawing.series.line == sheet.heights()
+  expect (drawing.series.calendar is :undated) == (sheet.dating is :no_year)
+
+  // I'm told of each empty row, though the first may pass for a title.
+  expect drawing.left_out + text.count("part of your title")
+    == sheet.cells().count(cell => cell is none)
 }
