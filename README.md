@@ -92,6 +92,9 @@ Your numbers, for any paste:
   the words and reading their digits are only tested.
 - Either a line's numbers all join the paste, or the reply is the remark that it was skipped. A
   skipped line with a digit in it is always counted. Printing that count is only tested.
+- When a paste ends, a line that turns out to be only a date, such as `Feb 2026` among other months,
+  is left out and counted. That never takes a number that has a date, or one with no name. Spotting
+  such lines is only tested. The next two rules are about what's left.
 - Ending a paste that has numbers does one of two things. It replies with a refusal, and leaves the
   numbers, the house and the route as they were. Or it replies with the picture of just those
   numbers, with the house at the first. It may leave out the first reading as a title, with a
@@ -130,6 +133,7 @@ These tests use generated inputs, and work out the answer without the code that 
 - **Pastes** of up to 30 lines mix lists of up to 40 numbers, names, dates, titles and lines that
   can't be read. Every number is drawn or owned up to. NOTES.md lists a few names that may really be
   numbers, and these tests leave them out.
+- **Sheets** of dates and numbers, with some cells empty, give the same numbers in seven formats.
 - **Conversations** mix pastes and commands, and each picture is of the latest numbers, house and
   route.
 

@@ -11,6 +11,7 @@ pub type Unreadable =
   | unclear_name  // Part of the name is a number, which might have been meant for the chart.
 
 const separators = ascii_set(" \t;|\"[]")
+const cell_borders = ascii_set("\t;|\"")
 
 // A line is either a list of numbers, or a name and then one number.
 pub fn read_line(line: Str) -> List<Reading> {
@@ -35,10 +36,15 @@ pub fn read_line(line: Str) -> List<Reading> {
   name_words = words[..words.size - 1]
   reading = named(name_words.join(" "), last)
   if not is_clearly_a_name(name_words) { fail Unreadable.unclear_name }
-
-  // "March 2026," is a date whose number is missing.
-  if line.trim().ends_with(",") and names_a_month(name_words) { fail Unreadable.unclear_name }
+  if names_a_month(name_words) and is_unclear_date(line) { fail Unreadable.unclear_name }
   [reading]
+}
+
+// "March 2026," and "March 2026;" are dates whose number is missing.
+fn is_unclear_date(line: Str) -> Bool {
+  cells = line.split_in(cell_borders).map(cell => split_words(cell))
+  last = cells.find_last_where(words => not words.is_empty()) else panic("the line has words")
+  line.trim().ends_with(",") or (last < cells.size - 1 and is_clearly_a_name(cells[last]))
 }
 
 spec fn are_taken(words: [Str], readings: [Reading]) -> Bool {

@@ -87,9 +87,25 @@ pub fn Series.time(self, at: Size) -> Int {
 
 pub fn Series.name(self, at: Size) -> Text { @names[at] else "number {at + 1}" }
 
-pub fn is_dated(each: Reading) -> Bool {
-  each.name is some(name) and (read_day(name) else read_month(name)) is not none
+pub fn is_dated(each: Reading) -> Bool { each.name is some(name) and year_of(name) is not none }
+
+// The years that the readings' names give.
+pub fn years(readings: [Reading]) -> Set<Int> {
+  Set.of(readings.filter_map(each => year_of(try each.name)))
 }
+
+// "March 2026" reads as 2,026 in March. Among dates of about that year, it's a date with no number.
+pub fn is_bare_date(each: Reading, dated_years: Set<Int>) -> Bool {
+  claim if result { each.name is not none and not is_dated(each) }
+
+  name = each.name else return false
+  if is_dated(each) { return false }
+  year = year_of("{name} {height.show(each.height).replace(",", "")}") else return false
+  each.height == height.whole(i32(year))
+    and [year - 1, year, year + 1].any(near => dated_years.has(near))
+}
+
+fn year_of(name: Str) -> Int? { (read_day(name) else read_month(name))?.year }
 
 fn build(readings: [Reading], take calendar: Calendar) -> Series {
   proved require fits(calendar, readings.map(r => r.name))

@@ -104,7 +104,7 @@ pub fn Session.add_to_paste(edit self, line: Str) -> List<Row> {
 
 // Draws the numbers that have been pasted, if there are any, or says why it won't.
 pub fn Session.end_paste(edit self) -> List<Row> {
-  spec pasted = old @paste
+  spec pasted = (old @paste).without_bare_dates()
   claim @paste == Paste {}
   claim if pasted.readings.is_empty() { @drawing == old @drawing and result.is_empty() }
 
@@ -123,7 +123,7 @@ pub fn Session.end_paste(edit self) -> List<Row> {
         and result == @say(title_remark(year)) + drawn.page(@width))
   }
 
-  var paste = replace(edit @paste, Paste {})
+  var paste = replace(edit @paste, Paste {}).without_bare_dates()
   if paste.readings.is_empty() { return [] }
 
   title = paste.drop_title()
@@ -225,6 +225,25 @@ fn Session.with_drawing(edit self, act: fn(edit Drawing) -> List<Row>) -> List<R
 fn Session.say(self, words: Str) -> List<Row> { said(words, @width) }
 
 fn said(words: Str, width: Size) -> List<Row> { picture.captions([:said(words)], width) }
+
+// Leaves out the lines that turn out to be only a date. The first reading stays, since it may be a
+// title.
+fn Paste.without_bare_dates(take self) -> Paste {
+  // Whatever is left out is counted, and it's never a number that has a date, or that has no name.
+  claim result.readings.size + result.left_out == @readings.size + @left_out
+  claim every each in @readings {
+    if each.name is none or is_dated(each) { result.readings.has(each) }
+  }
+
+  claim result.counts == @counts and result.subheadings == @subheadings
+
+  years = series.years(@readings)
+  if years.is_empty() { return self }
+
+  kept = @readings[..1] + @readings[1..].filter(each => not series.is_bare_date(each, years))
+  left_out = @left_out + @readings.size - kept.size
+  Paste { ..self, readings: kept, left_out }
+}
 
 // If the first reading is a title, leaves the paste as if that line were empty, and returns its
 // year.
