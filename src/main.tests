@@ -124,6 +124,20 @@ test "a month with no number isn't drawn as its year" with scenarios {
   })
 }
 
+test "a piece of a number isn't drawn" with scenarios {
+  with_tool(() => {
+    text = reply(
+      each(
+        "Jan;7,5\nFeb;6,5",
+        "₹1,20,000\n₹1,35,500",
+        "$1,200,$1,350,$900",
+        "1\u{202f}200,50\n1\u{202f}350,25",
+      )
+    )
+    expect text.contains("so i skipped") and not text.contains("i drew")
+  })
+}
+
 test "the house can be moved and put back" with scenarios {
   with_tool(() => {
     expect reply("1 5 3 4\nMove the house to 3.5").contains("4 down to 3.5:")
