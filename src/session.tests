@@ -3,7 +3,7 @@ import ./crayon
 import ./diary { Diary }
 import ./helpers { Small }
 import ./jottings { Jotting, Jottings, Meaning }
-import ./spreadsheet { Spreadsheet }
+import ./spreadsheet { Cents, Custom, Saving, Spreadsheet }
 
 // Returns what's printed for these lines, and for the empty one that ends them.
 fn Session.reply(edit self, lines: [Text]) -> Text {
@@ -323,4 +323,39 @@ test "a sheet's numbers are drawn and no others, however it was saved" (sheet: S
   // I'm told of each empty row, though the first may pass for a title.
   expect drawing.left_out + text.count("part of your title")
     == sheet.cells().count(cell => cell is none)
+}
+
+// Either just these numbers are drawn, or I'm told what wasn't, and nothing else is.
+fn expect_drawn_or_told(lines: [Text], meant: [Height]) {
+  var talk = Session(80)
+  text = talk.reply(lines).words().list().join(" ")
+  drawn = talk.drawing.map(drawing => copy drawing.series.line[..]) else []
+  expect drawn.all(number => meant.has(number))
+  expect drawn == meant or text.contains("so i skipped") or text.contains("i didn't draw these")
+}
+
+test "an amount in a cell of its own is never drawn in pieces" (
+  amounts: [Cents; 2],
+  custom: Custom,
+  saving: Saving,
+) {
+  // These two don't say where a cell ends. See the open question on "Jan 7,5" in NOTES.md.
+  name = sim.one_of(
+    if saving is :commas | :spaces { ["2026-01", "Monday"] } else { ["Jan", "2026-01", "Monday"] }
+  )
+
+  // Each is there twice, since "7,5" is a list if it's the only line that can be read.
+  column = amounts[..] + amounts[..]
+  cells = column.map(cents => custom.write(cents))
+  meant: List<Height> = column.map(cents => height.whole(cents) / 100)
+  expect_drawn_or_told(
+    cells.map(cell => "{saving.before}{name}{saving.between}{cell}{saving.after}"),
+    meant,
+  )
+  expect_drawn_or_told(cells, meant)
+}
+
+test "nor is an amount in a list with no spaces" (amounts: [Cents; 3]) {
+  line = amounts[..].map(cents => "${Custom.english.write(cents)}").join(",")
+  expect_drawn_or_told([line], amounts[..].map(cents => height.whole(cents) / 100))
 }

@@ -57,3 +57,28 @@ fn Dating.write(self, row: Int) -> Text {
     :no_year => "{month[..3]} {date.day}"
   }
 }
+
+// How a big amount is written, in different places.
+pub table Custom | thousands: Str | point: Str {
+  english        | ","            | "."
+  german         | "."            | ","
+  french         | "\u{202f}"     | ","
+  swedish        | "\u{a0}"       | ","
+  swiss          | "'"            | ","
+  ungrouped      | ""             | ","
+  indian         | ","            | "."
+}
+
+pub type Cents = i32 where 0 <= it
+
+pub fn Custom.write(self, cents: Cents) -> Text {
+  var units = "{cents / 100}", groups = List<Text>(), size = 3
+  while units.size > size {
+    groups.insert(0, units.last_bytes(size))
+    units.truncate(units.size - size)
+    if self is :indian { size = 2 }
+  }
+
+  symbol = if self is :indian { "₹" } else { "" }
+  "{symbol}{([units] + groups).join(@thousands)}{@point}{(cents % 100).zero_pad(2)}"
+}
