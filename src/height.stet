@@ -56,6 +56,8 @@ fn split_sign(word: Str) -> (Bool, Str) {
   (false, without_currency(signed.trim_prefix("+")))
 }
 
+pub fn has_currency(word: Str) -> Bool { currencies.any(symbol => word.contains(symbol)) }
+
 fn without_currency(word: Str) -> Str {
   for symbol in currencies {
     if (word.strip_prefix(symbol) else word.strip_suffix(symbol)) is some(rest) { return rest }

@@ -40,11 +40,20 @@ pub fn read_line(line: Str) -> List<Reading> {
   [reading]
 }
 
-// "March 2026," and "March 2026;" are dates whose number is missing.
+// Says whether the line's cells show that it isn't a date and then a number.
 fn is_unclear_date(line: Str) -> Bool {
-  cells = line.split_in(cell_borders).map(cell => split_words(cell))
-  last = cells.find_last_where(words => not words.is_empty()) else panic("the line has words")
-  line.trim().ends_with(",") or (last < cells.size - 1 and is_clearly_a_name(cells[last]))
+  cells = line.split_in(cell_borders).list()
+  last =
+    cells.find_last_where(cell => not split_words(cell).is_empty()) else panic("the line has words")
+  words = split_words(cells[last])
+
+  // As in "March 2026," or "March 2026;".
+  has_no_number = line.trim().ends_with(",") or (last < cells.size - 1 and is_clearly_a_name(words))
+
+  // As in "March;7,5". After a quote and a comma, it's the commas that part the cells.
+  has_two =
+    words.size > 1 and words.all(word => is_number(word)) and not cells[last].starts_with(",")
+  has_no_number or has_two
 }
 
 spec fn are_taken(words: [Str], readings: [Reading]) -> Bool {
@@ -105,15 +114,41 @@ fn split_words(text: Str) -> List<Str> {
   var words = List<Str>()
   for part in text.split_in(separators) {
     word = part.trim_chars(",")
-    if is_number(word) { words.push(word) } else { words.append(word.split(',').list()) }
+    if is_number(word) or would_tear_money(word) {
+      words.push(word)
+    } else {
+      words.append(word.split(',').list())
+    }
   }
 
   words.filter(word => not word.is_empty())
 }
 
+// Splitting "₹1,20,000" or "$1,200,$900" would make a list of the pieces. Two pieces, as in "€7,5",
+// are left to the rule for two numbers on a line.
+fn would_tear_money(word: Str) -> Bool {
+  pieces = word.split(',').list()
+  pieces.size >= 3 and any at in 1..pieces.size {
+    pieces[at - 1..at + 1].all(piece => is_number(piece))
+      and height.has_currency(pieces[at - 1])
+      and not height.has_currency(pieces[at])
+  }
+}
+
+// Some countries mark thousands with a point, an apostrophe or a space that doesn't break.
+const other_thousands_marks: [Str; 6] = [".", "'", "’", "\u{a0}", "\u{2009}", "\u{202f}"]
+
+fn is_grouped_number(word: Str) -> Bool {
+  other_thousands_marks.any(
+    mark => word.contains(mark) and not is_number(word) and is_number(word.replace(mark, ","))
+  )
+}
+
 // The only numbers that can be in a name with no colon are a date's day and year.
 fn is_clearly_a_name(words: [Str]) -> Bool {
   claim if result { has_no_amount(words) }
+
+  if words.any(word => is_grouped_number(word)) { return false }
 
   numbers = words.filter(word => is_number(word))
   is_day = numbers.map(word => word.size <= 2 and height.is_digits(word))

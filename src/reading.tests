@@ -21,6 +21,8 @@ test "a number can have a name" {
   expect read_line("week 3: 5") == called("week 3", 5)
   expect read_line("Mar 2026,1200") == called("Mar 2026", 1200)
   expect read_line("March 3, 2026 7") == called("March 3 2026", 7)
+  expect read_line(each(`"Mar",2026,1200`, "Mar;2026;1200", "Mar 2026,$1200"))
+    == called("Mar 2026", 1200)
 }
 
 test "a number is never swallowed by a name" {
