@@ -138,6 +138,13 @@ test "a piece of a number isn't drawn" with scenarios {
   })
 }
 
+test "a debt isn't drawn as savings" with scenarios {
+  with_tool(() => {
+    text = reply("Jan -£ 500\nFeb £ 300\nMar £ 200")
+    expect text.contains(`"-£" isn't a number`) and text.contains("i left out 1 line ")
+  })
+}
+
 test "the house can be moved and put back" with scenarios {
   with_tool(() => {
     expect reply("1 5 3 4\nMove the house to 3.5").contains("4 down to 3.5:")
