@@ -359,3 +359,10 @@ test "nor is an amount in a list with no spaces" (amounts: [Cents; 3]) {
   line = amounts[..].map(cents => "${Custom.english.write(cents)}").join(",")
   expect_drawn_or_told([line], amounts[..].map(cents => height.whole(cents) / 100))
 }
+
+test "a number below zero is never drawn above it" {
+  name = each("", "Monday ", "Mar 2026 ", "week 3: ", "2026-01\t", "Monday,")
+  (minus, symbol, gap) = (each("-", "−"), each("$", "£", "€"), each("", " ", "\t"))
+  sign = each(minus + symbol, symbol + minus, "−")
+  expect_drawn_or_told(["{name}{sign}{gap}5", "7"], [height.whole(-5), height.whole(7)])
+}
