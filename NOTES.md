@@ -50,8 +50,8 @@ said. Each is also a fair way to write a name, so we've kept the reading that it
   unreadable FILE gives 2.
 - A name with a number in it needs a colon or a tab after it, unless it's a date. So `2024 5` is two
   numbers, and `2024: 5` is one.
-- An amount that can't be read whole is skipped, as in `Jan;7,5`, `₹1,20,000`, `$1,200,$900` or
-  `1.200.000,50`.
+- An amount that can't be read whole is skipped, as in `Jan;7,5`, `₹1,20,000`, `$1,200,$900`,
+  `1.200.000,50` or `-$ 500`. A dash by itself isn't a minus sign, so `- 5` and `Mon - 5` give 5.
 - A date with an empty cell after it, such as `Feb 2026;`, is skipped. A bare `Feb 2026` is left out
   and counted, with no other remark, if another line's date is in that year or next to it. As the
   first line with a number, it goes by the rule for titles.

@@ -161,8 +161,12 @@ fn is_clearly_a_name(words: [Str]) -> Bool {
 fn names_a_month(words: [Str]) -> Bool { words.any(word => month_number(word) is not none) }
 
 fn named(name: Str, word: Str) -> Reading {
+  if split_words(name).last() is some(sign) and is_stray_minus(sign) { fail bad_word(sign) }
   Reading { height: number(word), name: printf.replace_control_chars(name.trim()) }
 }
+
+// In "-$ 500", the sign belongs to the number. A plain dash may be a bullet, or only end a name.
+fn is_stray_minus(word: Str) -> Bool { word != "-" and height.is_minus_sign(word) }
 
 // A number that's too long still counts, so that it isn't taken for a name.
 fn is_number(word: Str) -> Bool {
