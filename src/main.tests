@@ -145,6 +145,13 @@ test "a debt isn't drawn as savings" with scenarios {
   })
 }
 
+test "a statement that starts with its newest month isn't drawn backward" with scenarios {
+  with_tool(() => {
+    text = reply(each("2026-03 $ 400\n2026-02 $ 900", "\"2026-03\"\t400\n\"2026-02\"\t900"))
+    expect text.contains("the house is at 900, where you began. the pigeon is at 400.")
+  })
+}
+
 test "the house can be moved and put back" with scenarios {
   with_tool(() => {
     expect reply("1 5 3 4\nMove the house to 3.5").contains("4 down to 3.5:")
