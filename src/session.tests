@@ -312,7 +312,7 @@ test "one line of several numbers still replaces the drawing" {
 
 test "a sheet's numbers are drawn and no others, however it was saved" (sheet: Spreadsheet) {
   // Nothing can tell "Mar 14" with no number from 14 in March.
-  if sheet.saving is :spaces and sheet.dating is :no_year { return }
+  if sheet.saving is :spaces | :accounts and sheet.dating is :no_year { return }
 
   var talk = Session(80)
   text = talk.reply(sheet.lines())
@@ -339,9 +339,13 @@ test "an amount in a cell of its own is never drawn in pieces" (
   custom: Custom,
   saving: Saving,
 ) {
-  // These two don't say where a cell ends. See the open question on "Jan 7,5" in NOTES.md.
+  // These don't say where a cell ends. See the open question on "Jan 7,5" in NOTES.md.
   name = sim.one_of(
-    if saving is :commas | :spaces { ["2026-01", "Monday"] } else { ["Jan", "2026-01", "Monday"] }
+    if saving is :commas | :spaces | :accounts {
+      ["2026-01", "Monday"]
+    } else {
+      ["Jan", "2026-01", "Monday"]
+    }
   )
 
   // Each is there twice, since "7,5" is a list if it's the only line that can be read.

@@ -15,6 +15,10 @@ pub table Saving | before: Str | between: Str | after: Str {
   empty_notes    | ""          | "\t"         | "\t"
   markdown       | "| "        | " | "        | " |"
   spaces         | ""          | " "          | ""
+  quoted_tabs    | "\""        | "\"\t"       | ""
+  json           | "  \""      | "\": "       | ","
+  bracketed      | "["         | "]: "        | ""
+  accounts       | ""          | " $ "        | ""
 }
 
 pub type Dating = month_digits | month_name | day_digits | day_first | month_first | no_year
