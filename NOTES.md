@@ -62,6 +62,7 @@ said. Each is also a fair way to write a name, so we've kept the reading that it
   `March 2026` can be a title.
 - If every name is a day, or every name is a month, the numbers are sorted and spaced by date.
   Otherwise they're evenly spaced, as pasted. `1/2/2026` is only a name, since it could be two dates.
+- A date may be in quotes or brackets, or have a currency symbol after it.
 - Numbers that share a date keep their order, or are reversed if the paste's first date is later than
   its last. If they all have the same date, they're evenly spaced, as pasted.
 - "Today" is the last number, not the clock, and "last March" is counted back from it. A step is

@@ -133,7 +133,7 @@ These tests use generated inputs, and work out the answer without the code that 
 - **Pastes** of up to 30 lines mix lists of up to 40 numbers, names, dates, titles and lines that
   can't be read. Every number is drawn or owned up to. NOTES.md lists a few names that may really be
   numbers, and these tests leave them out.
-- **Sheets** of dates and numbers, with some cells empty, give the same numbers in seven formats.
+- **Sheets** of dates and numbers, with some cells empty, give the same numbers in eleven formats.
   An amount in another country's style is drawn whole, or else you're told.
 - **Conversations** mix pastes and commands, and each picture is of the latest numbers, house and
   route.

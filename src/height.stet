@@ -59,6 +59,8 @@ fn split_sign(word: Str) -> (Bool, Str) {
 // Says whether the word is just what comes before the digits of a number below zero.
 pub fn is_minus_sign(word: Str) -> Bool { split_sign(word) is (true, "") }
 
+pub fn is_currency(word: Str) -> Bool { currencies.has(word) }
+
 pub fn has_currency(word: Str) -> Bool { currencies.any(symbol => word.contains(symbol)) }
 
 fn without_currency(word: Str) -> Str {

@@ -162,10 +162,12 @@ fn read_month(name: Str) -> Date? {
   }
 }
 
-const date_separators = ascii_set(" ,-/")
+const date_separators = ascii_set(" ,-/\"[]")
 
+// A name may end with its number's currency symbol, as in "2026-03 $ 400".
 fn date_parts(name: Str) -> List<Str> {
-  name.split_in(date_separators).filter(part => not part.is_empty())
+  name.split_in(date_separators)
+    .filter(part => not part.is_empty() and not height.is_currency(part))
 }
 
 fn date(year: Str, month: Str, day: Str) -> Date? {
