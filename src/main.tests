@@ -152,6 +152,13 @@ test "a statement that starts with its newest month isn't drawn backward" with s
   })
 }
 
+test "a tab in a list doesn't lose the numbers before it" with scenarios {
+  with_tool(() => {
+    expect reply("1\t4\t1\t7\n3\t6").contains("i drew your 6 numbers")
+    expect reply("1 2 3\t4 5 6").contains("so i skipped")
+  })
+}
+
 test "the house can be moved and put back" with scenarios {
   with_tool(() => {
     expect reply("1 5 3 4\nMove the house to 3.5").contains("4 down to 3.5:")
