@@ -25,6 +25,9 @@ pub fn read_line(line: Str) -> List<Reading> {
         and are_taken(all[all.size - 1..], result))
   }
 
+  // A list has no names to show, so what's thrown away in front of one is never a list itself.
+  claim if succeeds and result.size >= 2 and cut_name(line).0 is some(front) { not is_list(front) }
+
   (name, rest) = cut_name(line)
   words = split_words(rest)
   last = words.last() else return if name is none { [] } else { fail bad_word(line) }
@@ -38,6 +41,12 @@ pub fn read_line(line: Str) -> List<Reading> {
   if not is_clearly_a_name(name_words) { fail Unreadable.unclear_name }
   if names_a_month(name_words) and is_unclear_date(line) { fail Unreadable.unclear_name }
   [reading]
+}
+
+// It's two or more numbers, and nothing else.
+fn is_list(text: Str) -> Bool {
+  words = split_words(text)
+  words.size >= 2 and words.all(word => is_number(word))
 }
 
 // Says whether the line's cells show that it isn't a date and then a number.

@@ -370,3 +370,16 @@ test "a number below zero is never drawn above it" {
   sign = each(minus + symbol, symbol + minus, "−")
   expect_drawn_or_told(["{name}{sign}{gap}5", "7"], [height.whole(-5), height.whole(7)])
 }
+
+type GridWidth = Int where 3 <= it <= 6
+
+test "a list that's wrapped into a grid is drawn whole" (
+  first: [Digit; 3],
+  more: List<Digit>,
+  width: GridWidth,
+) {
+  numbers = first[..] + more
+  var talk = Session(80)
+  _ = talk.reply(numbers.chunks(width).map(row => row.map(n => "{n}").join("\t")))
+  expect talk.drawing?.series.line == numbers.map(n => height.whole(i32(n)))
+}
