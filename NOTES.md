@@ -5,8 +5,8 @@ The first three are names that may really be numbers. If they are, rule 1 is bro
 said. Each is also a fair way to write a name, so we've kept the reading that it had.
 - **Is `Jan 7,5` the 7th of January, or seven and a half?** We say it's a date, so 5 is drawn. Likewise
   `Jan 1 200` gives 200. Refusing them, like `7,5`, would also refuse a sheet of days with no year.
-- **Does one tab always end a name?** We say yes. So `1 2 3`, a tab and `4 5 6` gives only the last
-  three, and a grid whose last row is `4`, a tab and `5` loses the 4.
+- **Is what's before a colon or one tab a name, even if it's numbers?** We say yes, if one number
+  follows, since `14 03 2026` is a fair name. So `7, 8, 9 avg: 8` gives 8.
 - **Is a word such as `7h`, `2k` or `1e3` a name?** We say yes, if it comes before a line's only
   number. So `7h 8h 6` gives 6.
 - **Should a tight list have more than five numbers?** `120,135,150,165,180,195` is skipped with a
@@ -49,7 +49,8 @@ said. Each is also a fair way to write a name, so we've kept the reading that it
   A heading isn't counted. Skipped lines don't change the exit code, but a bad option or an
   unreadable FILE gives 2.
 - A name with a number in it needs a colon or a tab after it, unless it's a date. So `2024 5` is two
-  numbers, and `2024: 5` is one.
+  numbers, and `2024: 5` is one. But below a row of three or more numbers with tabs between them, a
+  line of only numbers is a list. A list that's named by another list is skipped.
 - An amount that can't be read whole is skipped, as in `Jan;7,5`, `₹1,20,000`, `$1,200,$900`,
   `1.200.000,50` or `-$ 500`. A dash by itself isn't a minus sign, so `- 5` and `Mon - 5` give 5.
 - A date with an empty cell after it, such as `Feb 2026;`, is skipped. A bare `Feb 2026` is left out

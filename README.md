@@ -88,8 +88,9 @@ The route, for any numbers and any house:
 
 Your numbers, for any paste:
 - A line is read whole or not at all. After any colon or tab that ends a name, each word that's a
-  number is taken, except for a day or a year beside a month's name. Cutting off the name, splitting
-  the words and reading their digits are only tested.
+  number is taken, except for a day or a year beside a month's name. A list is never thrown away as
+  the name of another list. The rest of cutting off the name, splitting the words and reading their
+  digits are only tested.
 - Either a line's numbers all join the paste, or the reply is the remark that it was skipped. A
   skipped line with a digit in it is always counted. Printing that count is only tested.
 - When a paste ends, a line that turns out to be only a date, such as `Feb 2026` among other months,

@@ -127,7 +127,16 @@ fn Jotting.has_numbers(self) -> Bool { not @readings(false).is_empty() }
 
 fn readings_by_line(lines: [Jotting]) -> List<List<Reading>> {
   is_alone = lines.count(line => line.has_numbers()) == 1
-  lines.map(line => line.readings(is_alone))
+  grid =
+    lines.find_where(line => line is :list(:tabs, amounts, _) and amounts.size >= 3) else lines.size
+  List.filled_by(lines.size, at => {
+    // Below a grid, a number and a tab are only the start of a short row.
+    if at > grid and lines[at] is :number(:tab, day, amount, unit) {
+      [Reading { height: whole(i32(2010 + day)) }, Reading { height: unit.height(amount) }]
+    } else {
+      lines[at].readings(is_alone)
+    }
+  })
 }
 
 pub data Meaning {

@@ -32,6 +32,7 @@ pub fn read_line(line: Str) -> List<Reading> {
   words = split_words(rest)
   last = words.last() else return if name is none { [] } else { fail bad_word(line) }
   if name is not none and words.size == 1 { return [named(name else "", last)] }
+  if name is some(front) and is_list(front) { fail Unreadable.unclear_name }
   if name is not none or words.size == 1 or words.all(word => is_number(word)) {
     return words.map(word => Reading { height: number(word) })
   }
@@ -41,6 +42,16 @@ pub fn read_line(line: Str) -> List<Reading> {
   if not is_clearly_a_name(name_words) { fail Unreadable.unclear_name }
   if names_a_month(name_words) and is_unclear_date(line) { fail Unreadable.unclear_name }
   [reading]
+}
+
+// A grid's rows are three or more numbers with tabs between them.
+pub fn starts_a_grid(line: Str) -> Bool {
+  line.split('\t').filter(cell => not cell.is_blank()).size >= 3 and is_list(line)
+}
+
+// A grid's last row may have only two numbers, and then its one tab doesn't end a name.
+pub fn read_grid_row(line: Str) -> List<Reading> {
+  if is_list(line) { read_line(line.replace("\t", " ")) } else { read_line(line) }
 }
 
 // It's two or more numbers, and nothing else.

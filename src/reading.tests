@@ -27,7 +27,15 @@ test "a number can have a name" {
 
 test "a number is never swallowed by a name" {
   expect read_line(
-    each("1 2 x 4", "week 3 5", "2026-03-01,5,6", "March 5 6 7", "May 7.5 8")
+    each(
+      "1 2 x 4",
+      "week 3 5",
+      "2026-03-01,5,6",
+      "March 5 6 7",
+      "May 7.5 8",
+      "1 2 3\t4 5 6",
+      "1, 2: 3, 4",
+    )
   ) fails :unclear_name
 }
 
@@ -36,7 +44,6 @@ test "a name may be a month and a day, a word with digits, or whatever is before
   expect read_line("Jan 7,5") == called("Jan 7", 5)
   expect read_line("7h 8h 6") == called("7h 8h", 6)
   expect read_line("4\t5") == called("4", 5)
-  expect read_line("1 2 3\t4 5 6") == plain([4, 5, 6])
 }
 
 test "a date whose number is missing isn't drawn as its year" {

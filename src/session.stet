@@ -14,6 +14,7 @@ type Paste {
   readings: List<Reading> = [],
   counts: List<Size> = [],  // How many readings each line gave, even an empty or a skipped one.
   first_lines: List<Text> = [],  // The first two that gave any, since one may be a title.
+  has_grid: Bool = false,
   left_out: Size = 0,
   subheadings: Size = 0,  // How many of those are only headings, if the first reading is a title.
 }
@@ -65,13 +66,13 @@ pub fn Session.hear(edit self, line: Str) -> List<Row> {
 spec fn is_heard(line: Str, before: Session, after: Session, reply: [Row]) -> Bool {
   (had, has) = (before.paste, after.paste)
   after.drawing == before.drawing
-    and (if reading.read_line(line) returns readings {
+    and (if had.read(line) returns readings {
       has.readings == had.readings + readings
         and has.counts == had.counts + [readings.size]
         and has.left_out == had.left_out
         and has.subheadings == had.subheadings
     })
-    and (if reading.read_line(line) fails problem {
+    and (if had.read(line) fails problem {
       has.readings == had.readings
         and has.counts == had.counts + [0]
         and reply == before.say(complaint(problem))
@@ -86,7 +87,7 @@ spec fn is_heard(line: Str, before: Session, after: Session, reply: [Row]) -> Bo
 pub fn Session.add_to_paste(edit self, line: Str) -> List<Row> {
   claim is_heard(line, old self, self, result)
 
-  readings = reading.read_line(line) catch problem {
+  readings = @paste.read(line) catch problem {
     @paste.counts.push(0)
 
     // A heading or a misspelled command isn't a lost number.
@@ -97,6 +98,7 @@ pub fn Session.add_to_paste(edit self, line: Str) -> List<Row> {
   }
 
   if not readings.is_empty() and @paste.first_lines.size < 2 { @paste.first_lines.push(line) }
+  if readings.size >= 3 and reading.starts_a_grid(line) { @paste.has_grid = true }
   @paste.counts.push(readings.size)
   @paste.readings.append(readings)
   []
@@ -225,6 +227,10 @@ fn Session.with_drawing(edit self, act: fn(edit Drawing) -> List<Row>) -> List<R
 fn Session.say(self, words: Str) -> List<Row> { said(words, @width) }
 
 fn said(words: Str, width: Size) -> List<Row> { picture.captions([:said(words)], width) }
+
+fn Paste.read(self, line: Str) -> List<Reading> {
+  if @has_grid { reading.read_grid_row(line) } else { reading.read_line(line) }
+}
 
 // Leaves out the lines that turn out to be only a date. The first reading stays, since it may be a
 // title.
