@@ -159,6 +159,12 @@ test "a tab in a list doesn't lose the numbers before it" with scenarios {
   })
 }
 
+test "a sheet that was saved for an old Mac isn't one number" with scenarios {
+  with_tool(() => {
+    expect reply("Mon,1\rTue,5\rWed,3").contains("i drew your 3 numbers")
+  })
+}
+
 test "the house can be moved and put back" with scenarios {
   with_tool(() => {
     expect reply("1 5 3 4\nMove the house to 3.5").contains("4 down to 3.5:")
