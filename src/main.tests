@@ -1,5 +1,5 @@
 // These tests run the real main on a simulated machine.
-import server/scenarios { CommandResult, becomes_true, run_command, start_command }
+import server/scenarios { CommandResult, becomes_true, run_command, start_command, write_file }
 
 fn with_tool(scene: fn()) {
   files: List<(Str, [u8])> = [
@@ -162,6 +162,18 @@ test "a tab in a list doesn't lose the numbers before it" with scenarios {
 test "a sheet that was saved for an old Mac isn't one number" with scenarios {
   with_tool(() => {
     expect reply("Mon,1\rTue,5\rWed,3").contains("i drew your 3 numbers")
+  })
+}
+
+test "it doesn't matter how the lines end, in a paste or in a file" with scenarios {
+  with_tool(() => {
+    text = each("day,hours\nMon,1\n\nTue,5\nn/a\nWed,3", "1\n\n\n2\n7,5\n", "1 4 1 3\nquit\n5 6\n")
+    other = text.replace("\n", each("\r\n", "\r"))
+    expect printed(other) == printed(text)
+
+    write_file("ours", text)
+    write_file("theirs", other)
+    expect printed("", "theirs") == printed("", "ours")
   })
 }
 
