@@ -40,6 +40,7 @@ said. Each is also a fair way to write a name, so we've kept the reading that it
 - A new paste replaces the old numbers, unless it's refused. A command or the end of the input also
   ends a paste, and the command is obeyed either way. A FILE is one paste, whatever empty lines it
   has.
+- A line may end with LF, CR LF or CR.
 - A paste that's refused for two numbers on a line names the first such line. Lines count from 1 at
   the start of the paste, with skipped lines and a FILE's empty ones. No refusal changes the exit
   code.

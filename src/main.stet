@@ -30,18 +30,29 @@ fn converse(options: Options) {
   palette: ColorSupport = if options.color { :ansi256 } else { terminal.palette(:output) }
   var talk = Session(options.width else fitting_width())
   if options.file is some(file) {
-    io.reader(file.path()).each_line(line => print(talk.add_to_paste(line.utf8_lossy()), palette))
+    io.reader(file.path()).each_line(bytes => {
+      for line in lines_in(bytes) { print(talk.add_to_paste(line), palette) }
+    })
+
     print(talk.end_paste(), palette)
   }
 
   if not talk.has_drawn() { print(talk.greeting(), palette) }
 
   var input = io.stdin()
-  while not talk.is_over and input.read_line() is some(line) {
-    print(talk.hear(line.utf8_lossy()), palette)
+  while not talk.is_over and input.read_line() is some(bytes) {
+    for line in lines_in(bytes) {
+      if not talk.is_over { print(talk.hear(line), palette) }
+    }
   }
 
   print(talk.end_paste(), palette)
+}
+
+// The reader only ends a line at LF, but some spreadsheets end theirs with just CR.
+fn lines_in(bytes: [u8]) -> List<Text> {
+  text = bytes.utf8_lossy()
+  text.trim_suffix("\r").split('\r').map(line => "{line}")
 }
 
 // On a very wide terminal, the hills would be flat and the captions hard to read.
