@@ -36,6 +36,8 @@ test "a paste ends at an empty line, a command or the end of the input" with sce
 test "commas mark thousands, unless that leaves only one number" with scenarios {
   with_tool(() => {
     expect reply("120,135,150").contains("your 3 numbers. the house is at 120,")
+    expect reply(each("[120,135,150]", "120,135,150,"))
+      .contains("your 3 numbers. the house is at 120,")
     expect reply("120,135,150\n99").contains("your 2 numbers. the house is at 120,135,150,")
     expect reply(each("1,200", "1,000,000")).contains("your 1 number.")
   })
