@@ -383,3 +383,15 @@ test "a list that's wrapped into a grid is drawn whole" (
   _ = talk.reply(numbers.chunks(width).map(row => row.map(n => "{n}").join("\t")))
   expect talk.drawing?.series.line == numbers.map(n => height.whole(i32(n)))
 }
+
+type Hundreds = Int where 100 <= it <= 999
+
+test "brackets or a last comma never change what a list comes to" (
+  first: [Hundreds; 3],
+  more: List<Hundreds>,
+) {
+  numbers = (first[..] + more).map(n => "{n}")
+  list = numbers.join(each(",", ", "))
+  var plain = Session(80), dressed = Session(80)
+  expect dressed.reply([each("[{list}]", "{list},", " [ {list} ],")]) == plain.reply([list])
+}
