@@ -57,7 +57,8 @@ said. Each is also a fair way to write a name, so we've kept the reading that it
 - A date with an empty cell after it, such as `Feb 2026;`, is skipped. A bare `Feb 2026` is left out
   and counted, with no other remark, if another line's date is in that year or next to it. As the
   first line with a number, it goes by the rule for titles.
-- `120,135,150` is three numbers if it's the whole paste, title aside, and otherwise one.
+- `120,135,150` is three numbers if it's the whole paste, title aside, and otherwise one. It may
+  have brackets or a last comma, but with a name or in quotes it's always one.
 - A title's year is owned up to once, just before the first picture. It isn't counted as left out,
   and nor is a heading right below it.
 - In the rule for titles, a date is a day or a month with its year. `March` is only a name, so

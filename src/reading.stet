@@ -11,6 +11,7 @@ pub type Unreadable =
   | unclear_name  // Part of the name is a number, which might have been meant for the chart.
 
 const separators = ascii_set(" \t;|\"[]")
+const list_edges = ascii_set(" ,[]")
 const cell_borders = ascii_set("\t;|\"")
 
 // A line is either a list of numbers, or a name and then one number.
@@ -95,7 +96,7 @@ spec fn has_no_amount(words: [Str]) -> Bool {
 
 // "120,135,150" could be one big number or three small ones. Returns the small ones.
 pub fn read_as_tight_list(line: Str) -> List<Reading>? {
-  groups = line.trim().split(',').list()
+  groups = line.trim().trim_chars(list_edges).split(',').list()
   if groups.size < 3 or groups.any(group => not height.is_digits(group) or group.starts_with("0")) {
     return none
   }
