@@ -99,6 +99,14 @@ test "a title's year isn't drawn" with scenarios {
   })
 }
 
+test "nor is it in a sheet that was saved with commas" with scenarios {
+  with_tool(() => {
+    text = reply("Savings 2026,\n2026-01,900\n2026-02,400")
+    expect text.contains("i think 2026 is part of your title")
+    expect text.contains("i drew your 2 numbers. the house is at 900,")
+  })
+}
+
 test "a title's line is counted in a refusal, which has no remark on it" with scenarios {
   with_tool(() => {
     expect printed("Naps 2026\n8\n7,5") == greeting + wont_guess(3)
