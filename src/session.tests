@@ -395,3 +395,13 @@ test "brackets or a last comma never change what a list comes to" (
   var plain = Session(80), dressed = Session(80)
   expect dressed.reply([each("[{list}]", "{list},", " [ {list} ],")]) == plain.reply([list])
 }
+
+test "a title is set aside when a sheet saves it in a cell" (
+  year: Year,
+  naming: Naming,
+  numbers: Numbers,
+) {
+  cell = each("Savings {year}", "\"Savings {year}\"")
+  empty_cells = each("", ",", ",,", ";", ",\"\"", ";\"\"")
+  expect_title([], cell + empty_cells, year, naming.write(numbers))
+}
