@@ -13,8 +13,6 @@ said. Each is also a fair way to write a name, so we've kept the reading that it
   remark, as one number that's too long, though a shorter one is drawn as a list.
 - **May a list of one line have a title?** We say yes: the title is set aside before anything else is
   decided. So `Naps 2026` over `7 5` isn't refused, and over `120,135,150` it gives three numbers.
-- **Is `Savings 2026,` a title?** A spreadsheet may save one that way, or in quotes. We say no, since
-  its digits aren't bare, so its year is still drawn.
 
 ## Rules that must always hold
 1. My numbers are drawn where they really are. No scribble or doodle moves or hides one, and none
@@ -59,6 +57,7 @@ said. Each is also a fair way to write a name, so we've kept the reading that it
   first line with a number, it goes by the rule for titles.
 - `120,135,150` is three numbers if it's the whole paste, title aside, and otherwise one. It may
   have brackets or a last comma, but with a name or in quotes it's always one.
+- A title may be in quotes, or have empty cells after it, as in `Savings 2026,`.
 - A title's year is owned up to once, just before the first picture. It isn't counted as left out,
   and nor is a heading right below it.
 - In the rule for titles, a date is a day or a month with its year. `March` is only a name, so

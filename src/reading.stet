@@ -12,6 +12,7 @@ pub type Unreadable =
 
 const separators = ascii_set(" \t;|\"[]")
 const list_edges = ascii_set(" ,[]")
+const empty_cells = ascii_set(",;\"")
 const cell_borders = ascii_set("\t;|\"")
 
 // A line is either a list of numbers, or a name and then one number.
@@ -104,10 +105,10 @@ pub fn read_as_tight_list(line: Str) -> List<Reading>? {
   read_line(groups.join(" ")) catch _ { return none }
 }
 
-// Returns 2026 for a line that's written like "Savings 2026". Whether it's really a title depends
-// on its name and on the lines after it.
+// Returns 2026 for a line that's written like "Savings 2026", even as a sheet's first cell. Whether
+// it's really a title depends on its name and on the lines after it.
 pub fn title_year(line: Str) -> Int? {
-  (name, some(digits)) = line.trim().cut_last(' ') else return none
+  (name, some(digits)) = line.trim().trim_chars(empty_cells).cut_last(' ') else return none
   if cut_name(line).0 is not none or name.trim_chars(" ").ends_with("\t") { return none }
   year = try digits.parse_digits(10)
   if digits.size == 4 and 1900 <= year <= 2099 { year } else { none }
