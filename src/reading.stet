@@ -64,13 +64,16 @@ fn is_list(text: Str) -> Bool {
 
 // Says whether the line's cells show that it isn't a date and then a number.
 fn is_unclear_date(line: Str) -> Bool {
+  if line.trim().ends_with(",") { return true }  // As in "March 2026,".
+  if line.find_in(cell_borders) is none { return false }
+
   cells = line.split_in(cell_borders).list()
   last =
     cells.find_last_where(cell => not split_words(cell).is_empty()) else panic("the line has words")
   words = split_words(cells[last])
 
-  // As in "March 2026," or "March 2026;".
-  has_no_number = line.trim().ends_with(",") or (last < cells.size - 1 and is_clearly_a_name(words))
+  // As in "March 2026;".
+  has_no_number = last < cells.size - 1 and is_clearly_a_name(words)
 
   // As in "March;7,5". After a quote and a comma, it's the commas that part the cells.
   has_two =
@@ -149,8 +152,10 @@ fn split_words(text: Str) -> List<Str> {
 // Splitting "₹1,20,000" or "$1,200,$900" would make a list of the pieces. Two pieces, as in "€7,5",
 // are left to the rule for two numbers on a line.
 fn would_tear_money(word: Str) -> Bool {
+  if word.count(",") < 2 or not height.has_currency(word) { return false }
+
   pieces = word.split(',').list()
-  pieces.size >= 3 and any at in 1..pieces.size {
+  any at in 1..pieces.size {
     pieces[at - 1..at + 1].all(piece => is_number(piece))
       and height.has_currency(pieces[at - 1])
       and not height.has_currency(pieces[at])
@@ -161,9 +166,10 @@ fn would_tear_money(word: Str) -> Bool {
 const other_thousands_marks: [Str; 6] = [".", "'", "’", "\u{a0}", "\u{2009}", "\u{202f}"]
 
 fn is_grouped_number(word: Str) -> Bool {
-  other_thousands_marks.any(
-    mark => word.contains(mark) and not is_number(word) and is_number(word.replace(mark, ","))
-  )
+  word.size > 4
+    and other_thousands_marks.any(
+      mark => word.contains(mark) and not is_number(word) and is_number(word.replace(mark, ","))
+    )
 }
 
 // The only numbers that can be in a name with no colon are a date's day and year.
@@ -183,12 +189,16 @@ fn is_clearly_a_name(words: [Str]) -> Bool {
 fn names_a_month(words: [Str]) -> Bool { words.any(word => month_number(word) is not none) }
 
 fn named(name: Str, word: Str) -> Reading {
-  if split_words(name).last() is some(sign) and is_stray_minus(sign) { fail bad_word(sign) }
+  if stray_minus(name) is some(sign) { fail bad_word(sign) }
   Reading { height: number(word), name: printf.replace_control_chars(name.trim()) }
 }
 
 // In "-$ 500", the sign belongs to the number. A plain dash may be a bullet, or only end a name.
-fn is_stray_minus(word: Str) -> Bool { word != "-" and height.is_minus_sign(word) }
+fn stray_minus(name: Str) -> Str? {
+  if name.is_empty() or name[name.size - 1].is_digit() { return none }
+  word = try split_words(name).last()
+  if word != "-" and height.is_minus_sign(word) { word } else { none }
+}
 
 // A number that's too long still counts, so that it isn't taken for a name.
 fn is_number(word: Str) -> Bool {

@@ -89,9 +89,9 @@ pub fn Series.name(self, at: Size) -> Text { @names[at] else "number {at + 1}" }
 
 pub fn is_dated(each: Reading) -> Bool { each.name is some(name) and year_of(name) is not none }
 
-// The years that the readings' names give.
-pub fn years(readings: [Reading]) -> Set<Int> {
-  Set.of(readings.filter_map(each => year_of(try each.name)))
+// The year of each reading that has a date.
+pub fn years(readings: [Reading]) -> List<Int> {
+  readings.filter_map(each => year_of(try each.name))
 }
 
 // "March 2026" reads as 2,026 in March. Among dates of about that year, it's a date with no number.

@@ -243,9 +243,10 @@ fn Paste.without_bare_dates(take self) -> Paste {
 
   claim result.counts == @counts and result.subheadings == @subheadings
 
-  years = series.years(@readings)
-  if years.is_empty() { return self }
+  dated = series.years(@readings)
+  if dated.is_empty() or dated.size == @readings.size { return self }
 
+  years = Set.of(dated)
   kept = @readings[..1] + @readings[1..].filter(each => not series.is_bare_date(each, years))
   left_out = @left_out + @readings.size - kept.size
   Paste { ..self, readings: kept, left_out }
