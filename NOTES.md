@@ -1,14 +1,24 @@
 # Notes
 
 ## Open questions
-The first three are names that may really be numbers. If they are, rule 1 is broken, since nothing is
-said. Each is also a fair way to write a name, so we've kept the reading that it had.
+In the first five, the picture may be wrong with nothing said. Each input is also a fair way to write
+something else, or else is what one of the owner's rules asks for, so we've kept its reading.
 - **Is `Jan 7,5` the 7th of January, or seven and a half?** We say it's a date, so 5 is drawn. Likewise
-  `Jan 1 200` gives 200. Refusing them, like `7,5`, would also refuse a sheet of days with no year.
+  `Jan 1 200` gives 200, and `Jan,5,60` gives 60. `Jan 1200,50` gives 50, and is sorted into the year
+  1200. `Mar 14` gives 14, even among lines like `Mar 13 7`. Refusing them, like `7,5`, would also
+  refuse a sheet of days with no year.
+- **Is a column still a list if its lines have three numbers?** The rule says yes. So `2019;7,5` over
+  `2020;6,5` draws the years, and `1 200,50` or `1,20,000` is drawn in three pieces. The rule also
+  makes a list of `7,5` if the paste's other lines were all skipped. We could refuse all of these.
+- **Is a word such as `7h`, `2k` or `1e3` a name?** We say yes, if it comes before a line's only
+  number. So `7h 8h 6` gives 6, and `Mon 7h 30` gives 30. Skipping them would also skip `Q1 30`,
+  unless a name could never begin with a digit, which would skip `1st 30`.
 - **Is what's before a colon or one tab a name, even if it's numbers?** We say yes, if one number
   follows, since `14 03 2026` is a fair name. So `7, 8, 9 avg: 8` gives 8.
-- **Is a word such as `7h`, `2k` or `1e3` a name?** We say yes, if it comes before a line's only
-  number. So `7h 8h 6` gives 6.
+- **Should we say when dates aren't used?** One bad date, a time of day or `14/03/2026` makes every
+  date only a name. A statement that starts with its newest day is then drawn backward.
+- **Should two slips wipe my drawing?** `hous 4` gets no reply until the paste ends, so I may say it
+  again. That's two numbers, and they're drawn. We could keep the picture, or add an `undo`.
 - **Should a tight list have more than five numbers?** `120,135,150,165,180,195` is skipped with a
   remark, as one number that's too long, though a shorter one is drawn as a list.
 - **May a list of one line have a title?** We say yes: the title is set aside before anything else is
@@ -52,9 +62,10 @@ said. Each is also a fair way to write a name, so we've kept the reading that it
   line of only numbers is a list. A list that's named by another list is skipped.
 - An amount that can't be read whole is skipped, as in `Jan;7,5`, `₹1,20,000`, `$1,200,$900`,
   `1.200.000,50` or `-$ 500`. A dash by itself isn't a minus sign, so `- 5` and `Mon - 5` give 5.
-- A date with an empty cell after it, such as `Feb 2026;`, is skipped. A bare `Feb 2026` is left out
-  and counted, with no other remark, if another line's date is in that year or next to it. As the
-  first line with a number, it goes by the rule for titles.
+- A date with only an empty cell after it, such as `Feb 2026;`, `Feb 14;` or `"Feb 2026"`, is skipped,
+  even if it was meant as a title. A bare `Feb 2026` is left out and counted, with no other remark,
+  if another line's date is in that year or next to it. As the first line with a number, it goes by
+  the rule for titles.
 - `120,135,150` is three numbers if it's the whole paste, title aside, and otherwise one. It may
   have brackets or a last comma, but with a name or in quotes it's always one.
 - A title may be in quotes, or have empty cells after it, as in `Savings 2026,`.

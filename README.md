@@ -58,6 +58,7 @@ So that it draws your numbers and no others:
   space, and four bare digits from 1900 to 2099, with no colon or tab after the name. Two or more
   numbers have to follow, either with no names or all named by dates. The year isn't drawn, and
   you're told. A title over other named lines, such as `Jan 900`, is still read as a number.
+- A date with no number, such as `Feb 2026` among other months, is left out, and you're told.
 - Once there's a drawing, a paste of only one number is refused, since it's probably a slip such as
   `hous 4`.
 
@@ -72,8 +73,9 @@ After a refusal, your old numbers, house and route are as they were.
 | `sample`, `sample sleep`, `sample tall` | try some other numbers |
 | `help`, `quit` | |
 
-A million numbers take under a second if the trip is short. Each bus adds a pass over the numbers,
-so 100,000 numbers that need 50,000 buses take ten seconds or so for each search.
+A million numbers take under a second if the trip is short, or two with dates. Each bus adds a pass
+over the numbers, so 100,000 numbers that need 50,000 buses take ten seconds or so for each
+search.
 
 ## What's proved
 
@@ -89,13 +91,13 @@ The route, for any numbers and any house:
 Your numbers, for any paste:
 - A line is read whole or not at all. After any colon or tab that ends a name, each word that's a
   number is taken, except for a day or a year beside a month's name. A list is never thrown away as
-  the name of another list. The rest of cutting off the name, splitting the words and reading their
-  digits are only tested.
+  the name of another list. Where a name ends, splitting the words, reading their signs and digits,
+  and that a good line isn't skipped are only tested.
 - Either a line's numbers all join the paste, or the reply is the remark that it was skipped. A
   skipped line with a digit in it is always counted. Printing that count is only tested.
 - When a paste ends, a line that turns out to be only a date, such as `Feb 2026` among other months,
   is left out and counted. That never takes a number that has a date, or one with no name. Spotting
-  such lines is only tested. The next two rules are about what's left.
+  such lines is only tested. The next two rules are about the numbers that remain.
 - Ending a paste that has numbers does one of two things. It replies with a refusal, and leaves the
   numbers, the house and the route as they were. Or it replies with the picture of just those
   numbers, with the house at the first. It may leave out the first reading as a title, with a
@@ -116,11 +118,11 @@ The drawing:
   layout gives it. That the place is the right one across the page is only tested.
 - The doodles never hide, recolor or add to the line.
 
-The proofs stop at the canvas, and at which reply is chosen. They don't cover the words of a remark
-or a caption, turning the canvas into characters, or printing. That a command ends the paste before
-it, and that `usual` and `fewer` ask for the right route, are only tested. Only planning is proved
-never to crash. The rest has checks at run time, such as that a dot is on the paper, which would stop
-the program.
+The proofs start once the input is cut into lines, and stop at the canvas and at which reply is
+chosen. They don't cover the words of a remark or a caption, turning the canvas into characters, or
+printing. That a command ends the paste before it, and that `usual` and `fewer` ask for the right
+route, are only tested. Only planning is proved never to crash. The rest has checks at run time,
+such as that a dot is on the paper, which would stop the program.
 
 ## What's only tested
 
