@@ -137,7 +137,8 @@ These tests use generated inputs, and work out the answer without the code that 
   can't be read. Every number is drawn or owned up to. NOTES.md lists a few names that may really be
   numbers, and these tests leave them out.
 - **Sheets** of dates and numbers, with some cells empty, give the same numbers in eleven formats.
-  An amount in another country's style is drawn whole, or else you're told.
+  Amounts in seven countries' styles are drawn whole, or else you're told. NOTES.md lists some that
+  are still drawn in pieces, such as `Jan 7,5` and `1 200,50`.
 - **Conversations** mix pastes and commands, and each picture is of the latest numbers, house and
   route.
 

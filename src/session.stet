@@ -236,21 +236,35 @@ fn Paste.read(self, line: Str) -> List<Reading> {
 // title.
 fn Paste.without_bare_dates(take self) -> Paste {
   // Whatever is left out is counted, and it's never a number that has a date, or that has no name.
+  // Those all stay, in their order.
   claim result.readings.size + result.left_out == @readings.size + @left_out
-  claim every each in @readings {
-    if each.name is none or is_dated(each) { result.readings.has(each) }
-  }
+  claim result.readings.filter(each => is_surely_mine(each))
+    == @readings.filter(each => is_surely_mine(each))
 
+  // Nothing is added, and with nothing left out, nothing changes.
+  claim every each in result.readings { @readings.has(each) }
+  claim if result.left_out == @left_out { result == self }
   claim result.counts == @counts and result.subheadings == @subheadings
 
   dated = series.years(@readings)
   if dated.is_empty() or dated.size == @readings.size { return self }
 
   years = Set.of(dated)
-  kept = @readings[..1] + @readings[1..].filter(each => not series.is_bare_date(each, years))
+  var kept = List<Reading>()
+  for at, next in @readings {
+    invariant kept.filter(each => is_surely_mine(each))
+      == @readings[..at].filter(each => is_surely_mine(each))
+    invariant min(at, 1) <= kept.size <= at and every each in kept { @readings.has(each) }
+    invariant if kept.size == at { kept == @readings[..at] }
+
+    if at == 0 or not series.is_bare_date(next, years) { kept.push(next) }
+  }
+
   left_out = @left_out + @readings.size - kept.size
   Paste { ..self, readings: kept, left_out }
 }
+
+spec fn is_surely_mine(each: Reading) -> Bool { each.name is none or is_dated(each) }
 
 // If the first reading is a title, leaves the paste as if that line were empty, and returns its
 // year.
