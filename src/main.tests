@@ -187,6 +187,18 @@ test "it doesn't matter how the lines end, in a paste or in a file" with scenari
   })
 }
 
+const mixed_up = "that line has words and numbers mixed up, so i skipped it."
+
+test "half of a number isn't drawn after a month" with scenarios {
+  with_tool(() => {
+    text = reply("Jan 7,5\nFeb 1200,50\nMar,5,60\nApr 8\nMay 6.5\n")
+    expect text.count(mixed_up) == 3 and text.contains("i drew your 2 numbers. the house is at 8,")
+    expect text.ends_with("i left out 3 lines that i couldn't read.")
+    expect reply("Mar 2026,40\nFeb 2026,25\nJan 2026,30\n")
+      == reply("Jan 2026: 30\nFeb 2026: 25\nMar 2026: 40\n")
+  })
+}
+
 test "the house can be moved and put back" with scenarios {
   with_tool(() => {
     expect reply("1 5 3 4\nMove the house to 3.5").contains("4 down to 3.5:")
