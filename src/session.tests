@@ -339,14 +339,14 @@ test "an amount in a cell of its own is never drawn in pieces" (
   custom: Custom,
   saving: Saving,
 ) {
-  // These don't say where a cell ends. See the open question on "Jan 7,5" in NOTES.md.
-  name = sim.one_of(
-    if saving is :commas | :spaces | :accounts {
-      ["2026-01", "Monday"]
-    } else {
-      ["Jan", "2026-01", "Monday"]
-    }
-  )
+  // Where nothing says that a cell has ended, "Jan 2026,50" and "Jan,1,200.50" begin with a date.
+  may_be_dated = amounts[..].any(cents => match custom {
+    :ungrouped => saving is :commas | :spaces | :accounts and 1900 <= cents / 100 <= 2099
+    :english => saving is :commas and 1000 <= cents / 100 <= 99_999
+    else => false
+  })
+
+  name = sim.one_of(if may_be_dated { ["2026-01", "Monday"] } else { ["Jan", "2026-01", "Monday"] })
 
   // Each is there twice, since "7,5" is a list if it's the only line that can be read.
   column = amounts[..] + amounts[..]
@@ -362,6 +362,13 @@ test "an amount in a cell of its own is never drawn in pieces" (
 test "nor is an amount in a list with no spaces" (amounts: [Cents; 3]) {
   line = amounts[..].map(cents => "${Custom.english.write(cents)}").join(",")
   expect_drawn_or_told([line], amounts[..].map(cents => height.whole(cents) / 100))
+}
+
+test "nor is an amount with a decimal comma, whatever is between it and its month" {
+  name = each("Jan ", "march,", "rent for Sept., ", "Jan $ ")
+  cents: i32 = each(5, 750, 3199, 12_050, 120_050, 189_999, 210_000)
+  line = name + Custom.ungrouped.write(cents) + each("", "€", "%", " ;")
+  expect_drawn_or_told([line, "7"], [height.whole(cents) / 100, height.whole(7)])
 }
 
 test "a number below zero is never drawn above it" {
