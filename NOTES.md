@@ -3,10 +3,8 @@
 ## Open questions
 In the first five, the picture may be wrong with nothing said. Each input is also a fair way to write
 something else, or else is what one of the owner's rules asks for, so we've kept its reading.
-- **Is `Jan 7,5` the 7th of January, or seven and a half?** We say it's a date, so 5 is drawn. Likewise
-  `Jan 1 200` gives 200, and `Jan,5,60` gives 60. `Jan 1200,50` gives 50, and is sorted into the year
-  1200. `Mar 14` gives 14, even among lines like `Mar 13 7`. Refusing them, like `7,5`, would also
-  refuse a sheet of days with no year.
+- **Is `Jan 1 200` the 1st of January?** We say yes, so 200 is drawn. `Mar 14` gives 14, even among
+  lines like `Mar 13 7`.
 - **Is a column still a list if its lines have three numbers?** The rule says yes. So `2019;7,5` over
   `2020;6,5` draws the years, and `1 200,50` or `1,20,000` is drawn in three pieces. The rule also
   makes a list of `7,5` if the paste's other lines were all skipped. We could refuse all of these.
@@ -62,6 +60,9 @@ something else, or else is what one of the owner's rules asks for, so we've kept
   line of only numbers is a list. A list that's named by another list is skipped.
 - An amount that can't be read whole is skipped, as in `Jan;7,5`, `₹1,20,000`, `$1,200,$900`,
   `1.200.000,50` or `-$ 500`. A dash by itself isn't a minus sign, so `- 5` and `Mon - 5` give 5.
+- A line is skipped if its name has a month and ends in the name's only number, and just a comma
+  joins that to digits with no point, as in `Jan 7,5`, `Mar,5,60` or `Jan 7,5€`. A year from 1900 to
+  2099 is the exception, so `Jan 2026,50` is 50. `Mar 13, 7`, `Mar 13,7.5` and `Mar 13,-7` are read.
 - A date with only an empty cell after it, such as `Feb 2026;`, `Feb 14;` or `"Feb 2026"`, is skipped,
   even if it was meant as a title. A bare `Feb 2026` is left out and counted, with no other remark,
   if another line's date is in that year or next to it. As the first line with a number, it goes by

@@ -58,6 +58,8 @@ So that it draws your numbers and no others:
   space, and four bare digits from 1900 to 2099, with no colon or tab after the name. Two or more
   numbers have to follow, either with no names or all named by dates. The year isn't drawn, and
   you're told. A title over other named lines, such as `Jan 900`, is still read as a number.
+- `Jan 7,5` may be seven and a half, so it's skipped, and you're told. Write `Jan 7.5` or `Jan 7: 5`.
+  A year from 1900 to 2099 is taken as a year, so `Jan 2026,50` is 50.
 - A date with no number, such as `Feb 2026` among other months, is left out, and you're told.
 - Once there's a drawing, a paste of only one number is refused, since it's probably a slip such as
   `hous 4`.
@@ -138,7 +140,7 @@ These tests use generated inputs, and work out the answer without the code that 
   numbers, and these tests leave them out.
 - **Sheets** of dates and numbers, with some cells empty, give the same numbers in eleven formats.
   Amounts in seven countries' styles are drawn whole, or else you're told. NOTES.md lists some that
-  are still drawn in pieces, such as `Jan 7,5` and `1 200,50`.
+  are still drawn in pieces, such as `Jan 2026,50` and `1 200,50`.
 - **Conversations** mix pastes and commands, and each picture is of the latest numbers, house and
   route.
 

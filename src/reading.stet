@@ -42,7 +42,11 @@ pub fn read_line(line: Str) -> List<Reading> {
   name_words = words[..words.size - 1]
   reading = named(name_words.join(" "), last)
   if not is_clearly_a_name(name_words) { fail Unreadable.unclear_name }
-  if names_a_month(name_words) and is_unclear_date(line) { fail Unreadable.unclear_name }
+  if names_a_month(name_words)
+      and (is_unclear_date(line) or may_be_decimal_comma(line, name_words, last)) {
+    fail Unreadable.unclear_name
+  }
+
   [reading]
 }
 
@@ -81,6 +85,17 @@ fn is_unclear_date(line: Str) -> Bool {
   has_no_number or has_two
 }
 
+// "Jan 7,5" may be seven and a half, but "Jan 2026,50" is a date and then a number.
+fn may_be_decimal_comma(line: Str, name_words: [Str], last: Str) -> Bool {
+  (front, some(_)) = line.cut_last_text(last) else panic("that's the line's last word")
+  if not front.ends_with(",") or not last[0].is_digit() or last.has('.') { return false }
+
+  units = name_words[name_words.size - 1]
+  front.ends_with("{units},")
+    and name_words.filter(word => is_number(word)) == [units]
+    and likely_year(units) is none
+}
+
 spec fn are_taken(words: [Str], readings: [Reading]) -> Bool {
   readings.size == words.size and every at, word in words { is_read_as(word, readings[at].height) }
 }
@@ -113,6 +128,10 @@ pub fn read_as_tight_list(line: Str) -> List<Reading>? {
 pub fn title_year(line: Str) -> Int? {
   (name, some(digits)) = line.trim().trim_chars(empty_cells).cut_last(' ') else return none
   if cut_name(line).0 is not none or name.trim_chars(" ").ends_with("\t") { return none }
+  likely_year(digits)
+}
+
+fn likely_year(digits: Str) -> Int? {
   year = try digits.parse_digits(10)
   if digits.size == 4 and 1900 <= year <= 2099 { year } else { none }
 }

@@ -40,10 +40,28 @@ test "a number is never swallowed by a name" {
 }
 
 // Each of these may also be a number that's lost. They're open questions in NOTES.md.
-test "a name may be a month and a day, a word with digits, or whatever is before one tab" {
-  expect read_line("Jan 7,5") == called("Jan 7", 5)
+test "a name may be a word with digits, or whatever is before one tab" {
   expect read_line("7h 8h 6") == called("7h 8h", 6)
   expect read_line("4\t5") == called("4", 5)
+}
+
+test "a comma after a month's only number may be a decimal comma" {
+  expect read_line(
+    each("Jan 7,5", "Mar,5,60", "Jan 5,5", `"Jan 7,5"`, "Jan 7,5%", "Jan 1899,50", "Jan 2100,50")
+  ) fails :unclear_name
+}
+
+test "but not after a year, before a point, or with anything else between" {
+  year = each(1900, 2026, 2099)
+  expect read_line("Jan {year},50") == called("Jan {year}", 50)
+  expect read_line("13 Mar 1850,7") == called("13 Mar 1850", 7)
+  expect read_line("13 Mar,7") == called("13 Mar", 7)
+  expect read_line("Jan 1,200") == called("Jan", 1200)
+  expect read_line("Mar 13,7.5") == [Reading { height: whole(15) / 2, name: "Mar 13" }]
+  expect read_line("Mar 13,-7") == called("Mar 13", -7)
+  expect read_line(
+    each("Mar 13 7", "Mar 13, 7", "Mar 13 ,7", "Mar 13,,7", "Mar 13,$7", `"Mar 13",7`)
+  ) == called("Mar 13", 7)
 }
 
 test "a date whose number is missing isn't drawn as its year" {

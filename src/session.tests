@@ -313,16 +313,37 @@ test "one line of several numbers still replaces the drawing" {
 test "a sheet's numbers are drawn and no others, however it was saved" (sheet: Spreadsheet) {
   // Nothing can tell "Mar 14" with no number from 14 in March.
   if sheet.saving is :spaces | :accounts and sheet.dating is :no_year { return }
+  expect_sheet(sheet)
+}
 
+test "a sheet may have no row that's clear" {
+  expect_sheet(Spreadsheet {
+    saving: :commas,
+    dating: :no_year,
+    above: [],
+    middle: [5, 7],
+    below: [],
+  })
+}
+
+fn expect_sheet(sheet: Spreadsheet) {
   var talk = Session(80)
   text = talk.reply(sheet.lines())
+
+  // "Sep 14,5" may be one number, so it's skipped.
+  is_unclear = sheet.saving is :commas and sheet.dating is :no_year
+  clear = sheet.heights().filter(number => number < 0 or not is_unclear)
+  if clear.is_empty() {
+    expect not talk.has_drawn() and text.count("so i skipped") == sheet.cells().size
+    return
+  }
+
   drawing = talk.drawing else panic("there's a drawing")
-  expect drawing.series.line == sheet.heights()
+  expect drawing.series.line == clear
   expect (drawing.series.calendar is :undated) == (sheet.dating is :no_year)
 
-  // I'm told of each empty row, though the first may pass for a title.
-  expect drawing.left_out + text.count("part of your title")
-    == sheet.cells().count(cell => cell is none)
+  // I'm told of each other row, though the first may pass for a title.
+  expect drawing.left_out + text.count("part of your title") == sheet.cells().size - clear.size
 }
 
 // Either just these numbers are drawn, or I'm told what wasn't, and nothing else is.
