@@ -199,6 +199,16 @@ test "half of a number isn't drawn after a month" with scenarios {
   })
 }
 
+test "my minutes aren't drawn as my sleep" with scenarios {
+  with_tool(() => {
+    text = reply("1 4 1 7 3 6\n\nMon 7h 30\nTue 6h 45\n5k 7k 6\ntickets\n")
+    expect text.count(mixed_up) == 3 and text.count("i drew your") == 1
+    expect reply("Mon 7h 30\nTue 8\nWed 6").ends_with("i left out 1 line that i couldn't read.")
+    expect reply("Mar 13 7\nMar 14, 5\nMar 15,9.5\n9AM 4\n1st 8\n5k: 6\n2026Q1 5\n")
+      == reply("Mar 13: 7\nMar 14: 5\nMar 15: 9.5\n9AM: 4\n1st: 8\n5k: 6\n2026Q1: 5\n")
+  })
+}
+
 test "the house can be moved and put back" with scenarios {
   with_tool(() => {
     expect reply("1 5 3 4\nMove the house to 3.5").contains("4 down to 3.5:")
