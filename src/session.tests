@@ -392,6 +392,27 @@ test "nor is an amount with a decimal comma, whatever is between it and its mont
   expect_drawn_or_told([line, "7"], [height.whole(cents) / 100, height.whole(7)])
 }
 
+type Letter = u8 where 'a' <= it <= 'z'
+type Letters = List<Letter> where 1 <= it.size <= 4
+
+test "a number with a unit is never lost in a name" (
+  amount: Height,
+  letters: Letters,
+  last: Digit,
+) {
+  ending = letters.map(letter => "{Char(letter)}").join("")
+  unit = sim.one_of([ending, ending.upper_ascii()])
+  word = sim.one_of(["", "$"]) + height.show(amount).replace(",", "") + unit
+  name = sim.one_of(["{word}", "Mon {word}", "{word} run", "Mar 14 {word}", "{word} {word}"])
+  line = name + sim.one_of([" ", ", ", ";", " | "]) + "{last}"
+
+  var talk = Session(80)
+  text = talk.reply([line, "0"])
+  is_unit = ending is not "st" | "nd" | "rd" | "th" | "am" | "pm"
+  expect text.starts_with(" that line has words and numbers mixed up") == is_unit
+  expect talk.drawing?.left_out == if is_unit { 1 } else { 0 }
+}
+
 test "a number below zero is never drawn above it" {
   name = each("", "Monday ", "Mar 2026 ", "week 3: ", "2026-01\t", "Monday,")
   (minus, symbol, gap) = (each("-", "−"), each("$", "£", "€"), each("", " ", "\t"))
