@@ -8,9 +8,8 @@ something else, or else is what one of the owner's rules asks for, so we've kept
 - **Is a column still a list if its lines have three numbers?** The rule says yes. So `2019;7,5` over
   `2020;6,5` draws the years, and `1 200,50` or `1,20,000` is drawn in three pieces. The rule also
   makes a list of `7,5` if the paste's other lines were all skipped. We could refuse all of these.
-- **Is a word such as `7h`, `2k` or `1e3` a name?** We say yes, if it comes before a line's only
-  number. So `7h 8h 6` gives 6, and `Mon 7h 30` gives 30. Skipping them would also skip `Q1 30`,
-  unless a name could never begin with a digit, which would skip `1st 30`.
+- **Is a word such as `7h30` or `1e3` a name?** We say yes, since more than letters follow its number.
+  So `7h30 8h15 6` gives 6.
 - **Is what's before a colon or one tab a name, even if it's numbers?** We say yes, if one number
   follows, since `14 03 2026` is a fair name. So `7, 8, 9 avg: 8` gives 8.
 - **Should we say when dates aren't used?** One bad date, a time of day or `14/03/2026` makes every
@@ -63,6 +62,10 @@ something else, or else is what one of the owner's rules asks for, so we've kept
 - A line is skipped if its name has a month and ends in the name's only number, and just a comma
   joins that to digits with no point, as in `Jan 7,5`, `Mar,5,60` or `Jan 7,5€`. A year from 1900 to
   2099 is the exception, so `Jan 2026,50` is 50. `Mar 13, 7`, `Mar 13,7.5` and `Mar 13,-7` are read.
+- A line is skipped if its name has a word that's a number with only letters after it, in any
+  alphabet, such as `7h` or `$2.5k`, unless a colon or a tab ends the name. The endings st, nd, rd,
+  th, am and pm are fine in either case, and so are `Q1` and `2026Q1`. A tab only ends the name if
+  just two cells are filled, so `Mon`, `7h` and `30` in three cells are skipped.
 - A date with only an empty cell after it, such as `Feb 2026;`, `Feb 14;` or `"Feb 2026"`, is skipped,
   even if it was meant as a title. A bare `Feb 2026` is left out and counted, with no other remark,
   if another line's date is in that year or next to it. As the first line with a number, it goes by

@@ -60,6 +60,8 @@ So that it draws your numbers and no others:
   you're told. A title over other named lines, such as `Jan 900`, is still read as a number.
 - `Jan 7,5` may be seven and a half, so it's skipped, and you're told. Write `Jan 7.5` or `Jan 7: 5`.
   A year from 1900 to 2099 is taken as a year, so `Jan 2026,50` is 50.
+- `Mon 7h 30` and `5k 7k 6` are skipped too. To use `5k` as a name, write `5k: 6`. Names such as
+  `1st`, `9am` and `Q1` need no colon.
 - A date with no number, such as `Feb 2026` among other months, is left out, and you're told.
 - Once there's a drawing, a paste of only one number is refused, since it's probably a slip such as
   `hous 4`.

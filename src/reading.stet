@@ -1,6 +1,7 @@
 // Reads the numbers on one pasted line.
 import printf
 import time
+import unicode
 import ./height { Height }
 
 // One of the user's numbers, and what they called it, such as "2026-03" or "Tuesday".
@@ -42,6 +43,10 @@ pub fn read_line(line: Str) -> List<Reading> {
   name_words = words[..words.size - 1]
   reading = named(name_words.join(" "), last)
   if not is_clearly_a_name(name_words) { fail Unreadable.unclear_name }
+  if name_words.any(word => has_unit(word)) and not tabs_end_name(line) {
+    fail Unreadable.unclear_name
+  }
+
   if names_a_month(name_words)
       and (is_unclear_date(line) or may_be_decimal_comma(line, name_words, last)) {
     fail Unreadable.unclear_name
@@ -51,9 +56,9 @@ pub fn read_line(line: Str) -> List<Reading> {
 }
 
 // A grid's rows are three or more numbers with tabs between them.
-pub fn starts_a_grid(line: Str) -> Bool {
-  line.split('\t').filter(cell => not cell.is_blank()).size >= 3 and is_list(line)
-}
+pub fn starts_a_grid(line: Str) -> Bool { filled_cells(line).size >= 3 and is_list(line) }
+
+fn filled_cells(line: Str) -> List<Str> { line.split('\t').filter(cell => not cell.is_blank()) }
 
 // A grid's last row may have only two numbers, and then its one tab doesn't end a name.
 pub fn read_grid_row(line: Str) -> List<Reading> {
@@ -189,6 +194,23 @@ fn is_grouped_number(word: Str) -> Bool {
     and other_thousands_marks.any(
       mark => word.contains(mark) and not is_number(word) and is_number(word.replace(mark, ","))
     )
+}
+
+// With one of these, a number says which or when, and not how much.
+const name_endings: [Str; 6] = ["st", "nd", "rd", "th", "am", "pm"]
+
+// It's a number with only letters after it, such as "7h" or "$2.5k".
+fn has_unit(word: Str) -> Bool {
+  var amount = word, rest = word
+  while rest.next_back() is some(char) and unicode.is_letter(char) { amount = rest }
+  0 < amount.size < word.size
+    and is_number(amount)
+    and not name_endings.has(word[amount.size..].lower_ascii())
+}
+
+// Apart from empty cells, the line is a name, a tab and one word.
+fn tabs_end_name(line: Str) -> Bool {
+  filled_cells(line) is [_, cell] and split_words(cell).size == 1
 }
 
 // The only numbers that can be in a name with no colon are a date's day and year.

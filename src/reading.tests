@@ -41,7 +41,7 @@ test "a number is never swallowed by a name" {
 
 // Each of these may also be a number that's lost. They're open questions in NOTES.md.
 test "a name may be a word with digits, or whatever is before one tab" {
-  expect read_line("7h 8h 6") == called("7h 8h", 6)
+  expect read_line("7h30 6") == called("7h30", 6)
   expect read_line("4\t5") == called("4", 5)
 }
 
@@ -62,6 +62,19 @@ test "but not after a year, before a point, or with anything else between" {
   expect read_line(
     each("Mar 13 7", "Mar 13, 7", "Mar 13 ,7", "Mar 13,,7", "Mar 13,$7", `"Mar 13",7`)
   ) == called("Mar 13", 7)
+}
+
+test "a number with a unit is only a name before a colon or a tab" {
+  word = each("7h", "$2.5k", "-5KG", "3months", "7ч")
+  expect read_line(
+    each("{word} 6", "Mon {word},6", "Mon\t{word}\t6", "Mon\t{word} 6\t")
+  ) fails :unclear_name
+  expect read_line(word + each(": 6", "\t6", "\t6\t", "\t\t6")) == called(word, 6)
+}
+
+test "a place in order, a time of day or a quarter is a name" {
+  name = each("1st", "2ND", "3rd", "Mar 4Th", "9AM", "9.30pm", "Q1", "2026Q1")
+  expect read_line("{name} 6") == called(name, 6)
 }
 
 test "a date whose number is missing isn't drawn as its year" {
