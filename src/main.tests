@@ -209,6 +209,20 @@ test "my minutes aren't drawn as my sleep" with scenarios {
   })
 }
 
+const dates_unused = "i couldn't use your dates, so i drew the numbers in the order they came."
+
+test "i'm told when my statement may be backward" with scenarios {
+  with_tool(() => {
+    text = printed("14/03/2026 4\n14/02/2026 7\nn/a\n14/01/2026 5\nhouse 6\n")
+    expect text.contains("i drew your 3 numbers. the house is at 4,")
+    expect text.count(" i left out 1 line that i couldn't read.\n {dates_unused}\n\n") == 2
+
+    one_bad_date = "2026-03-01 4\n2026-02-30 7\n2026-01-01 5\n"
+    expect reply(one_bad_date).ends_with(dates_unused)
+    expect reply("{one_bad_date}\n2026-03-01 4\n2026-03-01 7\n").ends_with("he is looking at you.")
+  })
+}
+
 test "the house can be moved and put back" with scenarios {
   with_tool(() => {
     expect reply("1 5 3 4\nMove the house to 3.5").contains("4 down to 3.5:")
