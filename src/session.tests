@@ -98,10 +98,22 @@ fn Session.expect_paste(edit self, lines: [Jotting]) {
   }
 }
 
+const dates_unused = "i couldn't use your dates, so i drew the numbers in the order they came."
+
 fn page_text(series: Series, trip: Trip, left_out: Size) -> Text {
   note =
     "i left out {left_out} {if left_out == 1 { "line" } else { "lines" }} that i couldn't read."
-  text_of(picture.page(series, trip, if left_out == 0 { [] } else { [:said(note)] }, 80))
+  var notes: List<Caption> = if left_out == 0 { [] } else { [:said(note)] }
+
+  // Of the jottings' names, just the dates have 2026 in them, and each is only written one way.
+  has_date = series.names.any(name => name is some(text) and text.contains("2026"))
+  if series.calendar is :undated
+      and has_date
+      and series.names.any(name => name != series.names[0]) {
+    notes.push(:said(dates_unused))
+  }
+
+  text_of(picture.page(series, trip, notes, 80))
 }
 
 test "none of my numbers is left out without my being told" (
@@ -453,4 +465,50 @@ test "a title is set aside when a sheet saves it in a cell" (
   cell = each("Savings {year}", "\"Savings {year}\"")
   empty_cells = each("", ",", ",,", ";", ",\"\"", ";\"\"")
   expect_title([], cell + empty_cells, year, naming.write(numbers))
+}
+
+// Two names can only be seen to have the same date if they're of one kind.
+type DateKind = day | month | day_first | impossible | no_date
+
+// In each pattern, # stands for the month's number.
+table DateStyle | kind: DateKind | pattern: Str {
+  digits        | :day           | "2026-0#-01"
+  slashes       | :day           | "2026/#/1"
+  with_time     | :day           | "2026-0#-01 09:30"
+  month         | :month         | "2026-0#"
+  british       | :day_first     | "01/0#/2026"
+  german        | :day_first     | "Mo. 1.#.2026"
+  impossible    | :impossible    | "2026-0#-32"
+  word          | :no_date       | "v1.#"
+  unnamed       | :no_date       | ""
+}
+
+type Month = i32 where 1 <= it <= 3
+type Statement = List<(Month, Bool)> where 1 <= it.size <= 5
+
+// Each line's number is its month's, so date order is rising order.
+fn expect_in_order_or_told(rows: [(Month, DateStyle)]) {
+  var talk = Session(80)
+  text = talk.reply(rows.map(((n, style)) => "{style.pattern.replace("#", "{n}")} {n}"))
+  pasted = rows.map(row => height.whole(row.0))
+  can_sort = rows.all(row => row.1 is :digits | :slashes) or rows.all(row => row.1 is :month)
+  expect talk.drawing?.series.line == if can_sort { pasted.sorted() } else { pasted }
+
+  has_date = rows.any(row => row.1.kind is not :no_date)
+  has_one_date = rows.all(row => row.0 == rows[0].0 and row.1.kind == rows[0].1.kind)
+  expect text.trim().ends_with(dates_unused) == (has_date and not has_one_date and not can_sort)
+}
+
+test "different dates are drawn in order, or else i'm told" (
+  statement: Statement,
+  usual: DateStyle,
+  odd: DateStyle,
+) {
+  expect_in_order_or_told(
+    statement.map(((month, is_odd)) => (month, if is_odd { odd } else { usual }))
+  )
+}
+
+test "so are any two styles of date" {
+  expect_in_order_or_told([(2, each(DateStyle.all)), (each(1, 2), each(DateStyle.all))])
 }
