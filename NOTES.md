@@ -12,8 +12,9 @@ something else, or else is what one of the owner's rules asks for, so we've kept
   So `7h30 8h15 6` gives 6.
 - **Is what's before a colon or one tab a name, even if it's numbers?** We say yes, if one number
   follows, since `14 03 2026` is a fair name. So `7, 8, 9 avg: 8` gives 8.
-- **Should we say when dates aren't used?** One bad date, a time of day or `14/03/2026` makes every
-  date only a name. A statement that starts with its newest day is then drawn backward.
+- **Should I be told of other dates that aren't used?** `Mar 14`, `03/2026`, `14-Mar-26` and
+  `14th March 2026` aren't read as dates, and don't have three joined runs of digits. So a statement
+  of only those is drawn as pasted, maybe backward, with nothing said.
 - **Should two slips wipe my drawing?** `hous 4` gets no reply until the paste ends, so I may say it
   again. That's two numbers, and they're drawn. We could keep the picture, or add an `undo`.
 - **Should a tight list have more than five numbers?** `120,135,150,165,180,195` is skipped with a
@@ -34,6 +35,7 @@ something else, or else is what one of the owner's rules asks for, so we've kept
 8. The usual route has the fewest changes that short rides allow. `fewer` lets the rides grow just
    enough to save a change.
 9. A paste that's refused changes nothing that I had before.
+10. If my numbers have different dates, they're drawn in date order, or else I'm told.
 
 ## Other rules
 - A usual ride touches at most one step for every six of my numbers, rounded down, or three steps if
@@ -79,6 +81,11 @@ something else, or else is what one of the owner's rules asks for, so we've kept
   `March 2026` can be a title.
 - If every name is a day, or every name is a month, the numbers are sorted and spaced by date.
   Otherwise they're evenly spaced, as pasted. `1/2/2026` is only a name, since it could be two dates.
+- If two or more numbers are drawn as pasted, and some drawn number's name is a date or has three
+  runs of digits joined by `/`, `-` or `.`, each picture's captions end with "i couldn't use your
+  dates, so i drew the numbers in the order they came.", after any count of lines left out. It isn't
+  said if they all have the same date. A time of day, the joining marks and leading zeros make no
+  difference to that, but a month isn't the same as its first day.
 - A date may be in quotes or brackets, or have a currency symbol after it.
 - Numbers that share a date keep their order, or are reversed if the paste's first date is later than
   its last. If they all have the same date, they're evenly spaced, as pasted.

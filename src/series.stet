@@ -9,11 +9,19 @@ pub type Calendar =
   | daily(List<Date>)
   | monthly(List<Date>)  // Each is the first of its month.
 
+// The date that's written in a name, to tell whether two names have the same one.
+type Stamp =
+  | no_date
+  | day(Date)
+  | month(Date)
+  | unread(List<Text>)  // Its runs of digits, with no zeros in front.
+
 // The lists have one item for each number, oldest first.
 pub type Series {
   pub readonly line: Line,
   pub readonly names: List<Text?>,
   pub readonly calendar: Calendar,
+  pub readonly has_unused_dates: Bool,  // They're as pasted, though the dates may disagree.
 }
   claim @names.size == @line.size
 
@@ -111,7 +119,39 @@ fn build(readings: [Reading], take calendar: Calendar) -> Series {
   proved require fits(calendar, readings.map(r => r.name))
   claim result.readings() == readings and result.calendar == calendar
 
-  Series { line: readings.map(r => r.height), names: readings.map(r => r.name), calendar }
+  names = readings.map(r => r.name)
+  has_unused_dates = calendar is :undated and dates_differ(names)
+  Series { line: readings.map(r => r.height), names, calendar, has_unused_dates }
+}
+
+// Some name has a date, and another has a different one or none.
+fn dates_differ(names: [Text?]) -> Bool {
+  first = stamp(names[0])
+  names.any(name => stamp(name) != first)
+}
+
+fn stamp(name: Text?) -> Stamp {
+  text = name else return :no_date
+  if read_day(text) is some(day) { return :day(day) }
+  if read_month(text) is some(month) { return :month(month) }
+
+  runs = joined_digits(text)
+  if runs.is_empty() { return :no_date }
+  if read_day(runs.join("-")) is some(day) { return :day(day) }
+  :unread(runs.map(run => "{run.trim_start_chars("0")}"))
+}
+
+const joints = ascii_set("/-.")
+
+// The runs of digits that are joined in threes or more, as in "Sat 14/03/2026 09:30".
+fn joined_digits(name: Str) -> List<Text> {
+  name.bytes.split_where(b => not b.is_digit() and not joints.has(b)).flat_map(piece => {
+    runs = piece.split_where(b => joints.has(b)).map(run => run.utf8_lossy())
+    runs
+      .split_where(run => run.is_empty())
+      .filter(chain => chain.size >= 3)
+      .flat_map(chain => copy chain)
+  })
 }
 
 // Sorts the readings by date. Returns none if one has no date, or if they all have the same one.

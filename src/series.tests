@@ -53,3 +53,17 @@ test "numbers that share a date keep their order, unless the paste ends earlier 
   expect timeline("2026-02 1\n2026-01 2\n2026-01 3\n2026-02 4") == "0:2 0:3 1:1 1:4"
   expect timeline("2026-02 1\n2026-03 2\n2026-03 3\n2026-01 4") == "0:4 1:1 2:3 2:2"
 }
+
+test "three runs of digits are a date that i'm told of, but two aren't" {
+  name = each("14/03/2026", "3-14-26", "14.03.2026", "1/2-3", "Sat(14/03/2026)", "1.2.3.4")
+  expect pasted("{name}: 4\n5").has_unused_dates
+  other = each("14/03", "1..2.3", "1/2 3/4", "1-a-3-4", "9:30:15", "Mar 14")
+  expect not pasted("{other}: 4\n5").has_unused_dates
+}
+
+test "one date is no news, however it's written" {
+  expect not pasted("2026-03-01 4\n1 March 2026 7\n2026.3.1 5").has_unused_dates
+  expect not pasted("2026-03 4\nMarch 2026 7").has_unused_dates
+  expect not pasted("14/03/2026 4").has_unused_dates
+  expect pasted("1/3/26 to 5/3/26: 4\n1/3/26 to 2/3/26: 7").has_unused_dates
+}

@@ -314,13 +314,17 @@ fn Paste.doubtful_line(self) -> Size? {
   if is_list { none } else { @counts.find(2) }
 }
 
-fn Drawing.page(self, width: Size) -> List<Row> {
+fn Drawing.page(self, width: Size) -> List<Row> { picture.page(@series, @trip, @notes(), width) }
+
+// What has to be owned up to under each picture.
+fn Drawing.notes(self) -> List<Caption> {
   var notes = List<Caption>()
   if @left_out > 0 {
     notes.push(:said("i left out {@left_out.with_noun("line", "lines")} that i couldn't read."))
   }
 
-  picture.page(@series, @trip, notes, width)
+  if @series.has_unused_dates { notes.push(:said(unused_dates_note)) }
+  notes
 }
 
 fn Drawing.move_house(edit self, place: Height?, width: Size) -> List<Row> {
@@ -348,6 +352,8 @@ fn complaint(problem: Unreadable) -> Text {
       "that line has words and numbers mixed up, so i skipped it. write it like \"week 3: 7.5\"."
   }
 }
+
+const unused_dates_note = "i couldn't use your dates, so i drew the numbers in the order they came."
 
 fn title_remark(year: Int) -> Text { "i think {year} is part of your title, so i didn't draw it." }
 
