@@ -223,6 +223,15 @@ test "i'm told when my statement may be backward" with scenarios {
   })
 }
 
+test "a long list with no spaces isn't skipped as one number" with scenarios {
+  with_tool(() => {
+    expect printed("120,135,150,165,180,195") == printed("120 135 150 165 180 195")
+    expect printed("120,135,150,165,180,195,\n210,125\n")
+      == printed("120 135 150 165 180 195 210 125")
+    expect reply("1,000,000,000,000,000").contains("has more digits than my crayon")
+  })
+}
+
 test "the house can be moved and put back" with scenarios {
   with_tool(() => {
     expect reply("1 5 3 4\nMove the house to 3.5").contains("4 down to 3.5:")
