@@ -6,7 +6,7 @@ import ./reading { Reading }
 type Amount = i32 where -99 <= it <= 99
 type Amounts = List<Amount> where 2 <= it.size <= 40
 type Group = i32 where 100 <= it <= 999
-type MoreGroups = List<Group> where it.size <= 2
+type Groups = List<Group> where 2 <= it.size <= 9
 type Day = Int where 1 <= it <= 9
 
 pub type Unit = ones | quarters | dollars | percent
@@ -28,7 +28,7 @@ pub table Smudge | line: Str {
 pub type Jotting =
   | number(Label, Day, Amount, Unit)
   | list(Joint, Amounts, Unit)
-  | tight_list([Group; 3], MoreGroups)  // "120,135,150"
+  | tight_list(Groups)  // "120,135,150"
   | title
   | smudge(Smudge)
   | spoiled_list(Amounts, at: Size)  // It has a word among its numbers.
@@ -86,7 +86,7 @@ pub fn Jotting.text(self) -> Text {
   match self {
     :number(label, day, amount, unit) => label.write(day).0 + unit.write(amount)
     :list(joint, amounts, unit) => joint.write(amounts.map(amount => unit.write(amount)))
-    :tight_list(groups, more) => (groups[..] + more).map(group => "{group}").join(",")
+    :tight_list(groups) => groups.map(group => "{group}").join(",")
     :title => "Savings 2026"
     :smudge(smudge) => smudge.line
     :spoiled_list(amounts, at) => {
@@ -104,18 +104,18 @@ fn Jotting.is_heading(self) -> Bool { self is :smudge(:heading | :no_answer) }
 
 fn Jotting.is_dated(self) -> Bool { self is :number(:day | :quoted_day | :month, _, _, _) }
 
-// A tight list is only a list if no other line has a number.
-fn Jotting.readings(self, is_alone: Bool) -> List<Reading> {
+// A tight list with fewer groups than `fewest` is one big number.
+fn Jotting.readings(self, fewest: Size) -> List<Reading> {
   match self {
     :number(label, day, amount, unit) => [
       Reading { height: unit.height(amount), name: label.write(day).1 },
     ]
     :list(_, amounts, unit) => amounts.map(amount => Reading { height: unit.height(amount) })
-    :tight_list(groups, more) if is_alone =>
-      (groups[..] + more).map(group => Reading { height: whole(group) })
-    :tight_list(groups, more) => {
+    :tight_list(groups) if groups.size >= fewest =>
+      groups.map(group => Reading { height: whole(group) })
+    :tight_list(groups) => {
       var height: i128 = 0
-      for group in groups[..] + more { height = 1000 * height + whole(group) }
+      for group in groups { height = 1000 * height + whole(group) }
       [Reading { height }]
     }
     :title => [Reading { height: whole(2026), name: "Savings" }]
@@ -123,18 +123,19 @@ fn Jotting.readings(self, is_alone: Bool) -> List<Reading> {
   }
 }
 
-fn Jotting.has_numbers(self) -> Bool { not @readings(false).is_empty() }
+fn Jotting.has_numbers(self) -> Bool { not @readings(2).is_empty() }
 
 fn readings_by_line(lines: [Jotting]) -> List<List<Reading>> {
   is_alone = lines.count(line => line.has_numbers()) == 1
   grid =
     lines.find_where(line => line is :list(:tabs, amounts, _) and amounts.size >= 3) else lines.size
+  long = lines.find_where(line => line is :tight_list(groups) and groups.size >= 6) else lines.size
   List.filled_by(lines.size, at => {
     // Below a grid, a number and a tab are only the start of a short row.
     if at > grid and lines[at] is :number(:tab, day, amount, unit) {
       [Reading { height: whole(i32(2010 + day)) }, Reading { height: unit.height(amount) }]
     } else {
-      lines[at].readings(is_alone)
+      lines[at].readings(if at > long { 2 } else if is_alone { 3 } else { 6 })
     }
   })
 }

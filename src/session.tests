@@ -134,7 +134,8 @@ test "nor in any paste of four lines or fewer, of a few kinds" {
     :number(:unlabeled, 1, 5, :ones),
     :number(:month, 2, 7, :dollars),
     :list(:commas, [3, 4], :ones),
-    :tight_list([120, 135, 150], []),
+    :tight_list([120, 135, 150]),
+    :tight_list([120, 135, 150, 165, 180, 195]),
   ]
   var talk = Session(80)
   talk.expect_paste(List.filled_by(each(1..=4), _ => each(kinds)))
