@@ -17,8 +17,9 @@ something else, or else is what one of the owner's rules asks for, so we've kept
   of only those is drawn as pasted, maybe backward, with nothing said.
 - **Should two slips wipe my drawing?** `hous 4` gets no reply until the paste ends, so I may say it
   again. That's two numbers, and they're drawn. We could keep the picture, or add an `undo`.
-- **Should a tight list have more than five numbers?** `120,135,150,165,180,195` is skipped with a
-  remark, as one number that's too long, though a shorter one is drawn as a list.
+- **Should `120,95,150,165,180,195` make a list of `210,125` below it?** We say no. We take "such
+  groups" to be those that could be one number's thousands, so `210,125` is still one number there,
+  as `1,200` is below `1,2,3,4,5,6`.
 - **May a list of one line have a title?** We say yes: the title is set aside before anything else is
   decided. So `Naps 2026` over `7 5` isn't refused, and over `120,135,150` it gives three numbers.
 
@@ -72,8 +73,11 @@ something else, or else is what one of the owner's rules asks for, so we've kept
   even if it was meant as a title. A bare `Feb 2026` is left out and counted, with no other remark,
   if another line's date is in that year or next to it. As the first line with a number, it goes by
   the rule for titles.
-- `120,135,150` is three numbers if it's the whole paste, title aside, and otherwise one. It may
-  have brackets or a last comma, but with a name or in quotes it's always one.
+- A tight list is a line of only groups that could be one number's thousands, none starting with 0.
+  It may have brackets or a last comma, but no name or quotes. With six or more groups it's a list
+  wherever it stands, and so is a shorter one below it in the same paste, such as `210,125` or
+  `1,200`. With three to five it's also a list if it's the whole paste, title aside. Otherwise it's
+  one number. `1,000,000,000,000,000` is too long.
 - A title may be in quotes, or have empty cells after it, as in `Savings 2026,`.
 - A title's year is owned up to once, just before the first picture. It isn't counted as left out,
   and nor is a heading right below it.

@@ -49,6 +49,9 @@ Paste a list such as `7, 6.5, 8`, or one number on each line after its name, suc
 `2026-03 $1,200`, `14 March 2026, 7.5` or `week 3: 82`. An empty line ends the paste. Decimals take
 a point, and a comma before three digits marks thousands. With dates, the captions know the months.
 
+`120,135,150` is a list if it's the whole paste. With six or more such groups, none starting with 0,
+a line is always a list, and then so is a shorter one below it, such as `210,125`.
+
 If every number has a day, or every one has a month, they're drawn in date order. One bad date, or
 dates like `14/03/2026`, leave them in the order they came, and a caption under each picture says so.
 

@@ -118,15 +118,23 @@ spec fn has_no_amount(words: [Str]) -> Bool {
   }
 }
 
-// "120,135,150" could be one big number or three small ones. Returns the small ones.
-pub fn read_as_tight_list(line: Str) -> List<Reading>? {
+// "120,135,150" could be one big number or three small ones. Returns the small ones, if there are
+// enough of them.
+pub fn read_as_tight_list(line: Str, fewest: Size = 3) -> List<Reading>? {
+  if not line.has(',') { return none }
+
   groups = line.trim().trim_chars(list_edges).split(',').list()
-  if groups.size < 3 or groups.any(group => not height.is_digits(group) or group.starts_with("0")) {
+  if groups.size < fewest
+      or groups.any(group => not height.is_digits(group) or group.starts_with("0")) {
     return none
   }
 
+  if groups[0].size > 3 or groups[1..].any(group => group.size != 3) { return none }
   read_line(groups.join(" ")) catch _ { return none }
 }
+
+// Returns the numbers of a tight list that would be too long as one, with six groups or more.
+pub fn read_as_long_list(line: Str) -> List<Reading>? { read_as_tight_list(line, 6) }
 
 // Returns 2026 for a line that's written like "Savings 2026", even as a sheet's first cell. Whether
 // it's really a title depends on its name and on the lines after it.

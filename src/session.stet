@@ -15,6 +15,7 @@ type Paste {
   counts: List<Size> = [],  // How many readings each line gave, even an empty or a skipped one.
   first_lines: List<Text> = [],  // The first two that gave any, since one may be a title.
   has_grid: Bool = false,
+  has_long_list: Bool = false,  // Below "120,135,150,165,180,195", even "210,125" is a list.
   left_out: Size = 0,
   subheadings: Size = 0,  // How many of those are only headings, if the first reading is a title.
 }
@@ -99,6 +100,7 @@ pub fn Session.add_to_paste(edit self, line: Str) -> List<Row> {
 
   if not readings.is_empty() and @paste.first_lines.size < 2 { @paste.first_lines.push(line) }
   if readings.size >= 3 and reading.starts_a_grid(line) { @paste.has_grid = true }
+  if reading.read_as_long_list(line) is not none { @paste.has_long_list = true }
   @paste.counts.push(readings.size)
   @paste.readings.append(readings)
   []
@@ -229,6 +231,13 @@ fn Session.say(self, words: Str) -> List<Row> { said(words, @width) }
 fn said(words: Str, width: Size) -> List<Row> { picture.captions([:said(words)], width) }
 
 fn Paste.read(self, line: Str) -> List<Reading> {
+  tight = if @has_long_list {
+    reading.read_as_tight_list(line, 2)
+  } else {
+    reading.read_as_long_list(line)
+  }
+
+  if tight is some(list) { return list }
   if @has_grid { reading.read_grid_row(line) } else { reading.read_line(line) }
 }
 

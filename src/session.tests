@@ -458,6 +458,33 @@ test "brackets or a last comma never change what a list comes to" (
   expect dressed.reply([each("[{list}]", "{list},", " [ {list} ],")]) == plain.reply([list])
 }
 
+// The numbers that are drawn for these lines, after any that came before them.
+fn drawn_from(text: Str) -> Text {
+  var talk = Session(80)
+  _ = talk.reply(text.lines().map(line => "{line}"))
+  drawing = talk.drawing else return ""
+  drawing.series.line.map(number => height.show(number)).join(" ")
+}
+
+test "a long tight list only makes lists of the tight lines below it, in its own paste" {
+  long = each("95,135,150,165,180,195", "[95,135,150,165,180,195,")
+  six = "95 135 150 165 180 195"
+  expect drawn_from("210,125\n{long}\n7\n1,200\n210,125]") == "210,125 {six} 7 1 200 210 125"
+  expect drawn_from("{long}\n1,000\n$1,200\nMon 1,200\n\"1,200\"")
+    == "{six} 1,000 1,200 1,200 1,200"
+  expect drawn_from("{long}\n\n210,125\n7") == "210,125 7"
+}
+
+test "a list that could never be one number leaves the thousands below it alone" {
+  expect drawn_from("1,2,3,4,5,6\n1,200") == "1 2 3 4 5 6 1,200"
+}
+
+test "six groups are still too long with a zero in front, a name or quotes" {
+  six = "120,135,150,165,180,195"
+  line = each("1,000,000,000,000,000", "120,135,150,165,180,095", "naps: {six}", "\"{six}\"")
+  expect drawn_from("{line}\n210,125\n7") == "210,125 7"
+}
+
 test "a title is set aside when a sheet saves it in a cell" (
   year: Year,
   naming: Naming,
