@@ -232,6 +232,26 @@ test "a long list with no spaces isn't skipped as one number" with scenarios {
   })
 }
 
+test "a bare date is only left out in another date's year, or next to it" with scenarios {
+  with_tool(() => {
+    year = each(2023..=2029)
+    text = reply("2026-01 900\n2026-02 400\nMar {year}\n")
+    if year is 2025..=2027 {
+      expect text.contains("i drew your 2 numbers") and text.contains("i left out 1 line ")
+    } else {
+      expect text.contains("i drew your 3 numbers") and not text.contains("left out")
+      expect text.ends_with(dates_unused)
+    }
+  })
+}
+
+test "a named number that makes no date is kept among dates" with scenarios {
+  with_tool(() => {
+    line = each("guess 700", "guess 2026", "Mar 700", "Mar -2026", "Mar 2026.5", "2026: 3")
+    expect reply("2026-01 900\n{line}\n2026-02 400").contains("i drew your 3 numbers")
+  })
+}
+
 test "the house can be moved and put back" with scenarios {
   with_tool(() => {
     expect reply("1 5 3 4\nMove the house to 3.5").contains("4 down to 3.5:")
