@@ -97,8 +97,8 @@ fn may_be_decimal_comma(line: Str, name_words: [Str], last: Str) -> Bool {
 
   units = name_words[name_words.size - 1]
   front.ends_with("{units},")
-    and name_words.filter(word => is_number(word)) == [units]
     and likely_year(units) is none
+    and name_words.filter(word => is_number(word)) == [units]
 }
 
 spec fn are_taken(words: [Str], readings: [Reading]) -> Bool {
@@ -209,6 +209,8 @@ const name_endings: [Str; 6] = ["st", "nd", "rd", "th", "am", "pm"]
 
 // It's a number with only letters after it, such as "7h" or "$2.5k".
 fn has_unit(word: Str) -> Bool {
+  if not word.bytes.any(b => b.is_digit()) { return false }
+
   var amount = word, rest = word
   while rest.next_back() is some(char) and unicode.is_letter(char) { amount = rest }
   0 < amount.size < word.size

@@ -127,7 +127,7 @@ fn build(readings: [Reading], take calendar: Calendar) -> Series {
 // Some name has a date, and another has a different one or none.
 fn dates_differ(names: [Text?]) -> Bool {
   first = stamp(names[0])
-  names.any(name => stamp(name) != first)
+  names.any(name => name != names[0] and stamp(name) != first)
 }
 
 fn stamp(name: Text?) -> Stamp {
@@ -145,6 +145,8 @@ const joints = ascii_set("/-.")
 
 // The runs of digits that are joined in threes or more, as in "Sat 14/03/2026 09:30".
 fn joined_digits(name: Str) -> List<Text> {
+  if name.bytes.count(b => joints.has(b)) < 2 { return [] }
+
   name.bytes.split_where(b => not b.is_digit() and not joints.has(b)).flat_map(piece => {
     runs = piece.split_where(b => joints.has(b)).map(run => run.utf8_lossy())
     runs
