@@ -105,9 +105,10 @@ Your numbers, for any paste:
   and that a good line isn't skipped are only tested.
 - Either a line's numbers all join the paste, or the reply is the remark that it was skipped. A
   skipped line with a digit in it is always counted. Printing that count is only tested.
-- When a paste ends, a line that turns out to be only a date, such as `Feb 2026` among other months,
-  is left out and counted. That never takes a number that has a date, or one with no name. Spotting
-  such lines is only tested. The next two rules are about the numbers that remain.
+- When a paste ends, a number after the first is left out, and counted, just if it's the year that
+  makes a date of its name, as in `Feb 2026`, and another line's date is in that year or next to it.
+  All the rest stay, in order. Writing the number after its name, and reading a date from that, are
+  only tested. The next two rules are about the numbers that remain.
 - Ending a paste that has numbers does one of two things. It replies with a refusal, and leaves the
   numbers, the house and the route as they were. Or it replies with the picture of just those
   numbers, with the house at the first. It may leave out the first reading as a title, with a

@@ -1,6 +1,6 @@
 // Puts the user's numbers in order, and works out when each one happened.
 import time { Date }
-import ./height
+import ./height { Height }
 import ./reading { Reading }
 import ./route { Line }
 
@@ -104,13 +104,38 @@ pub fn years(readings: [Reading]) -> List<Int> {
 
 // "March 2026" reads as 2,026 in March. Among dates of about that year, it's a date with no number.
 pub fn is_bare_date(each: Reading, dated_years: Set<Int>) -> Bool {
-  claim if result { each.name is not none and not is_dated(each) }
+  claim result
+    == (spelled_year(each) is some(year)
+      and any near in year - 1..=year + 1 { dated_years.has(near) })
 
   name = each.name else return false
   if is_dated(each) { return false }
-  year = year_of("{name} {height.show(each.height).replace(",", "")}") else return false
+  year = year_of(written_out(name, each.height)) else return false
   each.height == height.whole(i32(year))
     and [year - 1, year, year + 1].any(near => dated_years.has(near))
+}
+
+// The reading's name isn't a date, but it makes one with the number as its year.
+pub spec fn spelled_year(each: Reading) -> Int? {
+  if each.name is some(name)
+      and year_of(name) is none
+      and year_of(written_out(name, each.height)) is some(year)
+      and each.height == height.whole(i32(year)) {
+    year
+  } else {
+    none
+  }
+}
+
+// Its name and number together make a date, and some reading's date is in that year or next to it.
+pub spec fn is_bare_among(each: Reading, readings: [Reading]) -> Bool {
+  spelled_year(each) is some(year) and any other in readings {
+    other.name is some(name) and year_of(name) is some(near) and year - 1 <= near <= year + 1
+  }
+}
+
+fn written_out(name: Str, number: Height) -> Text {
+  "{name} {height.show(number).replace(",", "")}"
 }
 
 fn year_of(name: Str) -> Int? { (read_day(name) else read_month(name))?.year }

@@ -6,7 +6,7 @@ import ./picture { Row }
 import ./reading { Reading, Unreadable }
 import ./route { Trip }
 import ./samples { Sample }
-import ./series { Series, is_dated }
+import ./series { Series, is_bare_among, is_dated }
 import ./story { Caption }
 
 // The lines that have come since the last paste ended.
@@ -244,9 +244,11 @@ fn Paste.read(self, line: Str) -> List<Reading> {
 // Leaves out the lines that turn out to be only a date. The first reading stays, since it may be a
 // title.
 fn Paste.without_bare_dates(take self) -> Paste {
-  // Whatever is left out is counted, and it's never a number that has a date, or that has no name.
-  // Those all stay, in their order.
+  // It leaves out just the bare dates, and counts them. All the rest stay, in their order.
+  claim result.readings == kept_of(@readings, @readings.size)
   claim result.readings.size + result.left_out == @readings.size + @left_out
+
+  // So it never takes a number that makes no date with its name, such as "guess 700".
   claim result.readings.filter(each => is_surely_mine(each))
     == @readings.filter(each => is_surely_mine(each))
 
@@ -261,11 +263,13 @@ fn Paste.without_bare_dates(take self) -> Paste {
   years = Set.of(dated)
   var kept = List<Reading>()
   for at, next in @readings {
+    invariant kept == kept_of(@readings, at)
     invariant kept.filter(each => is_surely_mine(each))
       == @readings[..at].filter(each => is_surely_mine(each))
     invariant min(at, 1) <= kept.size <= at and every each in kept { @readings.has(each) }
     invariant if kept.size == at { kept == @readings[..at] }
 
+    prove series.is_bare_date(next, years) == is_bare_among(next, @readings)
     if at == 0 or not series.is_bare_date(next, years) { kept.push(next) }
   }
 
@@ -273,7 +277,13 @@ fn Paste.without_bare_dates(take self) -> Paste {
   Paste { ..self, readings: kept, left_out }
 }
 
-spec fn is_surely_mine(each: Reading) -> Bool { each.name is none or is_dated(each) }
+spec fn is_surely_mine(each: Reading) -> Bool { series.spelled_year(each) is none }
+
+// The readings before `end`, but for any bare date after the first.
+spec fn kept_of(readings: [Reading], end: Int) -> [Reading] {
+  if not (1 <= end <= readings.size) { return [] }
+  readings[..1] + readings[1..end].filter(each => not is_bare_among(each, readings))
+}
 
 // If the first reading is a title, leaves the paste as if that line were empty, and returns its
 // year.
