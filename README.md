@@ -118,6 +118,9 @@ Your numbers, for any paste:
 - Sorting by date never loses, repeats or changes a number. Each keeps its own name, its date is the
   one read from that name, and the dates are in order. With no dates, the order is as pasted. Reading
   a date from a name is only tested.
+- If two names are read as different dates, the numbers are in date order, or else the last note for
+  each picture says that the dates weren't used. It's only tested that this is also said for names
+  like `14/03/2026` or for one date among other names, and isn't said when all have the same date.
 - Once there's a drawing, its numbers are never wiped, or replaced by a single number. Obeying a
   command other than `sample` leaves them alone, and only moves the house to where you asked.
 

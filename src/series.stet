@@ -28,6 +28,21 @@ pub type Series {
   // Each date is the one that its own number's name gives, and time never runs backward.
   claim fits(@calendar, @names)
 
+  // Different dates are put in order, or else they're marked as unused.
+  claim if @calendar is :undated and not @has_unused_dates {
+    every a in @names {
+      every b in @names { not are_different_dates(a, b) }
+    }
+  }
+
+  claim if @has_unused_dates { @calendar is :undated and @names.size >= 2 }
+
+spec fn are_different_dates(a: Text?, b: Text?) -> Bool {
+  date_in(a) is some(first) and date_in(b) is some(second) and first != second
+}
+
+spec fn date_in(name: Text?) -> Date? { read_day(try name) else read_month(try name) }
+
 spec fn fits(calendar: Calendar, names: [Text?]) -> Bool {
   match calendar {
     :undated => true
@@ -156,6 +171,8 @@ fn dates_differ(names: [Text?]) -> Bool {
 }
 
 fn stamp(name: Text?) -> Stamp {
+  claim if date_in(name) is some(given) { result == :day(given) or result == :month(given) }
+
   text = name else return :no_date
   if read_day(text) is some(day) { return :day(day) }
   if read_month(text) is some(month) { return :month(month) }

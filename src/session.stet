@@ -337,6 +337,8 @@ fn Drawing.page(self, width: Size) -> List<Row> { picture.page(@series, @trip, @
 
 // What has to be owned up to under each picture.
 fn Drawing.notes(self) -> List<Caption> {
+  claim if @series.has_unused_dates { result.last() == Caption.said(unused_dates_note) }
+
   var notes = List<Caption>()
   if @left_out > 0 {
     notes.push(:said("i left out {@left_out.with_noun("line", "lines")} that i couldn't read."))
