@@ -1,27 +1,18 @@
 # Notes
 
 ## Open questions
-In the first five, the picture may be wrong with nothing said. Each input is also a fair way to write
-something else, or else is what one of the owner's rules asks for, so we've kept its reading.
-- **Is `Jan 1 200` the 1st of January?** We say yes, so 200 is drawn. `Mar 14` gives 14, even among
-  lines like `Mar 13 7`.
-- **Is a column still a list if its lines have three numbers?** The rule says yes. So `2019;7,5` over
-  `2020;6,5` draws the years, and `1 200,50` or `1,20,000` is drawn in three pieces. The rule also
-  makes a list of `7,5` if the paste's other lines were all skipped. We could refuse all of these.
-- **Is a word such as `7h30` or `1e3` a name?** We say yes, since more than letters follow its number.
-  So `7h30 8h15 6` gives 6.
-- **Is what's before a colon or one tab a name, even if it's numbers?** We say yes, if one number
-  follows, since `14 03 2026` is a fair name. So `7, 8, 9 avg: 8` gives 8.
+In each of these, the picture may be wrong with nothing said. The owner's rules stop short of them, so
+we've kept their readings.
 - **Should I be told of other dates that aren't used?** `Mar 14`, `03/2026`, `14-Mar-26` and
   `14th March 2026` aren't read as dates, and don't have three joined runs of digits. So a statement
-  of only those is drawn as pasted, maybe backward, with nothing said.
-- **Should two slips wipe my drawing?** `hous 4` gets no reply until the paste ends, so I may say it
-  again. That's two numbers, and they're drawn. We could keep the picture, or add an `undo`.
+  of only those is drawn as pasted, maybe backward. We take rule 10 not to cover them.
 - **Should `120,95,150,165,180,195` make a list of `210,125` below it?** We say no. We take "such
   groups" to be those that could be one number's thousands, so `210,125` is still one number there,
   as `1,200` is below `1,2,3,4,5,6`.
-- **May a list of one line have a title?** We say yes: the title is set aside before anything else is
-  decided. So `Naps 2026` over `7 5` isn't refused, and over `120,135,150` it gives three numbers.
+- **Is a word such as `7h30` or `1e3` a name?** We say yes, since more than letters follow its number.
+  So `7h30 8h15 6` gives 6.
+- **Should `14 Feb 1200,50` and `Jan,1,200.50` be skipped too?** The first name has two numbers, and
+  the second line has a point, so they give 50 and 200.5.
 
 ## Rules that must always hold
 1. My numbers are drawn where they really are. No scribble or doodle moves or hides one, and none
@@ -57,6 +48,11 @@ something else, or else is what one of the owner's rules asks for, so we've kept
 - A line that can't be read is skipped whole, with a remark at once and a count under each picture.
   A heading isn't counted. Skipped lines don't change the exit code, but a bad option or an
   unreadable FILE gives 2.
+- A line of three numbers makes a list, even `2019;7,5` or `1 200,50`. So does `7,5` when no other
+  line gives a number.
+- `Jan 1 200` is 200, and `Mar 14` is 14.
+- What's before a colon or one tab is a name, if one number follows. So `7, 8, 9 avg: 8` is 8.
+- Two slips such as `hous 4` are a paste, and replace the drawing.
 - A name with a number in it needs a colon or a tab after it, unless it's a date. So `2024 5` is two
   numbers, and `2024: 5` is one. But below a row of three or more numbers with tabs between them, a
   line of only numbers is a list. A list that's named by another list is skipped.
@@ -78,6 +74,7 @@ something else, or else is what one of the owner's rules asks for, so we've kept
   wherever it stands, and so is a shorter one below it in the same paste, such as `210,125` or
   `1,200`. With three to five it's also a list if it's the whole paste, title aside. Otherwise it's
   one number. `1,000,000,000,000,000` is too long.
+- A list of one line may have a title, as in `Naps 2026` over `7 5` or `120,135,150`.
 - A title may be in quotes, or have empty cells after it, as in `Savings 2026,`.
 - A title's year is owned up to once, just before the first picture. It isn't counted as left out,
   and nor is a heading right below it.

@@ -74,6 +74,12 @@ So that it draws your numbers and no others:
 
 After a refusal, your old numbers, house and route are as they were.
 
+It has these limits, where it may not draw what you meant, and won't say so:
+- A line of three numbers makes a list, even `2019;7,5` or `1 200,50`. So does `7,5` when no other
+  line gives a number.
+- `Jan 1 200` is 200, and `Mar 14` is 14.
+- What's before a colon or one tab is a name, if one number follows. So `7, 8, 9 avg: 8` is 8.
+
 | Say | To |
 |-|-|
 | `house 2500`, `house at 2500`, `put the house at 2500` | move the house. `house` alone puts it back |
@@ -153,6 +159,9 @@ These tests use generated inputs, and work out the answer without the code that 
 - **Sheets** of dates and numbers, with some cells empty, give the same numbers in eleven formats.
   Amounts in seven countries' styles are drawn whole, or else you're told. NOTES.md lists some that
   are still drawn in pieces, such as `Jan 2026,50` and `1 200,50`.
+- **Statements** with nine styles of name are drawn in date order, or else you're told, and you're
+  not told needlessly. A number with a unit, such as `7h`, gets its line skipped wherever it is in a
+  name with no colon or tab.
 - **Conversations** mix pastes and commands, and each picture is of the latest numbers, house and
   route.
 

@@ -39,8 +39,11 @@ test "a number is never swallowed by a name" {
   ) fails :unclear_name
 }
 
-// Each of these may also be a number that's lost. They're open questions in NOTES.md.
-test "a name may be a word with digits, or whatever is before one tab" {
+// Each of these may also be a number that's lost. NOTES.md lists them.
+test "a name may be a month and a day, a word with digits, or whatever is before a colon or one tab" {
+  expect read_line("Jan 1 200") == called("Jan 1", 200)
+  expect read_line("Mar 14") == called("Mar", 14)
+  expect read_line("7, 8, 9 avg: 8") == called("7, 8, 9 avg", 8)
   expect read_line("7h30 6") == called("7h30", 6)
   expect read_line("4\t5") == called("4", 5)
 }

@@ -485,6 +485,13 @@ test "six groups are still too long with a zero in front, a name or quotes" {
   expect drawn_from("{line}\n210,125\n7") == "210,125 7"
 }
 
+test "three numbers on a line are a list, and so are two if no other line has any" {
+  expect drawn_from("2019;7,5\n1 200,50") == "2,019 7 5 1 200 50"
+  expect drawn_from("Jan 6,5\n7,5") == "7 5"
+}
+
+test "two slips are a paste" { expect drawn_from("1 2 3\n\nhous 4\nhous 4") == "4 4" }
+
 test "a title is set aside when a sheet saves it in a cell" (
   year: Year,
   naming: Naming,
