@@ -36,3 +36,12 @@ awk 'BEGIN {
 }' | "$PROGRAM" > out
 expect_text 'i drew your 108,000 numbers. the house is at 0,'
 expect_text '7 down to 0: got on at 5000-02, off at 5000-03'
+
+# A million numbers with no spaces, and a short line of them below.
+{ yes 120,135 | head -n 499999 | tr '\n' ,; echo; echo 210,125; } | "$PROGRAM" > out
+expect_text 'i drew your 1,000,000 numbers. the house is at 120, where you began. the pigeon is at 125.'
+
+# A million dates that can't be read, of which only the last is different.
+{ seq 999999 | sed 's|^|14/03/2026 |'; echo 'Mon 7h 30'; echo 'Jan 7,5'; echo '14/02/2026 1'; } | "$PROGRAM" > out
+expect_text 'i drew your 1,000,000 numbers'
+expect_text "i left out 2 lines that i couldn't read. i couldn't use your dates"
