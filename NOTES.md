@@ -1,18 +1,11 @@
 # Notes
 
 ## Open questions
-In each of these, the picture may be wrong with nothing said. The owner's rules stop short of them, so
-we've kept their readings.
-- **Should I be told of other dates that aren't used?** `Mar 14`, `03/2026`, `14-Mar-26` and
-  `14th March 2026` aren't read as dates, and don't have three joined runs of digits. So a statement
-  of only those is drawn as pasted, maybe backward. We take rule 10 not to cover them.
-- **Should `120,95,150,165,180,195` make a list of `210,125` below it?** We say no. We take "such
-  groups" to be those that could be one number's thousands, so `210,125` is still one number there,
-  as `1,200` is below `1,2,3,4,5,6`.
-- **Is a word such as `7h30` or `1e3` a name?** We say yes, since more than letters follow its number.
-  So `7h30 8h15 6` gives 6.
-- **Should `14 Feb 1200,50` and `Jan,1,200.50` be skipped too?** The first name has two numbers, and
-  the second line has a point, so they give 50 and 200.5.
+- **Is `(-50)` a number in a cell?** It could be 50 or -50, so we say no, and its row is counted.
+- **Is `2026.03.14` a table's date?** We say no. We take "joined by `/`, `-` or `.`" to be about dates
+  that end with their year.
+- **Should `column 2: 5` still be a named number?** Typed or pasted, it's now the command, so it ends
+  the paste and is answered. In a FILE it's read as before.
 
 ## Rules that must always hold
 1. My numbers are drawn where they really are. No scribble or doodle moves or hides one, and none
@@ -26,8 +19,11 @@ we've kept their readings.
 7. He may get on or off between two numbers, anywhere along the straight line that joins them.
 8. The usual route has the fewest changes that short rides allow. `fewer` lets the rides grow just
    enough to save a change.
-9. A paste that's refused changes nothing that I had before.
+9. A paste or a command that's refused changes nothing that I had before.
 10. If my numbers have different dates, they're drawn in date order, or else I'm told.
+11. Every row of my table is drawn or counted. What's drawn is exactly its number in the named column,
+    or the total so far, on its own date.
+12. Switching columns and back loses nothing.
 
 ## Other rules
 - A usual ride touches at most one step for every six of my numbers, rounded down, or three steps if
@@ -46,12 +42,17 @@ we've kept their readings.
 - Numbers are kept exactly, with up to 15 digits before the point and 20 after. A longer one is
   refused, never rounded.
 - A line that can't be read is skipped whole, with a remark at once and a count under each picture.
-  A heading isn't counted. Skipped lines don't change the exit code, but a bad option or an
-  unreadable FILE gives 2.
+  A heading isn't counted. If a paste's first line could be a table's headings, its remark waits for
+  the next line. Skipped lines don't change the exit code, but a bad option or an unreadable FILE
+  gives 2.
 - A line of three numbers makes a list, even `2019;7,5` or `1 200,50`. So does `7,5` when no other
   line gives a number.
 - `Jan 1 200` is 200, and `Mar 14` is 14.
 - What's before a colon or one tab is a name, if one number follows. So `7, 8, 9 avg: 8` is 8.
+- `Mar 14`, `03/2026`, `14-Mar-26` and `14th March 2026` are only names. Rule 10 doesn't cover them.
+- `120,95,150,165,180,195` isn't a tight list, so `210,125` below it is one number.
+- `7h30` and `1e3` are names, so `7h30 8h15 6` gives 6.
+- `14 Feb 1200,50` gives 50, and `Jan,1,200.50` gives 200.5.
 - Two slips such as `hous 4` are a paste, and replace the drawing.
 - A name with a number in it needs a colon or a tab after it, unless it's a date. So `2024 5` is two
   numbers, and `2024: 5` is one. But below a row of three or more numbers with tabs between them, a
@@ -81,7 +82,8 @@ we've kept their readings.
 - In the rule for titles, a date is a day or a month with its year. `March` is only a name, so
   `March 2026` can be a title.
 - If every name is a day, or every name is a month, the numbers are sorted and spaced by date.
-  Otherwise they're evenly spaced, as pasted. `1/2/2026` is only a name, since it could be two dates.
+  Otherwise they're evenly spaced, as pasted. Outside a table, `1/2/2026` is only a name, since it
+  could be two dates.
 - If two or more numbers are drawn as pasted, and some drawn number's name is a date or has three
   runs of digits joined by `/`, `-` or `.`, each picture's captions end with "i couldn't use your
   dates, so i drew the numbers in the order they came.", after any count of lines left out. It isn't
@@ -101,3 +103,38 @@ we've kept their readings.
 - A trip of more than seven buses has captions for the first five and the last.
 - The picture is as wide as the terminal, from 60 to 120 columns, or 80 in a pipe. Very long numbers
   on the axis can make it wider.
+
+### Tables
+- A paste is a table if its first line has two or more headings, none a number or a date, and its
+  second has as many cells, one of them a real date. An empty cell isn't a heading, and its column
+  can't be drawn. A FILE's empty lines don't count as lines here, nor as rows. `,,` is a row.
+- Cells are parted by tabs if the first line has any, even in quotes, else semicolons, else commas.
+  Spaces around a cell, inside its quotes or outside, and extra empty cells ending a row are ignored.
+- A cell in double quotes may hold the separator, and `""` for a quote. It can't go on to the next
+  line. A quote that doesn't start its cell is only a character, and a cell with more after its
+  closing quote is kept as written.
+- The second line's first date marks the date column. A date is a day or a month as in any paste, or
+  like `14/03/2026` or `03/14/2026`, joined by `/`, `-` or `.`. `2026 7` and `1200,10` aren't months in
+  a cell, since they're likelier to hold an amount.
+- A time is ignored. After a space it starts like `9:30`, `9am` or `9 PM`, and after `T` with a digit.
+- The whole column is read day first or month first, whichever makes more real dates in rows with
+  the right count of cells, and day first in a tie. A tie is owned up to under each picture, until I
+  choose, if some real date is written with its year last and no month's name.
+- Each number is named like `2026-03-14` or `2026-03`, and then ordered and spaced as in any paste.
+- A cell gives a number if it's just one, or one in parentheses, which is below zero. `$ 500` and a
+  number that's too long give none.
+- A row is left out if it has the wrong count of cells, an unclosed quote, no real date, or no number
+  in the drawn column. It's counted under the picture, with no other remark.
+- A column with a heading can be drawn if that leaves two or more numbers. The first such with
+  "balance" in its heading is drawn, or else the first. With none, the paste is refused.
+- `column` draws the first column with that heading, in any case, not added up. `add up` draws the
+  running total in drawn order, afresh from the cells, and its start isn't drawn. `day first` and
+  `month first` keep the column and any adding up, and last until the next paste is drawn. Each puts
+  the house at the first number, with the usual buses.
+- Those commands are refused if the drawing isn't from a table, if they'd leave fewer than two
+  numbers, or if the start or any total on the way is too long.
+- A table's captions come before any count of lines left out. They name the column, any start that
+  it's added up from, and the other columns that can be drawn.
+- A table's own line isn't taken for a command. So while one is being pasted, `Column Cafe,...` is a
+  row unless all that follows `Column` is a heading, and so is `House`, a tab and `500` in a table
+  with tabs. `Column 1,Column 2` is headings if a row follows, so its answer waits for the next line.
