@@ -227,7 +227,7 @@ fn dated(readings: [Reading], read_date: fn(Str) -> Date?) -> List<(Date, Readin
 }
 
 // Reads 2026-03-14, 2026/3/14, 14 March 2026 or March 14 2026.
-fn read_day(name: Str) -> Date? {
+pub fn read_day(name: Str) -> Date? {
   match date_parts(name) {
     [year, month, day] if year.size == 4 and height.is_digits(year) => date(year, month, day)
     [month, day, year] if reading.month_number(month) is not none => date(year, month, day)
@@ -237,7 +237,7 @@ fn read_day(name: Str) -> Date? {
 }
 
 // Reads 2026-03 or March 2026.
-fn read_month(name: Str) -> Date? {
+pub fn read_month(name: Str) -> Date? {
   [first, second] = date_parts(name) else return none
   if reading.month_number(first) is none {
     date(first, second, "1")
