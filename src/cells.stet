@@ -2,6 +2,7 @@
 import time { Date }
 import unicode
 import ./height { Height }
+import ./reading
 import ./series
 
 pub type Separator = u8 where it == '\t' or it == ';' or it == ','
@@ -62,6 +63,9 @@ pub fn number(cell: Str) -> Height? {
   size = height.parse(debt) catch _ { return none }
   if size < 0 { none } else { -size }
 }
+
+// A number that's too long still counts, so that it isn't taken for a heading.
+pub fn is_number(cell: Str) -> Bool { reading.is_number(in_parentheses(cell) else cell) }
 
 fn in_parentheses(cell: Str) -> Str? {
   unicode.trim(try (try cell.strip_prefix("(")).strip_suffix(")"))

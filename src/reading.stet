@@ -252,7 +252,7 @@ fn stray_minus(name: Str) -> Str? {
 }
 
 // A number that's too long still counts, so that it isn't taken for a name.
-fn is_number(word: Str) -> Bool {
+pub fn is_number(word: Str) -> Bool {
   _ = height.parse(word) catch misfit { return misfit is :too_long }
   true
 }

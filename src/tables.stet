@@ -1,0 +1,99 @@
+// A paste with headings, such as a bank's statement, and the numbers in each of its columns.
+import unicode
+import ./cells { Dates, Order, Separator }
+import ./height { Height }
+import ./reading { Reading }
+
+// A line below the headings. If its cells can't be told apart, it has no date and no numbers.
+type Entry { dates: Dates = Dates {}, numbers: List<Height?> = [] }
+
+pub type Table {
+  pub readonly separator: Separator,
+  pub readonly headings: List<Text>,  // A column that has none has an empty one.
+  date_column: Size,
+  pub readonly rows: List<Entry>,
+}
+
+// Returns none unless the line could be a table's first.
+pub fn headings_in(line: Str) -> List<Text>? {
+  var headings = try cells.split(line, cells.separator_of(line))
+  while headings.last() == "" { _ = headings.pop() }
+  if headings.count(heading => not heading.is_empty()) < 2 { return none }
+  if headings.any(heading => cells.is_number(heading) or cells.is_date(heading)) { return none }
+  headings
+}
+
+// Returns none unless these are a table's first two lines.
+pub fn Table.start(first: Str, second: Str) -> Table? {
+  (headings, separator) = (try headings_in(first), cells.separator_of(first))
+  row = try cells_of(second, separator, headings.size)
+  date_column = try row.find_where(cell => cells.is_date(cell))
+  var started = Table { separator, headings, date_column, rows: [] }
+  started.add(second)
+  started
+}
+
+pub fn Table.add(edit self, line: Str) { @rows.push(@read(line)) }
+
+fn Table.read(self, line: Str) -> Entry {
+  row = cells_of(line, @separator, @headings.size) else return Entry {}
+  Entry { dates: cells.dates(row[@date_column]), numbers: row.map(cell => cells.number(cell)) }
+}
+
+// Returns none unless the line has this many cells, apart from extra empty ones at its end.
+fn cells_of(line: Str, separator: Separator, count: Size) -> List<Text>? {
+  var row = try cells.split(line, separator)
+  while row.size > count and row.last() == "" { _ = row.pop() }
+  if row.size == count { row } else { none }
+}
+
+// The order that makes more real dates.
+pub fn Table.likelier_order(self) -> Order {
+  if @real_dates(:month_first) > @real_dates(:day_first) { :month_first } else { :day_first }
+}
+
+// Some dates are like 01/02/2026, and neither order makes more of them real.
+pub fn Table.has_tie(self) -> Bool {
+  @real_dates(:day_first) > 0 and @real_dates(:day_first) == @real_dates(:month_first)
+}
+
+// It only counts the dates that the order could make a difference to.
+fn Table.real_dates(self, order: Order) -> Size {
+  @rows.count(row => row.dates.needs_order and row.dates.read(order) is not none)
+}
+
+// The column's numbers as they were pasted, each named by its row's date.
+pub fn Table.readings(self, column: Size, order: Order) -> List<Reading> {
+  @rows.filter_map(row => row.reading(column, order))
+}
+
+fn Entry.reading(self, column: Size, order: Order) -> Reading? {
+  Reading { height: try @number(column), name: (try @dates.read(order)).name() }
+}
+
+fn Entry.number(self, column: Size) -> Height? {
+  if column < @numbers.size { @numbers[column] } else { none }
+}
+
+// The columns that can be drawn, from left to right.
+pub fn Table.drawable(self, order: Order) -> List<Size> {
+  var columns = List<Size>()
+  for column in 0..@headings.size {
+    if @can_draw(column, order) { columns.push(column) }
+  }
+
+  columns
+}
+
+pub fn Table.can_draw(self, column: Size, order: Order) -> Bool {
+  not @headings[column].is_empty()
+    and @rows.count(row => row.number(column) is not none and row.dates.read(order) is not none)
+      >= 2
+}
+
+// The column to draw until another is asked for.
+pub fn Table.first_column(self) -> Size? {
+  columns = @drawable(@likelier_order())
+  balance = columns.first_where(column => unicode.name_key(@headings[column]).contains("balance"))
+  balance else columns.first()
+}
