@@ -114,8 +114,8 @@
   line. A quote that doesn't start its cell is only a character, and a cell with more after its
   closing quote is kept as written.
 - The second line's first date marks the date column. A date is a day or a month as in any paste, or
-  like `14/03/2026` or `03/14/2026`, joined by `/`, `-` or `.`. `2026 7` and `1200,10` aren't months in
-  a cell, since they're likelier to hold an amount.
+  like `14/03/2026` or `03/14/2026`, joined by `/`, `-` or `.`. But a date in digits can't have a
+  space or a comma, since `1200,10` or `2026-01 1` is likelier to hold an amount.
 - A time is ignored. After a space it starts like `9:30`, `9am` or `9 PM`, and after `T` with a digit.
 - The whole column is read day first or month first, whichever makes more real dates in rows with
   the right count of cells, and day first in a tie. A tie is owned up to under each picture, until I

@@ -115,10 +115,9 @@ fn year_last(text: Str) -> (Int, Int, Int)? {
 
 // Reads a date that could name a number in any paste.
 fn plain_date(text: Str) -> When? {
-  if series.read_day(text) is some(date) { return :day(date) }
-
-  // "1200,10" is likelier to be an amount, and "2026 7" to be the end of "March 15, 2026 7".
+  // "1200,10" is likelier to be an amount, and "2026-01 1" to be the start of "2026-01 1,200".
   if (text.has(',') or text.has(' ')) and not text.bytes.any(b => b.is_letter()) { return none }
+  if series.read_day(text) is some(date) { return :day(date) }
   :month(try series.read_month(text))
 }
 

@@ -87,5 +87,5 @@ test "other cells have no date" {
   expect not is_date(
     each("Mar 14", "Jan 2026 900", "14/03/2026 4", "2026-03-14 Tea", "2026-03-14T")
   )
-  expect not is_date(each("1200,10", "-1200,5", "2026 7", "2026 -7", "2026 $ 7"))
+  expect not is_date(each("1200,10", "-1200,5", "2026 7", "2026 -7", "2026 $ 7", "2026-01 1"))
 }

@@ -102,6 +102,21 @@ pub fn Jotting.is_skipped(self) -> Bool { self is :smudge(_) | :spoiled_list(_, 
 
 fn Jotting.is_heading(self) -> Bool { self is :smudge(:heading | :no_answer) }
 
+// As a first line, it has two headings with a comma between them.
+pub fn Jotting.has_two_headings(self) -> Bool {
+  cells = @text().split(',').map(cell => cell.trim())
+  not @text().has('\t')
+    and not @text().has(';')
+    and cells.size == 2
+    and cells.all(cell => not cell.is_empty() and not reading.is_number(cell))
+    and self is not :number(:quoted_day, _, _, _)
+}
+
+// Only "Mar 2026," has a date in a cell of its own, and no line has a number beside one.
+pub fn is_table(lines: [Jotting]) -> Bool {
+  lines is [first, :smudge(:no_number), ..] and first.has_two_headings()
+}
+
 fn Jotting.is_dated(self) -> Bool { self is :number(:day | :quoted_day | :month, _, _, _) }
 
 // A tight list with fewer groups than `fewest` is one big number.

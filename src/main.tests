@@ -387,3 +387,80 @@ test "it answers each line as it comes" with scenarios {
     expect process.wait_for_exit(1s) == 0
   })
 }
+
+// What's printed for a table: the picture of these lines, with these captions at its end.
+fn table_page(lines: Str, captions: Str) -> Text {
+  "{reply(lines)[greeting.words().list().join(" ").size + 1..]} {captions}"
+}
+
+// What's printed for `input`, after all that's printed for `before`.
+fn answer(before: Str, input: Str, arguments: Str = "") -> Text {
+  (earlier, all) = (reply(before, arguments), reply("{before}{input}", arguments))
+  expect all.starts_with(earlier)
+  all[earlier.size..].trim()
+}
+
+const another = `say "column" and a name for another:`
+
+test "a table's balance is drawn, and its bad rows are only counted" with scenarios {
+  with_tool(() => {
+    months = """
+      Month, Balance note, In, Closing balance
+      Jan 2026, ok, 5, 900
+      Feb 2026, ok, 6, 1,200
+      Mar 2026, "oops, 7, 400
+      Apr 2026, ok, 8, "1,300"
+      May 2026, 9, 700
+      Jun 2026, ok, 4, 600
+      2026-13, ok, 3, 50
+      Jul 2026, , 2, 1100
+      """
+    expect answer("", months) == table_page(
+      "2026-01 900\n2026-04 1300\n2026-06 600\n2026-07 1100",
+      "this is the \"Closing balance\" column. {another} In. i left out 4 lines that i couldn't read.",
+    )
+  })
+}
+
+test "a table with no column of numbers is refused" with scenarios {
+  with_tool(() => {
+    hours = "Date;Hours\n2026-01-01;7,5\n2026-01-02;6,5\n2026-01-03;8\n\n"
+    before = each("{staircase}house 1\n", "Date,Fee\n2026-01,1\n2026-02,2\nhouse 1\n")
+    expect answer(before, "{hours}usual")
+      == "i can't find a column of numbers in that, so i didn't draw it. {answer(before, "usual")}"
+  })
+}
+
+test "a file's empty lines aren't rows" with scenarios {
+  with_tool(() => {
+    write_file("fees", "\u{feff}\nDate,Fee\n \n2026-01,1\n\n2026-02,2\n\n")
+    expect reply("", "fees") == table_page("2026-01 1\n2026-02 2", "this is the \"Fee\" column.")
+  })
+}
+
+test "i'm told when a table's days and months are mixed" with scenarios {
+  with_tool(() => {
+    expect reply("Date,Fee\n2026-03-01,1\nn/a\n2026-02,2")
+      .ends_with("\"Fee\" column. i left out 1 line that i couldn't read. {dates_unused}")
+  })
+}
+
+test "a heading can't send codes to my terminal" with scenarios {
+  with_tool(() => {
+    expect not printed("Date,\u{1b}[2J,\u{1b}[1m\n2026-01,1,1\n2026-02,2,2").has(0x1b)
+  })
+}
+
+test "headings with no table below them are still remarked on, first" with scenarios {
+  with_tool(() => {
+    remark = `"Wed" isn't a number, so i skipped that line. you can say "help".`
+    below = each("", "\n1 2 3", "help", "7,9,5,8", "n/a\n2026-01,1,2")
+    expect answer("", "Mon,Tue,Wed\n{below}") == "{remark} {answer("", below)}".trim()
+  })
+}
+
+test "a month and the front of its number aren't a table's date" with scenarios {
+  with_tool(() => {
+    expect reply("month,amount\n2026-01 1,200\n2026-02 1,350").contains("the house is at 1,200,")
+  })
+}

@@ -8,8 +8,17 @@ import ./route { Trip }
 import ./samples { Sample }
 import ./series { Series, is_bare_among, is_dated }
 import ./story { Caption }
+import ./tables { Table }
+import ./view { View }
 
-// The lines that have come since the last paste ended.
+// What kind of paste is coming in. Its first two lines decide.
+type Form =
+  | unknown
+  | headings(Text)  // Its only line so far could be a table's first.
+  | table(Table)
+  | numbers
+
+// The lines that have come since the last paste ended, unless they're a table.
 type Paste {
   readings: List<Reading> = [],
   counts: List<Size> = [],  // How many readings each line gave, even an empty or a skipped one.
@@ -20,15 +29,17 @@ type Paste {
   subheadings: Size = 0,  // How many of those are only headings, if the first reading is a title.
 }
 
-type Refusal = two_on_a_line(line_number: Size) | lone_number
+type Refusal = two_on_a_line(line_number: Size) | lone_number | no_column
 
-type Drawing { series: Series, trip: Trip, left_out: Size }
+type Drawing { series: Series, trip: Trip, left_out: Size, view: View? = none }
   // The buses run on the same numbers that are drawn.
   claim @trip.line == @series.line
 
 pub type Session {
   width: Size,
+  form: Form = :unknown,
   paste: Paste = Paste {},
+  held: List<Row> = [],  // What to say about the first line, if it turns out not to be headings.
   drawing: Drawing? = none,
   pub readonly is_over: Bool = false,
 }
@@ -53,7 +64,7 @@ pub fn Session.greeting(self) -> List<Row> {
 pub fn Session.hear(edit self, line: Str) -> List<Row> {
   // A line that's neither empty nor a command goes into the paste.
   claim if not unicode.trim(line).is_empty() and command.parse(line) is none {
-    is_heard(line, old self, self, result)
+    is_pasted(line, old self, self, result)
   }
 
   if unicode.trim(line).is_empty() { return @end_paste() }
@@ -62,8 +73,28 @@ pub fn Session.hear(edit self, line: Str) -> List<Row> {
   drawn + @obey(order)
 }
 
-// Either all of the line's numbers join the paste, or else I'm told at once that it was skipped. If
-// it has a digit, it's also counted, and not as a heading that a title could excuse.
+// The line is a table's next row, or else it's read as numbers. Only a remark on what may be
+// headings is held back.
+spec fn is_pasted(line: Str, before: Session, after: Session, reply: [Row]) -> Bool {
+  if after.form is :table(table) {
+    after.drawing == before.drawing and reply.is_empty() and match before.form {
+      :table(had) => if unicode.trim(line).is_empty() {
+        table == had
+      } else {
+        table.follows(had, line)
+      }
+      :headings(first) => Table.start(first, line) == table
+      :unknown | :numbers => false
+    }
+  } else {
+    before.form is not :table(_)
+      and is_heard(line, before, after, reply)
+      and (after.form is :headings(_) or after.held.is_empty())
+  }
+}
+
+// Either all of the line's numbers join the paste, or else I'm told that it was skipped. If it has
+// a digit, it's also counted, and not as a heading that a title could excuse.
 spec fn is_heard(line: Str, before: Session, after: Session, reply: [Row]) -> Bool {
   (had, has) = (before.paste, after.paste)
   after.drawing == before.drawing
@@ -76,7 +107,7 @@ spec fn is_heard(line: Str, before: Session, after: Session, reply: [Row]) -> Bo
     and (if had.read(line) fails problem {
       has.readings == had.readings
         and has.counts == had.counts + [0]
-        and reply == before.say(complaint(problem))
+        and reply + after.held == before.held + before.say(complaint(problem))
         and (if line.bytes.any(b => '0' <= b <= '9') {
           has.left_out == had.left_out + 1 and has.subheadings == had.subheadings
         })
@@ -84,9 +115,35 @@ spec fn is_heard(line: Str, before: Session, after: Session, reply: [Row]) -> Bo
     })
 }
 
-// Says so at once if the line can't be read.
+// Says so if the line can't be read, unless it's a table's.
 pub fn Session.add_to_paste(edit self, line: Str) -> List<Row> {
-  claim is_heard(line, old self, self, result)
+  claim is_pasted(line, old self, self, result)
+
+  if not unicode.trim(line).is_empty() { @follow_form(line) }
+  if @form is :table(_) { return [] }
+
+  @add_numbers(line)
+  if @form is :headings(_) { [] } else { replace(edit @held, []) }
+}
+
+// Works out whether the paste is a table, and adds the line to it if so.
+fn Session.follow_form(edit self, line: Str) {
+  match edit @form {
+    :unknown => @form = if tables.headings_in(line) is none { :numbers } else { :headings(line) }
+    :headings(first) => if Table.start(first, line) is some(table) {
+      @form = :table(table)
+      @paste = Paste {}
+      @held = []
+    } else {
+      @form = :numbers
+    }
+    :table(table) => table.add(line)
+    :numbers => {}
+  }
+}
+
+fn Session.add_numbers(edit self, line: Str) {
+  claim is_heard(line, old self, self, [])
 
   readings = @paste.read(line) catch problem {
     @paste.counts.push(0)
@@ -95,7 +152,8 @@ pub fn Session.add_to_paste(edit self, line: Str) -> List<Row> {
     has_digits = line.bytes.any(b => b.is_digit())
     if not @paste.readings.is_empty() or has_digits { @paste.left_out += 1 }
     if @paste.readings.size == 1 and not has_digits { @paste.subheadings += 1 }
-    return @say(complaint(problem))
+    @held += @say(complaint(problem))
+    return
   }
 
   if not readings.is_empty() and @paste.first_lines.size < 2 { @paste.first_lines.push(line) }
@@ -103,11 +161,33 @@ pub fn Session.add_to_paste(edit self, line: Str) -> List<Row> {
   if reading.read_as_long_list(line) is not none { @paste.has_long_list = true }
   @paste.counts.push(readings.size)
   @paste.readings.append(readings)
-  []
 }
 
 // Draws the numbers that have been pasted, if there are any, or says why it won't.
 pub fn Session.end_paste(edit self) -> List<Row> {
+  if replace(edit @form, :unknown) is :table(table) { return @end_table(table) }
+
+  held = replace(edit @held, [])
+  held + @end_numbers()
+}
+
+fn Session.end_table(edit self, take table: Table) -> List<Row> {
+  first = View.of(table) else return @say(explanation(:no_column))
+  @show(first) else panic("its first column can be drawn")
+}
+
+// Returns none if it can't be drawn.
+fn Session.show(edit self, take wanted: View) -> List<Row>? {
+  numbers = try wanted.series()
+  trip = Trip.plan(numbers.line, numbers.line[0])
+  left_out = wanted.table.rows.size - numbers.line.size
+  drawing = Drawing { series: numbers, trip, left_out, view: wanted }
+  rows = drawing.page(@width)
+  @drawing = drawing
+  rows
+}
+
+fn Session.end_numbers(edit self) -> List<Row> {
   spec pasted = (old @paste).without_bare_dates()
   claim @paste == Paste {}
   claim if pasted.readings.is_empty() { @drawing == old @drawing and result.is_empty() }
@@ -339,7 +419,7 @@ fn Drawing.page(self, width: Size) -> List<Row> { picture.page(@series, @trip, @
 fn Drawing.notes(self) -> List<Caption> {
   claim if @series.has_unused_dates { result.last() == Caption.said(unused_dates_note) }
 
-  var notes = List<Caption>()
+  var notes = @view?.captions() else []
   if @left_out > 0 {
     notes.push(:said("i left out {@left_out.with_noun("line", "lines")} that i couldn't read."))
   }
@@ -384,5 +464,6 @@ fn explanation(refusal: Refusal) -> Text {
       "line {line_number} has two numbers and i won't guess, so i didn't draw these.\n"
         + "put one on each line, like \"7.5\" or \"2019: 50\"."
     :lone_number => "that's only one number, so i kept the old picture. you can say \"help\"."
+    :no_column => "i can't find a column of numbers in that, so i didn't draw it."
   }
 }

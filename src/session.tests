@@ -67,16 +67,30 @@ test "a column is drawn as it was meant, or else i'm told and nothing changes" (
   }
 }
 
-// Each line that's skipped is remarked on at once. Then all of the other lines' numbers are drawn,
-// or else I'm told why none are.
+// Each line that's skipped is remarked on at once, or one line later if it could be a table's
+// first. Then all of the other lines' numbers are drawn, or else I'm told why none are.
 fn Session.expect_paste(edit self, lines: [Jotting]) {
   (before, meant) = (copy self, Meaning.of(lines))
-  for line in lines {
-    remark = text_of(@hear(line.text())).words().list().join(" ")
-    expect if line.is_skipped() { remark.contains("so i skipped") } else { remark == "" }
+  if jottings.is_table(lines) {
+    expect @reply(lines.map(line => line.text())).starts_with(" i can't find a column of numbers")
+    expect self == before
+    return
   }
 
-  text = @reply([])
+  var owed = 0
+  for at, line in lines {
+    remark = text_of(@hear(line.text())).words().list().join(" ")
+    if line.is_skipped() { owed += 1 }
+    due = if at == 0 and line.has_two_headings() { 0 } else { replace(edit owed, 0) }
+    expect remark.count("so i skipped") == due and (due > 0 or remark == "")
+  }
+
+  var text = @reply([])
+  if owed > 0 {
+    expect text == ` "amount" isn't a number, so i skipped that line. you can say "help".`
+    text = ""
+  }
+
   if meant.readings.is_empty() {
     expect text == "" and self == before
   } else if meant.doubtful_line is some(number) {
@@ -131,6 +145,7 @@ test "nor in any paste of four lines or fewer, of a few kinds" {
     :title,
     :smudge(:heading),
     :smudge(:typo),
+    :smudge(:no_number),
     :number(:unlabeled, 1, 5, :ones),
     :number(:month, 2, 7, :dollars),
     :list(:commas, [3, 4], :ones),
@@ -148,7 +163,7 @@ type Conversation = List<Remark> where it.size <= 8
 // A request never changes my numbers, and each picture still owns up to what was left out.
 fn Session.expect_request(edit self, request: Request) {
   before = copy @drawing
-  Drawing { series, trip, left_out } = before else panic("there's a drawing")
+  Drawing { series, trip, left_out, view: _ } = before else panic("there's a drawing")
   var wanted = copy trip
   (words, is_redrawn) = match request {
     :house_at(place) => {

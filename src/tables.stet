@@ -33,7 +33,16 @@ pub fn Table.start(first: Str, second: Str) -> Table? {
   started
 }
 
-pub fn Table.add(edit self, line: Str) { @rows.push(@read(line)) }
+pub fn Table.add(edit self, line: Str) {
+  claim @follows(old self, line)
+
+  @rows.push(@read(line))
+}
+
+// The line has become one more row, and nothing else has changed.
+pub spec fn Table.follows(self, before: Table, line: Str) -> Bool {
+  @rows == before.rows + [before.read(line)] and self == Table { ..before, rows: @rows }
+}
 
 fn Table.read(self, line: Str) -> Entry {
   row = cells_of(line, @separator, @headings.size) else return Entry {}

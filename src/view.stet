@@ -1,0 +1,38 @@
+// The part of a table that's drawn, and the captions that say which it is.
+import printf
+import ./cells { Order }
+import ./series { Series }
+import ./story { Caption }
+import ./tables { Table }
+
+pub data View { table: Frozen<Table>, column: Size }
+
+// Returns none if the table has no column that can be drawn.
+pub fn View.of(take table: Table) -> View? {
+  column = try table.first_column()
+  View { table: Frozen.of(table), column }
+}
+
+fn View.order(self) -> Order { @table.likelier_order() }
+
+// Returns none if it can't be drawn.
+pub fn View.series(self) -> Series? {
+  order = @order()
+  if not @table.can_draw(@column, order) { return none }
+  Series.of(@table.readings(@column, order))
+}
+
+pub fn View.captions(self) -> List<Caption> {
+  var words = "this is the \"{@heading(@column)}\" column."
+  others = @table.drawable(@order()).filter(column => column != @column)
+  if not others.is_empty() {
+    names = others.map(column => @heading(column)).join(", ")
+    words.add(" say \"column\" and a name for another: {names}.")
+  }
+
+  [:said(words)]
+}
+
+fn View.heading(self, column: Size) -> Text {
+  printf.replace_control_chars(@table.headings[column])
+}
