@@ -1,19 +1,23 @@
 // The things that the user can say, apart from numbers.
 import ./height { Height }
 import ./samples { Sample }
+import ./view { Change }
 
 pub type Command =
   | move_house(Height?)  // With no height, it goes back to the first number.
   | fewer
   | usual
   | tickets
+  | change(Change)
   | sample(Sample)
   | help
   | quit
 
-pub const help: [Str; 9] = [
+pub const help: [Str; 11] = [
   "numbers     paste a list, or lines like \"2026-03 1200\".",
   "            an empty line means you've finished.",
+  "            or paste a table, with its headings on top.",
+  "column Out  draw the table's column with that heading.",
   "house 50    move the house. just \"house\" puts it back.",
   "fewer       ask for fewer changes. the rides get longer.",
   "usual       go back to his usual buses.",
@@ -28,6 +32,12 @@ const small_words: [Str; 6] = ["move", "the", "to", "changes", "buses", "please"
 
 pub fn parse(line: Str) -> Command? {
   lowered = line.lower_ascii()
+
+  // A heading keeps its small words, as in "column Time to sleep".
+  if lowered.trim().strip_prefix("column") is some(rest) and rest.trim().size < rest.size {
+    return :change(:column(rest.trim()))
+  }
+
   match lowered.words().filter(word => not small_words.has(word)) {
     ["house"] => :move_house(none)
     ["house", place] | ["house", "at", place] | ["put", "house", "at", place] =>

@@ -464,3 +464,80 @@ test "a month and the front of its number aren't a table's date" with scenarios 
     expect reply("month,amount\n2026-01 1,200\n2026-02 1,350").contains("the house is at 1,200,")
   })
 }
+
+const cant_draw = "i can't draw that, so i kept the old picture."
+const no_table = "that only works on a table. paste one with its headings."
+
+const statement = [
+  `Date,Description,Paid out,Paid in,Balance`,
+  `28/03/2026,"TESCO, LEEDS",42.10,,"1,157.90"`,
+  `25/03/2026,SALARY,,900.00,"1,200.00"`,
+  `01/03/2026,"THE ""OLD"" BOILER",250.00,,300.00`,
+  `01/03/2026,RENT,700.00,,550.00`,
+  `25/02/2026,SALARY,,900.00,"1,250.00"`,
+  `02/02/2026,RENT,700.00,,350.00`,
+  `Total,,"1,692.10","1,800.00",`,
+]
+
+test "i can draw another column of my statement, and go back" with scenarios {
+  with_tool(() => {
+    write_file("bank.csv", statement[..].join("\r\n"))
+    balance = table_page(
+      "2026-02-02 350\n2026-02-25 1250\n2026-03-01 550\n2026-03-01 300\n2026-03-25 1200\n2026-03-28 1157.9",
+      "this is the \"Balance\" column. {another} Paid out, Paid in. i left out 1 line that i couldn't read.",
+    )
+    expect reply("", "bank.csv") == balance
+
+    captions = "this is the \"Paid out\" column. {another} Paid in, Balance. i left out 3 lines that i couldn't read."
+    expect answer("", "column paid OUT", "bank.csv")
+      == table_page("2026-02-02 700\n2026-03-01 700\n2026-03-01 250\n2026-03-28 42.1", captions)
+
+    moved = "column paid OUT\nhouse 250\n"
+    expect reply(moved, "bank.csv").count(captions) == 2
+    expect answer(moved, "column Description\ncolumn Fees\ncolumn Balance", "bank.csv")
+      == "{cant_draw} {cant_draw} {balance}"
+  })
+}
+
+test "a column is asked for by all of its heading" with scenarios {
+  with_tool(() => {
+    sleep = "Start\tEnd\tTime to sleep\tHours\tIn bed\n"
+      + "2026-03-05T23:10:00Z\t2026-03-06\t12\t7.25\t7:30\n"
+      + "2026-03-04 11:40PM\t2026-03-05\t30\t\t6:45\n"
+      + "2026-03-03 22:15\t2026-03-04\t8\t8\t8:10\n"
+      + "2026-03-01 23:00\t2026-03-02\t15\t6.5\t7:00\n"
+    minutes = table_page(
+      "2026-03-01 15\n2026-03-03 8\n2026-03-04 30\n2026-03-05 12",
+      "this is the \"Time to sleep\" column. {another} Hours.",
+    )
+    hours = table_page(
+      "2026-03-01 6.5\n2026-03-03 8\n2026-03-05 7.25",
+      "this is the \"Hours\" column. {another} Time to sleep. i left out 1 line that i couldn't read.",
+    )
+    expect answer("", "{sleep}column hours\ncolumn In bed\ncolumn Time\n COLUMN  Time to sleep ")
+      == "{minutes} {hours} {cant_draw} {cant_draw} {minutes}"
+  })
+}
+
+test "only the first column with a heading can be asked for, in any alphabet's case"
+    with scenarios {
+  with_tool(() => {
+    twins = "Date,a,DÉBIT,débit,b,b\n2026-01,1,2,3,,5\n2026-02,1,2,3,,5\n"
+    expect answer(twins, "column débit").contains("the house is at 2,")
+    expect answer(twins, "column b") == cant_draw
+  })
+}
+
+test "a table's commands need a table" with scenarios {
+  with_tool(() => {
+    fees = "Date,Fee\n2026-01,1\n2026-02,2\n\n"
+    before = each("", staircase, "{fees}Mon,Tue,Wed\n7,9,5,8\n", "{fees}sample\n")
+    expect answer(before, "column Fee") == no_table
+  })
+}
+
+test "other lines that start like a table's command are read as before" with scenarios {
+  with_tool(() => {
+    expect reply("column\ncolumns 5\ncolumn: 7").contains("i drew your 2 numbers")
+  })
+}

@@ -9,7 +9,7 @@ import ./samples { Sample }
 import ./series { Series, is_bare_among, is_dated }
 import ./story { Caption }
 import ./tables { Table }
-import ./view { View }
+import ./view { Change, View }
 
 // What kind of paste is coming in. Its first two lines decide.
 type Form =
@@ -29,7 +29,7 @@ type Paste {
   subheadings: Size = 0,  // How many of those are only headings, if the first reading is a title.
 }
 
-type Refusal = two_on_a_line(line_number: Size) | lone_number | no_column
+type Refusal = two_on_a_line(line_number: Size) | lone_number | no_column | no_table | cant_draw
 
 type Drawing { series: Series, trip: Trip, left_out: Size, view: View? = none }
   // The buses run on the same numbers that are drawn.
@@ -267,11 +267,13 @@ fn Session.draw(edit self, paste: Paste) -> List<Row> {
 }
 
 fn Session.obey(edit self, order: Command) -> List<Row> {
-  // Only a sample changes my numbers, and the house only moves to where I ask for it.
-  claim if order is not :sample(_) and old @drawing is some(before) {
+  // Only a sample or a table's command changes my numbers. Otherwise the house only moves to where
+  // I ask for it.
+  claim if order is not :sample(_) | :change(_) and old @drawing is some(before) {
     @drawing is some(after)
       and after.series == before.series
       and after.left_out == before.left_out
+      and after.view == before.view
       and after.trip.house
         == if order is :move_house(place) {
           place else before.series.line[0]
@@ -284,6 +286,7 @@ fn Session.obey(edit self, order: Command) -> List<Row> {
   match order {
     :help => picture.verbatim(command.help, width)
     :sample(sample) => @draw_sample(sample)
+    :change(change) => @change_view(change)
     :quit => {
       @is_over = true
       @say("bye. the pigeon says nothing.")
@@ -293,6 +296,12 @@ fn Session.obey(edit self, order: Command) -> List<Row> {
     :fewer => @with_drawing((edit drawing) => drawing.ask_for_fewer(width))
     :tickets => @with_drawing((edit drawing) => drawing.tickets(width))
   }
+}
+
+fn Session.change_view(edit self, change: Change) -> List<Row> {
+  shown = @drawing?.view else return @say(explanation(:no_table))
+  wanted = shown.changed(change) else return @say(explanation(:cant_draw))
+  @show(wanted) else @say(explanation(:cant_draw))
 }
 
 fn Session.draw_sample(edit self, sample: Sample) -> List<Row> {
@@ -465,5 +474,7 @@ fn explanation(refusal: Refusal) -> Text {
         + "put one on each line, like \"7.5\" or \"2019: 50\"."
     :lone_number => "that's only one number, so i kept the old picture. you can say \"help\"."
     :no_column => "i can't find a column of numbers in that, so i didn't draw it."
+    :no_table => "that only works on a table. paste one with its headings."
+    :cant_draw => "i can't draw that, so i kept the old picture."
   }
 }

@@ -106,3 +106,9 @@ pub fn Table.first_column(self) -> Size? {
   balance = columns.first_where(column => unicode.name_key(@headings[column]).contains("balance"))
   balance else columns.first()
 }
+
+// The first column with this heading, in any case.
+pub fn Table.find(self, heading: Str) -> Size? {
+  key = unicode.name_key(heading)
+  @headings.find_where(each => unicode.name_key(each) == key)
+}

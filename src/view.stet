@@ -7,10 +7,19 @@ import ./tables { Table }
 
 pub data View { table: Frozen<Table>, column: Size }
 
+pub type Change = column(heading: Text)
+
 // Returns none if the table has no column that can be drawn.
 pub fn View.of(take table: Table) -> View? {
   column = try table.first_column()
   View { table: Frozen.of(table), column }
+}
+
+// Returns none if the change names something that the table doesn't have.
+pub fn View.changed(self, change: Change) -> View? {
+  match change {
+    :column(heading) => View { ..self, column: try @table.find(heading) }
+  }
 }
 
 fn View.order(self) -> Order { @table.likelier_order() }
