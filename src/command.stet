@@ -1,5 +1,7 @@
 // The things that the user can say, apart from numbers.
+import ./cells
 import ./height { Height }
+import ./reading
 import ./samples { Sample }
 import ./view { Change }
 
@@ -13,11 +15,12 @@ pub type Command =
   | help
   | quit
 
-pub const help: [Str; 11] = [
+pub const help: [Str; 12] = [
   "numbers     paste a list, or lines like \"2026-03 1200\".",
   "            an empty line means you've finished.",
   "            or paste a table, with its headings on top.",
   "column Out  draw the table's column with that heading.",
+  "add up      draw its running total. or add up from 1200.",
   "house 50    move the house. just \"house\" puts it back.",
   "fewer       ask for fewer changes. the rides get longer.",
   "usual       go back to his usual buses.",
@@ -42,6 +45,9 @@ pub fn parse(line: Str) -> Command? {
     ["house"] => :move_house(none)
     ["house", place] | ["house", "at", place] | ["put", "house", "at", place] =>
       :move_house(height.parse(place) catch _ { return none })
+    ["add", "up"] => :change(:add_up(some(0)))
+    ["add", "up", "from", start] if reading.is_number(start) =>
+      :change(:add_up(cells.number(start)))
     ["fewer"] => :fewer
     ["usual"] => :usual
     ["tickets"] => :tickets

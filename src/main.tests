@@ -532,12 +532,50 @@ test "a table's commands need a table" with scenarios {
   with_tool(() => {
     fees = "Date,Fee\n2026-01,1\n2026-02,2\n\n"
     before = each("", staircase, "{fees}Mon,Tue,Wed\n7,9,5,8\n", "{fees}sample\n")
-    expect answer(before, "column Fee") == no_table
+    expect answer(before, each("column Fee", "add up", "add up from 5")) == no_table
   })
 }
 
 test "other lines that start like a table's command are read as before" with scenarios {
   with_tool(() => {
     expect reply("column\ncolumns 5\ncolumn: 7").contains("i drew your 2 numbers")
+  })
+}
+
+test "a column is added up in drawn order, afresh each time" with scenarios {
+  with_tool(() => {
+    card = """
+      Type,Posting Date,Description,Amount
+      DEBIT,03/28/2026,SHOP,($42.10),
+      CREDIT,03/25/2026,PAY,$900.00,
+      DEBIT,03/02/2026,RENT,(700),
+      CREDIT,03/02/2026,GIFT,50,,
+      CREDIT,02/25/2026,PAY,0.2,
+      """
+    amounts = table_page(
+      "2026-02-25 0.2\n2026-03-02 50\n2026-03-02 -700\n2026-03-25 900\n2026-03-28 -42.1",
+      "this is the \"Amount\" column.",
+    )
+    from_1200 = table_page(
+      "2026-02-25 1200.2\n2026-03-02 1250.2\n2026-03-02 550.2\n2026-03-25 1450.2\n2026-03-28 1408.1",
+      "this is the \"Amount\" column, added up from 1,200.",
+    )
+    from_0 = table_page(
+      "2026-02-25 0.2\n2026-03-02 50.2\n2026-03-02 -649.8\n2026-03-25 250.2\n2026-03-28 208.1",
+      "this is the \"Amount\" column, added up from 0.",
+    )
+    expect answer("", "{card}\nadd up from 1,200\nadd up\ncolumn amount")
+      == "{amounts} {from_1200} {from_0} {amounts}"
+  })
+}
+
+test "a total that's too long is refused, even if it's only on the way" with scenarios {
+  with_tool(() => {
+    before = "Date,Fee\n2026-01,5\n2026-02,-9\nadd up from -$2\nhouse 0\n"
+    start = each("999,999,999,999,995", "-999999999999996", "1000000000000000")
+    expect answer(before, "add up from {start}\nusual") == "{cant_draw} {answer(before, "usual")}"
+    expect answer(before, "add up from 999,999,999,999,994.9")
+      .contains("the house is at 999,999,999,999,999.9,")
+    expect answer(before, "add up from here").starts_with(`"here" isn't a number`)
   })
 }

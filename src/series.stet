@@ -99,6 +99,17 @@ pub fn Series.of(readings: [Reading]) -> Series {
   build(readings, :undated)
 }
 
+// Puts the total so far in each number's place. Returns none if a total is too long.
+pub fn Series.added_up(take self, start: Height) -> Series? {
+  var totals = List<Height>(), total = start
+  for number in @line {
+    total = try Height.of(total + number)
+    totals.push(total)
+  }
+
+  Series { ..self, line: totals }
+}
+
 // How long after the first number this one came, in days, in months or else in steps.
 pub fn Series.time(self, at: Size) -> Int {
   match @calendar {

@@ -1,13 +1,20 @@
 // The part of a table that's drawn, and the captions that say which it is.
 import printf
 import ./cells { Order }
+import ./height { Height }
 import ./series { Series }
 import ./story { Caption }
 import ./tables { Table }
 
-pub data View { table: Frozen<Table>, column: Size }
+pub data View {
+  table: Frozen<Table>,
+  column: Size,
+  start: Height? = none,  // What the column is added up from, if it is.
+}
 
-pub type Change = column(heading: Text)
+pub type Change =
+  | column(heading: Text)
+  | add_up(start: Height?)  // It's none if it was too long.
 
 // Returns none if the table has no column that can be drawn.
 pub fn View.of(take table: Table) -> View? {
@@ -15,10 +22,11 @@ pub fn View.of(take table: Table) -> View? {
   View { table: Frozen.of(table), column }
 }
 
-// Returns none if the change names something that the table doesn't have.
+// Returns none if the change names a column that isn't there, or a start that's too long.
 pub fn View.changed(self, change: Change) -> View? {
   match change {
-    :column(heading) => View { ..self, column: try @table.find(heading) }
+    :column(heading) => View { ..self, column: try @table.find(heading), start: none }
+    :add_up(start) => View { ..self, start: try start }
   }
 }
 
@@ -28,11 +36,15 @@ fn View.order(self) -> Order { @table.likelier_order() }
 pub fn View.series(self) -> Series? {
   order = @order()
   if not @table.can_draw(@column, order) { return none }
-  Series.of(@table.readings(@column, order))
+
+  numbers = Series.of(@table.readings(@column, order))
+  start = @start else return numbers
+  numbers.added_up(start)
 }
 
 pub fn View.captions(self) -> List<Caption> {
-  var words = "this is the \"{@heading(@column)}\" column."
+  adding = @start.map(start => ", added up from {height.show(start)}") else ""
+  var words = "this is the \"{@heading(@column)}\" column{adding}."
   others = @table.drawable(@order()).filter(column => column != @column)
   if not others.is_empty() {
     names = others.map(column => @heading(column)).join(", ")
