@@ -15,12 +15,13 @@ pub type Command =
   | help
   | quit
 
-pub const help: [Str; 12] = [
+pub const help: [Str; 13] = [
   "numbers     paste a list, or lines like \"2026-03 1200\".",
   "            an empty line means you've finished.",
   "            or paste a table, with its headings on top.",
   "column Out  draw the table's column with that heading.",
   "add up      draw its running total. or add up from 1200.",
+  "day first   how to read its 01/02/2026. or month first.",
   "house 50    move the house. just \"house\" puts it back.",
   "fewer       ask for fewer changes. the rides get longer.",
   "usual       go back to his usual buses.",
@@ -48,6 +49,8 @@ pub fn parse(line: Str) -> Command? {
     ["add", "up"] => :change(:add_up(some(0)))
     ["add", "up", "from", start] if reading.is_number(start) =>
       :change(:add_up(cells.number(start)))
+    ["day", "first"] => :change(:reread(:day_first))
+    ["month", "first"] => :change(:reread(:month_first))
     ["fewer"] => :fewer
     ["usual"] => :usual
     ["tickets"] => :tickets

@@ -532,7 +532,8 @@ test "a table's commands need a table" with scenarios {
   with_tool(() => {
     fees = "Date,Fee\n2026-01,1\n2026-02,2\n\n"
     before = each("", staircase, "{fees}Mon,Tue,Wed\n7,9,5,8\n", "{fees}sample\n")
-    expect answer(before, each("column Fee", "add up", "add up from 5")) == no_table
+    expect answer(before, each("column Fee", "add up", "add up from 5", "day first", "month first"))
+      == no_table
   })
 }
 
@@ -577,5 +578,52 @@ test "a total that's too long is refused, even if it's only on the way" with sce
     expect answer(before, "add up from 999,999,999,999,994.9")
       .contains("the house is at 999,999,999,999,999.9,")
     expect answer(before, "add up from here").starts_with(`"here" isn't a number`)
+  })
+}
+
+const day_was_first = `i put the day first. say "month first" if that's wrong.`
+
+test "i'm told that the day was put first, until i choose" with scenarios {
+  with_tool(() => {
+    saved = "Date;Saved\n01.03.2026;-40\n01.02.2026;100\n02.01.2026;30\n\n"
+    expect answer("", saved) == table_page(
+      "2026-01-02 30\n2026-02-01 100\n2026-03-01 -40",
+      "this is the \"Saved\" column. {day_was_first}",
+    )
+
+    added = "this is the \"Saved\" column, added up from 0."
+    by_day = "2026-01-02 30\n2026-02-01 130\n2026-03-01 90"
+    by_month = table_page("2026-01-02 100\n2026-01-03 60\n2026-02-01 90", added)
+    expect answer(saved, "add up\nmonth first\nhouse 100")
+      == "{table_page(by_day, "{added} {day_was_first}")} {by_month} {by_month}"
+    expect answer("{saved}add up\nmonth first\n", "day first") == table_page(by_day, added)
+
+    // My choice lasts until the next paste is drawn.
+    chosen = "{saved}month first\n"
+    expect answer("{chosen}5\n\n", "column saved") == answer(saved, "month first")
+    expect answer(chosen, saved) == answer("", saved)
+  })
+}
+
+test "what's refused keeps my table, my house and my dates" with scenarios {
+  with_tool(() => {
+    housed = "Date,Amount,Fee\n13/01/2026,5,1\n14/01/2026,-3,2\n02/02/2026,4,1\nhouse 0\n"
+    refused = "month first\nadd up from 999,999,999,999,999\n"
+      + "Date;Hours\n2026-01-01;7,5\n2026-01-02;6,5\n2026-01-03;8\n\n"
+    expect answer(housed, refused)
+      == "{cant_draw} {cant_draw} i can't find a column of numbers in that, so i didn't draw it."
+    expect answer(housed + refused, "usual") == answer(housed, "house 0")
+    expect answer(housed + refused, "column Fee") == table_page(
+      "2026-01-13 1\n2026-01-14 2\n2026-02-02 1",
+      "this is the \"Fee\" column. {another} Amount.",
+    )
+  })
+}
+
+test "help lists a table's commands, and fits the narrowest picture" with scenarios {
+  with_tool(() => {
+    text = printed("help", "--width 60")
+    expect text.contains(each("column ", "add up from", "day first", "month first"))
+    expect text.lines().all(line => line.size <= 60)
   })
 }

@@ -10,11 +10,13 @@ pub data View {
   table: Frozen<Table>,
   column: Size,
   start: Height? = none,  // What the column is added up from, if it is.
+  chosen: Order? = none,
 }
 
 pub type Change =
   | column(heading: Text)
   | add_up(start: Height?)  // It's none if it was too long.
+  | reread(Order)
 
 // Returns none if the table has no column that can be drawn.
 pub fn View.of(take table: Table) -> View? {
@@ -27,10 +29,11 @@ pub fn View.changed(self, change: Change) -> View? {
   match change {
     :column(heading) => View { ..self, column: try @table.find(heading), start: none }
     :add_up(start) => View { ..self, start: try start }
+    :reread(order) => View { ..self, chosen: order }
   }
 }
 
-fn View.order(self) -> Order { @table.likelier_order() }
+fn View.order(self) -> Order { @chosen else @table.likelier_order() }
 
 // Returns none if it can't be drawn.
 pub fn View.series(self) -> Series? {
@@ -51,7 +54,8 @@ pub fn View.captions(self) -> List<Caption> {
     words.add(" say \"column\" and a name for another: {names}.")
   }
 
-  [:said(words)]
+  if @chosen is not none or not @table.has_tie() { return [:said(words)] }
+  [:said(words), :said("i put the day first. say \"month first\" if that's wrong.")]
 }
 
 fn View.heading(self, column: Size) -> Text {
