@@ -627,3 +627,35 @@ test "help lists a table's commands, and fits the narrowest picture" with scenar
     expect text.lines().all(line => line.size <= 60)
   })
 }
+
+test "a row that reads like a command is drawn or counted" with scenarios {
+  with_tool(() => {
+    shops = "Shop,Date,Fee\nColumn Cafe,2026-01,1\nColumn Cafe,soon,3\nColumn Cafe,2026-02,2\n"
+    tabs =
+      "Shop\tDate\tFee\nCafe\t2026-01\t1\n{each("House\t\t500", "Quit\t\t")}\nCafe\t2026-02\t2\n"
+    expect answer("", each(shops, tabs)) == table_page(
+      "2026-01 1\n2026-02 2",
+      "this is the \"Fee\" column. i left out 1 line that i couldn't read.",
+    )
+  })
+}
+
+test "a command with a comma still ends a table" with scenarios {
+  with_tool(() => {
+    fees = "Date,Fee,\"Tax, GBP\"\n2026-01,1,3\n2026-02,2,4\n"
+    (order, caption) = each(("column Tax, GBP", "\"Tax, GBP\" column"), ("house 1,200", "legs"))
+    expect answer(fees, order).contains(caption)
+    expect answer(fees, order) == answer("{fees}\n", order)
+  })
+}
+
+test "headings that read like a command need a row below them" with scenarios {
+  with_tool(() => {
+    fees = "Column 1,Column 2\n2026-01,1\n2026-02,2\n\n"
+    page = table_page("2026-01 1\n2026-02 2", "this is the \"Column 2\" column.")
+    expect answer("", fees + fees) == "{page} {page}"
+
+    below = each("", "usual", "1 2 3", "7\n7,5", fees)
+    expect answer(fees, "column Tax, GBP\n{below}") == "{cant_draw} {answer(fees, below)}".trim()
+  })
+}

@@ -14,7 +14,7 @@ import ./view { Change, View }
 // What kind of paste is coming in. Its first two lines decide.
 type Form =
   | unknown
-  | headings(Text)  // Its only line so far could be a table's first.
+  | headings(Text, is_command: Bool)  // Its only line so far could be a table's first.
   | table(Table)
   | numbers
 
@@ -62,6 +62,16 @@ pub fn Session.greeting(self) -> List<Row> {
 }
 
 pub fn Session.hear(edit self, line: Str) -> List<Row> {
+  // With no row below it, "column a, b" was a command after all.
+  if @form is :headings(first, true) and Table.start(first, line) is none {
+    answer = @end_paste()
+    return answer + @act_on(line)
+  }
+
+  @act_on(line)
+}
+
+fn Session.act_on(edit self, line: Str) -> List<Row> {
   // A line that's neither empty nor a command goes into the paste.
   claim if not unicode.trim(line).is_empty() and command.parse(line) is none {
     is_pasted(line, old self, self, result)
@@ -69,8 +79,36 @@ pub fn Session.hear(edit self, line: Str) -> List<Row> {
 
   if unicode.trim(line).is_empty() { return @end_paste() }
   order = command.parse(line) else return @add_to_paste(line)
+  if @form.takes_as_row(line, order) { return @add_to_paste(line) }
+
   drawn = @end_paste()
-  drawn + @obey(order)
+  if not @may_be_headings(line, order) { return drawn + @obey(order) }
+
+  // There's no such column, so this only refuses.
+  @held = @obey(order)
+  @form = :headings(line, is_command: true)
+  drawn
+}
+
+// A table's row may read like a command, as "Column Cafe,14/03/2026,5" does.
+fn Form.takes_as_row(self, line: Str, order: Command) -> Bool {
+  match self {
+    :unknown | :numbers => false
+    :headings(first, _) => Table.start(first, line) is not none
+    :table(table) => line.has(table.separator)
+      and if order is :change(:column(heading)) {
+        table.find(heading) is none
+      } else {
+        table.separator != ','  // The comma in "house 1,200" only marks thousands.
+      }
+  }
+}
+
+// So may its headings, as "Column 1,Column 2" does.
+fn Session.may_be_headings(self, line: Str, order: Command) -> Bool {
+  order is :change(:column(heading))
+    and @drawing?.view?.table.find(heading) is none
+    and tables.headings_in(line) is not none
 }
 
 // The line is a table's next row, or else it's read as numbers. Only a remark on what may be
@@ -83,13 +121,13 @@ spec fn is_pasted(line: Str, before: Session, after: Session, reply: [Row]) -> B
       } else {
         table.follows(had, line)
       }
-      :headings(first) => Table.start(first, line) == table
+      :headings(first, _) => Table.start(first, line) == table
       :unknown | :numbers => false
     }
   } else {
     before.form is not :table(_)
       and is_heard(line, before, after, reply)
-      and (after.form is :headings(_) or after.held.is_empty())
+      and (after.form is :headings(_, _) or after.held.is_empty())
   }
 }
 
@@ -123,14 +161,18 @@ pub fn Session.add_to_paste(edit self, line: Str) -> List<Row> {
   if @form is :table(_) { return [] }
 
   @add_numbers(line)
-  if @form is :headings(_) { [] } else { replace(edit @held, []) }
+  if @form is :headings(_, _) { [] } else { replace(edit @held, []) }
 }
 
 // Works out whether the paste is a table, and adds the line to it if so.
 fn Session.follow_form(edit self, line: Str) {
   match edit @form {
-    :unknown => @form = if tables.headings_in(line) is none { :numbers } else { :headings(line) }
-    :headings(first) => if Table.start(first, line) is some(table) {
+    :unknown => @form = if tables.headings_in(line) is none {
+      :numbers
+    } else {
+      :headings(line, is_command: false)
+    }
+    :headings(first, _) => if Table.start(first, line) is some(table) {
       @form = :table(table)
       @paste = Paste {}
       @held = []
