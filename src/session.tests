@@ -1,4 +1,5 @@
 import sim
+import ./bank { Ask, Bank, Wish }
 import ./crayon
 import ./diary { Diary }
 import ./helpers { Small }
@@ -160,29 +161,31 @@ type Request = house_at(Small) | house_back | usual | fewer | tickets
 type Remark = paste(Jottings) | diary(Diary, has_typo: Bool) | request(Request)
 type Conversation = List<Remark> where it.size <= 8
 
+fn Request.words(self) -> Text {
+  match self {
+    :house_at(place) => "house {place}"
+    :house_back => "house"
+    :usual => "usual"
+    :fewer => "fewer"
+    :tickets => "tickets"
+  }
+}
+
 // A request never changes my numbers, and each picture still owns up to what was left out.
 fn Session.expect_request(edit self, request: Request) {
   before = copy @drawing
   Drawing { series, trip, left_out, view: _ } = before else panic("there's a drawing")
   var wanted = copy trip
-  (words, is_redrawn) = match request {
-    :house_at(place) => {
-      wanted = Trip.plan(series.line, height.whole(place))
-      ("house {place}", true)
-    }
-    :house_back => {
-      wanted = Trip.plan(series.line, series.line[0])
-      ("house", true)
-    }
-    :usual => {
-      wanted = Trip.plan(series.line, trip.house)
-      ("usual", true)
-    }
-    :fewer => ("fewer", wanted.take_fewer_buses())
-    :tickets => ("tickets", false)
+  var is_redrawn = true
+  match request {
+    :house_at(place) => wanted = Trip.plan(series.line, height.whole(place))
+    :house_back => wanted = Trip.plan(series.line, series.line[0])
+    :usual => wanted = Trip.plan(series.line, trip.house)
+    :fewer => is_redrawn = wanted.take_fewer_buses()
+    :tickets => is_redrawn = false
   }
 
-  text = text_of(@hear(words))
+  text = text_of(@hear(request.words()))
   expect @drawing == Drawing { series, trip: wanted, left_out }
   expect if is_redrawn {
     text == page_text(series, wanted, left_out)
@@ -561,4 +564,46 @@ test "different dates are drawn in order, or else i'm told" (
 
 test "so are any two styles of date" {
   expect_in_order_or_told([(2, each(DateStyle.all)), (each(1, 2), each(DateStyle.all))])
+}
+
+// The page is the one for just these dates and numbers, and it ends with the table's captions.
+fn Session.expect_view(self, text: Str, statement: Bank, wish: Wish) {
+  rows = statement.drawn(wish) else panic("it can be drawn")
+  drawing = @drawing else panic("there's a drawing")
+  expect drawing.series.line == rows.map(row => row.1)
+  expect drawing.series.names == rows.map(row => some(row.0))
+
+  plain = Session(80).reply(rows.map(((date, number)) => "{date} {height.show(number)}"))
+  expect text.starts_with(plain)
+  expect text[plain.size..].words().list().join(" ") == statement.captions(wish)
+}
+
+type Asks = List<(Ask, Request)> where it.size <= 5
+
+test "each row of my table is drawn on its own date or counted, whatever i ask for" (
+  statement: Bank,
+  asks: Asks,
+) {
+  var talk = under_way()
+  first_page = talk.reply(statement.lines())
+  var wish = statement.first_wish() else {
+    expect first_page.starts_with(" i can't find a column") and talk == under_way()
+    return
+  }
+
+  talk.expect_view(first_page, statement, wish)
+  for (ask, request) in asks {
+    // The house and the route may have changed since, but the captions stay.
+    again = text_of(talk.hear(request.words())).words().list().join(" ")
+    expect again.ends_with(statement.captions(wish)) == again.contains("i drew your")
+
+    (before, (words, wanted)) = (copy talk, wish.after(ask))
+    text = text_of(talk.hear(words))
+    if statement.drawn(wanted) is none {
+      expect text.starts_with(" i can't draw that") and talk == before
+    } else {
+      wish = wanted
+      talk.expect_view(text, statement, wish)
+    }
+  }
 }
