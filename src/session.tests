@@ -1,5 +1,5 @@
 import sim
-import ./bank { Ask, Bank, Wish }
+import ./bank { Ask, Bank, Payment, Wish }
 import ./crayon
 import ./diary { Diary }
 import ./helpers { Small }
@@ -584,6 +584,22 @@ test "each row of my table is drawn on its own date or counted, whatever i ask f
   statement: Bank,
   asks: Asks,
 ) {
+  expect_statement(statement, asks)
+}
+
+// Generated statements seldom have all of their columns drawable in both orders.
+test "so it is after any three commands, on a statement whose dates tie" {
+  more: List<Payment> = [
+    Payment { halves: (:thirteen, :one), amounts: [4, 5, 6], flaw: :sound },
+    Payment { halves: (:one, :thirteen), amounts: [7, -8, none], flaw: :sound },
+    Payment { halves: (:two, :one), amounts: [-9, 0, none], flaw: :sound },
+  ]
+  kinds: List<Ask> = [:column(0), :column(1), :column(2), :add_up(3), :reread(true), :reread(false)]
+  asks = List.filled_by(3, _ => (each(kinds), Request.house_at(1)))
+  expect_statement(Bank { export: :commas, first: (:one, [1, 2, 3]), more }, asks)
+}
+
+fn expect_statement(statement: Bank, asks: [(Ask, Request)]) {
   var talk = under_way()
   first_page = talk.reply(statement.lines())
   var wish = statement.first_wish() else {
