@@ -86,18 +86,24 @@ fn Entry.number(self, column: Size) -> Height? {
 
 // The columns that can be drawn, from left to right.
 pub fn Table.drawable(self, order: Order) -> List<Size> {
-  var columns = List<Size>()
-  for column in 0..@headings.size {
-    if @can_draw(column, order) { columns.push(column) }
-  }
-
-  columns
+  counts = @number_counts(order)
+  List
+    .filled_by(counts.size, column => Size(column))
+    .filter(column => counts[column] >= 2 and not @headings[column].is_empty())
 }
 
-pub fn Table.can_draw(self, column: Size, order: Order) -> Bool {
-  not @headings[column].is_empty()
-    and @rows.count(row => row.number(column) is not none and row.dates.read(order) is not none)
-      >= 2
+// How many numbers each column would give. It goes row by row, so that a broken row costs as little
+// in a wide table as in a narrow one.
+fn Table.number_counts(self, order: Order) -> List<Int> {
+  var counts = List.filled(@headings.size, 0)
+  for row in @rows {
+    if row.dates.read(order) is none { continue }
+    for column, number in row.numbers {
+      if number is not none { counts[column] += 1 }
+    }
+  }
+
+  counts
 }
 
 // The column to draw until another is asked for.

@@ -38,7 +38,7 @@ fn View.order(self) -> Order { @chosen else @table.likelier_order() }
 // Returns none if it can't be drawn.
 pub fn View.series(self) -> Series? {
   order = @order()
-  if not @table.can_draw(@column, order) { return none }
+  if not @table.drawable(order).has(@column) { return none }
 
   numbers = Series.of(@table.readings(@column, order))
   start = @start else return numbers

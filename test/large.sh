@@ -45,3 +45,18 @@ expect_text 'i drew your 1,000,000 numbers. the house is at 120, where you began
 { seq 999999 | sed 's|^|14/03/2026 |'; echo 'Mon 7h 30'; echo 'Jan 7,5'; echo '14/02/2026 1'; } | "$PROGRAM" > out
 expect_text 'i drew your 1,000,000 numbers'
 expect_text "i left out 2 lines that i couldn't read. i couldn't use your dates"
+
+# A statement of a million rows, newest first, with each of a table's commands.
+awk 'BEGIN {
+  print "Date,Description,Paid out,Balance"
+  for (row = 1000000; row > 0; row--)
+    printf "01/%02d/%d,\"TESCO, LEEDS\",0.10,%d\n", int(row / 100) % 12 + 1, 2000 + int(row / 1200), row
+  print "Total,,,\ncolumn paid out\nadd up from 5\nmonth first"
+}' | "$PROGRAM" > out
+expect_text 'i drew your 1,000,000 numbers. the house is at 1, where you began. the pigeon is at 1,000,000.'
+expect_text 'the house is at 5.1, where you began. the pigeon is at 100,005.'
+expect_text 'added up from 5. say "column" and a name for another: Balance. i left out 1 line'
+
+# A table of 200,000 columns, and as many broken rows.
+{ seq -s ,h 0 200000 | sed 's/^/Date/'; seq -s , 200000 | sed 's/^/2026-01,/; p'; yes x | head -n 200000; } | "$PROGRAM" > out
+expect_text 'h199999, h200000. i left out 200,000 lines'
