@@ -101,13 +101,33 @@ pub fn Series.of(readings: [Reading]) -> Series {
 
 // Puts the total so far in each number's place. Returns none if a total is too long.
 pub fn Series.added_up(take self, start: Height) -> Series? {
+  claim if result is some(totals) { totals.adds_up(self, start) }
+  claim (result is none) == has_long_total(@line, start)
+
   var totals = List<Height>(), total = start
-  for number in @line {
+  for at, number in @line {
+    invariant totals.size == at and total == start + @line[..at].sum()
+    invariant every done in 0..at { totals[done] == start + @line[..done + 1].sum() }
+
     total = try Height.of(total + number)
     totals.push(total)
   }
 
   Series { ..self, line: totals }
+}
+
+// It has the same dates, and each number is the total of the parts so far.
+pub spec fn Series.adds_up(self, parts: Series, start: Height) -> Bool {
+  @names == parts.names
+    and @calendar == parts.calendar
+    and @has_unused_dates == parts.has_unused_dates
+    and every at, total in @line { total == start + parts.line[..at + 1].sum() }
+}
+
+// Some total has more than 15 digits before its point and 20 after.
+pub spec fn has_long_total(line: [Height], start: Height) -> Bool {
+  limit: i128 = 1_000_000_000_000_000 * 100_000_000_000_000_000_000
+  any at in 0..line.size { not (-limit < start + line[..at + 1].sum() < limit) }
 }
 
 // How long after the first number this one came, in days, in months or else in steps.

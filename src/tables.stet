@@ -73,7 +73,28 @@ fn Table.real_dates(self, order: Order) -> Size {
 
 // The column's numbers as they were pasted, each named by its row's date.
 pub fn Table.readings(self, column: Size, order: Order) -> List<Reading> {
+  // Each row that has a date and a number in that column gives just that number, with that date.
+  spec giving = @rows.filter(row => row.gives(column, order))
+  claim result.size == @count(column, order)
+  claim result.size == giving.size and every at, row in giving {
+    row.numbers[column] == result[at].height
+      and row.dates.read(order) is some(when)
+      and result[at].name == when.name()
+  }
+
   @rows.filter_map(row => row.reading(column, order))
+}
+
+spec fn Entry.gives(self, column: Int, order: Order) -> Bool {
+  0 <= column < @numbers.size and @numbers[column] is not none and @dates.read(order) is not none
+}
+
+pub spec fn Table.count(self, column: Int, order: Order) -> Int {
+  @rows.count(row => row.gives(column, order))
+}
+
+pub spec fn Table.can_draw(self, column: Int, order: Order) -> Bool {
+  0 <= column < @headings.size and not @headings[column].is_empty() and @count(column, order) >= 2
 }
 
 fn Entry.reading(self, column: Size, order: Order) -> Reading? {
@@ -86,6 +107,8 @@ fn Entry.number(self, column: Size) -> Height? {
 
 // The columns that can be drawn, from left to right.
 pub fn Table.drawable(self, order: Order) -> List<Size> {
+  claim every column: Size { result.has(column) == @can_draw(column, order) }
+
   counts = @number_counts(order)
   List
     .filled_by(counts.size, column => Size(column))
@@ -95,10 +118,24 @@ pub fn Table.drawable(self, order: Order) -> List<Size> {
 // How many numbers each column would give. It goes row by row, so that a broken row costs as little
 // in a wide table as in a narrow one.
 fn Table.number_counts(self, order: Order) -> List<Int> {
+  claim result.size == @headings.size
+  claim every column, count in result { count == @count(column, order) }
+
   var counts = List.filled(@headings.size, 0)
-  for row in @rows {
+  for at, row in @rows {
+    invariant counts.size == @headings.size
+    invariant every column, count in counts {
+      count == @rows[..at].count(each => each.gives(column, order))
+    }
+
     if row.dates.read(order) is none { continue }
+    spec before = counts
     for column, number in row.numbers {
+      invariant counts.size == before.size
+      invariant every other, count in counts {
+        count == before[other] + if other < column and row.gives(other, order) { 1 } else { 0 }
+      }
+
       if number is not none { counts[column] += 1 }
     }
   }
@@ -108,6 +145,12 @@ fn Table.number_counts(self, order: Order) -> List<Int> {
 
 // The column to draw until another is asked for.
 pub fn Table.first_column(self) -> Size? {
+  claim if result is some(column) {
+    @can_draw(column, @likelier_order())
+  } else {
+    every column: Size { not @can_draw(column, @likelier_order()) }
+  }
+
   columns = @drawable(@likelier_order())
   balance = columns.first_where(column => unicode.name_key(@headings[column]).contains("balance"))
   balance else columns.first()

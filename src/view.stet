@@ -37,13 +37,30 @@ fn View.order(self) -> Order { @chosen else @table.likelier_order() }
 
 // Returns none if it can't be drawn.
 pub fn View.series(self) -> Series? {
-  order = @order()
-  if not @table.drawable(order).has(@column) { return none }
+  claim if result is some(drawn) { @shows(drawn) and 2 <= drawn.line.size <= @table.rows.size }
+  claim (result is not none) == @can_be_drawn()
 
-  numbers = Series.of(@table.readings(@column, order))
+  if not @table.drawable(@order()).has(@column) { return none }
+
+  numbers = @sorted()
   start = @start else return numbers
   numbers.added_up(start)
 }
+
+// It's the column's numbers, put in order like any others, or else their totals.
+pub spec fn View.shows(self, drawn: Series) -> Bool {
+  numbers = @sorted()
+  is_permutation(numbers.readings(), @table.readings(@column, @order()))
+    and numbers.line.size == @table.count(@column, @order())
+    and if @start is some(start) { drawn.adds_up(numbers, start) } else { drawn == numbers }
+}
+
+pub spec fn View.can_be_drawn(self) -> Bool {
+  @table.can_draw(@column, @order())
+    and not (@start is some(start) and series.has_long_total(@sorted().line, start))
+}
+
+fn View.sorted(self) -> Series { Series.of(@table.readings(@column, @order())) }
 
 pub fn View.captions(self) -> List<Caption> {
   adding = @start.map(start => ", added up from {height.show(start)}") else ""
