@@ -35,6 +35,11 @@ type Drawing { series: Series, trip: Trip, left_out: Size, view: View? = none }
   // The buses run on the same numbers that are drawn.
   claim @trip.line == @series.line
 
+  // Every row of my table is drawn or counted, and what's drawn is the column that's named.
+  claim if @view is some(shown) {
+    shown.shows(@series) and @series.line.size + @left_out == shown.table.rows.size
+  }
+
 pub type Session {
   width: Size,
   form: Form = :unknown,
@@ -207,19 +212,52 @@ fn Session.add_numbers(edit self, line: Str) {
 
 // Draws the numbers that have been pasted, if there are any, or says why it won't.
 pub fn Session.end_paste(edit self) -> List<Row> {
+  claim @form is :unknown
+  claim if old @form is :table(table) {
+    is_table_ended(table, old self, self, result)
+  } else {
+    @paste == Paste {}
+      and @held.is_empty()
+      and result.first_items((old @held).size) == old @held
+      and are_numbers_ended(old self, self, result[(old @held).size..])
+  }
+
   if replace(edit @form, :unknown) is :table(table) { return @end_table(table) }
 
   held = replace(edit @held, [])
   held + @end_numbers()
 }
 
+// It's only refused if no column can be drawn, and then nothing changes.
+spec fn is_table_ended(table: Table, before: Session, after: Session, reply: [Row]) -> Bool {
+  if table.first_column() is some(column) {
+    after.has_shown(View { table: Frozen.of(table), column }, reply)
+  } else {
+    after.drawing == before.drawing and reply == before.say(explanation(:no_column))
+  }
+}
+
+// The reply is the picture of just that, with the house at its first number.
+spec fn Session.has_shown(self, wanted: View, reply: [Row]) -> Bool {
+  @drawing is some(drawn)
+    and drawn.view == wanted
+    and drawn.series == wanted.series()
+    and drawn.trip.house == drawn.series.line[0]
+    and reply == drawn.page(@width)
+}
+
 fn Session.end_table(edit self, take table: Table) -> List<Row> {
+  claim is_table_ended(table, old self, self, result)
+
   first = View.of(table) else return @say(explanation(:no_column))
   @show(first) else panic("its first column can be drawn")
 }
 
 // Returns none if it can't be drawn.
 fn Session.show(edit self, take wanted: View) -> List<Row>? {
+  claim (result is not none) == wanted.can_be_drawn()
+  claim if result is some(rows) { @has_shown(wanted, rows) } else { self == old self }
+
   numbers = try wanted.series()
   trip = Trip.plan(numbers.line, numbers.line[0])
   left_out = wanted.table.rows.size - numbers.line.size
@@ -230,24 +268,7 @@ fn Session.show(edit self, take wanted: View) -> List<Row>? {
 }
 
 fn Session.end_numbers(edit self) -> List<Row> {
-  spec pasted = (old @paste).without_bare_dates()
-  claim @paste == Paste {}
-  claim if pasted.readings.is_empty() { @drawing == old @drawing and result.is_empty() }
-
-  // Either I'm told why nothing has changed, or all is drawn, or all but a title that I'm told of.
-  // Three or more numbers are only refused if some line has exactly two.
-  claim if not pasted.readings.is_empty() {
-    ((pasted.counts.has(2) or pasted.readings.size <= 2)
-        and @drawing == old @drawing
-        and any refusal: Refusal { result == @say(explanation(refusal)) })
-      or (@drawing is some(drawn)
-        and drawn.is_of(pasted.numbers_from(0), pasted.left_out)
-        and result == drawn.page(@width))
-      or (@drawing is some(drawn)
-        and reading.title_year(pasted.first_lines[0]) is some(year)
-        and drawn.is_of(pasted.numbers_from(1), pasted.left_out - pasted.subheadings)
-        and result == @say(title_remark(year)) + drawn.page(@width))
-  }
+  claim @paste == Paste {} and are_numbers_ended(old self, self, result)
 
   var paste = replace(edit @paste, Paste {}).without_bare_dates()
   if paste.readings.is_empty() { return [] }
@@ -257,6 +278,24 @@ fn Session.end_numbers(edit self) -> List<Row> {
   page = @draw(paste) catch refusal { return @say(explanation(refusal)) }
   year = title else return page
   @say(title_remark(year)) + page
+}
+
+// Either I'm told why nothing has changed, or all is drawn, or all but a title that I'm told of.
+// Three or more numbers are only refused if some line has exactly two.
+spec fn are_numbers_ended(before: Session, after: Session, reply: [Row]) -> Bool {
+  pasted = before.paste.without_bare_dates()
+  if pasted.readings.is_empty() { return after.drawing == before.drawing and reply.is_empty() }
+
+  ((pasted.counts.has(2) or pasted.readings.size <= 2)
+      and after.drawing == before.drawing
+      and any refusal: Refusal { reply == after.say(explanation(refusal)) })
+    or (after.drawing is some(drawn)
+      and drawn.is_of(pasted.numbers_from(0), pasted.left_out)
+      and reply == drawn.page(after.width))
+    or (after.drawing is some(drawn)
+      and reading.title_year(pasted.first_lines[0]) is some(year)
+      and drawn.is_of(pasted.numbers_from(1), pasted.left_out - pasted.subheadings)
+      and reply == after.say(title_remark(year)) + drawn.page(after.width))
 }
 
 // The readings from `start` on. If there's only one, its line may be a tight list of several.
@@ -276,6 +315,7 @@ spec fn Drawing.is_of(self, readings: [Reading], left_out: Int) -> Bool {
     and (if @series.calendar is :undated { @series.readings() == readings })
     and @trip.house == @series.line[0]
     and @left_out == left_out
+    and @view is none
 }
 
 fn Session.draw(edit self, paste: Paste) -> List<Row> {
@@ -324,6 +364,11 @@ fn Session.obey(edit self, order: Command) -> List<Row> {
         }
   }
 
+  // No other command loses a cell of my table, so I can always go back to a column.
+  claim if order is not :sample(_) and old @drawing?.view is some(before) {
+    @drawing?.view is some(after) and after.table == before.table
+  }
+
   width = @width
   match order {
     :help => picture.verbatim(command.help, width)
@@ -341,6 +386,17 @@ fn Session.obey(edit self, order: Command) -> List<Row> {
 }
 
 fn Session.change_view(edit self, change: Change) -> List<Row> {
+  // What I ask for is drawn if it can be. Otherwise I'm told, and nothing changes.
+  claim if old @drawing?.view is some(shown) {
+    if shown.changed(change) is some(wanted) and wanted.can_be_drawn() {
+      @has_shown(wanted, result)
+    } else {
+      self == old self and result == @say(explanation(:cant_draw))
+    }
+  } else {
+    self == old self and result == @say(explanation(:no_table))
+  }
+
   shown = @drawing?.view else return @say(explanation(:no_table))
   wanted = shown.changed(change) else return @say(explanation(:cant_draw))
   @show(wanted) else @say(explanation(:cant_draw))

@@ -62,6 +62,14 @@ pub spec fn View.can_be_drawn(self) -> Bool {
 
 fn View.sorted(self) -> Series { Series.of(@table.readings(@column, @order())) }
 
+// Asking for a column draws the same numbers, whichever columns or totals came between.
+pub proof fn going_back_loses_nothing(first: View, detour: Change, heading: Text) {
+  require detour is not :reread(_)
+  claim if first.changed(detour) is some(other) {
+    other.changed(:column(heading)) == first.changed(:column(heading))
+  }
+}
+
 pub fn View.captions(self) -> List<Caption> {
   adding = @start.map(start => ", added up from {height.show(start)}") else ""
   var words = "this is the \"{@heading(@column)}\" column{adding}."
