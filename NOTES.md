@@ -117,6 +117,7 @@
   like `14/03/2026` or `03/14/2026`, joined by `/`, `-` or `.`. But a date in digits can't have a
   space or a comma, since `1200,10` or `2026-01 1` is likelier to hold an amount.
 - A time is ignored. After a space it starts like `9:30`, `9am` or `9 PM`, and after `T` with a digit.
+  Only words and offsets such as `+01:00` may follow, so `2026-03-14 09:30 1` isn't a date.
 - The whole column is read day first or month first, whichever makes more real dates in rows with
   the right count of cells, and day first in a tie. A tie is owned up to under each picture, until I
   choose, if some real date is written with its year last and no month's name.

@@ -125,7 +125,11 @@ const digits = ascii_set("0123456789")
 
 fn without_time(cell: Str) -> Str {
   for at in 1..cell.size {
-    if starts_time(cell.bytes[at..]) { return cell[..at].trim_end_chars(before_time) }
+    if not starts_time(cell.bytes[at..]) { continue }
+
+    // An amount isn't part of the time, or "2026-03-14 09:30 1,200" would be a date and then 200.
+    if not cell[at..].words().list()[1..].all(word => may_end_time(word)) { return cell }
+    return cell[..at].trim_end_chars(before_time)
   }
 
   cell
@@ -144,4 +148,10 @@ fn starts_time(text: [u8]) -> Bool {
   hour_end <= 3
     and ((rest.starts_with(":") and rest.skip(1, digits) == 3)
       or ["am", "pm"].any(half => rest.trim_start().first_items(2).equals_no_case_ascii(half)))
+}
+
+// It's a word such as "PM" or "GMT+1", or an offset such as "+01:00" or "-0500".
+fn may_end_time(word: Str) -> Bool {
+  offset = word.strip_prefix("+") else word.strip_prefix("-") else return word[0].is_letter()
+  offset.replace(":", "").size == 4 and height.is_digits(offset.replace(":", ""))
 }

@@ -459,9 +459,11 @@ test "headings with no table below them are still remarked on, first" with scena
   })
 }
 
-test "a month and the front of its number aren't a table's date" with scenarios {
+test "a date and the front of its number aren't a table's date" with scenarios {
   with_tool(() => {
-    expect reply("month,amount\n2026-01 1,200\n2026-02 1,350").contains("the house is at 1,200,")
+    rest = each("", "-14 09:30")
+    expect reply("month,amount\n2026-01{rest} 1,200\n2026-02{rest} 1,350")
+      .contains("the house is at 1,200,")
   })
 }
 
