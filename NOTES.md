@@ -6,6 +6,8 @@
   that end with their year.
 - **Should `column 2: 5` still be a named number?** Typed or pasted, it's now the command, so it ends
   the paste and is answered. In a FILE it's read as before.
+- **Should a row of only tabs end a table?** Typed or pasted, it's an empty line, as before. So the
+  table is drawn that far, and the rows below are a new paste with no headings. A FILE is read whole.
 
 ## Rules that must always hold
 1. My numbers are drawn where they really are. No scribble or doodle moves or hides one, and none
@@ -49,10 +51,7 @@
   line gives a number.
 - `Jan 1 200` is 200, and `Mar 14` is 14.
 - What's before a colon or one tab is a name, if one number follows. So `7, 8, 9 avg: 8` is 8.
-- `Mar 14`, `03/2026`, `14-Mar-26` and `14th March 2026` are only names. Rule 10 doesn't cover them.
-- `120,95,150,165,180,195` isn't a tight list, so `210,125` below it is one number.
-- `7h30` and `1e3` are names, so `7h30 8h15 6` gives 6.
-- `14 Feb 1200,50` gives 50, and `Jan,1,200.50` gives 200.5.
+- Rule 10 doesn't cover the dates that README.md's limits call only names, such as `Mar 14`.
 - Two slips such as `hous 4` are a paste, and replace the drawing.
 - A name with a number in it needs a colon or a tab after it, unless it's a date. So `2024 5` is two
   numbers, and `2024: 5` is one. But below a row of three or more numbers with tabs between them, a
@@ -124,8 +123,7 @@
 - Each number is named like `2026-03-14` or `2026-03`, and then ordered and spaced as in any paste.
 - A cell gives a number if it's just one, or one in parentheses, which is below zero. `$ 500` and a
   number that's too long give none.
-- A row is left out if it has the wrong count of cells, an unclosed quote, no real date, or no number
-  in the drawn column. It's counted under the picture, with no other remark.
+- A row that's left out gets no remark but the count.
 - A column with a heading can be drawn if that leaves two or more numbers. The first such with
   "balance" in its heading is drawn, or else the first. With none, the paste is refused.
 - `column` draws the first column with that heading, in any case, not added up. `add up` draws the

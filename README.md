@@ -53,7 +53,8 @@ a point, and a comma before three digits marks thousands. With dates, the captio
 a line is always a list, and then so is a shorter one below it, such as `210,125`.
 
 If every number has a day, or every one has a month, they're drawn in date order. One bad date, or
-dates like `14/03/2026`, leave them in the order they came, and a caption under each picture says so.
+dates like `14/03/2026` outside a table, leave them in the order they came, and a caption under each
+picture says so.
 
 So that it draws your numbers and no others:
 - Two numbers on a line may really be one, as in `7,5` or `2019,50`. So a paste is refused if two or
@@ -79,6 +80,11 @@ It has these limits, where it may not draw what you meant, and won't say so:
   line gives a number.
 - `Jan 1 200` is 200, and `Mar 14` is 14.
 - What's before a colon or one tab is a name, if one number follows. So `7, 8, 9 avg: 8` is 8.
+- `Mar 14`, `03/2026`, `14-Mar-26` and `14th March 2026` are only names. So a statement of only those
+  is drawn as pasted, maybe backward.
+- `120,95,150,165,180,195` couldn't be one number's thousands, so `210,125` below it is one number.
+- `7h30` and `1e3` are names, so `7h30 8h15 6` gives 6.
+- `14 Feb 1200,50` gives 50, and `Jan,1,200.50` gives 200.5.
 
 | Say | To |
 |-|-|
@@ -86,12 +92,36 @@ It has these limits, where it may not draw what you meant, and won't say so:
 | `fewer` | ask for fewer changes |
 | `usual` | go back to his usual buses |
 | `tickets` | list every bus of a long trip |
+| `column Paid out` | draw the table's first column with that heading, in any case, not added up |
+| `add up`, `add up from 1200` | draw that column's running total |
+| `day first`, `month first` | reread the table's dates, until the next paste is drawn |
 | `sample`, `sample sleep`, `sample tall` | try some other numbers |
 | `help`, `quit` | |
 
 A million numbers take under a second if the trip is short, or two with dates. Each bus adds a pass
 over the numbers, so 100,000 numbers that need 50,000 buses take ten seconds or so for each
-search.
+search. A table of a million rows and five columns takes two seconds and about 450 MB.
+
+## Tables
+
+Paste a table, such as your bank's export, or name its file:
+
+    Date,Description,Paid out,Paid in,Balance
+    28/03/2026,"TESCO, LEEDS",42.10,,"1,157.90"
+    25/03/2026,SALARY,,900.00,"1,200.00"
+
+Its cells may be parted by tabs, semicolons or commas. It draws the first column with "balance" in
+its heading and two or more numbers, or else the first that has two. A caption names that column and
+the others that you can ask for. `(50)` is -50. A row with the wrong count of cells, an unclosed
+quote, no real date or no number in that column is left out, and counted under the picture.
+
+Dates may also be like `14/03/2026` or `03/14/2026`, joined by `/`, `-` or `.`, and a time after one
+is ignored. They're all read day first or month first, whichever makes more real dates. In a tie the
+day comes first, and a caption says so.
+
+It has these limits:
+- A table needs its headings on top and a date right below. Otherwise it's read like any other paste.
+- `7:30`, `72 kg` and `7,5` aren't numbers in cells.
 
 ## What's proved
 
@@ -104,13 +134,15 @@ The route, for any numbers and any house:
 - `fewer` finds a route with fewer buses, unless no route has fewer. Its longest ride is as short as
   that of any route that saves a bus.
 
-Your numbers, for any paste:
+Your numbers, for any paste that isn't a table:
 - A line is read whole or not at all. After any colon or tab that ends a name, each word that's a
   number is taken, except for a day or a year beside a month's name. A list is never thrown away as
   the name of another list. Where a name ends, splitting the words, reading their signs and digits,
   and that a good line isn't skipped are only tested.
-- Either a line's numbers all join the paste, or the reply is the remark that it was skipped. A
-  skipped line with a digit in it is always counted. Printing that count is only tested.
+- Either a line's numbers all join the paste, or the reply is the remark that it was skipped. If
+  the line could be a table's headings, the remark is kept for a later line or the paste's end. A
+  skipped line with a digit in it is always counted. Printing that count, and that only such a line's
+  remark waits, are only tested.
 - When a paste ends, a number after the first is left out, and counted, just if it's the year that
   makes a date of its name, as in `Feb 2026`, and another line's date is in that year or next to it.
   All the rest stay, in order. Writing the number after its name, and reading a date from that, are
@@ -127,8 +159,25 @@ Your numbers, for any paste:
 - If two names are read as different dates, the numbers are in date order, or else the last note for
   each picture says that the dates weren't used. It's only tested that this is also said for names
   like `14/03/2026` or for one date among other names, and isn't said when all have the same date.
+
+Your table:
+- Each line that joins it becomes one row, with no remark, unless it's empty. Telling that a paste is
+  a table, telling its rows from commands, and reading a row's cells, date and numbers are only tested.
+- Every row is drawn or counted. Each row with a date and a number in the column gives just that
+  number, named by that date, and they're sorted like any others. Added up, each is exactly the start
+  plus the numbers so far. Writing the date as a name, and choosing day or month first, are only tested.
+- The paste is refused only if no column with a heading has two such numbers, and then the numbers,
+  the house and the route are as they were. That a balance is preferred is only tested.
+- `column`, `add up`, `day first` and `month first` redraw with the house at the first number. They're
+  refused just if there's no table or no such column, if it can't be drawn, or if a total is too long,
+  and then nothing changes. Which column, start or order your words ask for is only tested.
+- No command but `sample` changes the table. Asking for a column gives the same numbers, whichever
+  column or total came between.
+
+For both:
 - Once there's a drawing, its numbers are never wiped, or replaced by a single number. Obeying a
-  command other than `sample` leaves them alone, and only moves the house to where you asked.
+  command other than `sample` or those four leaves them alone, and only moves the house to where you
+  asked.
 
 The drawing:
 - The scale holds every number, puts each within half a dot of its true height, and never puts a
@@ -154,7 +203,7 @@ These tests use generated inputs, and work out the answer without the code that 
 - **The tickets** are read back too. Each has its ride's heights, places and color, and calls the
   stretch by its months, its names or its shape.
 - **Pastes** of up to 30 lines mix lists of up to 40 numbers, names, dates, titles and lines that
-  can't be read. Every number is drawn or owned up to. NOTES.md lists a few names that may really be
+  can't be read. Every number is drawn or owned up to. The limits above list a few names that may really be
   numbers, and these tests leave them out.
 - **Sheets** of dates and numbers, with some cells empty, give the same numbers in eleven formats.
   Amounts in seven countries' styles are drawn whole, or else you're told. NOTES.md lists some that
@@ -164,6 +213,10 @@ These tests use generated inputs, and work out the answer without the code that 
   name with no colon or tab.
 - **Conversations** mix pastes and commands, and each picture is of the latest numbers, house and
   route.
+- **Tables** of up to 13 rows, with three separators and some broken rows, are compared with a plain
+  model after each command: their dates, numbers, pictures and captions. Any cells are read back as
+  they were quoted, and any date in eight styles.
 
 Examples alone cover the other remarks (including the one that names the nearest house), the ways to
-word a command, files and options. The scripts in test/ run the built program on a million numbers.
+word a command, files and options. The scripts in test/ run the built program on a million numbers,
+and on tables of a million rows or 200,000 columns.
