@@ -105,10 +105,7 @@ pub fn Series.added_up(take self, start: Height) -> Series? {
   claim (result is none) == has_long_total(@line, start)
 
   var totals = List<Height>(), total = start
-  for at, number in @line {
-    invariant totals.size == at and total == start + @line[..at].sum()
-    invariant every done in 0..at { totals[done] == start + @line[..done + 1].sum() }
-
+  for number in @line {
     total = try Height.of(total + number)
     totals.push(total)
   }

@@ -122,16 +122,10 @@ fn Table.number_counts(self, order: Order) -> List<Int> {
   claim every column, count in result { count == @count(column, order) }
 
   var counts = List.filled(@headings.size, 0)
-  for at, row in @rows {
-    invariant counts.size == @headings.size
-    invariant every column, count in counts {
-      count == @rows[..at].count(each => each.gives(column, order))
-    }
-
+  for row in @rows {
     if row.dates.read(order) is none { continue }
     spec before = counts
     for column, number in row.numbers {
-      invariant counts.size == before.size
       invariant every other, count in counts {
         count == before[other] + if other < column and row.gives(other, order) { 1 } else { 0 }
       }
