@@ -203,8 +203,8 @@ These tests use generated inputs, and work out the answer without the code that 
 - **The tickets** are read back too. Each has its ride's heights, places and color, and calls the
   stretch by its months, its names or its shape.
 - **Pastes** of up to 30 lines mix lists of up to 40 numbers, names, dates, titles and lines that
-  can't be read. Every number is drawn or owned up to. The limits above list a few names that may really be
-  numbers, and these tests leave them out.
+  can't be read. Every number is drawn or owned up to. The limits above list a few names that may
+  really be numbers, and these tests leave them out.
 - **Sheets** of dates and numbers, with some cells empty, give the same numbers in eleven formats.
   Amounts in seven countries' styles are drawn whole, or else you're told. NOTES.md lists some that
   are still drawn in pieces, such as `Jan 2026,50` and `1 200,50`.

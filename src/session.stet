@@ -67,6 +67,11 @@ pub fn Session.greeting(self) -> List<Row> {
 }
 
 pub fn Session.hear(edit self, line: Str) -> List<Row> {
+  // Unless a command's answer is owed, the reply is only about this line and the paste.
+  claim if is_for_paste(line) and old @form is not :headings(_, true) {
+    is_pasted(line, old self, self, result)
+  }
+
   // With no row below it, "column a, b" was a command after all.
   if @form is :headings(first, true) and Table.start(first, line) is none {
     answer = @end_paste()
@@ -76,11 +81,13 @@ pub fn Session.hear(edit self, line: Str) -> List<Row> {
   @act_on(line)
 }
 
+// A line that's neither empty nor a command goes into the paste.
+spec fn is_for_paste(line: Str) -> Bool {
+  not unicode.trim(line).is_empty() and command.parse(line) is none
+}
+
 fn Session.act_on(edit self, line: Str) -> List<Row> {
-  // A line that's neither empty nor a command goes into the paste.
-  claim if not unicode.trim(line).is_empty() and command.parse(line) is none {
-    is_pasted(line, old self, self, result)
-  }
+  claim if is_for_paste(line) { is_pasted(line, old self, self, result) }
 
   if unicode.trim(line).is_empty() { return @end_paste() }
   order = command.parse(line) else return @add_to_paste(line)
@@ -144,6 +151,7 @@ spec fn is_heard(line: Str, before: Session, after: Session, reply: [Row]) -> Bo
     and (if had.read(line) returns readings {
       has.readings == had.readings + readings
         and has.counts == had.counts + [readings.size]
+        and reply + after.held == before.held
         and has.left_out == had.left_out
         and has.subheadings == had.subheadings
     })
