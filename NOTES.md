@@ -1,13 +1,12 @@
 # Notes
 
 ## Open questions
-- **Is `(-50)` a number in a cell?** It could be 50 or -50, so we say no, and its row is counted.
-- **Is `2026.03.14` a table's date?** We say no. We take "joined by `/`, `-` or `.`" to be about dates
-  that end with their year.
-- **Should `column 2: 5` still be a named number?** Typed or pasted, it's now the command, so it ends
-  the paste and is answered. In a FILE it's read as before.
-- **Should a row of only tabs end a table?** Typed or pasted, it's an empty line, as before. So the
-  table is drawn that far, and the rows below are a new paste with no headings. A FILE is read whole.
+- **Should `also` with an earlier date go in its place?** We put it on the end, as the ticket says.
+  So for rule 10 the numbers are evenly spaced, and I'm told that the dates weren't used. The old
+  ones stay in their drawn order, even if that isn't "the order they came".
+- **What does `also` add to a table?** The ticket doesn't say. For rules 11 and 12, the number stays
+  with the column that was drawn. After `add up` we take it as a total, since the pigeon moves to it.
+- **Is `also 120,135,150` one number?** We say yes, as it is among other lines of a paste.
 
 ## Rules that must always hold
 1. My numbers are drawn where they really are. No scribble or doodle moves or hides one, and none
@@ -26,6 +25,8 @@
 11. Every row of my table is drawn or counted. What's drawn is exactly its number in the named column,
     or the total so far, on its own date.
 12. Switching columns and back loses nothing.
+13. After `also`, the numbers that I had are all still there, unchanged, with just one more.
+14. An `also` that's refused changes nothing.
 
 ## Other rules
 - A usual ride touches at most one step for every six of my numbers, rounded down, or three steps if
@@ -37,6 +38,8 @@
 - A new paste replaces the old numbers, unless it's refused. A command or the end of the input also
   ends a paste, and the command is obeyed either way. A FILE is one paste, whatever empty lines it
   has.
+- Once a paste is a table with tabs, a line of only tabs, or tabs and spaces, is ignored and isn't
+  counted. It ends any other paste, even one that so far has only headings.
 - A line may end with LF, CR LF or CR.
 - A paste that's refused for two numbers on a line names the first such line. Lines count from 1 at
   the start of the paste, with skipped lines and a FILE's empty ones. No refusal changes the exit
@@ -103,6 +106,19 @@
 - The picture is as wide as the terminal, from 60 to 120 columns, or 80 in a pipe. Very long numbers
   on the axis can make it wider.
 
+### One more number
+- `also` is a command if it's the line's first word, in any case, with a space, a tab or nothing
+  after it. So `also: 5` is a named number, and so is `also 5` in a FILE.
+- What follows is read like one pasted line, and has to be exactly one number. A bare `May 2026` isn't
+  one if a drawn number's date is in that year or next to it. With nothing drawn, that's said instead.
+- The number goes on the end, and it redraws with the house at the first number, the usual buses and
+  the same count of lines left out. Added numbers last until the next paste or sample is drawn.
+- The numbers are spaced by date if a paste of them all would be, in the same order. Otherwise they're
+  evenly spaced, with the usual caption on unused dates, as after `also 5300` on dated numbers.
+- On a table, the number is drawn after its own column's rows, and in no other column. `add up`
+  includes it. One that's added to a running total is drawn as it was said, after that column's totals
+  from any start, and not when the column isn't added up. Its date is read as outside a table.
+
 ### Tables
 - A paste is a table if its first line has two or more headings, none a number or a date, and its
   second has as many cells, one of them a real date. An empty cell isn't a heading, and its column
@@ -114,15 +130,16 @@
   closing quote is kept as written.
 - The second line's first date marks the date column. A date is a day or a month as in any paste, or
   like `14/03/2026` or `03/14/2026`, joined by `/`, `-` or `.`. But a date in digits can't have a
-  space or a comma, since `1200,10` or `2026-01 1` is likelier to hold an amount.
+  space or a comma, since `1200,10` or `2026-01 1` is likelier to hold an amount. `2026.03.14` isn't
+  a date.
 - A time is ignored. After a space it starts like `9:30`, `9am` or `9 PM`, and after `T` with a digit.
   Only words and offsets such as `+01:00` may follow, so `2026-03-14 09:30 1` isn't a date.
 - The whole column is read day first or month first, whichever makes more real dates in rows with
   the right count of cells, and day first in a tie. A tie is owned up to under each picture, until I
   choose, if some real date is written with its year last and no month's name.
 - Each number is named like `2026-03-14` or `2026-03`, and then ordered and spaced as in any paste.
-- A cell gives a number if it's just one, or one in parentheses, which is below zero. `$ 500` and a
-  number that's too long give none.
+- A cell gives a number if it's just one, or one in parentheses, which is below zero. `$ 500`, `(-50)`
+  and a number that's too long give none.
 - A row that's left out gets no remark but the count.
 - A column with a heading can be drawn if that leaves two or more numbers. The first such with
   "balance" in its heading is drawn, or else the first. With none, the paste is refused.
@@ -130,6 +147,7 @@
   running total in drawn order, afresh from the cells, and its start isn't drawn. `day first` and
   `month first` keep the column and any adding up, and last until the next paste is drawn. Each puts
   the house at the first number, with the usual buses.
+- Typed or pasted, `column 2: 5` is the command. In a FILE it's a named number.
 - Those commands are refused if the drawing isn't from a table, if they'd leave fewer than two
   numbers, or if the start or any total on the way is too long.
 - A table's captions come before any count of lines left out. They name the column, any start that
@@ -137,3 +155,6 @@
 - A table's own line isn't taken for a command. So while one is being pasted, `Column Cafe,...` is a
   row unless all that follows `Column` is a heading, and so is `House`, a tab and `500` in a table
   with tabs. `Column 1,Column 2` is headings if a row follows, so its answer waits for the next line.
+- While a table is being pasted, a line that starts with `also` is a row if any cell after its first
+  is empty or has more than numbers, as in `Also Cafe,2026-01,5`. So `also 2026-04: 5,300` is the
+  command. `Also known as,Date,Fee` waits for a row too, as any headings do that give `also` no number.
