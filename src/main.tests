@@ -661,3 +661,25 @@ test "headings that read like a command need a row below them" with scenarios {
     expect answer(fees, "column Tax, GBP\n{below}") == "{cant_draw} {answer(fees, below)}".trim()
   })
 }
+
+test "a blank row doesn't end a table with tabs, and isn't counted" with scenarios {
+  with_tool(() => {
+    above = "Date\tSleep\tNaps\n2026-01-01\t7\t1\n2026-01-02\t5\t0\n"
+    below = "2026-01-03\t8\t2\n2026-01-04\t6\t1\n"
+    page = table_page(
+      "2026-01-01 7\n2026-01-02 5\n2026-01-03 8\n2026-01-04 6",
+      "this is the \"Sleep\" column. {another} Naps.",
+    )
+    expect answer("", "{above}\t\t\n \t\n{below}\n1 3 2\n\t\n5 4 6\n")
+      == "{page} {answer("", "1 3 2\n\n5 4 6")}"
+    expect printed("{above} \n{below}") == printed("{above}\n{below}")
+  })
+}
+
+test "a line of tabs still ends any other paste" with scenarios {
+  with_tool(() => {
+    above = each("Date,Fee\n2026-01,1", "Date;Fee\n2026-01;1", "Date\tFee", "Mon\t1\nTue\t2")
+    below = "2026-02\t2\n2026-03\t3"
+    expect printed("{above}\n{each("\t", " \t\t")}\n{below}") == printed("{above}\n\n{below}")
+  })
+}

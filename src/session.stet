@@ -89,7 +89,10 @@ spec fn is_for_paste(line: Str) -> Bool {
 fn Session.act_on(edit self, line: Str) -> List<Row> {
   claim if is_for_paste(line) { is_pasted(line, old self, self, result) }
 
-  if unicode.trim(line).is_empty() { return @end_paste() }
+  if unicode.trim(line).is_empty() {
+    return if @form.has_blank_row(line) { [] } else { @end_paste() }
+  }
+
   order = command.parse(line) else return @add_to_paste(line)
   if @form.takes_as_row(line, order) { return @add_to_paste(line) }
 
@@ -100,6 +103,11 @@ fn Session.act_on(edit self, line: Str) -> List<Row> {
   @held = @obey(order)
   @form = :headings(line, is_command: true)
   drawn
+}
+
+// A spreadsheet copies an empty row as just its tabs.
+fn Form.has_blank_row(self, blank: Str) -> Bool {
+  self is :table(table) and table.separator == '\t' and blank.has('\t')
 }
 
 // A table's row may read like a command, as "Column Cafe,14/03/2026,5" does.
