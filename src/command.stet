@@ -1,12 +1,13 @@
 // The things that the user can say, apart from numbers.
 import ./cells
 import ./height { Height }
-import ./reading
+import ./reading { Reading }
 import ./samples { Sample }
 import ./view { Change }
 
 pub type Command =
   | move_house(Height?)  // With no height, it goes back to the first number.
+  | also(Reading?)       // It's none unless exactly one number follows.
   | fewer
   | usual
   | tickets
@@ -15,13 +16,14 @@ pub type Command =
   | help
   | quit
 
-pub const help: [Str; 13] = [
+pub const help: [Str; 14] = [
   "numbers     paste a list, or lines like \"2026-03 1200\".",
   "            an empty line means you've finished.",
   "            or paste a table, with its headings on top.",
   "column Out  draw the table's column with that heading.",
   "add up      draw its running total. or add up from 1200.",
   "day first   how to read its 01/02/2026. or month first.",
+  "also 50     add one more number. or also 2026-04: 50.",
   "house 50    move the house. just \"house\" puts it back.",
   "fewer       ask for fewer changes. the rides get longer.",
   "usual       go back to his usual buses.",
@@ -36,6 +38,11 @@ const small_words: [Str; 6] = ["move", "the", "to", "changes", "buses", "please"
 
 pub fn parse(line: Str) -> Command? {
   lowered = line.lower_ascii()
+
+  // A name keeps its case and its small words.
+  if lowered.words().first() == "also" {
+    return :also(one_number(line.trim_start()["also".size..]))
+  }
 
   // A heading keeps its small words, as in "column Time to sleep".
   if lowered.trim().strip_prefix("column") is some(rest) and rest.trim().size < rest.size {
@@ -60,4 +67,9 @@ pub fn parse(line: Str) -> Command? {
     ["quit"] | ["q"] | ["exit"] | ["bye"] => :quit
     else => none
   }
+}
+
+fn one_number(words: Str) -> Reading? {
+  [only] = (reading.read_line(words) catch _ { return none }) else return none
+  only
 }

@@ -683,3 +683,76 @@ test "a line of tabs still ends any other paste" with scenarios {
     expect printed("{above}\n{each("\t", " \t\t")}\n{below}") == printed("{above}\n\n{below}")
   })
 }
+
+const one_number_only = `i can only add one number, like "also 2026-04: 50".`
+
+test "one more number is drawn as if i had pasted them all" with scenarios {
+  with_tool(() => {
+    expect answer("1 4 1 7 3 6\n\n", "also 2") == answer("", "1 4 1 7 3 6 2")
+
+    months = "2026-01: 1,200\n2026-02: 1,900\n2026-03: 2,600\n2026-04: 3,400\n"
+    (may, june) = ("2026-05: $800\n", "2026-06: 2,000\n")
+    expect answer("", "{months}also {may}also {june}")
+      == answer("", "{months}\n{months}{may}\n{months}{may}{june}")
+  })
+}
+
+test "it's said in any case, and puts the house back" with scenarios {
+  with_tool(() => {
+    days = "2026-03-09: 80\n2026-03-05: 83\n2026-03-04: 78\n2026-03-01: 79\n"
+    (next, last) = ("12 March 2026, 82.5\n", "2026-03-20 81\n")
+    expect answer("{days}\nhouse 81\n", "ALSO {next} Also\t{last}")
+      == answer("", "{next}{days}\n{last}{next}{days}")
+  })
+}
+
+test "it keeps the count of lines left out, until the next paste" with scenarios {
+  with_tool(() => {
+    weeks = "week 1: 6\nweek 2: 9\nweek 3: 7h\nweek 4: 5\n"
+    text = answer("{weeks}\n", "also week 5: 8")
+    expect text.ends_with("i left out 1 line that i couldn't read.")
+    expect reply("{weeks}week 5: 8").ends_with(text)
+    expect answer("{weeks}\nalso week 5: 8\n3 1 2\n\n", "also -1") == answer("", "3 1 2 -1")
+  })
+}
+
+test "it needs a drawing, and then exactly one number" with scenarios {
+  with_tool(() => {
+    nothing = "i haven't drawn anything yet. paste some numbers first."
+    expect answer("", "also 5\nalso lots") == "{nothing} {nothing}"
+
+    housed = "1 4 1 7 3 6\n\nhouse 2\n"
+    words = each("", " lots", " 7,5", " Mon 7h 30", " 1000000000000000", " 120,135,150,165,180,195")
+    expect answer(housed, "also{words}\ntickets") == "{one_number_only} {answer(housed, "tickets")}"
+  })
+}
+
+test "a month with no number isn't added as its year" with scenarios {
+  with_tool(() => {
+    months = "2026-01 900\n2026-02 400\n\n"
+    expect answer(months, "also Mar {each(2025..=2027)}") == one_number_only
+    expect answer(months, "also Mar 2028").contains("the pigeon is at 2,028.")
+  })
+}
+
+test "an added number goes on the end whatever its date, and then i'm told" with scenarios {
+  with_tool(() => {
+    number = each("5", "2026-02 5", "2025-12 5", "2026-04-01 5")
+    text = answer("2026-03 9\n2026-01 1\n\n", "also {number}")
+    expect text.contains("3 numbers. the house is at 1, where you began. the pigeon is at 5.")
+    expect text.ends_with(dates_unused)
+  })
+}
+
+test "in a file, or with no space after it, also is only a name" with scenarios {
+  with_tool(() => {
+    write_file("naps.txt", "first 3\nalso 1\nlast 4\n")
+    expect answer("", "also extra: 2", "naps.txt")
+      == answer("", "first 3\nalso: 1\nlast 4\nextra: 2")
+    expect reply("also: 1\nalsop 2\nalso,3").contains("i drew your 3 numbers")
+  })
+}
+
+test "help lists also" with scenarios {
+  with_tool(() => { expect reply("help").contains("also 2026-04: 50") })
+}

@@ -99,6 +99,17 @@ pub fn Series.of(readings: [Reading]) -> Series {
   build(readings, :undated)
 }
 
+// Puts more numbers on the end. The dates are only used if that leaves them in order.
+pub fn Series.followed_by(take self, more: [Reading]) -> Series {
+  if more.is_empty() { return self }
+
+  readings =
+    List.filled_by(@line.size, at => Reading { height: @line[at], name: @names[at] }) + more
+  sorted = Series.of(readings)
+  as_said = build(readings, :undated)
+  if sorted.line == as_said.line and sorted.names == as_said.names { sorted } else { as_said }
+}
+
 // Puts the total so far in each number's place. Returns none if a total is too long.
 pub fn Series.added_up(take self, start: Height) -> Series? {
   claim if result is some(totals) { totals.adds_up(self, start) }
@@ -144,6 +155,9 @@ pub fn is_dated(each: Reading) -> Bool { each.name is some(name) and year_of(nam
 pub fn years(readings: [Reading]) -> List<Int> {
   readings.filter_map(each => year_of(try each.name))
 }
+
+// The years that its numbers are dated in.
+pub fn Series.years(self) -> Set<Int> { Set.of(@names.filter_map(name => year_of(try name))) }
 
 // "March 2026" reads as 2,026 in March. Among dates of about that year, it's a date with no number.
 pub fn is_bare_date(each: Reading, dated_years: Set<Int>) -> Bool {

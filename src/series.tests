@@ -67,3 +67,17 @@ test "one date is no news, however it's written" {
   expect not pasted("14/03/2026 4").has_unused_dates
   expect pasted("1/3/26 to 5/3/26: 4\n1/3/26 to 2/3/26: 7").has_unused_dates
 }
+
+test "more numbers are spaced by date, if that leaves them on the end" {
+  (before, more, wanted) = each(
+    ("2026-03 9\n2026-01 5", "2026-03 1", [0, 2, 2]),
+    ("2026-01 9\n2026-01 5", "2026-04 1", [0, 0, 3]),
+    ("2026-04 9\n2026-04 5", "2026-01 1", [0, 1, 2]),
+    ("2026-01 5\n2026-09 5", "2026-04 5", [0, 1, 2]),
+    ("2026-01 5\n2026-09 5", "9999-12 5", [0, 8, 95_687]),
+  )
+  (had, added) = (pasted(before), reading.read_line(more))
+  series = had.followed_by(added)
+  expect series.line == had.line + [added[0].height]
+  expect [series.time(0), series.time(1), series.time(2)] == wanted
+}

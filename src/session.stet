@@ -395,6 +395,7 @@ fn Session.obey(edit self, order: Command) -> List<Row> {
       @say("bye. the pigeon says nothing.")
     }
     :move_house(place) => @with_drawing((edit drawing) => drawing.move_house(place, width))
+    :also(number) => @with_drawing((edit drawing) => drawing.add(number, width))
     :usual => @with_drawing((edit drawing) => drawing.move_house(drawing.trip.house, width))
     :fewer => @with_drawing((edit drawing) => drawing.ask_for_fewer(width))
     :tickets => @with_drawing((edit drawing) => drawing.tickets(width))
@@ -556,6 +557,17 @@ fn Drawing.move_house(edit self, place: Height?, width: Size) -> List<Row> {
   @page(width)
 }
 
+fn Drawing.add(edit self, number: Reading?, width: Size) -> List<Row> {
+  added = number else return said(one_number_only, width)
+  if series.is_bare_date(added, @series.years()) { return said(one_number_only, width) }
+  if @view is not none { return said(explanation(:cant_draw), width) }
+
+  numbers = @series.followed_by([added])
+  trip = Trip.plan(numbers.line, numbers.line[0])
+  self = Drawing { series: numbers, trip, left_out: @left_out }
+  @page(width)
+}
+
 fn Drawing.ask_for_fewer(edit self, width: Size) -> List<Row> {
   if @trip.take_fewer_buses() { return @page(width) }
   said(story.why_not_fewer(@trip), width)
@@ -578,6 +590,8 @@ fn complaint(problem: Unreadable) -> Text {
 }
 
 const unused_dates_note = "i couldn't use your dates, so i drew the numbers in the order they came."
+
+const one_number_only = `i can only add one number, like "also 2026-04: 50".`
 
 fn title_remark(year: Int) -> Text { "i think {year} is part of your title, so i didn't draw it." }
 

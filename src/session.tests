@@ -226,7 +226,9 @@ test "a command ends a paste just as an empty line does" (lines: Jottings, has_d
   var hurried = if has_drawn { under_way() } else { Session(80) }
   for line in lines { _ = hurried.hear(line.text()) }
   var patient = copy hurried
-  words = sim.one_of(["house 2", "fewer", "usual", "tickets", "sample tall", "help", "quit"])
+  words = sim.one_of([
+    "house 2", "fewer", "usual", "tickets", "sample tall", "help", "quit", "also 5", "also",
+  ])
   ended = patient.hear("")
   expect hurried.hear(words) == ended + patient.hear(words)
   expect hurried == patient
