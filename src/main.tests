@@ -756,3 +756,40 @@ test "in a file, or with no space after it, also is only a name" with scenarios 
 test "help lists also" with scenarios {
   with_tool(() => { expect reply("help").contains("also 2026-04: 50") })
 }
+
+const accounts = "Date,In,Out\n2026-02,20,4\nsoon,1,1\n2026-01,10,3\n\n"
+
+fn accounts_page(lines: Str, column: Str, adding: Str = "") -> Text {
+  other = if column == "In" { "Out" } else { "In" }
+  table_page(
+    lines,
+    "this is the \"{column}\" column{adding}. {another} {other}. i left out 1 line that i couldn't read.",
+  )
+}
+
+test "a number that's added to a table stays with its own column" with scenarios {
+  with_tool(() => {
+    paid_in = accounts_page("2026-01 10\n2026-02 20\n2026-03 5", "In")
+    paid_out = accounts_page("2026-01 3\n2026-02 4", "Out")
+    totals = accounts_page("2026-01 10\n2026-02 30\n2026-03 35", "In", ", added up from 0")
+    expect answer(accounts, "also 2026-03: 5\ncolumn out\ncolumn in\nmonth first\nadd up")
+      == "{paid_in} {paid_out} {paid_in} {paid_in} {totals}"
+    expect answer("{accounts}also 5\n", accounts) == answer("", accounts)
+  })
+}
+
+test "a number that's added to a running total is a total" with scenarios {
+  with_tool(() => {
+    from_0 = accounts_page("2026-01 10\n2026-02 30\n2026-03 5", "In", ", added up from 0")
+    from_1 = accounts_page("2026-01 11\n2026-02 31\n2026-03 5", "In", ", added up from 1")
+    expect answer("{accounts}add up\n", "also 2026-03: 5\nadd up from 1\ncolumn in\nadd up")
+      == "{from_0} {from_1} {answer("", accounts)} {from_0}"
+  })
+}
+
+test "an added number can make a total too long, and then it's kept" with scenarios {
+  with_tool(() => {
+    before = "{accounts}also 999,999,999,999,970\n"
+    expect answer(before, "add up\ncolumn in") == "{cant_draw} {answer(before, "usual")}"
+  })
+}

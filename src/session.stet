@@ -276,7 +276,7 @@ fn Session.show(edit self, take wanted: View) -> List<Row>? {
 
   numbers = try wanted.series()
   trip = Trip.plan(numbers.line, numbers.line[0])
-  left_out = wanted.table.rows.size - numbers.line.size
+  left_out = wanted.table.rows.size + wanted.extra_count() - numbers.line.size
   drawing = Drawing { series: numbers, trip, left_out, view: wanted }
   rows = drawing.page(@width)
   @drawing = drawing
@@ -560,11 +560,11 @@ fn Drawing.move_house(edit self, place: Height?, width: Size) -> List<Row> {
 fn Drawing.add(edit self, number: Reading?, width: Size) -> List<Row> {
   added = number else return said(one_number_only, width)
   if series.is_bare_date(added, @series.years()) { return said(one_number_only, width) }
-  if @view is not none { return said(explanation(:cant_draw), width) }
 
   numbers = @series.followed_by([added])
   trip = Trip.plan(numbers.line, numbers.line[0])
-  self = Drawing { series: numbers, trip, left_out: @left_out }
+  shown = @view.map(had => had.with_extra(added))
+  self = Drawing { series: numbers, trip, left_out: @left_out, view: shown }
   @page(width)
 }
 

@@ -2,15 +2,20 @@
 import printf
 import ./cells { Order }
 import ./height { Height }
+import ./reading { Reading }
 import ./series { Series }
 import ./story { Caption }
 import ./tables { Table }
+
+// A number that isn't in the table, but was put on the end of a column or of its totals.
+pub data Extra { column: Size, is_total: Bool, number: Reading }
 
 pub data View {
   table: Frozen<Table>,
   column: Size,
   start: Height? = none,  // What the column is added up from, if it is.
   chosen: Order? = none,
+  extras: List<Extra> = [],  // Those of every column, in the order that they were added.
 }
 
 pub type Change =
@@ -33,6 +38,22 @@ pub fn View.changed(self, change: Change) -> View? {
   }
 }
 
+pub fn View.with_extra(self, number: Reading) -> View {
+  extra = Extra { column: @column, is_total: @start is not none, number }
+  View { ..self, extras: @extras + [extra] }
+}
+
+fn View.added(self, is_total: Bool) -> List<Reading> {
+  @extras
+    .filter(extra => extra.column == @column and extra.is_total == is_total)
+    .map(extra => extra.number)
+}
+
+// How many of the drawn numbers aren't rows.
+pub fn View.extra_count(self) -> Int {
+  @added(is_total: false).size + if @start is none { 0 } else { @added(is_total: true).size }
+}
+
 fn View.order(self) -> Order { @chosen else @table.likelier_order() }
 
 // Returns none if it can't be drawn.
@@ -42,9 +63,9 @@ pub fn View.series(self) -> Series? {
 
   if not @table.drawable(@order()).has(@column) { return none }
 
-  numbers = @sorted()
+  numbers = @numbers()
   start = @start else return numbers
-  numbers.added_up(start)
+  (try numbers.added_up(start)).followed_by(@added(is_total: true))
 }
 
 // It's the column's numbers, put in order like any others, or else their totals.
@@ -61,6 +82,8 @@ pub spec fn View.can_be_drawn(self) -> Bool {
 }
 
 fn View.sorted(self) -> Series { Series.of(@table.readings(@column, @order())) }
+
+fn View.numbers(self) -> Series { @sorted().followed_by(@added(is_total: false)) }
 
 // Asking for a column draws the same numbers, whichever columns or totals came between.
 pub proof fn going_back_loses_nothing(first: View, detour: Change, heading: Text) {
