@@ -67,6 +67,16 @@ pub fn number(cell: Str) -> Height? {
 // A number that's too long still counts, so that it isn't taken for a heading.
 pub fn is_number(cell: Str) -> Bool { reading.is_number(in_parentheses(cell) else cell) }
 
+const number_gaps = ascii_set(" ,:\"")
+
+// Each cell after the first has numbers and nothing else, as in "March 12, 2026: 5,300".
+pub fn ends_in_numbers(line: Str, separator: Separator) -> Bool {
+  line.split(separator).list()[1..].all(cell => {
+    words = cell.split_in(number_gaps).filter(word => not word.is_empty())
+    not words.is_empty() and words.all(word => reading.is_number(word))
+  })
+}
+
 fn in_parentheses(cell: Str) -> Str? {
   unicode.trim(try (try cell.strip_prefix("(")).strip_suffix(")"))
 }

@@ -793,3 +793,35 @@ test "an added number can make a total too long, and then it's kept" with scenar
     expect answer(before, "add up\ncolumn in") == "{cant_draw} {answer(before, "usual")}"
   })
 }
+
+test "a row that starts with also is drawn or counted" with scenarios {
+  with_tool(() => {
+    bad_row = each("Also Cafe,soon,3", "Also Cafe,,3", "also 14,Mar 2026,n/a")
+    shops = "Shop,Date,Fee\nAlso Cafe,2026-01,1\n{bad_row}\nALSO ,2026-02,2\nAlso 14,Mar 2026,3\n"
+    expect answer("", shops.replace(",", each(",", ";", "\t"))) == table_page(
+      "2026-01 1\n2026-02 2\n2026-03 3",
+      "this is the \"Fee\" column. i left out 1 line that i couldn't read.",
+    )
+  })
+}
+
+test "also still ends a table, though it has the table's separator" with scenarios {
+  with_tool(() => {
+    fees = "Date,Fee\n2026-01,1\n2026-02,2\n".replace(",", each(",", ";", "\t"))
+    words = each("5,300", "2026-04: $5,300.50", "March 12, 2026: 5", "2026-04;5", "Apr\t5", "7,5")
+    expect answer(fees, "also {words}") == answer("{fees}\n", "also {words}")
+    expect answer(fees, "also {words}").contains(if words == "7,5" { "only add" } else { "your 3" })
+  })
+}
+
+test "headings that start with also need a row below them" with scenarios {
+  with_tool(() => {
+    fees = "Also known as,Date,Fee\nBob,2026-01,1\nBob,2026-02,2\n\n"
+    page = table_page("2026-01 1\n2026-02 2", "this is the \"Fee\" column.")
+    expect answer("", fees + fees) == "{page} {page}"
+
+    below = each("", "usual", "also 5", "1 2 3")
+    expect answer(fees, "also lots, please\n{below}")
+      == "{one_number_only} {answer(fees, below)}".trim()
+  })
+}

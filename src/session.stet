@@ -1,5 +1,6 @@
 // The conversation. It hears one line at a time, and returns the rows to print.
 import unicode
+import ./cells
 import ./command { Command }
 import ./height { Height }
 import ./picture { Row }
@@ -99,7 +100,7 @@ fn Session.act_on(edit self, line: Str) -> List<Row> {
   drawn = @end_paste()
   if not @may_be_headings(line, order) { return drawn + @obey(order) }
 
-  // There's no such column, so this only refuses.
+  // There's no such column or number, so this only refuses.
   @held = @obey(order)
   @form = :headings(line, is_command: true)
   drawn
@@ -115,20 +116,23 @@ fn Form.takes_as_row(self, line: Str, order: Command) -> Bool {
   match self {
     :unknown | :numbers => false
     :headings(first, _) => Table.start(first, line) is not none
-    :table(table) => line.has(table.separator)
-      and if order is :change(:column(heading)) {
-        table.find(heading) is none
-      } else {
-        table.separator != ','  // The comma in "house 1,200" only marks thousands.
-      }
+    :table(table) => line.has(table.separator) and match order {
+      :change(:column(heading)) => table.find(heading) is none
+      :also(_) => not cells.ends_in_numbers(line, table.separator)  // A row has a date there.
+      else => table.separator != ','  // The comma in "house 1,200" only marks thousands.
+    }
   }
 }
 
 // So may its headings, as "Column 1,Column 2" does.
 fn Session.may_be_headings(self, line: Str, order: Command) -> Bool {
-  order is :change(:column(heading))
-    and @drawing?.view?.table.find(heading) is none
-    and tables.headings_in(line) is not none
+  is_refused = match order {
+    :change(:column(heading)) => @drawing?.view?.table.find(heading) is none
+    :also(number) => number is none
+    else => false
+  }
+
+  is_refused and tables.headings_in(line) is not none
 }
 
 // The line is a table's next row, or else it's read as numbers. Only a remark on what may be
