@@ -67,10 +67,17 @@ fn Bank.real_dates(self, is_day_first: Bool) -> Int {
   @payments().count(payment => payment.date(is_day_first) is not none)
 }
 
-// What I've asked for so far.
-pub data Wish { column: Size, start: Amount? = none, is_day_first: Bool? = none }
+pub data Added { column: Size, is_total: Bool, date: Text, amount: Amount }
 
-// Each date with its number or its total, in drawn order. It's none if that's fewer than two.
+// What I've asked for so far.
+pub data Wish {
+  column: Size,
+  start: Amount? = none,
+  is_day_first: Bool? = none,
+  added: List<Added> = [],
+}
+
+// Each date with its number or its total, in drawn order. It's none if fewer than two are rows.
 pub fn Bank.drawn(self, wish: Wish) -> List<(Text, Height)>? {
   is_day_first = wish.is_day_first else (@real_dates(true) >= @real_dates(false))
   var rows =
@@ -78,10 +85,20 @@ pub fn Bank.drawn(self, wish: Wish) -> List<(Text, Height)>? {
   if rows.size < 2 { return none }
   if rows[0].0 > rows[rows.size - 1].0 { rows.reverse() }
   rows.sort_by(row => row.0[..])
-  List.filled_by(rows.size, at => {
+
+  var totals = List<(Text, Height)>()
+  for each in wish.added {
+    if each.column != wish.column { continue }
+    if not each.is_total { rows.push((each.date, each.amount)) }
+    if each.is_total and wish.start is not none { totals.push((each.date, whole(each.amount))) }
+  }
+
+  front = List.filled_by(rows.size, at => {
     total = wish.start.map(start => start + rows[..at + 1].sum(row => i32(row.1)))
     (rows[at].0, whole(i32(total else rows[at].1)))
   })
+
+  front + totals
 }
 
 pub fn Bank.first_wish(self) -> Wish? {
@@ -103,7 +120,7 @@ pub fn Bank.captions(self, wish: Wish) -> Text {
     text += ` i put the day first. say "month first" if that's wrong.`
   }
 
-  lost = @payments().size - (@drawn(wish)?.size else 0)
+  lost = @payments().size - (@drawn(Wish { ..wish, added: [] })?.size else 0)
   if lost > 0 {
     text += " i left out {lost.with_noun("line", "lines")} that i couldn't read."
   }
@@ -113,7 +130,7 @@ pub fn Bank.captions(self, wish: Wish) -> Text {
 
 type Column = Size where it <= 2
 
-pub type Ask = column(Column) | add_up(Amount) | reread(is_day_first: Bool)
+pub type Ask = column(Column) | add_up(Amount) | reread(is_day_first: Bool) | also(Half, Amount)
 
 // Returns what I say, and what I then wish for.
 pub fn Wish.after(self, ask: Ask) -> (Text, Wish) {
@@ -123,5 +140,10 @@ pub fn Wish.after(self, ask: Ask) -> (Text, Wish) {
     :add_up(start) => ("add up from {start}", Wish { ..self, start })
     :reread(is_day_first) =>
       (if is_day_first { "day first" } else { "month first" }, Wish { ..self, is_day_first })
+    :also(day, amount) => {
+      date = "2026-12-{day.number.zero_pad(2)}"
+      more = Added { column: @column, is_total: @start is not none, date, amount }
+      ("also {date}: {amount}", Wish { ..self, added: @added + [more] })
+    }
   }
 }

@@ -120,7 +120,7 @@ pub fn is_table(lines: [Jotting]) -> Bool {
 fn Jotting.is_dated(self) -> Bool { self is :number(:day | :quoted_day | :month, _, _, _) }
 
 // A tight list with fewer groups than `fewest` is one big number.
-fn Jotting.readings(self, fewest: Size) -> List<Reading> {
+pub fn Jotting.readings(self, fewest: Size) -> List<Reading> {
   match self {
     :number(label, day, amount, unit) => [
       Reading { height: unit.height(amount), name: label.write(day).1 },

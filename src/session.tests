@@ -121,7 +121,10 @@ fn page_text(series: Series, trip: Trip, left_out: Size) -> Text {
   var notes: List<Caption> = if left_out == 0 { [] } else { [:said(note)] }
 
   // Of the jottings' names, just the dates have 2026 in them, and each is only written one way.
-  has_date = series.names.any(name => name is some(text) and text.contains("2026"))
+  // A diary's dates begin in 2023.
+  has_date = series.names.any(
+    name => name is some(text) and (text.contains("2026") or text.contains("2023"))
+  )
   if series.calendar is :undated
       and has_date
       and series.names.any(name => name != series.names[0]) {
@@ -158,7 +161,7 @@ test "nor in any paste of four lines or fewer, of a few kinds" {
 }
 
 type Request = house_at(Small) | house_back | usual | fewer | tickets
-type Remark = paste(Jottings) | diary(Diary, has_typo: Bool) | request(Request)
+type Remark = paste(Jottings) | diary(Diary, has_typo: Bool) | request(Request) | also(Jotting)
 type Conversation = List<Remark> where it.size <= 8
 
 fn Request.words(self) -> Text {
@@ -198,6 +201,25 @@ fn Session.expect_request(edit self, request: Request) {
   }
 }
 
+// If the line is one number, it goes on the end. Otherwise I'm told, and nothing changes.
+fn Session.expect_also(edit self, line: Jotting) {
+  before = copy self
+  had = before.drawing else panic("there's a drawing")
+  text = @reply(["also {line.text()}"])
+  [added] = line.readings(6) else {
+    expect text == ` i can only add one number, like "also 2026-04: 50".` and self == before
+    return
+  }
+
+  drawn = @drawing else panic("there's a drawing")
+  expect drawn.series.line == had.series.line + [added.height]
+  expect drawn.series.names == had.series.names + [added.name]
+  expect drawn.trip == Trip.plan(drawn.series.line, had.series.line[0])
+  expect drawn.left_out == had.left_out
+  expect text.starts_with(text_of(picture.page(drawn.series, drawn.trip, [], 80)))
+  expect text.contains("i left out") == (had.left_out > 0)
+}
+
 test "each picture in a conversation is of my latest numbers, house and route" (
   remarks: Conversation,
 ) {
@@ -211,6 +233,7 @@ test "each picture in a conversation is of my latest numbers, house and route" (
         expect talk.drawing?.left_out == if has_typo { 1 } else { 0 }
       }
       :request(request) => talk.expect_request(request)
+      :also(line) => talk.expect_also(line)
     }
   }
 }
@@ -568,12 +591,47 @@ test "so are any two styles of date" {
   expect_in_order_or_told([(2, each(DateStyle.all)), (each(1, 2), each(DateStyle.all))])
 }
 
+// The first two are pasted, and the others are added.
+test "added dates are in order too, or else i'm told" {
+  styles: List<DateStyle> = [:digits, :month, :british, :unnamed]
+  (usual, last) = (each(styles), each(styles))
+  rows: List<(Month, DateStyle)> = [
+    (2, usual),
+    (each(1, 2), usual),
+    (each(1, 2, 3), usual),
+    (each(2, 3), last),
+  ]
+  lines = rows.map(((n, style)) => "{style.pattern.replace("#", "{n}")} {n}")
+
+  var talk = Session(80)
+  _ = talk.reply(lines[..2] + ["also {lines[2]}"])
+  text = talk.reply(["also {lines[3]}"])
+  series = talk.drawing?.series else panic("there's a drawing")
+  expect series.line[2..] == rows[2..].map(row => height.whole(row.0))
+
+  is_in_order = usual == last and usual is :digits | :month and series.line.is_sorted()
+  has_one_date = usual == last and rows.all(row => row.0 == 2)
+  has_date = usual is not :unnamed or last is not :unnamed
+  expect (series.calendar is not :undated) == (is_in_order and not has_one_date)
+  expect text.trim().ends_with(dates_unused) == (has_date and not has_one_date and not is_in_order)
+}
+
 // The page is the one for just these dates and numbers, and it ends with the table's captions.
 fn Session.expect_view(self, text: Str, statement: Bank, wish: Wish) {
   rows = statement.drawn(wish) else panic("it can be drawn")
   drawing = @drawing else panic("there's a drawing")
   expect drawing.series.line == rows.map(row => row.1)
   expect drawing.series.names == rows.map(row => some(row.0))
+
+  // Only an added number can be out of order, and no paste would be drawn like that.
+  if not rows.map(row => row.0).is_sorted() {
+    expect drawing.series.calendar is :undated
+    expect drawing.trip == Trip.plan(drawing.series.line, rows[0].1)
+    bare = text_of(picture.page(drawing.series, drawing.trip, [], 80))
+    expect text.starts_with(bare)
+    expect text[bare.size..].words().list().join(" ") == "{statement.captions(wish)} {dates_unused}"
+    return
+  }
 
   plain = Session(80).reply(rows.map(((date, number)) => "{date} {height.show(number)}"))
   expect text.starts_with(plain)
@@ -596,9 +654,29 @@ test "so it is after any three commands, on a statement whose dates tie" {
     Payment { halves: (:one, :thirteen), amounts: [7, -8, none], flaw: :sound },
     Payment { halves: (:two, :one), amounts: [-9, 0, none], flaw: :sound },
   ]
-  kinds: List<Ask> = [:column(0), :column(1), :column(2), :add_up(3), :reread(true), :reread(false)]
+  kinds: List<Ask> = [
+    :column(0),
+    :column(1),
+    :column(2),
+    :add_up(3),
+    :reread(true),
+    :reread(false),
+    :also(:one, 2),
+    :also(:two, -5),
+  ]
   asks = List.filled_by(3, _ => (each(kinds), Request.house_at(1)))
   expect_statement(Bank { export: :commas, first: (:one, [1, 2, 3]), more }, asks)
+}
+
+test "blank rows make no difference to a table with tabs" (statement: Bank) {
+  lines = Bank { ..statement, export: :tabs }.lines()
+  var gappy = copy lines
+  for _ in 0..3 {
+    gappy.insert(2 + Sim.below(gappy.size - 1), sim.one_of(["\t", " \t\t\t \t"]))
+  }
+
+  var talk = under_way(), plain = under_way()
+  expect talk.reply(gappy) == plain.reply(lines) and talk == plain
 }
 
 fn expect_statement(statement: Bank, asks: [(Ask, Request)]) {
@@ -613,7 +691,9 @@ fn expect_statement(statement: Bank, asks: [(Ask, Request)]) {
   for (ask, request) in asks {
     // The house and the route may have changed since, but the captions stay.
     again = text_of(talk.hear(request.words())).words().list().join(" ")
-    expect again.ends_with(statement.captions(wish)) == again.contains("i drew your")
+    is_in_order = statement.drawn(wish)?.map(row => row.0).is_sorted() else panic("it's drawn")
+    captions = statement.captions(wish) + if is_in_order { "" } else { " {dates_unused}" }
+    expect again.ends_with(captions) == again.contains("i drew your")
 
     (before, (words, wanted)) = (copy talk, wish.after(ask))
     text = text_of(talk.hear(words))
