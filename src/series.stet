@@ -101,6 +101,8 @@ pub fn Series.of(readings: [Reading]) -> Series {
 
 // Puts more numbers on the end. The dates are only used if that leaves them in order.
 pub fn Series.followed_by(take self, more: [Reading]) -> Series {
+  claim result.extends(self, more)
+
   if more.is_empty() { return self }
 
   readings =
@@ -108,6 +110,13 @@ pub fn Series.followed_by(take self, more: [Reading]) -> Series {
   sorted = Series.of(readings)
   as_said = build(readings, :undated)
   if sorted.line == as_said.line and sorted.names == as_said.names { sorted } else { as_said }
+}
+
+// It has all of the old numbers and their names, unchanged, and then just the new ones.
+pub spec fn Series.extends(self, before: Series, more: [Reading]) -> Bool {
+  @line == before.line + more.map(each => each.height)
+    and @names == before.names + more.map(each => each.name)
+    and (if more.is_empty() { self == before })
 }
 
 // Puts the total so far in each number's place. Returns none if a total is too long.
@@ -156,8 +165,12 @@ pub fn years(readings: [Reading]) -> List<Int> {
   readings.filter_map(each => year_of(try each.name))
 }
 
-// The years that its numbers are dated in.
-pub fn Series.years(self) -> Set<Int> { Set.of(@names.filter_map(name => year_of(try name))) }
+// Pasted among these numbers, it would be left out as a bare date.
+pub fn Series.is_only_a_date(self, each: Reading) -> Bool {
+  claim if result { spelled_year(each) is not none }
+
+  is_bare_date(each, Set.of(@names.filter_map(name => year_of(try name))))
+}
 
 // "March 2026" reads as 2,026 in March. Among dates of about that year, it's a date with no number.
 pub fn is_bare_date(each: Reading, dated_years: Set<Int>) -> Bool {

@@ -36,9 +36,11 @@ type Drawing { series: Series, trip: Trip, left_out: Size, view: View? = none }
   // The buses run on the same numbers that are drawn.
   claim @trip.line == @series.line
 
-  // Every row of my table is drawn or counted, and what's drawn is the column that's named.
+  // Every row of my table is drawn or counted, and what's drawn is the column that's named,
+  // with any numbers that I added to it.
   claim if @view is some(shown) {
-    shown.shows(@series) and @series.line.size + @left_out == shown.table.rows.size
+    shown.shows(@series)
+      and @series.line.size + @left_out == shown.table.rows.size + shown.extras_shown()
   }
 
 pub type Session {
@@ -71,6 +73,15 @@ pub fn Session.hear(edit self, line: Str) -> List<Row> {
   // Unless a command's answer is owed, the reply is only about this line and the paste.
   claim if is_for_paste(line) and old @form is not :headings(_, true) {
     is_pasted(line, old self, self, result)
+  }
+
+  // A table with tabs ignores a blank row. Any other blank line ends the paste.
+  claim if unicode.trim(line).is_empty() {
+    if old @form is :table(table) and table.separator == '\t' and line.has('\t') {
+      self == old self and result.is_empty()
+    } else {
+      @form is :unknown
+    }
   }
 
   // With no row below it, "column a, b" was a command after all.
@@ -369,9 +380,9 @@ fn Session.draw(edit self, paste: Paste) -> List<Row> {
 }
 
 fn Session.obey(edit self, order: Command) -> List<Row> {
-  // Only a sample or a table's command changes my numbers. Otherwise the house only moves to where
-  // I ask for it.
-  claim if order is not :sample(_) | :change(_) and old @drawing is some(before) {
+  // Only a sample, "also" or a table's command changes my numbers. Otherwise the house only moves
+  // to where I ask for it.
+  claim if order is not :sample(_) | :also(_) | :change(_) and old @drawing is some(before) {
     @drawing is some(after)
       and after.series == before.series
       and after.left_out == before.left_out
@@ -387,6 +398,24 @@ fn Session.obey(edit self, order: Command) -> List<Row> {
   // No other command loses a cell of my table, so I can always go back to a column.
   claim if order is not :sample(_) and old @drawing?.view is some(before) {
     @drawing?.view is some(after) and after.table == before.table
+  }
+
+  // Nor does one lose a number that I added to it.
+  claim if order is not :sample(_) and old @drawing?.view is some(before) {
+    @drawing?.view is some(after) and after.extras.first_items(before.extras.size) == before.extras
+  }
+
+  // "also" adds just one number, or else I'm told why not, and nothing changes.
+  claim if order is :also(number) {
+    if old @drawing is some(before) {
+      if number is some(added) and not before.series.is_only_a_date(added) {
+        @drawing is some(after) and after.has_added(before, added) and result == after.page(@width)
+      } else {
+        self == old self and result == @say(one_number_only)
+      }
+    } else {
+      self == old self and result == @say(nothing_drawn)
+    }
   }
 
   width = @width
@@ -431,7 +460,7 @@ fn Session.draw_sample(edit self, sample: Sample) -> List<Row> {
 
 fn Session.with_drawing(edit self, act: fn(edit Drawing) -> List<Row>) -> List<Row> {
   if edit @drawing is some(drawing) { return act(edit drawing) }
-  @say("i haven't drawn anything yet. paste some numbers first.")
+  @say(nothing_drawn)
 }
 
 fn Session.say(self, words: Str) -> List<Row> { said(words, @width) }
@@ -561,13 +590,40 @@ fn Drawing.move_house(edit self, place: Height?, width: Size) -> List<Row> {
   @page(width)
 }
 
-fn Drawing.add(edit self, number: Reading?, width: Size) -> List<Row> {
-  added = number else return said(one_number_only, width)
-  if series.is_bare_date(added, @series.years()) { return said(one_number_only, width) }
+// All of my numbers are still there, with one more on the end, and he's on the usual way to the
+// first.
+spec fn Drawing.has_added(self, before: Drawing, added: Reading) -> Bool {
+  @series.line == before.series.line + [added.height]
+    and @series.names == before.series.names + [added.name]
+    and @trip == Trip.plan(@series.line, before.series.line[0])
+    and @left_out == before.left_out
+    and if before.view is some(had) {
+      @view is some(has) and has.gains(had, added)
+    } else {
+      @view is none
+    }
+}
 
-  numbers = @series.followed_by([added])
-  trip = Trip.plan(numbers.line, numbers.line[0])
+fn Drawing.add(edit self, number: Reading?, width: Size) -> List<Row> {
+  claim if number is some(added) and not (old @series).is_only_a_date(added) {
+    @has_added(old self, added) and result == @page(width)
+  } else {
+    self == old self and result == said(one_number_only, width)
+  }
+
+  added = number else return said(one_number_only, width)
+  if @series.is_only_a_date(added) { return said(one_number_only, width) }
+
   shown = @view.map(had => had.with_extra(added))
+  numbers = if @view is some(had) and shown is some(has) {
+    drawn = has.series() else panic("a number on the end changes no total")
+    proof view.extra_comes_last(had, @series, added, has, drawn)
+    drawn
+  } else {
+    @series.followed_by([added])
+  }
+
+  trip = Trip.plan(numbers.line, numbers.line[0])
   self = Drawing { series: numbers, trip, left_out: @left_out, view: shown }
   @page(width)
 }
@@ -595,6 +651,7 @@ fn complaint(problem: Unreadable) -> Text {
 
 const unused_dates_note = "i couldn't use your dates, so i drew the numbers in the order they came."
 
+const nothing_drawn = "i haven't drawn anything yet. paste some numbers first."
 const one_number_only = `i can only add one number, like "also 2026-04: 50".`
 
 fn title_remark(year: Int) -> Text { "i think {year} is part of your title, so i didn't draw it." }

@@ -39,11 +39,28 @@ pub fn View.changed(self, change: Change) -> View? {
 }
 
 pub fn View.with_extra(self, number: Reading) -> View {
+  claim result.gains(self, number)
+
   extra = Extra { column: @column, is_total: @start is not none, number }
   View { ..self, extras: @extras + [extra] }
 }
 
+// The number joins the drawn column's numbers, or else its totals, and no other column gains it.
+pub spec fn View.gains(self, before: View, number: Reading) -> Bool {
+  self == View { ..before, extras: @extras }
+    and @extras.first_items(before.extras.size) == before.extras
+    and every column: Size {
+      every is_total: Bool {
+        extras_in(@extras, column, is_total)
+          == extras_in(before.extras, column, is_total)
+            + if column == @column and is_total == (@start is not none) { [number] } else { [] }
+      }
+    }
+}
+
 fn View.added(self, is_total: Bool) -> List<Reading> {
+  claim result == extras_in(@extras, @column, is_total)
+
   @extras
     .filter(extra => extra.column == @column and extra.is_total == is_total)
     .map(extra => extra.number)
@@ -51,14 +68,24 @@ fn View.added(self, is_total: Bool) -> List<Reading> {
 
 // How many of the drawn numbers aren't rows.
 pub fn View.extra_count(self) -> Int {
+  claim result == @extras_shown()
+
   @added(is_total: false).size + if @start is none { 0 } else { @added(is_total: true).size }
+}
+
+pub spec fn View.extras_shown(self) -> Int {
+  extras_in(@extras, @column, is_total: false).size
+    + if @start is none { 0 } else { extras_in(@extras, @column, is_total: true).size }
 }
 
 fn View.order(self) -> Order { @chosen else @table.likelier_order() }
 
 // Returns none if it can't be drawn.
 pub fn View.series(self) -> Series? {
-  claim if result is some(drawn) { @shows(drawn) and 2 <= drawn.line.size <= @table.rows.size }
+  claim if result is some(drawn) {
+    @shows(drawn) and 2 <= drawn.line.size - @extras_shown() <= @table.rows.size
+  }
+
   claim (result is not none) == @can_be_drawn()
 
   if not @table.drawable(@order()).has(@column) { return none }
@@ -68,22 +95,74 @@ pub fn View.series(self) -> Series? {
   (try numbers.added_up(start)).followed_by(@added(is_total: true))
 }
 
-// It's the column's numbers, put in order like any others, or else their totals.
+// It's the column's numbers, put in order like any others, and then those that were added to it.
+// Or else it's their totals, and then the totals that were added.
 pub spec fn View.shows(self, drawn: Series) -> Bool {
-  numbers = @sorted()
-  is_permutation(numbers.readings(), @table.readings(@column, @order()))
-    and numbers.line.size == @table.count(@column, @order())
-    and if @start is some(start) { drawn.adds_up(numbers, start) } else { drawn == numbers }
+  if @table.count(@column, @order()) < 2 { return false }
+
+  rows = Series.of(@table.readings(@column, @order()))
+  more = extras_in(@extras, @column, is_total: false)
+  is_permutation(rows.readings(), @table.readings(@column, @order()))
+    and rows.line.size == @table.count(@column, @order())
+    and if @start is some(start) {
+      is_added_up(drawn, rows, more, start, extras_in(@extras, @column, is_total: true))
+    } else {
+      drawn.extends(rows, more)
+    }
+}
+
+spec fn extras_in(extras: [Extra], column: Size, is_total: Bool) -> [Reading] {
+  extras
+    .filter(extra => extra.column == column and extra.is_total == is_total)
+    .map(extra => extra.number)
+}
+
+spec fn is_added_up(
+  drawn: Series,
+  rows: Series,
+  more: [Reading],
+  start: Height,
+  totals: [Reading],
+) -> Bool {
+  parts = rows.line + more.map(each => each.height)
+  drawn.names == rows.names + more.map(each => each.name) + totals.map(each => each.name)
+    and drawn.line.size == parts.size + totals.size
+    and (every at in 0..parts.size { drawn.line[at] == start + parts[..at + 1].sum() })
+    and drawn.line[parts.size..] == totals.map(each => each.height)
+    and (if more.is_empty() and totals.is_empty() { drawn.adds_up(rows, start) })
+}
+
+// With one more extra, the view draws all that it did before, and then that number.
+pub proof fn extra_comes_last(
+  had: View,
+  before: Series,
+  number: Reading,
+  has: View,
+  after: Series,
+) {
+  require had.shows(before), has.gains(had, number), has.shows(after)
+  claim after.extends(before, [number]) and has.extras_shown() == had.extras_shown() + 1
+
+  prove has.order() == had.order()
+
+  more = extras_in(had.extras, had.column, is_total: false)
+  totals = extras_in(had.extras, had.column, is_total: true)
+  if had.start is not none {
+    prove extras_in(has.extras, has.column, is_total: false) == more
+    prove extras_in(has.extras, has.column, is_total: true) == totals + [number]
+  } else {
+    prove extras_in(has.extras, has.column, is_total: false) == more + [number]
+  }
 }
 
 pub spec fn View.can_be_drawn(self) -> Bool {
   @table.can_draw(@column, @order())
-    and not (@start is some(start) and series.has_long_total(@sorted().line, start))
+    and not (@start is some(start) and series.has_long_total(@numbers().line, start))
 }
 
-fn View.sorted(self) -> Series { Series.of(@table.readings(@column, @order())) }
-
-fn View.numbers(self) -> Series { @sorted().followed_by(@added(is_total: false)) }
+fn View.numbers(self) -> Series {
+  Series.of(@table.readings(@column, @order())).followed_by(@added(is_total: false))
+}
 
 // Asking for a column draws the same numbers, whichever columns or totals came between.
 pub proof fn going_back_loses_nothing(first: View, detour: Change, heading: Text) {
