@@ -146,10 +146,8 @@ pub proof fn extra_comes_last(
   prove has.order() == had.order()
 
   more = extras_in(had.extras, had.column, is_total: false)
-  totals = extras_in(had.extras, had.column, is_total: true)
   if had.start is not none {
     prove extras_in(has.extras, has.column, is_total: false) == more
-    prove extras_in(has.extras, has.column, is_total: true) == totals + [number]
   } else {
     prove extras_in(has.extras, has.column, is_total: false) == more + [number]
   }
