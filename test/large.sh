@@ -60,3 +60,19 @@ expect_text 'added up from 5. say "column" and a name for another: Balance. i le
 # A table of 200,000 columns, and as many broken rows.
 { seq -s ,h 0 200000 | sed 's/^/Date/'; seq -s , 200000 | sed 's/^/2026-01,/; p'; yes x | head -n 200000; } | "$PROGRAM" > out
 expect_text 'h199999, h200000. i left out 200,000 lines'
+
+# One more number after a million with dates, and then one that's out of order.
+{ seq 1000000 | awk '{ printf "%d-01 %d\n", 2000 + $1 / 1000, $1 }'; echo 'also 3001-01: 7'; echo 'also 1999-01: 8'; } | "$PROGRAM" > out
+expect_text 'i drew your 1,000,001 numbers. the house is at 1, where you began. the pigeon is at 7.'
+expect_text 'i drew your 1,000,002 numbers. the house is at 1, where you began. the pigeon is at 8.'
+test "$(grep -c "i couldn't use your dates" out)" = 1
+
+# A million rows with a blank one after each, and a number added to them and to their totals.
+awk 'BEGIN {
+  print "Date\tFee"
+  for (row = 0; row < 1000000; row++) printf "%d-01\t1\n\t\n", 2000 + row / 1000
+  print "also 3001-01: 7\nadd up\nalso 3002-01: 2,000,000"
+}' | "$PROGRAM" > out
+expect_text 'i drew your 1,000,001 numbers. the house is at 1, where you began. the pigeon is at 1,000,007.'
+expect_text 'i drew your 1,000,002 numbers. the house is at 1, where you began. the pigeon is at 2,000,000.'
+test "$(grep -c 'i left out' out)" = 0
