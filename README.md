@@ -88,6 +88,7 @@ It has these limits, where it may not draw what you meant, and won't say so:
 
 | Say | To |
 |-|-|
+| `also 5300`, `also 2026-04: 5,300` | put one more number on the end, until the next paste is drawn |
 | `house 2500`, `house at 2500`, `put the house at 2500` | move the house. `house` alone puts it back |
 | `fewer` | ask for fewer changes |
 | `usual` | go back to his usual buses |
@@ -98,9 +99,13 @@ It has these limits, where it may not draw what you meant, and won't say so:
 | `sample`, `sample sleep`, `sample tall` | try some other numbers |
 | `help`, `quit` | |
 
+`also` always adds at the end. If your numbers have dates, give it one of the same kind, no earlier
+than their last. Otherwise they're all evenly spaced, and a caption says that the dates weren't used.
+
 A million numbers take under a second if the trip is short, or two with dates. Each bus adds a pass
 over the numbers, so 100,000 numbers that need 50,000 buses take ten seconds or so for each
-search. A table of a million rows and five columns takes two seconds and about 450 MB.
+search. A table of a million rows and five columns takes two seconds and about 450 MB, or
+600 MB with `also`.
 
 ## Tables
 
@@ -119,9 +124,18 @@ Dates may also be like `14/03/2026` or `03/14/2026`, joined by `/`, `-` or `.`, 
 is ignored. They're all read day first or month first, whichever makes more real dates. In a tie the
 day comes first, and a caption says so.
 
+In a table with tabs, a blank row of only tabs and spaces is ignored, once there's a row above it.
+
+A number that you add with `also` stays with the column that's drawn, and `add up` includes it. After
+`add up`, it's taken as a total, and is only drawn with that column's totals.
+
 It has these limits:
 - A table needs its headings on top and a date right below. Otherwise it's read like any other paste.
-- `7:30`, `72 kg` and `7,5` aren't numbers in cells.
+- `7:30`, `72 kg`, `7,5` and `(-50)` aren't numbers in cells, and `2026.03.14` isn't a date.
+- Typed or pasted, `column 2: 5` is the command, and not a named number.
+- After `also`, `14/03/2026` is only a name. Write `2026-03-14`.
+- Pasted headings that read as `also` and one number, such as `Also known as,Date,Week 1`, are taken
+  for the command. A FILE's never are.
 
 ## What's proved
 
@@ -163,21 +177,30 @@ Your numbers, for any paste that isn't a table:
 Your table:
 - Each line that joins it becomes one row, with no remark, unless it's empty. Telling that a paste is
   a table, telling its rows from commands, and reading a row's cells, date and numbers are only tested.
+- A line of only tabs and spaces, with at least one tab, changes nothing in a table with tabs. Any
+  other blank line ends the paste.
 - Every row is drawn or counted. Each row with a date and a number in the column gives just that
-  number, named by that date, and they're sorted like any others. Added up, each is exactly the start
-  plus the numbers so far. Writing the date as a name, and choosing day or month first, are only tested.
+  number, named by that date, and they're sorted like any others. After them come just the numbers that
+  you added to that column. Added up, each is exactly the start plus the numbers so far, and any totals
+  that you added come last. Writing the date as a name, and choosing day or month first, are only tested.
 - The paste is refused only if no column with a heading has two such numbers, and then the numbers,
   the house and the route are as they were. That a balance is preferred is only tested.
 - `column`, `add up`, `day first` and `month first` redraw with the house at the first number. They're
   refused just if there's no table or no such column, if it can't be drawn, or if a total is too long,
   and then nothing changes. Which column, start or order your words ask for is only tested.
-- No command but `sample` changes the table. Asking for a column gives the same numbers, whichever
-  column or total came between.
+- No command but `sample` changes the table, or forgets a number that you added to it. Asking for a
+  column gives the same numbers, whichever column or total came between.
 
 For both:
 - Once there's a drawing, its numbers are never wiped, or replaced by a single number. Obeying a
-  command other than `sample` or those four leaves them alone, and only moves the house to where you
-  asked.
+  command other than `sample`, `also` or those four leaves them alone, and only moves the house to
+  where you asked.
+- After `also`, your numbers and their names are all still there, in the same order, with just the new
+  one on the end. The reply is their picture, with the house at the first, the usual buses and the
+  same count of lines left out. If that leaves different dates out of order, you're told, as above.
+- `also` is refused just if nothing is drawn, or its words weren't read as one number, or that number
+  was taken for a bare date. Then you're told, and nothing changes. Reading its words, spotting a bare
+  date, and keeping the spacing by date are only tested.
 
 The drawing:
 - The scale holds every number, puts each within half a dot of its true height, and never puts a
@@ -211,11 +234,11 @@ These tests use generated inputs, and work out the answer without the code that 
 - **Statements** with nine styles of name are drawn in date order, or else you're told, and you're
   not told needlessly. A number with a unit, such as `7h`, gets its line skipped wherever it is in a
   name with no colon or tab.
-- **Conversations** mix pastes and commands, and each picture is of the latest numbers, house and
-  route.
+- **Conversations** mix pastes and commands, including `also` before any kind of line, and each picture
+  is of the latest numbers, house and route.
 - **Tables** of up to 13 rows, with three separators and some broken rows, are compared with a plain
-  model after each command: their dates, numbers, pictures and captions. Any cells are read back as
-  they were quoted, and any date in eight styles.
+  model after each command, including `also`: their dates, numbers, pictures and captions. Any cells
+  are read back as they were quoted, and any date in eight styles.
 
 Examples alone cover the other remarks (including the one that names the nearest house), the ways to
 word a command, files and options. The scripts in test/ run the built program on a million numbers,
