@@ -139,6 +139,9 @@ It has these limits:
 
 ## What's proved
 
+The proofs cover what happens to a number, a date or a command once it has been read. That your text
+is read as you meant it is only tested, and REVIEWS.md has cases where it isn't.
+
 The route, for any numbers and any house:
 - Every ride in a planned trip is a stretch of the line, running forward. The first starts at the
   last number, each starts exactly where the one before ended, and the last ends at the house.
@@ -149,36 +152,36 @@ The route, for any numbers and any house:
   that of any route that saves a bus.
 
 Your numbers, for any paste that isn't a table:
-- A line is read whole or not at all. After any colon or tab that ends a name, each word that's a
-  number is taken, except for a day or a year beside a month's name. A list is never thrown away as
-  the name of another list. Where a name ends, splitting the words, reading their signs and digits,
-  and that a good line isn't skipped are only tested.
+- A line should be read whole or not at all, and part of that is proved. Unless the line is skipped,
+  each word that's a number is taken, except in a name that a colon or tab ends, or as a day or a
+  year beside a month's name. A list is never thrown away as the name of another list. Cutting the
+  line into a name and words is only tested, so it isn't proved that a number keeps its sign and all
+  its digits. Nor is it proved that a good line isn't skipped.
 - Either a line's numbers all join the paste, or the reply is the remark that it was skipped. If
   the line could be a table's headings, the remark is kept for a later line or the paste's end. A
   skipped line with a digit in it is always counted. Printing that count, and that only such a line's
   remark waits, are only tested.
-- When a paste ends, a number after the first is left out, and counted, just if it's the year that
-  makes a date of its name, as in `Feb 2026`, and another line's date is in that year or next to it.
-  All the rest stay, in order. Writing the number after its name, and reading a date from that, are
-  only tested. The next two rules are about the numbers that remain.
+- A bare date, such as `Feb 2026`, is left out and counted if another line's date is in that year or
+  next to it, unless it's the paste's first number. All the rest stay, in order. The next two rules
+  are about the numbers that remain.
 - Ending a paste that has numbers does one of two things. It replies with a refusal, and leaves the
   numbers, the house and the route as they were. Or it replies with the picture of just those
-  numbers, with the house at the first. It may leave out the first reading as a title, with a
+  numbers, with the house at the first. It may leave out the first number as a title, with a
   remark, and may split a lone `120,135,150`.
 - A paste of three or more numbers is never refused unless a line has exactly two. The rest of the
   rule for refusing, and what counts as a title, are only tested.
 - Sorting by date never loses, repeats or changes a number. Each keeps its own name, its date is the
-  one read from that name, and the dates are in order. With no dates, the order is as pasted. Reading
-  a date from a name is only tested.
+  one read from that name, and the dates are in order. With no dates, the order is as pasted.
 - If two names are read as different dates, the numbers are in date order, or else the last note for
   each picture says that the dates weren't used. It's only tested that this is also said for names
   like `14/03/2026` or for one date among other names, and isn't said when all have the same date.
 
 Your table:
-- Each line that joins it becomes one row, with no remark, unless it's empty. Telling that a paste is
-  a table, telling its rows from commands, and reading a row's cells, date and numbers are only tested.
-- A line of only tabs and spaces, with at least one tab, changes nothing in a table with tabs. Any
-  other blank line ends the paste.
+- Each line after its first row becomes one more row, with no remark, unless it's blank or a command.
+  Telling that a paste is a table, keeping its first row, choosing its date column and reading a
+  row's cells are only tested.
+- A line of only tabs and spaces, with at least one tab, changes nothing in a table with tabs, once
+  it has a row. Any other blank line ends the table.
 - Every row is drawn or counted. Each row with a date and a number in the column gives just that
   number, named by that date, and they're sorted like any others. After them come just the numbers that
   you added to that column. Added up, each is exactly the start plus the numbers so far, and any totals
@@ -187,7 +190,8 @@ Your table:
   the house and the route are as they were. That a balance is preferred is only tested.
 - `column`, `add up`, `day first` and `month first` redraw with the house at the first number. They're
   refused just if there's no table or no such column, if it can't be drawn, or if a total is too long,
-  and then nothing changes. Which column, start or order your words ask for is only tested.
+  and then nothing changes. Finding a column by its heading, and that the column, start and order
+  are the ones that you asked for, are only tested.
 - No command but `sample` changes the table, or forgets a number that you added to it. Asking for a
   column gives the same numbers, whichever column or total came between.
 
@@ -199,22 +203,24 @@ For both:
   one on the end. The reply is their picture, with the house at the first, the usual buses and the
   same count of lines left out. If that leaves different dates out of order, you're told, as above.
 - `also` is refused just if nothing is drawn, or its words weren't read as one number, or that number
-  was taken for a bare date. Then you're told, and nothing changes. Reading its words, spotting a bare
-  date, and keeping the spacing by date are only tested.
+  was taken for a bare date. Then its reply says so, and nothing changes. For `also`, spotting a bare
+  date and keeping the spacing by date are only tested.
 
 The drawing:
 - The scale holds every number, puts each within half a dot of its true height, and never puts a
   bigger one below a smaller.
 - Each ride is laid out at the heights of its own stretch, both in the past and in the future.
 - When all is drawn, every number, and every turn of the future, has a dot at the place that the
-  layout gives it. That the place is the right one across the page is only tested.
+  layout gives it. That this place matches its time and the labels on the axis is only tested.
 - The doodles never hide, recolor or add to the line.
 
-The proofs start once the input is cut into lines, and stop at the canvas and at which reply is
-chosen. They don't cover the words of a remark or a caption, turning the canvas into characters, or
-printing. That a command ends the paste before it, and that `usual` and `fewer` ask for the right
-route, are only tested. Only planning is proved never to crash. The rest has checks at run time,
-such as that a dot is on the paper, which would stop the program.
+The rules for commands say what obeying one does. It's only tested that a command is told apart from
+a pasted line, ends the paste before it and is obeyed, and that you get the reply to a command or an
+empty line. That `usual` and `fewer` ask for the right route is also only tested.
+
+The proofs don't cover the words of a remark or a caption, turning the dots into characters, or
+printing. Only planning is proved never to crash. The rest has checks at run time, such as that a dot
+is on the paper, which would stop the program.
 
 ## What's only tested
 
