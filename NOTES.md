@@ -1,12 +1,7 @@
 # Notes
 
 ## Open questions
-- **Should `also` with an earlier date go in its place?** We put it on the end, as the ticket says.
-  So for rule 10 the numbers are evenly spaced, and I'm told that the dates weren't used. The old
-  ones stay in their drawn order, even if that isn't "the order they came".
-- **What does `also` add to a table?** The ticket doesn't say. For rules 11 and 12, the number stays
-  with the column that was drawn. After `add up` we take it as a total, since the pigeon moves to it.
-- **Is `also 120,135,150` one number?** We say yes, as it is among other lines of a paste.
+None.
 
 ## Rules that must always hold
 1. My numbers are drawn where they really are. No scribble or doodle moves or hides one, and none
@@ -111,8 +106,10 @@
   after it. So `also: 5` is a named number, and so is `also 5` in a FILE.
 - What follows is read like one pasted line, and has to be exactly one number. A bare `May 2026` isn't
   one if a drawn number's date is in that year or next to it. With nothing drawn, that's said instead.
-- The number goes on the end, and it redraws with the house at the first number, the usual buses and
-  the same count of lines left out. Added numbers last until the next paste or sample is drawn.
+  `120,135,150` is one number, as it is among other lines of a paste.
+- The number goes on the end, even with an earlier date, and the old ones stay in their drawn order.
+  It redraws with the house at the first number, the usual buses and the same count of lines left out.
+  Added numbers last until the next paste or sample is drawn.
 - The numbers are spaced by date if a paste of them all would be, in the same order. Otherwise they're
   evenly spaced, with the usual caption on unused dates, as after `also 5300` on dated numbers.
 - On a table, the number is drawn after its own column's rows, and in no other column. `add up`
