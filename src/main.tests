@@ -825,3 +825,39 @@ test "headings that start with also need a row below them" with scenarios {
       == "{one_number_only} {answer(fees, below)}".trim()
   })
 }
+
+fn not_numbers(words: [Str]) -> Text {
+  words
+    .map(word => "\"{word}\" isn't a number, so i skipped that line. you can say \"help\".")
+    .join(" ")
+}
+
+test "a number doesn't lose its thousands to its name" with scenarios {
+  with_tool(() => {
+    lines =
+      "Jan 900\nFeb A$1,350\nMar:2,100\nApr –1,200\nMay R$1.200,50\n₩1,200\nJun $1,400\nJul 700"
+    remarks = not_numbers(["A$1,350", "Mar:2,100", "–1,200", "R$1.200,50", "₩1,200"])
+    page = answer("", "Jan 900\nJun 1400\nJul 700")
+    expect answer("", lines) == "{remarks} {page} i left out 5 lines that i couldn't read."
+  })
+}
+
+const four_months = "2026-01: 5,000\n2026-02: 5,400\n2026-03: 4,900\n2026-04: 5,200\n\nhouse 5100\n"
+
+fn expect_not_added(words: Str) {
+  expect answer(four_months, "also {words}\ntickets")
+    == "{one_number_only} {answer(four_months, "tickets")}"
+}
+
+test "nor does one that i add" with scenarios {
+  with_tool(() => expect_not_added(each("2026-05:5,300", "2026-05:12,300", "~5,300", "US$5,300")))
+}
+
+test "a name may still end in digits or a time, before a comma" with scenarios {
+  with_tool(() => {
+    lines = "Q1,200\nweek2,350\nJan-26,500\n14/03/26,100\n14.03.2026,450\n#6,150\n"
+      + "2026-03-14 09:30,250\n2026-04,300\n"
+    expect printed(lines) == printed(lines.replace(",", ": "))
+    expect reply(lines).contains("i drew your 8 numbers. the house is at 200,")
+  })
+}
