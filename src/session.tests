@@ -705,3 +705,44 @@ fn expect_statement(statement: Bank, asks: [(Ask, Request)]) {
     }
   }
 }
+
+// Pasted or added, the line gives just this number, or else I'm told that it gave none.
+fn expect_whole_or_left_out(line: Str, meant: Height) {
+  others = [height.whole(7), height.whole(8)]
+  var pasted = Session(80), added = Session(80)
+  page = pasted.reply(["7", "8", "{line}"]).words().list().join(" ")
+  if page.contains("so i skipped") {
+    expect pasted.drawing?.series.line == others[..] and page.contains("i left out 1 line ")
+  } else {
+    expect pasted.drawing?.series.line == others[..] + [meant]
+  }
+
+  is_refused = added.reply(["7", "8", "also {line}"]).contains("i can only add one number")
+  expect added.drawing?.series.line
+    == if is_refused { copy others[..] } else { others[..] + [meant] }
+}
+
+type Thousands = i32 where 1000 <= it <= 2_000_000
+
+test "an amount keeps all its digits after any mark, or else i'm told" (
+  units: Thousands,
+  custom: Custom,
+  has_cents: Bool,
+  odd_mark: Char,
+) {
+  // README.md's limits say that digits right after one of these may be a name's, as in "Q1,200".
+  is_in_names = unicode.is_letter(odd_mark) or "0123456789.-/_#,".contains("{odd_mark}")
+  usual_mark = sim.one_of(["$", "₩", "₽", "₿", "\u{fffd}", ":", "~", "≈", "=", "*", "(", "\u{a0}"])
+  mark = if is_in_names or Sim.below(2) == 0 { "{usual_mark}" } else { "{odd_mark}" }
+  name = sim.one_of(["Monday", "Monday ", "Monday,", "Monday;", "2026-04 ", "week 3: ", "Mon US"])
+  style = if has_cents { custom } else { Custom.english }
+  cents = units * 100 + if has_cents { 25 } else { 0 }
+  amount = style.write(cents).trim_suffix(".00")
+  expect_whole_or_left_out("{name}{mark}{amount}", height.whole(cents) / 100)
+}
+
+test "so does one that's hard against its name's colon" {
+  name = each("Jan", "Q1", "week2", "2026", "2026-04", "2026-04-09", "9.4.26", "day 45")
+  units: i32 = each(1200, 12_300, 75_000, 123_456, 1_234_567)
+  expect_whole_or_left_out("{name}:{Int(units).with_commas()}", height.whole(units))
+}
