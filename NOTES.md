@@ -1,7 +1,9 @@
 # Notes
 
 ## Open questions
-None.
+- **When does a name end in a time?** We say when its last word is a time of day, up to `23:59`, alone
+  or after a date's `T`. It may have seconds, and an offset such as `+01:00`. So `Mon-09:30,250` is
+  skipped, like `Jan-09:30,250`, which may be 30,250. But `week 3:12,300` is 300.
 
 ## Rules that must always hold
 1. My numbers are drawn where they really are. No scribble or doodle moves or hides one, and none
@@ -22,6 +24,8 @@ None.
 12. Switching columns and back loses nothing.
 13. After `also`, the numbers that I had are all still there, unchanged, with just one more.
 14. An `also` that's refused changes nothing.
+15. Apart from README.md's limits, each number is drawn with its sign and all its digits, or else I'm
+    told that it was left out.
 
 ## Other rules
 - A usual ride touches at most one step for every six of my numbers, rounded down, or three steps if
@@ -56,6 +60,10 @@ None.
   line of only numbers is a list. A list that's named by another list is skipped.
 - An amount that can't be read whole is skipped, as in `Jan;7,5`, `₹1,20,000`, `$1,200,$900`,
   `1.200.000,50` or `-$ 500`. A dash by itself isn't a minus sign, so `- 5` and `Mon - 5` give 5.
+- A line is skipped if just a comma joins its name's last digits to its number's first, and those
+  digits, with any points between them, come right after anything but a letter, a space, a separator,
+  `-`, `/`, `_` or `#`, unless they end a time. A space that doesn't break isn't a space here. The remark
+  quotes the whole word, such as `A$1,200`, unless the line has another fault.
 - A line is skipped if its name has a month and ends in the name's only number, and just a comma
   joins that to digits with no point, as in `Jan 7,5`, `Mar,5,60` or `Jan 7,5€`. A year from 1900 to
   2099 is the exception, so `Jan 2026,50` is 50. `Mar 13, 7`, `Mar 13,7.5` and `Mar 13,-7` are read.

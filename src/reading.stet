@@ -52,6 +52,11 @@ pub fn read_line(line: Str) -> List<Reading> {
     fail Unreadable.unclear_name
   }
 
+  name_end = name_words[name_words.size - 1]
+  if may_start_amount(name_end) and comma_joins(line, name_end, last) {
+    fail bad_word("{name_end},{last}")
+  }
+
   [reading]
 }
 
@@ -92,13 +97,57 @@ fn is_unclear_date(line: Str) -> Bool {
 
 // "Jan 7,5" may be seven and a half, but "Jan 2026,50" is a date and then a number.
 fn may_be_decimal_comma(line: Str, name_words: [Str], last: Str) -> Bool {
-  (front, some(_)) = line.cut_last_text(last) else panic("that's the line's last word")
-  if not front.ends_with(",") or not last[0].is_digit() or last.has('.') { return false }
-
   units = name_words[name_words.size - 1]
-  front.ends_with("{units},")
+  comma_joins(line, units, last)
+    and not last.has('.')
     and likely_year(units) is none
     and name_words.filter(word => is_number(word)) == [units]
+}
+
+// Just a comma comes between the name's last word and the number's first digit.
+fn comma_joins(line: Str, name_end: Str, last: Str) -> Bool {
+  (front, some(_)) = line.cut_last_text(last) else panic("that's the line's last word")
+  last[0].is_digit() and front.strip_suffix(",") is some(name) and name.ends_with(name_end)
+}
+
+const digits_and_points = ascii_set("0123456789.")
+
+// Its last digits may be an amount's first, as in "A$1" or "Jan:1". Those of "Q1", "Jan-26", "#6"
+// and "09:30" belong to the name.
+fn may_start_amount(word: Str) -> Bool {
+  if not word[word.size - 1].is_digit() { return false }
+
+  digits = word[word.trim_end_chars(digits_and_points).size..].trim_start_chars(".")
+  var front = word[..word.size - digits.size]
+  mark = front.next_back() else return false
+  mark is not '-' | '/' | '_' | '#' and not unicode.is_letter(mark) and not ends_in_time(word)
+}
+
+const offset_signs = ascii_set("+-")
+
+// The time is all of the word, or follows a date's T. It may have an offset, such as "+01:00".
+fn ends_in_time(word: Str) -> Bool {
+  (date, after) = word.cut_last('T')
+  clock = if height.is_digits(date.last_bytes(1)) { after else word } else { word }
+  (local, some(offset)) = clock.cut_in(offset_signs) else return is_time(clock)
+  (local.is_empty() or is_time(local))
+    and (is_time(offset) or (offset.size == 4 and height.is_digits(offset)))
+}
+
+// It's like "9:30", "09:30:15" or "09:30:15.250".
+fn is_time(text: Str) -> Bool {
+  (hours, some(rest)) = text.cut(':') else return false
+  (minutes, more) = rest.cut(':')
+  (seconds, fraction) = (more else "00").cut('.')
+  hours.size <= 2
+    and hours.parse_digits(10) is some(0..=23)
+    and is_sixtieths(minutes)
+    and is_sixtieths(seconds)
+    and height.is_digits(fraction else "0")
+}
+
+fn is_sixtieths(digits: Str) -> Bool {
+  digits.size == 2 and digits.parse_digits(10) is some(0..=59)
 }
 
 spec fn are_taken(words: [Str], readings: [Reading]) -> Bool {

@@ -80,6 +80,50 @@ test "a place in order, a time of day or a quarter is a name" {
   expect read_line("{name} 6") == called(name, 6)
 }
 
+test "a word that may be one amount is quoted whole" {
+  word = each("A$1,200", "Rs.1,200", "R$1.200,50", "~1,200.50", "Q1:12,300", "CHF\u{a0}1,200")
+  line = each("{word}", "Jan {word}", "Mon,{word},", "\"Jan\",\"{word}\"", "Jan\t{word}\t")
+  expect read_line(line) fails :bad_word(quoted, :not_a_number) and quoted == word
+}
+
+test "its front is a name if more than a comma comes between the digits" {
+  expect read_line("A$1" + each(", 200", " ,200", ",,200", ",$200", ";200", ": 200"))
+    == called("A$1", 200)
+}
+
+test "digits after a letter, a space, a separator or a name's own marks are the name's" {
+  name =
+    each("Rs1", "день2", "v1.2", "Jan-26", "14/03/26", "day_4", "#6", "14.03.2026", "Mo 1.3.26")
+  expect read_line(each("", "[", "|", ",") + "{name},200") == called(name, 200)
+}
+
+test "so are those of a time" {
+  clock = each("9:30", "00:00", "23:59:59", "09:30:15.250", "09:30+01:00", "09:30:15+0100")
+  name = each("{clock}", "Mon {clock}", "2026-03-14T{clock}", "{clock} -05:00")
+  expect read_line("{name},200") == called(name, 200)
+}
+
+test "but a colon alone doesn't make a time" {
+  name = each(
+    "2026-04:12",
+    "24:12",
+    "9:60",
+    "9:3",
+    "9:300",
+    "009:30",
+    "9:30:60",
+    "T1:12",
+    "9:12.5",
+    "9:30:15.2:5",
+  )
+  expect read_line("{name},200") fails :bad_word(_, :not_a_number)
+}
+
+test "any other fault in the line is the one that's remarked on" {
+  expect read_line(each("A$1,200,300", "7h A$1,200")) fails :unclear_name
+  expect read_line("Jan: A$1,200") fails :bad_word("A$1", :not_a_number)
+}
+
 test "a date whose number is missing isn't drawn as its year" {
   expect read_line("Mar 2026,") fails :unclear_name
   expect read_line(each("2024\t", "Mar 2026\t", "2024: ")) fails :bad_word(_, :not_a_number)
