@@ -861,3 +861,13 @@ test "a name may still end in digits or a time, before a comma" with scenarios {
     expect reply(lines).contains("i drew your 8 numbers. the house is at 200,")
   })
 }
+
+test "a debt in any currency isn't drawn as savings" with scenarios {
+  with_tool(() => {
+    lines = "Jan R$ 500\nFeb R$ 700\nMar -R$ 200\nApr –€ 50\n−CHF 1,200\n-rent: 300\nMon - 600"
+    remarks = not_numbers(["-R$", "–€", "−CHF"])
+    page = answer("", "Jan R$: 500\nFeb R$: 700\n-rent: 300\nMon -: 600")
+    expect answer("", lines) == "{remarks} {page} i left out 3 lines that i couldn't read."
+    expect_not_added("-CHF 200")
+  })
+}
