@@ -746,3 +746,27 @@ test "so does one that's hard against its name's colon" {
   units: i32 = each(1200, 12_300, 75_000, 123_456, 1_234_567)
   expect_whole_or_left_out("{name}:{Int(units).with_commas()}", height.whole(units))
 }
+
+// All that Unicode has. Its ranges are pairs of a first and a last code.
+fn currency_signs() -> List<Text> {
+  ranges = unicode.category_ranges("Sc") else panic("that's a category")
+  codes = ranges.chunks(2)
+    .list()
+    .flat_map(pair => List.filled_by(pair[1] - pair[0] + 1, at => pair[0] + at))
+  codes.map(code => "{Char.of(u32(code)) else panic("that's a character")}")
+}
+
+test "a debt keeps its sign in any currency, or else i'm told" (cents: Cents, letters: Letters) {
+  (code, sign) = (letters.map(letter => "{Char(letter)}").join(""), sim.one_of(currency_signs()))
+  currency =
+    sim.one_of([sign, code, code.upper_ascii(), code + sign, sign + code, "zł", "руб.", "円"])
+  name = sim.one_of(["", "Monday ", "Mar 2026 ", "week 3: ", "2026-01\t", "Monday,", "Monday;"])
+
+  // A tab ends a name, unless there's another cell before it.
+  gap = if name.has('\t') { "\t" } else { sim.one_of([" ", "  ", ", ", ";", " | "]) }
+  amount = Custom.english.write(cents)
+  for minus in ["-", "−", "–"] {
+    expect_whole_or_left_out("{name}{minus}{currency}{gap}{amount}", -height.whole(cents) / 100)
+    expect_whole_or_left_out("{name}{minus}{currency}{amount}", -height.whole(cents) / 100)
+  }
+}
