@@ -64,6 +64,9 @@
   digits, with any points between them, come right after anything but a letter, a space, a separator,
   `-`, `/`, `_` or `#`, unless they end a time. A space that doesn't break isn't a space here. The remark
   quotes the whole word, such as `A$1,200`, unless the line has another fault.
+- A line is skipped if its name's last word starts with `-`, `−` or `–`, and then a letter or any
+  currency's sign, unless a colon or a tab ends the name. The remark quotes that word, unless the line
+  has another fault. `Mar`, `-R$` and `200` in three cells are skipped, as with `7h` below.
 - A line is skipped if its name has a month and ends in the name's only number, and just a comma
   joins that to digits with no point, as in `Jan 7,5`, `Mar,5,60` or `Jan 7,5€`. A year from 1900 to
   2099 is the exception, so `Jan 2026,50` is 50. `Mar 13, 7`, `Mar 13,7.5` and `Mar 13,-7` are read.

@@ -57,6 +57,10 @@ pub fn read_line(line: Str) -> List<Reading> {
     fail bad_word("{name_end},{last}")
   }
 
+  if may_start_debt(name_end) and not name_end.ends_with(":") and not tabs_end_name(line) {
+    fail bad_word(name_end)
+  }
+
   [reading]
 }
 
@@ -298,6 +302,15 @@ fn stray_minus(name: Str) -> Str? {
   if name.is_empty() or name[name.size - 1].is_digit() { return none }
   word = try split_words(name).last()
   if word != "-" and height.is_minus_sign(word) { word } else { none }
+}
+
+// It's a minus sign and then what may be a currency, as in "-R$" or "−CHF".
+fn may_start_debt(word: Str) -> Bool {
+  var rest = word
+  if rest.next_char() is not some('-' | '−' | '–') { return false }
+
+  next = rest.next_char() else return false
+  unicode.is_letter(next) or unicode.category(next) is :currency_symbol
 }
 
 // A number that's too long still counts, so that it isn't taken for a name.

@@ -119,8 +119,21 @@ test "but a colon alone doesn't make a time" {
   expect read_line("{name},200") fails :bad_word(_, :not_a_number)
 }
 
+test "a word that may start a debt is only a name before a colon or a tab" {
+  word = each("-R$", "−CHF", "–€", "-₩", "-руб", "-rent")
+  line = each("{word} 6", "Mar {word},6", "Mar\t{word}\t6")
+  expect read_line(line) fails :bad_word(quoted, :not_a_number) and quoted == word
+  expect read_line(word + each(": 6", "\t6", "\t6\t", "\t\t6")) == called(word, 6)
+  expect read_line("{word}:,6") == called("{word}:", 6)
+}
+
+test "any other dash is part of the name" {
+  name = each("Mon -", "Mon –", "- rent", "-rent paid", "Mon --", "Mon ->", "check-in")
+  expect read_line("{name} 5") == called(name, 5)
+}
+
 test "any other fault in the line is the one that's remarked on" {
-  expect read_line(each("A$1,200,300", "7h A$1,200")) fails :unclear_name
+  expect read_line(each("A$1,200,300", "7h A$1,200", "5 -R$ 200")) fails :unclear_name
   expect read_line("Jan: A$1,200") fails :bad_word("A$1", :not_a_number)
 }
 
