@@ -871,3 +871,46 @@ test "a debt in any currency isn't drawn as savings" with scenarios {
     expect_not_added("-CHF 200")
   })
 }
+
+// Like `answer`, for what's typed or pasted into a terminal.
+fn terminal_answer(input: Str) -> Text {
+  process = start_command("", has_piped_output: true, has_terminal: true)
+  process.type_text(input)
+  process.close_input()
+  expect process.wait_for_exit(1s) == 0
+  process.stdout().trim_prefix(greeting).words().list().join(" ")
+}
+
+const too_long = "that line is too long for a terminal, so i skipped it. put it in a file."
+const one_left_out = "i left out 1 line that i couldn't read."
+
+fn long_list() -> Text { List.filled_by(1000, at => "{5000 + at}").join(", ") }
+
+test "a list that a terminal has cut short isn't drawn" with scenarios {
+  with_tool(() => {
+    cut = long_list()[..4095]
+    expect terminal_answer("1 4 1\n{cut}\n7 3 6\n\n")
+      == "{too_long} {answer("", "1 4 1 7 3 6")} {one_left_out}"
+
+    drawn = "1 4 1 7 3 6\n\n"
+    expect terminal_answer("{drawn}{cut}\n\ntickets\n")
+      == "{answer("", drawn)} {too_long} {answer(drawn, "tickets")}"
+  })
+}
+
+test "one that's a byte shorter is, and so is any in a pipe or a file" with scenarios {
+  with_tool(() => {
+    expect terminal_answer("{long_list()[..4094]}\n")
+      .contains("683 numbers. the house is at 5,000, where you began. the pigeon is at 56.")
+
+    write_file("long", long_list())
+    process = if each(true, false) {
+      start_command("long", has_terminal: true)
+    } else {
+      start_command("", piped_input: long_list().bytes, has_terminal: true)
+    }
+
+    expect becomes_true(1s, () => process.stdout().contains("i drew your 1,000 numbers"))
+    expect reply(long_list()).contains("the pigeon is at 5,999.")
+  })
+}
