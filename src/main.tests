@@ -914,3 +914,25 @@ test "one that's a byte shorter is, and so is any in a pipe or a file" with scen
     expect reply(long_list()).contains("the pigeon is at 5,999.")
   })
 }
+
+// Whatever it starts like, it's left out as any line that can't be read is.
+test "no part of a line that a terminal may have cut is drawn or obeyed" with scenarios {
+  with_tool(() => {
+    (above, below) = each(
+      ("", "7 3 6"),
+      ("1 4 1\n", "7\nhouse 4"),
+      ("1\n", "7,5"),
+      ("Naps 2026\n", "7 3 6"),
+      ("1 4 1 7 3 6\n\n", "tickets"),
+      ("1 4 1 7 3 6\n\ncolumn a, b\n", "1 2"),
+      ("Date,Fee\n", "2026-01,1\n2026-02,2"),
+      ("Date,Fee\n2026-01,1\n", "2026-02,2\nadd up"),
+    )
+    front = each("5 6", "\u{feff}5 6", "{"é".repeat(2040)} 5", "2026-03,5", "also 5", "house 5")
+    cut = front + " ".repeat(4095 - front.size)
+    text = terminal_answer("{above}{cut}\n{below}\n")
+    expect text.count(too_long) == 1
+    expect text.replace("{too_long} ", "")
+      == answer("", "{above}2..5\n{below}\n").replace("{not_numbers(["2..5"])} ", "")
+  })
+}
