@@ -40,6 +40,8 @@
 - Once a paste is a table with tabs, a line of only tabs, or tabs and spaces, is ignored and isn't
   counted. It ends any other paste, even one that so far has only headings.
 - A line may end with LF, CR LF or CR.
+- From a terminal, a line of 4,095 bytes or more is skipped and counted, with a remark at once, even in
+  a table. It never ends a paste. That goes for a FILE that's the terminal too, such as `/dev/stdin`.
 - A paste that's refused for two numbers on a line names the first such line. Lines count from 1 at
   the start of the paste, with skipped lines and a FILE's empty ones. No refusal changes the exit
   code.
@@ -148,7 +150,7 @@
 - Each number is named like `2026-03-14` or `2026-03`, and then ordered and spaced as in any paste.
 - A cell gives a number if it's just one, or one in parentheses, which is below zero. `$ 500`, `(-50)`
   and a number that's too long give none.
-- A row that's left out gets no remark but the count.
+- A row that's left out gets no remark but the count, unless it's too long for a terminal.
 - A column with a heading can be drawn if that leaves two or more numbers. The first such with
   "balance" in its heading is drawn, or else the first. With none, the paste is refused.
 - `column` draws the first column with that heading, in any case, not added up. `add up` draws the

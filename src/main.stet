@@ -29,10 +29,16 @@ fn main() -> u8 {
 fn converse(options: Options) {
   palette: ColorSupport = if options.color { :ansi256 } else { terminal.palette(:output) }
   var talk = Session(options.width else fitting_width())
+  is_typed = Terminal.is_terminal(:input)
   if options.file is some(file) {
-    io.reader(file.path()).each_line(bytes => {
-      for line in lines_in(bytes) { print(talk.add_to_paste(line), palette) }
-    })
+    var source = io.reader(file.path())
+    is_terminal = is_typed and io.stat(file.path())?.kind == :char_device  // As /dev/stdin is.
+    while next_input(edit source, is_terminal) is some(next) {
+      match next {
+        :lines(lines) => for line in lines { print(talk.add_to_paste(line), palette) }
+        :too_long => print(talk.skip_long_line(), palette)
+      }
+    }
 
     print(talk.end_paste(), palette)
   }
@@ -40,13 +46,31 @@ fn converse(options: Options) {
   if not talk.has_drawn() { print(talk.greeting(), palette) }
 
   var input = io.stdin()
-  while not talk.is_over and input.read_line() is some(bytes) {
-    for line in lines_in(bytes) {
-      if not talk.is_over { print(talk.hear(line), palette) }
+  while not talk.is_over and next_input(edit input, is_typed) is some(next) {
+    match next {
+      :lines(lines) => for line in lines {
+        if not talk.is_over { print(talk.hear(line), palette) }
+      }
+      :too_long => print(talk.skip_long_line(), palette)
     }
   }
 
   print(talk.end_paste(), palette)
+}
+
+// A terminal drops whatever comes after this many bytes of a line, and doesn't say so.
+const terminal_line_bytes = 4095
+
+type Input = lines(List<Text>) | too_long
+
+fn next_input(edit source: io.Reader, is_terminal: Bool) -> Input? {
+  start = source.position()
+  bytes = try source.read_line()
+
+  // The terminal also counted any CR or byte order mark that the reader has dropped, but not the
+  // LF.
+  size = max(bytes.size, source.position() - start - 1)
+  if is_terminal and size >= terminal_line_bytes { :too_long } else { :lines(lines_in(bytes)) }
 }
 
 // The reader only ends a line at LF, but some spreadsheets end theirs with just CR.

@@ -936,3 +936,13 @@ test "no part of a line that a terminal may have cut is drawn or obeyed" with sc
       == answer("", "{above}2..5\n{below}\n").replace("{not_numbers(["2..5"])} ", "")
   })
 }
+
+test "i'm told of such a line at once, even in a table" with scenarios {
+  with_tool(() => {
+    process = start_command("", has_terminal: true)
+    process.type_text(each("", "1 4 1\n", "Date,Fee\n", "Date,Fee\n2026-01,1\n"))
+    process.type_text("{each(long_list(), "quit".pad_end(4095), "a,b".pad_end(4095))}\n")
+    expect becomes_true(1s, () => process.stdout().contains(too_long))
+    expect process.wait_for_exit(1s) is none
+  })
+}

@@ -241,6 +241,31 @@ fn Session.add_numbers(edit self, line: Str) {
   @paste.readings.append(readings)
 }
 
+// A terminal may have cut the line short, so none of it is used.
+pub fn Session.skip_long_line(edit self) -> List<Row> {
+  // I'm told at once, nothing is drawn or obeyed, and it's counted.
+  claim result == old @held + @say(too_long_remark)
+  claim @drawing == old @drawing and @is_over == old @is_over
+  claim if old @form is :table(had) {
+    @form is :table(has) and has.gains_unread_row(had)
+  } else {
+    @paste.readings == old @paste.readings
+      and @paste.left_out == old @paste.left_out + 1
+      and @paste.subheadings == old @paste.subheadings
+  }
+
+  if edit @form is :table(table) {
+    table.add_unread()
+  } else {
+    @form = :numbers
+    @paste.counts.push(0)
+    @paste.left_out += 1
+  }
+
+  held = replace(edit @held, [])
+  held + @say(too_long_remark)
+}
+
 // Draws the numbers that have been pasted, if there are any, or says why it won't.
 pub fn Session.end_paste(edit self) -> List<Row> {
   claim @form is :unknown
@@ -651,6 +676,7 @@ fn complaint(problem: Unreadable) -> Text {
 
 const unused_dates_note = "i couldn't use your dates, so i drew the numbers in the order they came."
 
+const too_long_remark = "that line is too long for a terminal, so i skipped it. put it in a file."
 const nothing_drawn = "i haven't drawn anything yet. paste some numbers first."
 const one_number_only = `i can only add one number, like "also 2026-04: 50".`
 

@@ -44,6 +44,17 @@ pub spec fn Table.follows(self, before: Table, line: Str) -> Bool {
   @rows == before.rows + [before.read(line)] and self == Table { ..before, rows: @rows }
 }
 
+// Adds a row that can only be counted.
+pub fn Table.add_unread(edit self) {
+  claim @gains_unread_row(old self)
+
+  @rows.push(Entry {})
+}
+
+pub spec fn Table.gains_unread_row(self, before: Table) -> Bool {
+  @rows == before.rows + [Entry {}] and self == Table { ..before, rows: @rows }
+}
+
 fn Table.read(self, line: Str) -> Entry {
   row = cells_of(line, @separator, @headings.size) else return Entry {}
   Entry { dates: cells.dates(row[@date_column]), numbers: row.map(cell => cells.number(cell)) }
