@@ -1,4 +1,5 @@
 // These tests run the real main on a simulated machine.
+import extra/tui
 import server/scenarios { CommandResult, becomes_true, run_command, start_command, write_file }
 
 fn with_tool(scene: fn()) {
@@ -944,5 +945,23 @@ test "i'm told of such a line at once, even in a table" with scenarios {
     process.type_text("{each(long_list(), "quit".pad_end(4095), "a,b".pad_end(4095))}\n")
     expect becomes_true(1s, () => process.stdout().contains(too_long))
     expect process.wait_for_exit(1s) is none
+  })
+}
+
+test "with 16 colors, nothing in the sample is the color of its background" with scenarios {
+  term = each("screen", "xterm", "linux")
+  scenarios.run(main, autostart: false, settings: ["TERM={term}"], () => {
+    process = start_command("", has_terminal: true)
+    process.type_text("sample\nquit\n")
+    expect process.wait_for_exit(1s) == 0
+
+    var style = tui.Style {}
+    output = process.stdout()
+    expect output.contains("he took last March again")
+    for run in output.split_text("\u{1b}[") {
+      (codes, text) = run.cut('m')
+      style = style.after_codes(codes)
+      expect style.color != style.background or (text else "").is_blank()
+    }
   })
 }
