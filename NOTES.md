@@ -4,6 +4,8 @@
 - **When does a name end in a time?** We say when its last word is a time of day, up to `23:59`, alone
   or after a date's `T`. It may have seconds, and an offset such as `+01:00`. So `Mon-09:30,250` is
   skipped, like `Jan-09:30,250`, which may be 30,250. But `week 3:12,300` is 300.
+- **May the paper be black with 16 colors?** We say yes. The Linux console's lightest background is
+  gray, and a green line or a yellow sun isn't easy to see on that.
 
 ## Rules that must always hold
 1. My numbers are drawn where they really are. No scribble or doodle moves or hides one, and none
@@ -26,6 +28,7 @@
 14. An `also` that's refused changes nothing.
 15. Apart from README.md's limits, each number is drawn with its sign and all its digits, or else I'm
     told that it was left out.
+16. Nothing is ever printed in the color of its background.
 
 ## Other rules
 - A usual ride touches at most one step for every six of my numbers, rounded down, or three steps if
@@ -109,6 +112,8 @@
   all is drawn beside the house.
 - The buses are magenta, blue, orange and purple in turn. A character that two rides pass through has
   one of their colors, and a bracket or a bus that has no room is left out.
+- With only 16 colors, the paper is black, and the buses are magenta, blue, red and cyan. Each stretch
+  glows on a background of its bus's color, and nothing is bold.
 - Wax stays next to the line, and inside the characters that the line passes through.
 - A trip of more than seven buses has captions for the first five and the last.
 - The picture is as wide as the terminal, from 60 to 120 columns, or 80 in a pipe. Very long numbers
