@@ -965,3 +965,26 @@ test "with 16 colors, nothing in the sample is the color of its background" with
     }
   })
 }
+
+test "a slip doesn't spoil my next table" with scenarios {
+  with_tool(() => {
+    paid = "Date,Out,In\n2026-01-01,40,\n2026-01-02,,900\n2026-01-03,25,\n"
+    page = table_page("2026-01-01 40\n2026-01-03 25", "this is the \"Out\" column. {one_left_out}")
+    expect answer("1 4 1 7 3 6\n\n", "fewr\n{paid}") == "{not_numbers(["fewr"])} {page}"
+
+    bank = "{statement[..3].join("\n")}\n01/03/2026,RENT,700.00,,300.00\ncolumn Paid out\n"
+    expect answer("", "tikets\nfewr, please\n{bank}")
+      == "{not_numbers(["tikets", "please"])} {answer("", bank)}"
+  })
+}
+
+test "nor do words at the top of its file" with scenarios {
+  with_tool(() => {
+    sleep =
+      "Date\tSleep\tNaps\n2026-01-01\t7\t1\n2026-01-02\t5\t0\n2026-01-03\t\t2\n2026-01-04\t8\t1\n"
+    write_file("plain", sleep)
+    write_file("titled", "My sleep\n\n{sleep}")
+    expect reply("column naps", "titled")
+      == "{not_numbers(["sleep"])} {reply("column naps", "plain")}"
+  })
+}
