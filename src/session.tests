@@ -770,3 +770,37 @@ test "a debt keeps its sign in any currency, or else i'm told" (cents: Cents, le
     expect_whole_or_left_out("{name}{minus}{currency}{amount}", -height.whole(cents) / 100)
   }
 }
+
+type Slip = List<Letters> where 1 <= it.size <= 6
+type Slips = List<Slip> where 1 <= it.size <= 4
+
+// No command starts with x. With a comma, a semicolon or a tab, it looks like headings.
+fn slip_line(slip: Slip) -> Text {
+  words = slip.map(letters => letters.map(letter => "{Char(letter)}").join(""))
+  "x" + words.join(sim.one_of([" ", ", ", ",", ";", "\t", ": ", ",\""]))
+}
+
+// Like `reply`, for the lines of a FILE with an empty one after each.
+fn Session.reply_to_file(edit self, lines: [Text]) -> Text {
+  var rows = List<Row>()
+  for line in lines {
+    rows += @add_to_paste(line)
+    rows += @add_to_paste("")
+  }
+
+  text_of(rows + @end_paste())
+}
+
+test "a table is drawn the same with or without lines of only words above it" (
+  statement: Bank,
+  slips: Slips,
+  is_file: Bool,
+) {
+  above = slips.map(slip => slip_line(slip))
+  lines = above + statement.lines()
+  var talk = under_way(), plain = under_way()
+  text = if is_file { talk.reply_to_file(lines) } else { talk.reply(lines) }
+  remarks = above.map(line => Session(80).reply([line])).join("\n")
+  expect text == "{remarks}\n{plain.reply(statement.lines())}"
+  expect talk == plain
+}
