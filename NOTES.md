@@ -6,6 +6,10 @@
   skipped, like `Jan-09:30,250`, which may be 30,250. But `week 3:12,300` is 300.
 - **May the paper be black with 16 colors?** We say yes. The Linux console's lightest background is
   gray, and a green line or a yellow sun isn't easy to see on that.
+- **Does a line that's too long for a terminal stop a table from starting?** We treat it like any
+  skipped line: it does if it has a digit, even in place of the first row. With no digit it doesn't,
+  and by rule 17 it isn't counted under that table, though it is in any other paste.
+- **Should `,,` above the headings stop a table?** It isn't skipped with a remark, so it still does.
 
 ## Rules that must always hold
 1. My numbers are drawn where they really are. No scribble or doodle moves or hides one, and none
@@ -29,6 +33,7 @@
 15. Apart from README.md's limits, each number is drawn with its sign and all its digits, or else I'm
     told that it was left out.
 16. Nothing is ever printed in the color of its background.
+17. A table is drawn the same with or without skipped lines of only words above it.
 
 ## Other rules
 - A usual ride touches at most one step for every six of my numbers, rounded down, or three steps if
@@ -51,7 +56,7 @@
 - Numbers are kept exactly, with up to 15 digits before the point and 20 after. A longer one is
   refused, never rounded.
 - A line that can't be read is skipped whole, with a remark at once and a count under each picture.
-  A heading isn't counted. If a paste's first line could be a table's headings, its remark waits for
+  A heading isn't counted. If a line could be the headings that start a table, its remark waits for
   the next line. Skipped lines don't change the exit code, but a bad option or an unreadable FILE
   gives 2.
 - A line of three numbers makes a list, even `2019;7,5` or `1 200,50`. So does `7,5` when no other
@@ -138,6 +143,8 @@
 - A paste is a table if its first line has two or more headings, none a number or a date, and its
   second has as many cells, one of them a real date. An empty cell isn't a heading, and its column
   can't be drawn. A FILE's empty lines don't count as lines here, nor as rows. `,,` is a row.
+- Skipped lines with no digit at the start of a paste or a FILE don't count as lines here either, even
+  ones that looked like headings but had no row below them. They keep their remarks, and aren't counted.
 - Cells are parted by tabs if the first line has any, even in quotes, else semicolons, else commas.
   Spaces around a cell, inside its quotes or outside, and extra empty cells ending a row are ignored.
 - A cell in double quotes may hold the separator, and `""` for a quote. It can't go on to the next

@@ -103,7 +103,7 @@ pub fn Jotting.is_skipped(self) -> Bool { self is :smudge(_) | :spoiled_list(_, 
 fn Jotting.is_heading(self) -> Bool { self is :smudge(:heading | :no_answer) }
 
 // As a first line, it has two headings with a comma between them.
-pub fn Jotting.has_two_headings(self) -> Bool {
+fn Jotting.has_two_headings(self) -> Bool {
   cells = @text().split(',').map(cell => cell.trim())
   not @text().has('\t')
     and not @text().has(';')
@@ -112,9 +112,18 @@ pub fn Jotting.has_two_headings(self) -> Bool {
     and self is not :number(:quoted_day, _, _, _)
 }
 
+// The line could be a table's headings, since only words are above it.
+pub fn may_be_headings(lines: [Jotting], at: Size) -> Bool {
+  lines[at].has_two_headings() and lines[..at].all(line => line.is_heading())
+}
+
 // Only "Mar 2026," has a date in a cell of its own, and no line has a number beside one.
-pub fn is_table(lines: [Jotting]) -> Bool {
-  lines is [first, :smudge(:no_number), ..] and first.has_two_headings()
+pub fn find_table(lines: [Jotting]) -> Size? {
+  for at in 1..lines.size {
+    if lines[at] is :smudge(:no_number) and may_be_headings(lines, at - 1) { return at - 1 }
+  }
+
+  none
 }
 
 fn Jotting.is_dated(self) -> Bool { self is :number(:day | :quoted_day | :month, _, _, _) }

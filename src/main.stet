@@ -36,7 +36,7 @@ fn converse(options: Options) {
     while next_input(edit source, is_terminal) is some(next) {
       match next {
         :lines(lines) => for line in lines { print(talk.add_to_paste(line), palette) }
-        :too_long => print(talk.skip_long_line(), palette)
+        :too_long(bytes) => print(talk.skip_long_line(bytes), palette)
       }
     }
 
@@ -51,7 +51,7 @@ fn converse(options: Options) {
       :lines(lines) => for line in lines {
         if not talk.is_over { print(talk.hear(line), palette) }
       }
-      :too_long => print(talk.skip_long_line(), palette)
+      :too_long(bytes) => print(talk.skip_long_line(bytes), palette)
     }
   }
 
@@ -61,7 +61,7 @@ fn converse(options: Options) {
 // A terminal drops whatever comes after this many bytes of a line, and doesn't say so.
 const terminal_line_bytes = 4095
 
-type Input = lines(List<Text>) | too_long
+type Input = lines(List<Text>) | too_long(List<u8>)
 
 fn next_input(edit source: io.Reader, is_terminal: Bool) -> Input? {
   start = source.position()
@@ -70,7 +70,11 @@ fn next_input(edit source: io.Reader, is_terminal: Bool) -> Input? {
   // The terminal also counted any CR or byte order mark that the reader has dropped, but not the
   // LF.
   size = max(bytes.size, source.position() - start - 1)
-  if is_terminal and size >= terminal_line_bytes { :too_long } else { :lines(lines_in(bytes)) }
+  if is_terminal and size >= terminal_line_bytes {
+    :too_long(bytes)
+  } else {
+    :lines(lines_in(bytes))
+  }
 }
 
 // The reader only ends a line at LF, but some spreadsheets end theirs with just CR.

@@ -988,3 +988,20 @@ test "nor do words at the top of its file" with scenarios {
       == "{not_numbers(["sleep"])} {reply("column naps", "plain")}"
   })
 }
+
+const two_fees = "Date,Fee\n2026-01,1\n2026-02,2\n"
+
+test "nor do words that are too long for a terminal" with scenarios {
+  with_tool(() => {
+    above = each("", "fewr\n", "fewr, please\n", "column 1, b\n") + "{"blah ".repeat(819)}\n"
+    expect terminal_answer(above + two_fees).ends_with("{too_long} {answer("", two_fees)}")
+    expect terminal_answer("{above}1 2 3\n").ends_with(one_left_out)
+  })
+}
+
+test "a line with a digit above the headings stops a table, and so do empty cells" with scenarios {
+  with_tool(() => {
+    above = each("Savings 2026", "2..5", "Q1, please", "Q1, please\nfewr", "fewr\nhous 4", ",,")
+    expect not reply("{above}\n{two_fees}").contains("this is the")
+  })
+}

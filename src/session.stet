@@ -12,10 +12,10 @@ import ./story { Caption }
 import ./tables { Table }
 import ./view { Change, View }
 
-// What kind of paste is coming in. Its first two lines decide.
+// What kind of paste is coming in. Its first two lines decide, after any that are only words.
 type Form =
   | unknown
-  | headings(Text, is_command: Bool)  // Its only line so far could be a table's first.
+  | headings(Text, is_command: Bool)  // Its latest line could be a table's first.
   | table(Table)
   | numbers
 
@@ -47,7 +47,7 @@ pub type Session {
   width: Size,
   form: Form = :unknown,
   paste: Paste = Paste {},
-  held: List<Row> = [],  // What to say about the first line, if it turns out not to be headings.
+  held: List<Row> = [],  // What to say about a line, if it turns out not to be headings.
   drawing: Drawing? = none,
   pub readonly is_over: Bool = false,
 }
@@ -193,32 +193,50 @@ spec fn is_heard(line: Str, before: Session, after: Session, reply: [Row]) -> Bo
 pub fn Session.add_to_paste(edit self, line: Str) -> List<Row> {
   claim is_pasted(line, old self, self, result)
 
-  if not unicode.trim(line).is_empty() { @follow_form(line) }
+  is_blank = unicode.trim(line).is_empty()
+  if not is_blank { @follow_form(line) }
   if @form is :table(_) { return [] }
 
+  owed = if is_blank { [] } else { replace(edit @held, []) }
   @add_numbers(line)
-  if @form is :headings(_, _) { [] } else { replace(edit @held, []) }
+  if @form is :headings(_, _) { owed } else { owed + replace(edit @held, []) }
 }
 
 // Works out whether the paste is a table, and adds the line to it if so.
 fn Session.follow_form(edit self, line: Str) {
   match edit @form {
-    :unknown => @form = if tables.headings_in(line) is none {
-      :numbers
-    } else {
-      :headings(line, is_command: false)
-    }
+    :unknown => @form = Form.starting_with(line)
     :headings(first, _) => if Table.start(first, line) is some(table) {
       @form = :table(table)
       @paste = Paste {}
       @held = []
     } else {
-      @form = :numbers
+      @form = if is_only_words(first) { Form.starting_with(line) } else { :numbers }
     }
     :table(table) => table.add(line)
     :numbers => {}
   }
 }
+
+fn Form.starting_with(line: Str) -> Form {
+  if tables.headings_in(line) is not none { return :headings(line, is_command: false) }
+  if is_only_words(line) { :unknown } else { :numbers }
+}
+
+// No line so far would stop a table from starting below it.
+fn Form.is_open(self) -> Bool {
+  self is :unknown
+    or (self is :headings(first, is_command) and (is_command or is_only_words(first)))
+}
+
+// It has no digit, and it's skipped.
+fn is_only_words(line: Str) -> Bool {
+  if has_digits(line) { return false }
+  _ = reading.read_line(line) catch _ { return true }
+  false
+}
+
+fn has_digits(line: [u8]) -> Bool { line.any(b => b.is_digit()) }
 
 fn Session.add_numbers(edit self, line: Str) {
   claim is_heard(line, old self, self, [])
@@ -227,9 +245,8 @@ fn Session.add_numbers(edit self, line: Str) {
     @paste.counts.push(0)
 
     // A heading or a misspelled command isn't a lost number.
-    has_digits = line.bytes.any(b => b.is_digit())
-    if not @paste.readings.is_empty() or has_digits { @paste.left_out += 1 }
-    if @paste.readings.size == 1 and not has_digits { @paste.subheadings += 1 }
+    if not @paste.readings.is_empty() or has_digits(line) { @paste.left_out += 1 }
+    if @paste.readings.size == 1 and not has_digits(line) { @paste.subheadings += 1 }
     @held += @say(complaint(problem))
     return
   }
@@ -242,7 +259,7 @@ fn Session.add_numbers(edit self, line: Str) {
 }
 
 // A terminal may have cut the line short, so none of it is used.
-pub fn Session.skip_long_line(edit self) -> List<Row> {
+pub fn Session.skip_long_line(edit self, line: [u8]) -> List<Row> {
   // I'm told at once, nothing is drawn or obeyed, and it's counted.
   claim result == old @held + @say(too_long_remark)
   claim @drawing == old @drawing and @is_over == old @is_over
@@ -257,7 +274,7 @@ pub fn Session.skip_long_line(edit self) -> List<Row> {
   if edit @form is :table(table) {
     table.add_unread()
   } else {
-    @form = :numbers
+    @form = if @form.is_open() and not has_digits(line) { :unknown } else { :numbers }
     @paste.counts.push(0)
     @paste.left_out += 1
   }

@@ -72,8 +72,10 @@ test "a column is drawn as it was meant, or else i'm told and nothing changes" (
 // first. Then all of the other lines' numbers are drawn, or else I'm told why none are.
 fn Session.expect_paste(edit self, lines: [Jotting]) {
   (before, meant) = (copy self, Meaning.of(lines))
-  if jottings.is_table(lines) {
-    expect @reply(lines.map(line => line.text())).starts_with(" i can't find a column of numbers")
+  if jottings.find_table(lines) is some(start) {
+    answer = @reply(lines.map(line => line.text()))
+    expect answer.lines()[..start].all(remark => remark.contains("so i skipped"))
+    expect answer.lines()[start].starts_with(" i can't find a column of numbers")
     expect self == before
     return
   }
@@ -81,8 +83,9 @@ fn Session.expect_paste(edit self, lines: [Jotting]) {
   var owed = 0
   for at, line in lines {
     remark = text_of(@hear(line.text())).words().list().join(" ")
-    if line.is_skipped() { owed += 1 }
-    due = if at == 0 and line.has_two_headings() { 0 } else { replace(edit owed, 0) }
+    own = if line.is_skipped() { 1 } else { 0 }
+    waiting = if jottings.may_be_headings(lines, at) { own } else { 0 }
+    due = replace(edit owed, waiting) + own - waiting
     expect remark.count("so i skipped") == due and (due > 0 or remark == "")
   }
 
