@@ -76,3 +76,9 @@ awk 'BEGIN {
 expect_text 'i drew your 1,000,001 numbers. the house is at 1, where you began. the pigeon is at 1,000,007.'
 expect_text 'i drew your 1,000,002 numbers. the house is at 1, where you began. the pigeon is at 2,000,000.'
 test "$(grep -c 'i left out' out)" = 0
+
+# A table below 200,000 slips, and as many amounts that can't be read whole.
+{ yes 'fewr, please' | head -n 200000; printf 'Date,Fee\n2026-01,1\n2026-02,2\n'; } | "$PROGRAM" | tail > out
+expect_text 'this is the "Fee" column.'
+{ seq 100000 | sed 's/.*/Jan A$1,200\nFeb -R$ &/'; echo 1 2; } | "$PROGRAM" | tail > out
+expect_text 'i left out 200,000 lines'
