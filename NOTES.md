@@ -10,6 +10,8 @@
   skipped line: it does if it has a digit, even in place of the first row. With no digit it doesn't,
   and by rule 17 it isn't counted under that table, though it is in any other paste.
 - **Should `,,` above the headings stop a table?** It isn't skipped with a remark, so it still does.
+- **What if my headings could be a row of the slip above them?** `Date;Balance, March 2026` is a row
+  under `fewr, please`, so that slip is taken for headings, not skipped, and rule 17 doesn't help.
 
 ## Rules that must always hold
 1. My numbers are drawn where they really are. No scribble or doodle moves or hides one, and none

@@ -43,7 +43,8 @@ crayon, and each stretch glows where it came from. If no buses go home, he waits
     echo 1 4 1 7 3 6 | tmp/main
     echo fewer | tmp/main samples/savings.txt --color --width 100
 
-It needs a font with braille. It's in color on a terminal, and in a pipe with `--color`.
+It needs a font with braille. It's in color on a terminal, and in a pipe with `--color`. A terminal
+with only 16 colors gets black paper.
 
 Paste a list such as `7, 6.5, 8`, or one number on each line after its name, such as
 `2026-03 $1,200`, `14 March 2026, 7.5` or `week 3: 82`. An empty line ends the paste. Decimals take
@@ -69,11 +70,16 @@ So that it draws your numbers and no others:
   A year from 1900 to 2099 is taken as a year, so `Jan 2026,50` is 50.
 - `Mon 7h 30` and `5k 7k 6` are skipped too. To use `5k` as a name, write `5k: 6`. Names such as
   `1st`, `9am` and `Q1` need no colon.
+- `Jan A$1,200`, `Jan:1,200`, `₩1,200` and `Mar –1,200` are skipped, and so is a debt such as
+  `Mar -R$ 200`. Write `Jan: 1,200` or `Mar R$ -200`.
 - A date with no number, such as `Feb 2026` among other months, is left out, and you're told.
 - Once there's a drawing, a paste of only one number is refused, since it's probably a slip such as
   `hous 4`.
 
 After a refusal, your old numbers, house and route are as they were.
+
+A terminal's longest line is 4,094 bytes. A longer one may have lost its end, so it's skipped, and
+you're told. Pipes and files have no such limit.
 
 It has these limits, where it may not draw what you meant, and won't say so:
 - A line of three numbers makes a list, even `2019;7,5` or `1 200,50`. So does `7,5` when no other
@@ -84,7 +90,19 @@ It has these limits, where it may not draw what you meant, and won't say so:
   is drawn as pasted, maybe backward.
 - `120,95,150,165,180,195` couldn't be one number's thousands, so `210,125` below it is one number.
 - `7h30` and `1e3` are names, so `7h30 8h15 6` gives 6.
-- `14 Feb 1200,50` gives 50, and `Jan,1,200.50` gives 200.5.
+- `14 Feb 1200,50` gives 50, `Jan,1,200.50` gives 200.5, and `Jan ₨1,20,000.50` gives 0.5.
+- Digits right after a letter, `-`, `/`, `_` or `#` belong to the name. So `Rs1,200` is 200, just as
+  `Q1,200` is, and so is `R$-1,200`. So do a time's, which makes `week 3:12,300` 300.
+- A minus sign in a name is only noticed at the start of its last word, right before a letter or a
+  currency's sign. So `CHF- 200`, `-US $ 200`, `Mar – 200` and, with a long dash, `—R$ 200` are all
+  200. The other way around, `-rent 500` is skipped, and needs a colon.
+- Any word that isn't read as a number may be a name. So `A$900 500` and `–9 500` are just 500.
+- Numbers that only label your rows may be drawn. `1,500` under `Day,Calories` is 1,500, the years
+  down the side of a grid are numbers, and so are `Week 1` on its own line and a slip like `add 5300`.
+- `1.200` is 1.2, even in a German statement.
+- `1,200.50,1,300.75` is four numbers, and `120,135,150` over `165,180,195` is two.
+- Outside a table, a row such as `House 1200` is the command, and cuts the paste in two.
+- A FILE has to be in UTF-8. In Windows-1252, `-£ 200` is 200, and a column with `£` is passed over.
 
 | Say | To |
 |-|-|
@@ -101,6 +119,8 @@ It has these limits, where it may not draw what you meant, and won't say so:
 
 `also` always adds at the end. If your numbers have dates, give it one of the same kind, no earlier
 than their last. Otherwise they're all evenly spaced, and a caption says that the dates weren't used.
+It has the limits of a pasted line, so `also 120,135,150` adds 120 million, `also Apr 5 300` adds 300,
+and `also 5`, a tab and `6` adds 6. `also May 2026` adds 2,026, unless you have dates near that year.
 
 A million numbers take under a second if the trip is short, or two with dates. Each bus adds a pass
 over the numbers, so 100,000 numbers that need 50,000 buses take ten seconds or so for each
@@ -124,13 +144,30 @@ Dates may also be like `14/03/2026` or `03/14/2026`, joined by `/`, `-` or `.`, 
 is ignored. They're all read day first or month first, whichever makes more real dates. In a tie the
 day comes first, and a caption says so.
 
+Lines of only words above the headings, such as a title or a mistyped command, are skipped with a
+remark, and aren't counted.
+
 In a table with tabs, a blank row of only tabs and spaces is ignored, once there's a row above it.
 
 A number that you add with `also` stays with the column that's drawn, and `add up` includes it. After
 `add up`, it's taken as a total, and is only drawn with that column's totals.
 
 It has these limits:
-- A table needs its headings on top and a date right below. Otherwise it's read like any other paste.
+- A table needs its headings on top and a date right below. Otherwise it's read like any other paste,
+  which can mix its columns into one line. So a line with a digit above the headings stops it, as
+  `Savings 2026` does. So do `,,` above them, a blank row right below them, dates like `03/01/26`, and a
+  note in the first row that's past the last heading. Any later row with such a note is left out.
+- Words with a comma are taken for the headings if the real ones could be their row, as with
+  `fewr, please` above `Date;Balance, March 2026`.
+- The first row's first cell that reads as a date marks the date column, even an invoice number like
+  `2026-001`, an account like `4821-7` or a description like `March 2026`.
+- Rows that share a date keep their order, or are all reversed if the first row's date is later than the
+  last's. So one day's rows, newest first, are drawn backward, and joining two statements or adding an
+  old row at the bottom can leave the pigeon at the wrong balance.
+- Two tables with only a row of tabs between them are one, under the first one's headings.
+- An unquoted `1,200` is two cells. If its row ends in an empty cell, it's drawn as 1.
+- A quoted cell can't have a line break. Its next line is drawn if it looks like a row, and an empty
+  one ends a pasted table.
 - `7:30`, `72 kg`, `7,5` and `(-50)` aren't numbers in cells, and `2026.03.14` isn't a date.
 - Typed or pasted, `column 2: 5` is the command, and not a named number.
 - After `also`, `14/03/2026` is only a name. Write `2026-03-14`.
@@ -140,7 +177,7 @@ It has these limits:
 ## What's proved
 
 The proofs cover what happens to a number, a date or a command once it has been read. That your text
-is read as you meant it is only tested, and REVIEWS.md has cases where it isn't.
+is read as you meant it is only tested, and the limits above have cases where it isn't.
 
 The route, for any numbers and any house:
 - Every ride in a planned trip is a stretch of the line, running forward. The first starts at the
@@ -177,9 +214,9 @@ Your numbers, for any paste that isn't a table:
   like `14/03/2026` or for one date among other names, and isn't said when all have the same date.
 
 Your table:
-- Each line after its first row becomes one more row, with no remark, unless it's blank or a command.
-  Telling that a paste is a table, keeping its first row, choosing its date column and reading a
-  row's cells are only tested.
+- Each line after its first row becomes one more row, with no remark, unless it's blank, a command or
+  too long for a terminal. Telling that a paste is a table, keeping its first row, choosing its date
+  column and reading a row's cells are only tested.
 - A line of only tabs and spaces, with at least one tab, changes nothing in a table with tabs, once
   it has a row. Any other blank line ends the table.
 - Every row is drawn or counted. Each row with a date and a number in the column gives just that
@@ -205,6 +242,9 @@ For both:
 - `also` is refused just if nothing is drawn, or its words weren't read as one number, or that number
   was taken for a bare date. Then its reply says so, and nothing changes. For `also`, spotting a bare
   date and keeping the spacing by date are only tested.
+- Skipping a line that's too long for a terminal replies with its remark, adds no number and leaves the
+  drawing alone. It's one more line left out of the paste, or one more row with no numbers. Telling that
+  a line is too long is only tested.
 
 The drawing:
 - The scale holds every number, puts each within half a dot of its true height, and never puts a
@@ -213,6 +253,8 @@ The drawing:
 - When all is drawn, every number, and every turn of the future, has a dot at the place that the
   layout gives it. That this place matches its time and the labels on the axis is only tested.
 - The doodles never hide, recolor or add to the line.
+- Each ink is given a different color number from its background's. That they're printed as different
+  colors is only tested.
 
 The rules for commands say what obeying one does. It's only tested that a command is told apart from
 a pasted line, ends the paste before it and is obeyed, and that you get the reply to a command or an
@@ -237,6 +279,8 @@ These tests use generated inputs, and work out the answer without the code that 
 - **Sheets** of dates and numbers, with some cells empty, give the same numbers in eleven formats.
   Amounts in seven countries' styles are drawn whole, or else you're told. NOTES.md lists some that
   are still drawn in pieces, such as `Jan 2026,50` and `1 200,50`.
+- **Amounts** after any mark, and debts in any currency, keep their sign and all their digits, or else
+  you're told, whether they're pasted or added. These tests leave out the limits above.
 - **Statements** with nine styles of name are drawn in date order, or else you're told, and you're
   not told needlessly. A number with a unit, such as `7h`, gets its line skipped wherever it is in a
   name with no colon or tab.
@@ -244,8 +288,11 @@ These tests use generated inputs, and work out the answer without the code that 
   is of the latest numbers, house and route.
 - **Tables** of up to 13 rows, with three separators and some broken rows, are compared with a plain
   model after each command, including `also`: their dates, numbers, pictures and captions. Any cells
-  are read back as they were quoted, and any date in eight styles.
+  are read back as they were quoted, and any date in eight styles. Each is drawn the same below any
+  lines of only words.
+- **Colors** are read back from the printed codes, for every ink. None is its background's. With 16
+  colors, each stands out in xterm's and the Linux console's usual shades, and each bus's is its own.
 
 Examples alone cover the other remarks (including the one that names the nearest house), the ways to
 word a command, files and options. The scripts in test/ run the built program on a million numbers,
-and on tables of a million rows or 200,000 columns.
+and on tables of a million rows or 200,000 columns. One pastes a long line into a real terminal.

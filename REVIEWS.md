@@ -1,5 +1,8 @@
 # Reviews
 
+The first review's bugs 1 and 2, and all three of the second's, have been fixed. README.md's limits
+have what still draws a wrong number with no remark.
+
 ## 2027-01-06, at ea9071b
 
 I read the code and ran the built program on:
