@@ -716,6 +716,9 @@ fn expect_whole_or_left_out(line: Str, meant: Height) {
   page = pasted.reply(["7", "8", "{line}"]).words().list().join(" ")
   if page.contains("so i skipped") {
     expect pasted.drawing?.series.line == others[..] and page.contains("i left out 1 line ")
+  } else if page.starts_with("line 3 has two numbers") {
+    // Only a decimal comma, as in "week 3: 1000,25", gets the whole paste refused.
+    expect line.cut_last(',').1?.size == 2 and not pasted.has_drawn()
   } else {
     expect pasted.drawing?.series.line == others[..] + [meant]
   }
@@ -741,7 +744,13 @@ test "an amount keeps all its digits after any mark, or else i'm told" (
   style = if has_cents { custom } else { Custom.english }
   cents = units * 100 + if has_cents { 25 } else { 0 }
   amount = style.write(cents).trim_suffix(".00")
-  expect_whole_or_left_out("{name}{mark}{amount}", height.whole(cents) / 100)
+  meant = height.whole(if mark == "−" { -cents } else { cents }) / 100
+  expect_whole_or_left_out("{name}{mark}{amount}", meant)
+}
+
+test "so does one after a mark that i can read" {
+  expect_whole_or_left_out("Monday −1,000", height.whole(-1000))
+  expect_whole_or_left_out("week 3: $1000,25", height.whole(100_025) / 100)
 }
 
 test "so does one that's hard against its name's colon" {
