@@ -39,7 +39,7 @@ test "a number is never swallowed by a name" {
   ) fails :unclear_name
 }
 
-// Each of these may also be a number that's lost. NOTES.md lists them.
+// Each of these may also be a number that's lost. README.md's limits list them.
 test "a name may be a month and a day, a word with digits, or whatever is before a colon or one tab" {
   expect read_line("Jan 1 200") == called("Jan 1", 200)
   expect read_line("Mar 14") == called("Mar", 14)
