@@ -1005,3 +1005,98 @@ test "a line with a digit above the headings stops a table, and so do empty cell
     expect not reply("{above}\n{two_fees}").contains("this is the")
   })
 }
+
+test "usual undoes fewer on the sample, and nothing is heard after quit" with scenarios {
+  with_tool(() => {
+    about = "this is somebody's savings. last March the boiler broke."
+    expect answer("help\n", "fewer") == "i haven't drawn anything yet. paste some numbers first."
+
+    before = "help\nfewer\nsample\n"
+    expect answer(before, "fewer changes please")
+      .contains("2. then he took November 2024 to May 2025 again. he paid with a crumb.")
+    expect "{about} {answer("{before}fewer changes please\n", "usual\nquit\n1 2 3\n")}"
+      == "{answer("", "sample")} bye. the pigeon says nothing."
+  })
+}
+
+test "i'm told why a trip of no buses or one can't have fewer" with scenarios {
+  with_tool(() => {
+    (stuck, one_bus) = ("1 5 3 4\n", "1 5 3 4\nfewer\ntickets\nmove the house to 3\n")
+    expect answer(stuck, "fewer\ntickets", "--width 60")
+      == "there are no buses home at all. he is still looking at you. he hasn't got any tickets."
+    expect reply(one_bus, "--width 60").contains("4 down to 3: got on before number 2, off at")
+    expect answer(one_bus, "fewer", "--width 60") == "it's only one bus. he doesn't change at all."
+    expect answer("{one_bus}fewer\n", "house 4", "--width 60")
+      .ends_with("he is home already. he just likes the bus stop.")
+  })
+}
+
+test "a trip of nine buses has six captions and nine tickets" with scenarios {
+  with_tool(() => {
+    zigzag = "0 1 0 2 1 3 2 4 3 5 4 6 5 7 6 8 7 9 8 9\n"
+    page = reply(zigzag)
+    expect page.count("he took") == 6
+    expect page.contains(`then 3 more buses. my hand hurts. say "tickets" to see them all. 9. then`)
+
+    text = answer(zigzag, "tickets\nfewer")
+    expect text.count("he took") == 9
+    expect text.ends_with("i tried all the ways. he can't do it with fewer than 8 changes.")
+  })
+}
+
+test "a column's totals include what was added to it, and then an added total" with scenarios {
+  with_tool(() => {
+    totals = "2026-01 10\n2026-02 30\n2026-03 35\n2026-04 10"
+    expect answer(
+      "{accounts.trim()}\nalso 2026-03: 5\ncolumn out\ncolumn in\nadd up\n",
+      "also 2026-04: 10",
+    ) == accounts_page(totals, "In", ", added up from 0")
+  })
+}
+
+test "each line that isn't headings after all is answered, in order" with scenarios {
+  with_tool(() => {
+    shops =
+      "Column 1,Column 2,Column 3\nColumn Cafe,2026-01,4\nAlso Cafe,2026-02,7\nShop,2026-03,2\n\n"
+    expect answer("", shops)
+      == table_page("2026-01 4\n2026-02 7\n2026-03 2", "this is the \"Column 3\" column.")
+    expect printed("{shops}column Tax, GBP\nalso lots, please\nMon,Tue\n7\n7,5\ntickets\n")
+      == printed(shops)
+        + " {cant_draw}\n {one_number_only}\n {not_numbers(["Tue"])}\n"
+        + wont_guess(3)
+        + " he hasn't got any tickets.\n"
+  })
+}
+
+test "a cell's time may be impossible, but a name's has to be real" with scenarios {
+  with_tool(() => {
+    hours = "When;Hours\n14 March 2026 9 PM;8\n2026-03-12T23:10:00+01:00;5\n13/03/2026 9am;9\n"
+      + "2026-03-15 25:61;4\n\n"
+    expect answer("", hours) == table_page(
+      "2026-03-12 5\n2026-03-13 9\n2026-03-14 8\n2026-03-15 4",
+      "this is the \"Hours\" column.",
+    )
+
+    lines = "2026-03-14T09:30,250\nMon-09:30,250\n25:61,300\n9:30:15,100\n-$: 5\n-R$: 6\n"
+    text = answer(hours, lines)
+    expect text.starts_with(not_numbers(["Mon-09:30,250", "25:61,300", "-$"]))
+    expect text.contains("3 numbers. the house is at 250, where you began. the pigeon is at 6.")
+    expect text.ends_with("i left out 3 lines that i couldn't read. {dates_unused}")
+  })
+}
+
+test "a file may have a title over a grid, with lines that end in CR" with scenarios {
+  with_tool(() => {
+    write_file("grid.txt", "Naps 2026\r1\t4\t1\t7\r\r3\t6\r")
+    expect printed("", "grid.txt")
+      == " i think 2026 is part of your title, so i didn't draw it.\n"
+        + printed("1 4 1 7 3 6").trim_prefix(greeting)
+  })
+}
+
+test "a missing file ends the program before it hears anything" with scenarios {
+  with_tool(() => {
+    expect run_command("missing.txt", input: "1 2 3\n")
+      == CommandResult { exit_code: 2, stderr: "pigeon: \"missing.txt\": no such file or folder\n" }
+  })
+}
