@@ -4,7 +4,8 @@ import ./cells
 import ./command { Command }
 import ./height { Height }
 import ./picture { Row }
-import ./reading { Reading, Unreadable }
+import ./reading { Reading }
+import ./remarks { Refusal }
 import ./route { Trip }
 import ./samples { Sample }
 import ./series { Series, is_bare_among, is_dated }
@@ -29,8 +30,6 @@ type Paste {
   left_out: Size = 0,
   subheadings: Size = 0,  // How many of those are only headings, if the first reading is a title.
 }
-
-type Refusal = two_on_a_line(line_number: Size) | lone_number | no_column | no_table | cant_draw
 
 type Drawing { series: Series, trip: Trip, left_out: Size, view: View? = none }
   // The buses run on the same numbers that are drawn.
@@ -63,11 +62,7 @@ pub fn Session.new(width: Size) -> Session { Session { width } }
 
 pub fn Session.has_drawn(self) -> Bool { @drawing is not none }
 
-pub fn Session.greeting(self) -> List<Row> {
-  @say(
-    "paste some numbers and then an empty line, and i will draw them.\nor say \"sample\", or \"help\"."
-  )
-}
+pub fn Session.greeting(self) -> List<Row> { @say(remarks.greeting) }
 
 pub fn Session.hear(edit self, line: Str) -> List<Row> {
   // Unless a command's answer is owed, the reply is only about this line and the paste.
@@ -181,7 +176,7 @@ spec fn is_heard(line: Str, before: Session, after: Session, reply: [Row]) -> Bo
     and (if had.read(line) fails problem {
       has.readings == had.readings
         and has.counts == had.counts + [0]
-        and reply + after.held == before.held + before.say(complaint(problem))
+        and reply + after.held == before.held + before.say(remarks.skipped(problem))
         and (if line.bytes.any(b => '0' <= b <= '9') {
           has.left_out == had.left_out + 1 and has.subheadings == had.subheadings
         })
@@ -247,7 +242,7 @@ fn Session.add_numbers(edit self, line: Str) {
     // A heading or a misspelled command isn't a lost number.
     if not @paste.readings.is_empty() or has_digits(line) { @paste.left_out += 1 }
     if @paste.readings.size == 1 and not has_digits(line) { @paste.subheadings += 1 }
-    @held += @say(complaint(problem))
+    @held += @say(remarks.skipped(problem))
     return
   }
 
@@ -261,7 +256,7 @@ fn Session.add_numbers(edit self, line: Str) {
 // A terminal may have cut the line short, so none of it is used.
 pub fn Session.skip_long_line(edit self, line: [u8]) -> List<Row> {
   // I'm told at once, nothing is drawn or obeyed, and it's counted.
-  claim result == old @held + @say(too_long_remark)
+  claim result == old @held + @say(remarks.too_long)
   claim @drawing == old @drawing and @is_over == old @is_over
   claim if old @form is :table(had) {
     @form is :table(has) and has.gains_unread_row(had)
@@ -280,7 +275,7 @@ pub fn Session.skip_long_line(edit self, line: [u8]) -> List<Row> {
   }
 
   held = replace(edit @held, [])
-  held + @say(too_long_remark)
+  held + @say(remarks.too_long)
 }
 
 // Draws the numbers that have been pasted, if there are any, or says why it won't.
@@ -306,7 +301,7 @@ spec fn is_table_ended(table: Table, before: Session, after: Session, reply: [Ro
   if table.first_column() is some(column) {
     after.has_shown(View { table: Frozen.of(table), column }, reply)
   } else {
-    after.drawing == before.drawing and reply == before.say(explanation(:no_column))
+    after.drawing == before.drawing and reply == before.refuse(:no_column)
   }
 }
 
@@ -322,7 +317,7 @@ spec fn Session.has_shown(self, wanted: View, reply: [Row]) -> Bool {
 fn Session.end_table(edit self, take table: Table) -> List<Row> {
   claim is_table_ended(table, old self, self, result)
 
-  first = View.of(table) else return @say(explanation(:no_column))
+  first = View.of(table) else return @refuse(:no_column)
   @show(first) else panic("its first column can be drawn")
 }
 
@@ -348,9 +343,9 @@ fn Session.end_numbers(edit self) -> List<Row> {
 
   title = paste.drop_title()
   paste.split_tight_list()
-  page = @draw(paste) catch refusal { return @say(explanation(refusal)) }
+  page = @draw(paste) catch refusal { return @refuse(refusal) }
   year = title else return page
-  @say(title_remark(year)) + page
+  @say(remarks.title(year)) + page
 }
 
 // Either I'm told why nothing has changed, or all is drawn, or all but a title that I'm told of.
@@ -361,14 +356,15 @@ spec fn are_numbers_ended(before: Session, after: Session, reply: [Row]) -> Bool
 
   ((pasted.counts.has(2) or pasted.readings.size <= 2)
       and after.drawing == before.drawing
-      and any refusal: Refusal { reply == after.say(explanation(refusal)) })
+      and (reply == after.refuse(:lone_number)
+        or any number: Size { reply == after.refuse(:two_on_a_line(number)) }))
     or (after.drawing is some(drawn)
       and drawn.is_of(pasted.numbers_from(0), pasted.left_out)
       and reply == drawn.page(after.width))
     or (after.drawing is some(drawn)
       and reading.title_year(pasted.first_lines[0]) is some(year)
       and drawn.is_of(pasted.numbers_from(1), pasted.left_out - pasted.subheadings)
-      and reply == after.say(title_remark(year)) + drawn.page(after.width))
+      and reply == after.say(remarks.title(year)) + drawn.page(after.width))
 }
 
 // The readings from `start` on. If there's only one, its line may be a tight list of several.
@@ -453,10 +449,10 @@ fn Session.obey(edit self, order: Command) -> List<Row> {
       if number is some(added) and not before.series.is_only_a_date(added) {
         @drawing is some(after) and after.has_added(before, added) and result == after.page(@width)
       } else {
-        self == old self and result == @say(one_number_only)
+        self == old self and result == @refuse(:not_one_number)
       }
     } else {
-      self == old self and result == @say(nothing_drawn)
+      self == old self and result == @refuse(:nothing_drawn)
     }
   }
 
@@ -467,7 +463,7 @@ fn Session.obey(edit self, order: Command) -> List<Row> {
     :change(change) => @change_view(change)
     :quit => {
       @is_over = true
-      @say("bye. the pigeon says nothing.")
+      @say(remarks.goodbye)
     }
     :move_house(place) => @with_drawing((edit drawing) => drawing.move_house(place, width))
     :also(number) => @with_drawing((edit drawing) => drawing.add(number, width))
@@ -483,15 +479,15 @@ fn Session.change_view(edit self, change: Change) -> List<Row> {
     if shown.changed(change) is some(wanted) and wanted.can_be_drawn() {
       @has_shown(wanted, result)
     } else {
-      self == old self and result == @say(explanation(:cant_draw))
+      self == old self and result == @refuse(:cant_draw)
     }
   } else {
-    self == old self and result == @say(explanation(:no_table))
+    self == old self and result == @refuse(:no_table)
   }
 
-  shown = @drawing?.view else return @say(explanation(:no_table))
-  wanted = shown.changed(change) else return @say(explanation(:cant_draw))
-  @show(wanted) else @say(explanation(:cant_draw))
+  shown = @drawing?.view else return @refuse(:no_table)
+  wanted = shown.changed(change) else return @refuse(:cant_draw)
+  @show(wanted) else @refuse(:cant_draw)
 }
 
 fn Session.draw_sample(edit self, sample: Sample) -> List<Row> {
@@ -502,8 +498,10 @@ fn Session.draw_sample(edit self, sample: Sample) -> List<Row> {
 
 fn Session.with_drawing(edit self, act: fn(edit Drawing) -> List<Row>) -> List<Row> {
   if edit @drawing is some(drawing) { return act(edit drawing) }
-  @say(nothing_drawn)
+  @refuse(:nothing_drawn)
 }
+
+fn Session.refuse(self, refusal: Refusal) -> List<Row> { @say(refusal.words()) }
 
 fn Session.say(self, words: Str) -> List<Row> { said(words, @width) }
 
@@ -616,14 +614,11 @@ fn Drawing.page(self, width: Size) -> List<Row> { picture.page(@series, @trip, @
 
 // What has to be owned up to under each picture.
 fn Drawing.notes(self) -> List<Caption> {
-  claim if @series.has_unused_dates { result.last() == Caption.said(unused_dates_note) }
+  claim if @series.has_unused_dates { result.last() == Caption.said(remarks.unused_dates) }
 
   var notes = @view?.captions() else []
-  if @left_out > 0 {
-    notes.push(:said("i left out {@left_out.with_noun("line", "lines")} that i couldn't read."))
-  }
-
-  if @series.has_unused_dates { notes.push(:said(unused_dates_note)) }
+  if @left_out > 0 { notes.push(:said(remarks.left_out(@left_out))) }
+  if @series.has_unused_dates { notes.push(:said(remarks.unused_dates)) }
   notes
 }
 
@@ -650,11 +645,11 @@ fn Drawing.add(edit self, number: Reading?, width: Size) -> List<Row> {
   claim if number is some(added) and not (old @series).is_only_a_date(added) {
     @has_added(old self, added) and result == @page(width)
   } else {
-    self == old self and result == said(one_number_only, width)
+    self == old self and result == said(Refusal.not_one_number.words(), width)
   }
 
-  added = number else return said(one_number_only, width)
-  if @series.is_only_a_date(added) { return said(one_number_only, width) }
+  added = number else return said(Refusal.not_one_number.words(), width)
+  if @series.is_only_a_date(added) { return said(Refusal.not_one_number.words(), width) }
 
   shown = @view.map(had => had.with_extra(added))
   numbers = if @view is some(had) and shown is some(has) {
@@ -680,33 +675,5 @@ fn Drawing.tickets(self, width: Size) -> List<Row> {
     return picture.captions(story.tickets(@series, rides), width)
   }
 
-  said("he hasn't got any tickets.", width)
-}
-
-fn complaint(problem: Unreadable) -> Text {
-  match problem {
-    :bad_word(word, misfit) => "\"{unicode.truncate(word, 40)}\" {misfit.complaint}, so i skipped that line. you can say \"help\"."
-    :unclear_name =>
-      "that line has words and numbers mixed up, so i skipped it. write it like \"week 3: 7.5\"."
-  }
-}
-
-const unused_dates_note = "i couldn't use your dates, so i drew the numbers in the order they came."
-
-const too_long_remark = "that line is too long for a terminal, so i skipped it. put it in a file."
-const nothing_drawn = "i haven't drawn anything yet. paste some numbers first."
-const one_number_only = `i can only add one number, like "also 2026-04: 50".`
-
-fn title_remark(year: Int) -> Text { "i think {year} is part of your title, so i didn't draw it." }
-
-fn explanation(refusal: Refusal) -> Text {
-  match refusal {
-    :two_on_a_line(line_number) =>
-      "line {line_number} has two numbers and i won't guess, so i didn't draw these.\n"
-        + "put one on each line, like \"7.5\" or \"2019: 50\"."
-    :lone_number => "that's only one number, so i kept the old picture. you can say \"help\"."
-    :no_column => "i can't find a column of numbers in that, so i didn't draw it."
-    :no_table => "that only works on a table. paste one with its headings."
-    :cant_draw => "i can't draw that, so i kept the old picture."
-  }
+  said(remarks.no_tickets, width)
 }

@@ -164,8 +164,8 @@ test "nor in any paste of four lines or fewer, of a few kinds" {
 }
 
 type Request = house_at(Small) | house_back | usual | fewer | tickets
-type Remark = paste(Jottings) | diary(Diary, has_typo: Bool) | request(Request) | also(Jotting)
-type Conversation = List<Remark> where it.size <= 8
+type Turn = paste(Jottings) | diary(Diary, has_typo: Bool) | request(Request) | also(Jotting)
+type Conversation = List<Turn> where it.size <= 8
 
 fn Request.words(self) -> Text {
   match self {
@@ -224,11 +224,11 @@ fn Session.expect_also(edit self, line: Jotting) {
 }
 
 test "each picture in a conversation is of my latest numbers, house and route" (
-  remarks: Conversation,
+  turns: Conversation,
 ) {
   var talk = under_way()
-  for remark in remarks {
-    match remark {
+  for turn in turns {
+    match turn {
       :paste(lines) => talk.expect_paste(lines)
       :diary(diary, has_typo) => {
         _ = talk.reply(if has_typo { diary.lines() + ["2..5"] } else { diary.lines() })
