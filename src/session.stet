@@ -2,14 +2,13 @@
 import unicode
 import ./cells
 import ./command { Command }
-import ./height { Height }
+import ./drawing { Drawing }
 import ./picture { Row }
 import ./reading { Reading }
 import ./remarks { Refusal }
-import ./route { Trip }
 import ./samples { Sample }
-import ./series { Series, is_bare_among, is_dated }
-import ./story { Caption }
+import ./series { is_bare_among, is_dated }
+import ./story
 import ./tables { Table }
 import ./view { Change, View }
 
@@ -30,17 +29,6 @@ type Paste {
   left_out: Size = 0,
   subheadings: Size = 0,  // How many of those are only headings, if the first reading is a title.
 }
-
-type Drawing { series: Series, trip: Trip, left_out: Size, view: View? = none }
-  // The buses run on the same numbers that are drawn.
-  claim @trip.line == @series.line
-
-  // Every row of my table is drawn or counted, and what's drawn is the column that's named,
-  // with any numbers that I added to it.
-  claim if @view is some(shown) {
-    shown.shows(@series)
-      and @series.line.size + @left_out == shown.table.rows.size + shown.extras_shown()
-  }
 
 pub type Session {
   width: Size,
@@ -307,32 +295,14 @@ spec fn is_table_ended(table: Table, before: Session, after: Session, reply: [Ro
 
 // The reply is the picture of just that, with the house at its first number.
 spec fn Session.has_shown(self, wanted: View, reply: [Row]) -> Bool {
-  @drawing is some(drawn)
-    and drawn.view == wanted
-    and drawn.series == wanted.series()
-    and drawn.trip.house == drawn.series.line[0]
-    and reply == drawn.page(@width)
+  @drawing is some(drawn) and drawn.shows(wanted) and reply == drawn.page(@width)
 }
 
 fn Session.end_table(edit self, take table: Table) -> List<Row> {
   claim is_table_ended(table, old self, self, result)
 
   first = View.of(table) else return @refuse(:no_column)
-  @show(first) else panic("its first column can be drawn")
-}
-
-// Returns none if it can't be drawn.
-fn Session.show(edit self, take wanted: View) -> List<Row>? {
-  claim (result is not none) == wanted.can_be_drawn()
-  claim if result is some(rows) { @has_shown(wanted, rows) } else { self == old self }
-
-  numbers = try wanted.series()
-  trip = Trip.plan(numbers.line, numbers.line[0])
-  left_out = wanted.table.rows.size + wanted.extra_count() - numbers.line.size
-  drawing = Drawing { series: numbers, trip, left_out, view: wanted }
-  rows = drawing.page(@width)
-  @drawing = drawing
-  rows
+  @show(Drawing.of_view(first) else panic("its first column can be drawn"))
 }
 
 fn Session.end_numbers(edit self) -> List<Row> {
@@ -378,15 +348,6 @@ spec fn Paste.numbers_from(self, start: Size) -> [Reading] {
   }
 }
 
-// It has just these numbers, each with its name, and the house is where they began.
-spec fn Drawing.is_of(self, readings: [Reading], left_out: Int) -> Bool {
-  is_permutation(@series.readings(), readings)
-    and (if @series.calendar is :undated { @series.readings() == readings })
-    and @trip.house == @series.line[0]
-    and @left_out == left_out
-    and @view is none
-}
-
 fn Session.draw(edit self, paste: Paste) -> List<Row> {
   require paste.readings.size >= 1
 
@@ -409,12 +370,7 @@ fn Session.draw(edit self, paste: Paste) -> List<Row> {
   if paste.doubtful_line() is some(at) { fail Refusal.two_on_a_line(at + 1) }
   if paste.readings.size == 1 and @has_drawn() { fail Refusal.lone_number }
 
-  numbers = Series.of(paste.readings)
-  trip = Trip.plan(numbers.line, numbers.line[0])
-  drawing = Drawing { series: numbers, trip, left_out: paste.left_out }
-  rows = drawing.page(@width)
-  @drawing = drawing
-  rows
+  @show(Drawing.of_readings(paste.readings, paste.left_out))
 }
 
 fn Session.obey(edit self, order: Command) -> List<Row> {
@@ -456,20 +412,19 @@ fn Session.obey(edit self, order: Command) -> List<Row> {
     }
   }
 
-  width = @width
   match order {
-    :help => picture.verbatim(command.help, width)
+    :help => picture.verbatim(command.help, @width)
     :sample(sample) => @draw_sample(sample)
     :change(change) => @change_view(change)
     :quit => {
       @is_over = true
       @say(remarks.goodbye)
     }
-    :move_house(place) => @with_drawing((edit drawing) => drawing.move_house(place, width))
-    :also(number) => @with_drawing((edit drawing) => drawing.add(number, width))
-    :usual => @with_drawing((edit drawing) => drawing.move_house(drawing.trip.house, width))
-    :fewer => @with_drawing((edit drawing) => drawing.ask_for_fewer(width))
-    :tickets => @with_drawing((edit drawing) => drawing.tickets(width))
+    :move_house(place) => @redraw((edit drawn) => drawn.move_house(place))
+    :also(number) => @redraw((edit drawn) => drawn.add(number))
+    :usual => @redraw((edit drawn) => drawn.move_house(drawn.trip.house))
+    :fewer => @ask_for_fewer()
+    :tickets => @list_tickets()
   }
 }
 
@@ -487,7 +442,8 @@ fn Session.change_view(edit self, change: Change) -> List<Row> {
 
   shown = @drawing?.view else return @refuse(:no_table)
   wanted = shown.changed(change) else return @refuse(:cant_draw)
-  @show(wanted) else @refuse(:cant_draw)
+  drawn = Drawing.of_view(wanted) else return @refuse(:cant_draw)
+  @show(drawn)
 }
 
 fn Session.draw_sample(edit self, sample: Sample) -> List<Row> {
@@ -496,16 +452,37 @@ fn Session.draw_sample(edit self, sample: Sample) -> List<Row> {
   rows + @end_paste()
 }
 
-fn Session.with_drawing(edit self, act: fn(edit Drawing) -> List<Row>) -> List<Row> {
-  if edit @drawing is some(drawing) { return act(edit drawing) }
-  @refuse(:nothing_drawn)
+fn Session.ask_for_fewer(edit self) -> List<Row> {
+  edit drawn = @drawing else return @refuse(:nothing_drawn)
+  if drawn.take_fewer_buses() { drawn.page(@width) } else { @say(story.why_not_fewer(drawn.trip)) }
+}
+
+fn Session.list_tickets(self) -> List<Row> {
+  drawn = @drawing else return @refuse(:nothing_drawn)
+  if drawn.trip.way is :buses(rides) and not rides.is_empty() {
+    return picture.captions(story.tickets(drawn.series, rides), @width)
+  }
+
+  @say(remarks.no_tickets)
+}
+
+// Replaces the drawing, and returns its page.
+fn Session.show(edit self, take drawn: Drawing) -> List<Row> {
+  rows = drawn.page(@width)
+  @drawing = drawn
+  rows
+}
+
+// Changes the drawing, and returns its page, or else the reason that it can't be changed.
+fn Session.redraw(edit self, change: fn(edit Drawing) fails Refusal) -> List<Row> {
+  edit drawn = @drawing else return @refuse(:nothing_drawn)
+  change(edit drawn) catch refusal { return @refuse(refusal) }
+  drawn.page(@width)
 }
 
 fn Session.refuse(self, refusal: Refusal) -> List<Row> { @say(refusal.words()) }
 
-fn Session.say(self, words: Str) -> List<Row> { said(words, @width) }
-
-fn said(words: Str, width: Size) -> List<Row> { picture.captions([:said(words)], width) }
+fn Session.say(self, words: Str) -> List<Row> { picture.captions([:said(words)], @width) }
 
 fn Paste.read(self, line: Str) -> List<Reading> {
   tight = if @has_long_list {
@@ -608,72 +585,4 @@ fn Paste.split_tight_list(edit self) {
 fn Paste.doubtful_line(self) -> Size? {
   is_list = @counts.count(count => count > 0) == 1 or @counts.any(count => count > 2)
   if is_list { none } else { @counts.find(2) }
-}
-
-fn Drawing.page(self, width: Size) -> List<Row> { picture.page(@series, @trip, @notes(), width) }
-
-// What has to be owned up to under each picture.
-fn Drawing.notes(self) -> List<Caption> {
-  claim if @series.has_unused_dates { result.last() == Caption.said(remarks.unused_dates) }
-
-  var notes = @view?.captions() else []
-  if @left_out > 0 { notes.push(:said(remarks.left_out(@left_out))) }
-  if @series.has_unused_dates { notes.push(:said(remarks.unused_dates)) }
-  notes
-}
-
-fn Drawing.move_house(edit self, place: Height?, width: Size) -> List<Row> {
-  @trip = Trip.plan(@series.line, place else @series.line[0])
-  @page(width)
-}
-
-// All of my numbers are still there, with one more on the end, and he's on the usual way to the
-// first.
-spec fn Drawing.has_added(self, before: Drawing, added: Reading) -> Bool {
-  @series.line == before.series.line + [added.height]
-    and @series.names == before.series.names + [added.name]
-    and @trip == Trip.plan(@series.line, before.series.line[0])
-    and @left_out == before.left_out
-    and if before.view is some(had) {
-      @view is some(has) and has.gains(had, added)
-    } else {
-      @view is none
-    }
-}
-
-fn Drawing.add(edit self, number: Reading?, width: Size) -> List<Row> {
-  claim if number is some(added) and not (old @series).is_only_a_date(added) {
-    @has_added(old self, added) and result == @page(width)
-  } else {
-    self == old self and result == said(Refusal.not_one_number.words(), width)
-  }
-
-  added = number else return said(Refusal.not_one_number.words(), width)
-  if @series.is_only_a_date(added) { return said(Refusal.not_one_number.words(), width) }
-
-  shown = @view.map(had => had.with_extra(added))
-  numbers = if @view is some(had) and shown is some(has) {
-    drawn = has.series() else panic("a number on the end changes no total")
-    proof view.extra_comes_last(had, @series, added, has, drawn)
-    drawn
-  } else {
-    @series.followed_by([added])
-  }
-
-  trip = Trip.plan(numbers.line, numbers.line[0])
-  self = Drawing { series: numbers, trip, left_out: @left_out, view: shown }
-  @page(width)
-}
-
-fn Drawing.ask_for_fewer(edit self, width: Size) -> List<Row> {
-  if @trip.take_fewer_buses() { return @page(width) }
-  said(story.why_not_fewer(@trip), width)
-}
-
-fn Drawing.tickets(self, width: Size) -> List<Row> {
-  if @trip.way is :buses(rides) and not rides.is_empty() {
-    return picture.captions(story.tickets(@series, rides), width)
-  }
-
-  said(remarks.no_tickets, width)
 }

@@ -2,9 +2,13 @@ import sim
 import ./bank { Ask, Bank, Payment, Wish }
 import ./crayon
 import ./diary { Diary }
+import ./height { Height }
 import ./helpers { Small }
 import ./jottings { Jotting, Jottings, Meaning }
+import ./route { Trip }
+import ./series { Series }
 import ./spreadsheet { Cents, Custom, Saving, Spreadsheet }
+import ./story { Caption }
 
 // Returns what's printed for these lines, and for the empty one that ends them.
 fn Session.reply(edit self, lines: [Text]) -> Text {
@@ -104,7 +108,7 @@ fn Session.expect_paste(edit self, lines: [Jotting]) {
   } else {
     series = Series.of(meant.readings)
     trip = Trip.plan(series.line, series.line[0])
-    expect @drawing == Drawing { series, trip, left_out: meant.left_out }
+    @expect_drawing(series, trip, meant.left_out)
 
     title = if meant.has_title {
       " i think 2026 is part of your title, so i didn't draw it.\n"
@@ -114,6 +118,12 @@ fn Session.expect_paste(edit self, lines: [Jotting]) {
 
     expect text == title + page_text(series, trip, meant.left_out)
   }
+}
+
+fn Session.expect_drawing(self, series: Series, trip: Trip, left_out: Size) {
+  drawn = @drawing else panic("there's a drawing")
+  expect drawn.series == series and drawn.trip == trip
+  expect drawn.left_out == left_out and drawn.view is none
 }
 
 const dates_unused = "i couldn't use your dates, so i drew the numbers in the order they came."
@@ -192,7 +202,7 @@ fn Session.expect_request(edit self, request: Request) {
   }
 
   text = text_of(@hear(request.words()))
-  expect @drawing == Drawing { series, trip: wanted, left_out }
+  @expect_drawing(series, wanted, left_out)
   expect if is_redrawn {
     text == page_text(series, wanted, left_out)
   } else {
