@@ -313,6 +313,8 @@ fn may_start_debt(word: Str) -> Bool {
   unicode.is_letter(next) or unicode.category(next) is :currency_symbol
 }
 
+pub fn has_digits(line: [u8]) -> Bool { line.any(b => b.is_digit()) }
+
 // A number that's too long still counts, so that it isn't taken for a name.
 pub fn is_number(word: Str) -> Bool {
   _ = height.parse(word) catch misfit { return misfit is :too_long }

@@ -4,10 +4,10 @@ import ./cells
 import ./command { Command }
 import ./drawing { Drawing }
 import ./picture { Row }
-import ./reading { Reading }
+import ./plain_paste { PlainPaste }
+import ./reading
 import ./remarks { Refusal }
 import ./samples { Sample }
-import ./series { is_bare_among, is_dated }
 import ./story
 import ./tables { Table }
 import ./view { Change, View }
@@ -19,21 +19,10 @@ type Form =
   | table(Table)
   | numbers
 
-// The lines that have come since the last paste ended, unless they're a table.
-type Paste {
-  readings: List<Reading> = [],
-  counts: List<Size> = [],  // How many readings each line gave, even an empty or a skipped one.
-  first_lines: List<Text> = [],  // The first two that gave any, since one may be a title.
-  has_grid: Bool = false,
-  has_long_list: Bool = false,  // Below "120,135,150,165,180,195", even "210,125" is a list.
-  left_out: Size = 0,
-  subheadings: Size = 0,  // How many of those are only headings, if the first reading is a title.
-}
-
 pub type Session {
   width: Size,
   form: Form = :unknown,
-  paste: Paste = Paste {},
+  paste: PlainPaste = PlainPaste(),
   held: List<Row> = [],  // What to say about a line, if it turns out not to be headings.
   drawing: Drawing? = none,
   pub readonly is_over: Bool = false,
@@ -149,26 +138,13 @@ spec fn is_pasted(line: Str, before: Session, after: Session, reply: [Row]) -> B
   }
 }
 
-// Either all of the line's numbers join the paste, or else I'm told that it was skipped. If it has
-// a digit, it's also counted, and not as a heading that a title could excuse.
+// Either all of the line's numbers join the paste, or else I'm told that it was skipped.
 spec fn is_heard(line: Str, before: Session, after: Session, reply: [Row]) -> Bool {
-  (had, has) = (before.paste, after.paste)
   after.drawing == before.drawing
-    and (if had.read(line) returns readings {
-      has.readings == had.readings + readings
-        and has.counts == had.counts + [readings.size]
-        and reply + after.held == before.held
-        and has.left_out == had.left_out
-        and has.subheadings == had.subheadings
-    })
-    and (if had.read(line) fails problem {
-      has.readings == had.readings
-        and has.counts == had.counts + [0]
-        and reply + after.held == before.held + before.say(remarks.skipped(problem))
-        and (if line.bytes.any(b => '0' <= b <= '9') {
-          has.left_out == had.left_out + 1 and has.subheadings == had.subheadings
-        })
-        and has.left_out - has.subheadings >= had.left_out - had.subheadings
+    and after.paste.follows(before.paste, line)
+    and (if before.paste.read(line) returns _ { reply + after.held == before.held })
+    and (if before.paste.read(line) fails problem {
+      reply + after.held == before.held + before.say(remarks.skipped(problem))
     })
 }
 
@@ -191,7 +167,7 @@ fn Session.follow_form(edit self, line: Str) {
     :unknown => @form = Form.starting_with(line)
     :headings(first, _) => if Table.start(first, line) is some(table) {
       @form = :table(table)
-      @paste = Paste {}
+      @paste = PlainPaste()
       @held = []
     } else {
       @form = if is_only_words(first) { Form.starting_with(line) } else { :numbers }
@@ -214,31 +190,15 @@ fn Form.is_open(self) -> Bool {
 
 // It has no digit, and it's skipped.
 fn is_only_words(line: Str) -> Bool {
-  if has_digits(line) { return false }
+  if reading.has_digits(line) { return false }
   _ = reading.read_line(line) catch _ { return true }
   false
 }
 
-fn has_digits(line: [u8]) -> Bool { line.any(b => b.is_digit()) }
-
 fn Session.add_numbers(edit self, line: Str) {
   claim is_heard(line, old self, self, [])
 
-  readings = @paste.read(line) catch problem {
-    @paste.counts.push(0)
-
-    // A heading or a misspelled command isn't a lost number.
-    if not @paste.readings.is_empty() or has_digits(line) { @paste.left_out += 1 }
-    if @paste.readings.size == 1 and not has_digits(line) { @paste.subheadings += 1 }
-    @held += @say(remarks.skipped(problem))
-    return
-  }
-
-  if not readings.is_empty() and @paste.first_lines.size < 2 { @paste.first_lines.push(line) }
-  if readings.size >= 3 and reading.starts_a_grid(line) { @paste.has_grid = true }
-  if reading.read_as_long_list(line) is not none { @paste.has_long_list = true }
-  @paste.counts.push(readings.size)
-  @paste.readings.append(readings)
+  if @paste.add(line) is some(problem) { @held += @say(remarks.skipped(problem)) }
 }
 
 // A terminal may have cut the line short, so none of it is used.
@@ -249,17 +209,14 @@ pub fn Session.skip_long_line(edit self, line: [u8]) -> List<Row> {
   claim if old @form is :table(had) {
     @form is :table(has) and has.gains_unread_row(had)
   } else {
-    @paste.readings == old @paste.readings
-      and @paste.left_out == old @paste.left_out + 1
-      and @paste.subheadings == old @paste.subheadings
+    @paste.gains_unread_line(old @paste)
   }
 
   if edit @form is :table(table) {
     table.add_unread()
   } else {
-    @form = if @form.is_open() and not has_digits(line) { :unknown } else { :numbers }
-    @paste.counts.push(0)
-    @paste.left_out += 1
+    @form = if @form.is_open() and not reading.has_digits(line) { :unknown } else { :numbers }
+    @paste.add_unread()
   }
 
   held = replace(edit @held, [])
@@ -272,7 +229,7 @@ pub fn Session.end_paste(edit self) -> List<Row> {
   claim if old @form is :table(table) {
     is_table_ended(table, old self, self, result)
   } else {
-    @paste == Paste {}
+    @paste == PlainPaste()
       and @held.is_empty()
       and result.first_items((old @held).size) == old @held
       and are_numbers_ended(old self, self, result[(old @held).size..])
@@ -306,14 +263,16 @@ fn Session.end_table(edit self, take table: Table) -> List<Row> {
 }
 
 fn Session.end_numbers(edit self) -> List<Row> {
-  claim @paste == Paste {} and are_numbers_ended(old self, self, result)
+  claim @paste == PlainPaste() and are_numbers_ended(old self, self, result)
 
-  var paste = replace(edit @paste, Paste {}).without_bare_dates()
+  var paste = replace(edit @paste, PlainPaste()).without_bare_dates()
   if paste.readings.is_empty() { return [] }
 
   title = paste.drop_title()
   paste.split_tight_list()
-  page = @draw(paste) catch refusal { return @refuse(refusal) }
+  if paste.refusal(@has_drawn()) is some(refusal) { return @refuse(refusal) }
+
+  page = @show(Drawing.of_readings(paste.readings, paste.left_out))
   year = title else return page
   @say(remarks.title(year)) + page
 }
@@ -335,42 +294,6 @@ spec fn are_numbers_ended(before: Session, after: Session, reply: [Row]) -> Bool
       and reading.title_year(pasted.first_lines[0]) is some(year)
       and drawn.is_of(pasted.numbers_from(1), pasted.left_out - pasted.subheadings)
       and reply == after.say(remarks.title(year)) + drawn.page(after.width))
-}
-
-// The readings from `start` on. If there's only one, its line may be a tight list of several.
-spec fn Paste.numbers_from(self, start: Size) -> [Reading] {
-  if @readings.size == start + 1
-      and @first_lines.get(start) is some(line)
-      and reading.read_as_tight_list(line) is some(several) {
-    several
-  } else {
-    @readings[min(start, @readings.size)..]
-  }
-}
-
-fn Session.draw(edit self, paste: Paste) -> List<Row> {
-  require paste.readings.size >= 1
-
-  // A paste that's refused changes nothing.
-  claim if fails { self == old self }
-
-  // Otherwise every number that's in it is drawn.
-  claim if succeeds {
-    @drawing is some(drawn)
-      and drawn.series.line.size == paste.readings.size
-      and drawn.is_of(paste.readings, paste.left_out)
-      and result == drawn.page(@width)
-  }
-
-  // Only a doubtful line or a lone number gets a paste refused.
-  claim if fails {
-    paste.counts.has(2) or (paste.readings.size == 1 and @has_drawn())
-  }
-
-  if paste.doubtful_line() is some(at) { fail Refusal.two_on_a_line(at + 1) }
-  if paste.readings.size == 1 and @has_drawn() { fail Refusal.lone_number }
-
-  @show(Drawing.of_readings(paste.readings, paste.left_out))
 }
 
 fn Session.obey(edit self, order: Command) -> List<Row> {
@@ -483,106 +406,3 @@ fn Session.redraw(edit self, change: fn(edit Drawing) fails Refusal) -> List<Row
 fn Session.refuse(self, refusal: Refusal) -> List<Row> { @say(refusal.words()) }
 
 fn Session.say(self, words: Str) -> List<Row> { picture.captions([:said(words)], @width) }
-
-fn Paste.read(self, line: Str) -> List<Reading> {
-  tight = if @has_long_list {
-    reading.read_as_tight_list(line, 2)
-  } else {
-    reading.read_as_long_list(line)
-  }
-
-  if tight is some(list) { return list }
-  if @has_grid { reading.read_grid_row(line) } else { reading.read_line(line) }
-}
-
-// Leaves out the lines that turn out to be only a date. The first reading stays, since it may be a
-// title.
-fn Paste.without_bare_dates(take self) -> Paste {
-  // It leaves out just the bare dates, and counts them. All the rest stay, in their order.
-  claim result.readings == kept_of(@readings, @readings.size)
-  claim result.readings.size + result.left_out == @readings.size + @left_out
-
-  // So it never takes a number that makes no date with its name, such as "guess 700".
-  claim result.readings.filter(each => is_surely_mine(each))
-    == @readings.filter(each => is_surely_mine(each))
-
-  // Nothing is added, and with nothing left out, nothing changes.
-  claim every each in result.readings { @readings.has(each) }
-  claim if result.left_out == @left_out { result == self }
-  claim result.counts == @counts and result.subheadings == @subheadings
-
-  dated = series.years(@readings)
-  if dated.is_empty() or dated.size == @readings.size { return self }
-
-  years = Set.of(dated)
-  var kept = List<Reading>()
-  for at, next in @readings {
-    invariant kept == kept_of(@readings, at)
-    invariant kept.filter(each => is_surely_mine(each))
-      == @readings[..at].filter(each => is_surely_mine(each))
-    invariant min(at, 1) <= kept.size <= at and every each in kept { @readings.has(each) }
-    invariant if kept.size == at { kept == @readings[..at] }
-
-    prove series.is_bare_date(next, years) == is_bare_among(next, @readings)
-    if at == 0 or not series.is_bare_date(next, years) { kept.push(next) }
-  }
-
-  left_out = @left_out + @readings.size - kept.size
-  Paste { ..self, readings: kept, left_out }
-}
-
-spec fn is_surely_mine(each: Reading) -> Bool { series.spelled_year(each) is none }
-
-// The readings before `end`, but for any bare date after the first.
-spec fn kept_of(readings: [Reading], end: Int) -> [Reading] {
-  if not (1 <= end <= readings.size) { return [] }
-  readings[..1] + readings[1..end].filter(each => not is_bare_among(each, readings))
-}
-
-// If the first reading is a title, leaves the paste as if that line were empty, and returns its
-// year.
-fn Paste.drop_title(edit self) -> Int? {
-  require @readings.size >= 1
-  claim @readings == if result is none { old @readings } else { (old @readings)[1..] }
-  claim if result is none {
-    self == old self
-  } else {
-    result == reading.title_year((old @first_lines)[0])
-      and @numbers_from(0) == (old self).numbers_from(1)
-      and @left_out == old @left_out - old @subheadings
-      and (if @counts.has(2) { (old @counts).has(2) })
-  }
-
-  year = try reading.title_year(@first_lines[0])
-  if @readings[0].name is none or is_dated(@readings[0]) { return none }
-
-  rest = @readings[1..]
-  are_several =
-    rest.size >= 2 or (rest.size == 1 and reading.read_as_tight_list(@first_lines[1]) is not none)
-  are_alike = rest.all(each => each.name is none) or rest.all(each => is_dated(each))
-  if not (are_several and are_alike) { return none }
-
-  @readings.remove(0)
-  @first_lines.remove(0)
-  @counts[@counts.find(1) else panic("the title gave one reading")] = 0
-  @left_out -= @subheadings
-  year
-}
-
-// One number isn't much of a chart, so its commas were probably meant to separate several.
-fn Paste.split_tight_list(edit self) {
-  claim @readings == (old self).numbers_from(0) and @left_out == old @left_out
-  claim if old @readings.size != 1 { self == old self }
-
-  if @readings.size == 1 and reading.read_as_tight_list(@first_lines[0]) is some(several) {
-    @counts = @counts.map(count => if count == 0 { 0 } else { several.size })
-    @readings = several
-  }
-}
-
-// In a column, two numbers on a line may really be one, as in "7,5" or "2019,50". Finds the first
-// such line, unless the paste is plainly a list, with only one line or with a longer one.
-fn Paste.doubtful_line(self) -> Size? {
-  is_list = @counts.count(count => count > 0) == 1 or @counts.any(count => count > 2)
-  if is_list { none } else { @counts.find(2) }
-}
