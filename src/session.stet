@@ -1,8 +1,8 @@
 // The conversation. It hears one line at a time, and returns the rows to print.
 import unicode
-import ./cells
 import ./command { Command }
 import ./drawing { Drawing }
+import ./paste { Paste }
 import ./picture { Row }
 import ./plain_paste { PlainPaste }
 import ./reading
@@ -12,18 +12,9 @@ import ./story
 import ./tables { Table }
 import ./view { Change, View }
 
-// What kind of paste is coming in. Its first two lines decide, after any that are only words.
-type Form =
-  | unknown
-  | headings(Text, is_command: Bool)  // Its latest line could be a table's first.
-  | table(Table)
-  | numbers
-
 pub type Session {
   width: Size,
-  form: Form = :unknown,
-  paste: PlainPaste = PlainPaste(),
-  held: List<Row> = [],  // What to say about a line, if it turns out not to be headings.
+  paste: Paste = Paste(),
   drawing: Drawing? = none,
   pub readonly is_over: Bool = false,
 }
@@ -42,203 +33,79 @@ pub fn Session.has_drawn(self) -> Bool { @drawing is not none }
 pub fn Session.greeting(self) -> List<Row> { @say(remarks.greeting) }
 
 pub fn Session.hear(edit self, line: Str) -> List<Row> {
-  // Unless a command's answer is owed, the reply is only about this line and the paste.
-  claim if is_for_paste(line) and old @form is not :headings(_, true) {
+  // A line that's neither empty nor a command goes into the paste.
+  claim if not unicode.trim(line).is_empty() and command.parse(line) is none {
     is_pasted(line, old self, self, result)
   }
 
   // A table with tabs ignores a blank row. Any other blank line ends the paste.
   claim if unicode.trim(line).is_empty() {
-    if old @form is :table(table) and table.separator == '\t' and line.has('\t') {
+    if old @paste is :table(table) and table.separator == '\t' and line.has('\t') {
       self == old self and result.is_empty()
     } else {
-      @form is :unknown
+      @paste == Paste()
     }
   }
 
-  // With no row below it, "column a, b" was a command after all.
-  if @form is :headings(first, true) and Table.start(first, line) is none {
-    answer = @end_paste()
-    return answer + @act_on(line)
-  }
-
-  @act_on(line)
-}
-
-// A line that's neither empty nor a command goes into the paste.
-spec fn is_for_paste(line: Str) -> Bool {
-  not unicode.trim(line).is_empty() and command.parse(line) is none
-}
-
-fn Session.act_on(edit self, line: Str) -> List<Row> {
-  claim if is_for_paste(line) { is_pasted(line, old self, self, result) }
-
-  if unicode.trim(line).is_empty() {
-    return if @form.has_blank_row(line) { [] } else { @end_paste() }
+  if paste.is_blank(line) {
+    return if @paste.has_blank_row(line) { [] } else { @end_paste() }
   }
 
   order = command.parse(line) else return @add_to_paste(line)
-  if @form.takes_as_row(line, order) { return @add_to_paste(line) }
+  if @paste.takes_as_row(line, order) { return @add_to_paste(line) }
 
-  drawn = @end_paste()
-  if not @may_be_headings(line, order) { return drawn + @obey(order) }
-
-  // There's no such column or number, so this only refuses.
-  @held = @obey(order)
-  @form = :headings(line, is_command: true)
-  drawn
-}
-
-// A spreadsheet copies an empty row as just its tabs.
-fn Form.has_blank_row(self, blank: Str) -> Bool {
-  self is :table(table) and table.separator == '\t' and blank.has('\t')
-}
-
-// A table's row may read like a command, as "Column Cafe,14/03/2026,5" does.
-fn Form.takes_as_row(self, line: Str, order: Command) -> Bool {
-  match self {
-    :unknown | :numbers => false
-    :headings(first, _) => Table.start(first, line) is not none
-    :table(table) => line.has(table.separator) and match order {
-      :change(:column(heading)) => table.find(heading) is none
-      :also(_) => not cells.ends_in_numbers(line, table.separator)  // A row has a date there.
-      else => table.separator != ','  // The comma in "house 1,200" only marks thousands.
-    }
-  }
-}
-
-// So may its headings, as "Column 1,Column 2" does.
-fn Session.may_be_headings(self, line: Str, order: Command) -> Bool {
-  is_refused = match order {
-    :change(:column(heading)) => @drawing?.view?.table.find(heading) is none
-    :also(number) => number is none
-    else => false
+  // A table's headings may read like a command too, as "Column 1,Column 2" does. If the command
+  // could only be refused, the next line decides which it was.
+  ended = @end_paste()
+  if @refusal_of_words(order) is some(refusal) and tables.headings_in(line) is not none {
+    @paste = Paste.headed_by(line, refusal)
+    return ended
   }
 
-  is_refused and tables.headings_in(line) is not none
-}
-
-// The line is a table's next row, or else it's read as numbers. Only a remark on what may be
-// headings is held back.
-spec fn is_pasted(line: Str, before: Session, after: Session, reply: [Row]) -> Bool {
-  if after.form is :table(table) {
-    after.drawing == before.drawing and reply.is_empty() and match before.form {
-      :table(had) => if unicode.trim(line).is_empty() {
-        table == had
-      } else {
-        table.follows(had, line)
-      }
-      :headings(first, _) => Table.start(first, line) == table
-      :unknown | :numbers => false
-    }
-  } else {
-    before.form is not :table(_)
-      and is_heard(line, before, after, reply)
-      and (after.form is :headings(_, _) or after.held.is_empty())
-  }
-}
-
-// Either all of the line's numbers join the paste, or else I'm told that it was skipped.
-spec fn is_heard(line: Str, before: Session, after: Session, reply: [Row]) -> Bool {
-  after.drawing == before.drawing
-    and after.paste.follows(before.paste, line)
-    and (if before.paste.read(line) returns _ { reply + after.held == before.held })
-    and (if before.paste.read(line) fails problem {
-      reply + after.held == before.held + before.say(remarks.skipped(problem))
-    })
+  ended + @obey(order)
 }
 
 // Says so if the line can't be read, unless it's a table's.
 pub fn Session.add_to_paste(edit self, line: Str) -> List<Row> {
   claim is_pasted(line, old self, self, result)
 
-  is_blank = unicode.trim(line).is_empty()
-  if not is_blank { @follow_form(line) }
-  if @form is :table(_) { return [] }
-
-  owed = if is_blank { [] } else { replace(edit @held, []) }
-  @add_numbers(line)
-  if @form is :headings(_, _) { owed } else { owed + replace(edit @held, []) }
+  due = @paste.add(line)
+  @say_each(due)
 }
 
-// Works out whether the paste is a table, and adds the line to it if so.
-fn Session.follow_form(edit self, line: Str) {
-  match edit @form {
-    :unknown => @form = Form.starting_with(line)
-    :headings(first, _) => if Table.start(first, line) is some(table) {
-      @form = :table(table)
-      @paste = PlainPaste()
-      @held = []
-    } else {
-      @form = if is_only_words(first) { Form.starting_with(line) } else { :numbers }
-    }
-    :table(table) => table.add(line)
-    :numbers => {}
+// The paste has taken the line, and the reply is just the remarks that this made due.
+spec fn is_pasted(line: Str, before: Session, after: Session, reply: [Row]) -> Bool {
+  after.drawing == before.drawing and any due: List<Text> {
+    after.paste.follows(before.paste, line, due) and reply == after.say_each(due)
   }
-}
-
-fn Form.starting_with(line: Str) -> Form {
-  if tables.headings_in(line) is not none { return :headings(line, is_command: false) }
-  if is_only_words(line) { :unknown } else { :numbers }
-}
-
-// No line so far would stop a table from starting below it.
-fn Form.is_open(self) -> Bool {
-  self is :unknown
-    or (self is :headings(first, is_command) and (is_command or is_only_words(first)))
-}
-
-// It has no digit, and it's skipped.
-fn is_only_words(line: Str) -> Bool {
-  if reading.has_digits(line) { return false }
-  _ = reading.read_line(line) catch _ { return true }
-  false
-}
-
-fn Session.add_numbers(edit self, line: Str) {
-  claim is_heard(line, old self, self, [])
-
-  if @paste.add(line) is some(problem) { @held += @say(remarks.skipped(problem)) }
 }
 
 // A terminal may have cut the line short, so none of it is used.
 pub fn Session.skip_long_line(edit self, line: [u8]) -> List<Row> {
   // I'm told at once, nothing is drawn or obeyed, and it's counted.
-  claim result == old @held + @say(remarks.too_long)
+  claim result == @say_each((old @paste).waiting()) + @say(remarks.too_long)
   claim @drawing == old @drawing and @is_over == old @is_over
-  claim if old @form is :table(had) {
-    @form is :table(has) and has.gains_unread_row(had)
-  } else {
-    @paste.gains_unread_line(old @paste)
-  }
+  claim @paste.gains_unread_line(old @paste)
 
-  if edit @form is :table(table) {
-    table.add_unread()
-  } else {
-    @form = if @form.is_open() and not reading.has_digits(line) { :unknown } else { :numbers }
-    @paste.add_unread()
-  }
-
-  held = replace(edit @held, [])
-  held + @say(remarks.too_long)
+  due = @paste.add_unread(line)
+  @say_each(due) + @say(remarks.too_long)
 }
 
 // Draws the numbers that have been pasted, if there are any, or says why it won't.
 pub fn Session.end_paste(edit self) -> List<Row> {
-  claim @form is :unknown
-  claim if old @form is :table(table) {
-    is_table_ended(table, old self, self, result)
-  } else {
-    @paste == PlainPaste()
-      and @held.is_empty()
-      and result.first_items((old @held).size) == old @held
-      and are_numbers_ended(old self, self, result[(old @held).size..])
+  spec owed = (old self).say_each((old @paste).waiting())
+  claim @paste == Paste()
+  claim match old @paste {
+    :table(table) => is_table_ended(table, old self, self, result)
+    :plain(numbers, _) => result.first_items(owed.size) == owed
+      and are_numbers_ended(numbers, old self, self, result[owed.size..])
   }
 
-  if replace(edit @form, :unknown) is :table(table) { return @end_table(table) }
-
-  held = replace(edit @held, [])
-  held + @end_numbers()
+  due = @say_each(@paste.waiting())
+  match take replace(edit @paste, Paste()) {
+    :table(table) => @end_table(table)
+    :plain(numbers, _) => due + @end_numbers(numbers)
+  }
 }
 
 // It's only refused if no column can be drawn, and then nothing changes.
@@ -262,37 +129,42 @@ fn Session.end_table(edit self, take table: Table) -> List<Row> {
   @show(Drawing.of_view(first) else panic("its first column can be drawn"))
 }
 
-fn Session.end_numbers(edit self) -> List<Row> {
-  claim @paste == PlainPaste() and are_numbers_ended(old self, self, result)
+fn Session.end_numbers(edit self, take numbers: PlainPaste) -> List<Row> {
+  claim are_numbers_ended(numbers, old self, self, result)
 
-  var paste = replace(edit @paste, PlainPaste()).without_bare_dates()
-  if paste.readings.is_empty() { return [] }
+  var kept = numbers.without_bare_dates()
+  if kept.readings.is_empty() { return [] }
 
-  title = paste.drop_title()
-  paste.split_tight_list()
-  if paste.refusal(@has_drawn()) is some(refusal) { return @refuse(refusal) }
+  title = kept.drop_title()
+  kept.split_tight_list()
+  if kept.refusal(@has_drawn()) is some(refusal) { return @refuse(refusal) }
 
-  page = @show(Drawing.of_readings(paste.readings, paste.left_out))
+  page = @show(Drawing.of_readings(kept.readings, kept.left_out))
   year = title else return page
   @say(remarks.title(year)) + page
 }
 
 // Either I'm told why nothing has changed, or all is drawn, or all but a title that I'm told of.
 // Three or more numbers are only refused if some line has exactly two.
-spec fn are_numbers_ended(before: Session, after: Session, reply: [Row]) -> Bool {
-  pasted = before.paste.without_bare_dates()
-  if pasted.readings.is_empty() { return after.drawing == before.drawing and reply.is_empty() }
+spec fn are_numbers_ended(
+  numbers: PlainPaste,
+  before: Session,
+  after: Session,
+  reply: [Row],
+) -> Bool {
+  kept = numbers.without_bare_dates()
+  if kept.readings.is_empty() { return after.drawing == before.drawing and reply.is_empty() }
 
-  ((pasted.counts.has(2) or pasted.readings.size <= 2)
+  ((kept.counts.has(2) or kept.readings.size <= 2)
       and after.drawing == before.drawing
       and (reply == after.refuse(:lone_number)
         or any number: Size { reply == after.refuse(:two_on_a_line(number)) }))
     or (after.drawing is some(drawn)
-      and drawn.is_of(pasted.numbers_from(0), pasted.left_out)
+      and drawn.is_of(kept.numbers_from(0), kept.left_out)
       and reply == drawn.page(after.width))
     or (after.drawing is some(drawn)
-      and reading.title_year(pasted.first_lines[0]) is some(year)
-      and drawn.is_of(pasted.numbers_from(1), pasted.left_out - pasted.subheadings)
+      and reading.title_year(kept.first_lines[0]) is some(year)
+      and drawn.is_of(kept.numbers_from(1), kept.left_out - kept.subheadings)
       and reply == after.say(remarks.title(year)) + drawn.page(after.width))
 }
 
@@ -335,6 +207,11 @@ fn Session.obey(edit self, order: Command) -> List<Row> {
     }
   }
 
+  // A refusal that had to wait is the one that the command would have got.
+  claim if (old self).refusal_of_words(order) is some(refusal) {
+    self == old self and result == @refuse(refusal)
+  }
+
   match order {
     :help => picture.verbatim(command.help, @width)
     :sample(sample) => @draw_sample(sample)
@@ -348,6 +225,18 @@ fn Session.obey(edit self, order: Command) -> List<Row> {
     :usual => @redraw((edit drawn) => drawn.move_house(drawn.trip.house))
     :fewer => @ask_for_fewer()
     :tickets => @list_tickets()
+  }
+}
+
+// Returns the refusal for "column" with no such heading, or for "also" with no number.
+fn Session.refusal_of_words(self, order: Command) -> Refusal? {
+  match order {
+    :change(:column(heading)) => {
+      shown = @drawing?.view else return :no_table
+      if shown.table.find(heading) is none { :cant_draw } else { none }
+    }
+    :also(none) => if @has_drawn() { :not_one_number } else { :nothing_drawn }
+    else => none
   }
 }
 
@@ -404,5 +293,11 @@ fn Session.redraw(edit self, change: fn(edit Drawing) fails Refusal) -> List<Row
 }
 
 fn Session.refuse(self, refusal: Refusal) -> List<Row> { @say(refusal.words()) }
+
+fn Session.say_each(self, due: [Text]) -> List<Row> {
+  claim if due.is_empty() { result.is_empty() }
+
+  due.flat_map(words => @say(words))
+}
 
 fn Session.say(self, words: Str) -> List<Row> { picture.captions([:said(words)], @width) }
