@@ -1,7 +1,7 @@
 // Reads the numbers on one pasted line.
 import printf
-import time
 import unicode
+import ./dates
 import ./height { Height }
 
 // One of the user's numbers, and what they called it, such as "2026-03" or "Tuesday".
@@ -104,7 +104,7 @@ fn may_be_decimal_comma(line: Str, name_words: [Str], last: Str) -> Bool {
   units = name_words[name_words.size - 1]
   comma_joins(line, units, last)
     and not last.has('.')
-    and likely_year(units) is none
+    and dates.likely_year(units) is none
     and name_words.filter(word => is_number(word)) == [units]
 }
 
@@ -124,34 +124,7 @@ fn may_start_amount(word: Str) -> Bool {
   digits = word[word.trim_end_chars(digits_and_points).size..].trim_start_chars(".")
   var front = word[..word.size - digits.size]
   mark = front.next_back() else return false
-  mark is not '-' | '/' | '_' | '#' and not unicode.is_letter(mark) and not ends_in_time(word)
-}
-
-const offset_signs = ascii_set("+-")
-
-// The time is all of the word, or follows a date's T. It may have an offset, such as "+01:00".
-fn ends_in_time(word: Str) -> Bool {
-  (date, after) = word.cut_last('T')
-  clock = if height.is_digits(date.last_bytes(1)) { after else word } else { word }
-  (local, some(offset)) = clock.cut_in(offset_signs) else return is_time(clock)
-  (local.is_empty() or is_time(local))
-    and (is_time(offset) or (offset.size == 4 and height.is_digits(offset)))
-}
-
-// It's like "9:30", "09:30:15" or "09:30:15.250".
-fn is_time(text: Str) -> Bool {
-  (hours, some(rest)) = text.cut(':') else return false
-  (minutes, more) = rest.cut(':')
-  (seconds, fraction) = (more else "00").cut('.')
-  hours.size <= 2
-    and hours.parse_digits(10) is some(0..=23)
-    and is_sixtieths(minutes)
-    and is_sixtieths(seconds)
-    and height.is_digits(fraction else "0")
-}
-
-fn is_sixtieths(digits: Str) -> Bool {
-  digits.size == 2 and digits.parse_digits(10) is some(0..=59)
+  mark is not '-' | '/' | '_' | '#' and not unicode.is_letter(mark) and not dates.ends_in_time(word)
 }
 
 spec fn are_taken(words: [Str], readings: [Reading]) -> Bool {
@@ -194,19 +167,7 @@ pub fn read_as_long_list(line: Str) -> List<Reading>? { read_as_tight_list(line,
 pub fn title_year(line: Str) -> Int? {
   (name, some(digits)) = line.trim().trim_chars(empty_cells).cut_last(' ') else return none
   if cut_name(line).0 is not none or name.trim_chars(" ").ends_with("\t") { return none }
-  likely_year(digits)
-}
-
-fn likely_year(digits: Str) -> Int? {
-  year = try digits.parse_digits(10)
-  if digits.size == 4 and 1900 <= year <= 2099 { year } else { none }
-}
-
-// Returns 3 for "March" or "mar".
-pub fn month_number(word: Str) -> Int? {
-  start = word.trim_suffix(".").lower_ascii()
-  if start.size < 3 { return none }
-  1 + try time.month_names.find_where(month => month.lower_ascii().starts_with(start))
+  dates.likely_year(digits)
 }
 
 // A colon ends a name, and so does the tab between a spreadsheet's two columns.
@@ -290,7 +251,7 @@ fn is_clearly_a_name(words: [Str]) -> Bool {
       and (is_day == [true] or is_year == [true] or (is_day == [true, false] and is_year[1])))
 }
 
-fn names_a_month(words: [Str]) -> Bool { words.any(word => month_number(word) is not none) }
+fn names_a_month(words: [Str]) -> Bool { words.any(word => dates.month_number(word) is not none) }
 
 fn named(name: Str, word: Str) -> Reading {
   if stray_minus(name) is some(sign) { fail bad_word(sign) }

@@ -1,5 +1,6 @@
 // Puts the user's numbers in order, and works out when each one happened.
 import time { Date }
+import ./dates { date_in, read_day, read_month, year_of }
 import ./height { Height }
 import ./reading { Reading }
 import ./route { Line }
@@ -8,13 +9,6 @@ pub type Calendar =
   | undated
   | daily(List<Date>)
   | monthly(List<Date>)  // Each is the first of its month.
-
-// The date that's written in a name, to tell whether two names have the same one.
-type Stamp =
-  | no_date
-  | day(Date)
-  | month(Date)
-  | unread(List<Text>)  // Its runs of digits, with no zeros in front.
 
 // The lists have one item for each number, oldest first.
 pub type Series {
@@ -40,8 +34,6 @@ pub type Series {
 spec fn are_different_dates(a: Text?, b: Text?) -> Bool {
   date_in(a) is some(first) and date_in(b) is some(second) and first != second
 }
-
-spec fn date_in(name: Text?) -> Date? { read_day(try name) else read_month(try name) }
 
 spec fn fits(calendar: Calendar, names: [Text?]) -> Bool {
   match calendar {
@@ -208,8 +200,6 @@ fn written_out(name: Str, number: Height) -> Text {
   "{name} {height.show(number).replace(",", "")}"
 }
 
-fn year_of(name: Str) -> Int? { (read_day(name) else read_month(name))?.year }
-
 fn build(readings: [Reading], take calendar: Calendar) -> Series {
   proved require fits(calendar, readings.map(r => r.name))
   claim result.readings() == readings and result.calendar == calendar
@@ -221,36 +211,8 @@ fn build(readings: [Reading], take calendar: Calendar) -> Series {
 
 // Some name has a date, and another has a different one or none.
 fn dates_differ(names: [Text?]) -> Bool {
-  first = stamp(names[0])
-  names.any(name => name != names[0] and stamp(name) != first)
-}
-
-fn stamp(name: Text?) -> Stamp {
-  claim if date_in(name) is some(given) { result == :day(given) or result == :month(given) }
-
-  text = name else return :no_date
-  if read_day(text) is some(day) { return :day(day) }
-  if read_month(text) is some(month) { return :month(month) }
-
-  runs = joined_digits(text)
-  if runs.is_empty() { return :no_date }
-  if read_day(runs.join("-")) is some(day) { return :day(day) }
-  :unread(runs.map(run => "{run.trim_start_chars("0")}"))
-}
-
-const joints = ascii_set("/-.")
-
-// The runs of digits that are joined in threes or more, as in "Sat 14/03/2026 09:30".
-fn joined_digits(name: Str) -> List<Text> {
-  if name.bytes.count(b => joints.has(b)) < 2 { return [] }
-
-  name.bytes.split_where(b => not b.is_digit() and not joints.has(b)).flat_map(piece => {
-    runs = piece.split_where(b => joints.has(b)).map(run => run.utf8_lossy())
-    runs
-      .split_where(run => run.is_empty())
-      .filter(chain => chain.size >= 3)
-      .flat_map(chain => copy chain)
-  })
+  first = dates.stamp(names[0])
+  names.any(name => name != names[0] and dates.stamp(name) != first)
 }
 
 // Sorts the readings by date. Returns none if one has no date, or if they all have the same one.
@@ -279,41 +241,4 @@ fn dated(readings: [Reading], read_date: fn(Str) -> Date?) -> List<(Date, Readin
   prove is_permutation(pairs, as_pasted)
   proof permutation_map(pairs, as_pasted, pair => pair.1)
   pairs
-}
-
-// Reads 2026-03-14, 2026/3/14, 14 March 2026 or March 14 2026.
-pub fn read_day(name: Str) -> Date? {
-  match date_parts(name) {
-    [year, month, day] if year.size == 4 and height.is_digits(year) => date(year, month, day)
-    [month, day, year] if reading.month_number(month) is not none => date(year, month, day)
-    [day, month, year] if reading.month_number(month) is not none => date(year, month, day)
-    else => none
-  }
-}
-
-// Reads 2026-03 or March 2026.
-pub fn read_month(name: Str) -> Date? {
-  [first, second] = date_parts(name) else return none
-  if reading.month_number(first) is none {
-    date(first, second, "1")
-  } else {
-    date(second, first, "1")
-  }
-}
-
-const date_separators = ascii_set(" ,-/\"[]")
-
-// A name may end with its number's currency symbol, as in "2026-03 $ 400".
-fn date_parts(name: Str) -> List<Str> {
-  name.split_in(date_separators)
-    .filter(part => not part.is_empty() and not height.is_currency(part))
-}
-
-fn date(year: Str, month: Str, day: Str) -> Date? {
-  if year.size != 4 { return none }
-  Date.of(
-    try year.to_int(),
-    try (reading.month_number(month) else month.to_int()),
-    try day.to_int(),
-  )
 }

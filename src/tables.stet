@@ -1,6 +1,7 @@
 // A paste with headings, such as a bank's statement, and the numbers in each of its columns.
 import unicode
-import ./cells { Dates, Order, Separator }
+import ./cells { Separator }
+import ./dates { Dates, Order }
 import ./height { Height }
 import ./reading { Reading }
 
@@ -19,7 +20,7 @@ pub fn headings_in(line: Str) -> List<Text>? {
   var headings = try cells.split(line, cells.separator_of(line))
   while headings.last() == "" { _ = headings.pop() }
   if headings.count(heading => not heading.is_empty()) < 2 { return none }
-  if headings.any(heading => cells.is_number(heading) or cells.is_date(heading)) { return none }
+  if headings.any(heading => cells.is_number(heading) or dates.is_date(heading)) { return none }
   headings
 }
 
@@ -27,7 +28,7 @@ pub fn headings_in(line: Str) -> List<Text>? {
 pub fn Table.start(first: Str, second: Str) -> Table? {
   (headings, separator) = (try headings_in(first), cells.separator_of(first))
   row = try cells_of(second, separator, headings.size)
-  date_column = try row.find_where(cell => cells.is_date(cell))
+  date_column = try row.find_where(cell => dates.is_date(cell))
   var started = Table { separator, headings, date_column, rows: [] }
   started.add(second)
   started
@@ -57,7 +58,7 @@ pub spec fn Table.gains_unread_row(self, before: Table) -> Bool {
 
 fn Table.read(self, line: Str) -> Entry {
   row = cells_of(line, @separator, @headings.size) else return Entry {}
-  Entry { dates: cells.dates(row[@date_column]), numbers: row.map(cell => cells.number(cell)) }
+  Entry { dates: dates.in_cell(row[@date_column]), numbers: row.map(cell => cells.number(cell)) }
 }
 
 // Returns none unless the line has this many cells, apart from extra empty ones at its end.

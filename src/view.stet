@@ -1,6 +1,6 @@
 // The part of a table that's drawn, and the captions that say which it is.
 import printf
-import ./cells { Order }
+import ./dates { Order }
 import ./height { Height }
 import ./reading { Reading }
 import ./series { Series }
