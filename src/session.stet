@@ -280,6 +280,8 @@ fn Session.list_tickets(self) -> List<Row> {
 
 // Replaces the drawing, and returns its page.
 fn Session.show(edit self, take drawn: Drawing) -> List<Row> {
+  proved require drawn.series.line.size >= 2 or @drawing is none
+
   rows = drawn.page(@width)
   @drawing = drawn
   rows
