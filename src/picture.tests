@@ -1,9 +1,9 @@
 // These read the finished page back, as a user would, and compare it with the numbers.
-import ./diary { Diary }
+import ./test_helpers/diary_generator { Diary }
 import ./height { Height, whole }
-import ./helpers { Small, Smalls, pasted }
-import ./sheet { Patch, Point, Sheet, Span }
-import ./truth { Path, Truth, rounding }
+import ./test_helpers/small_series { Small, Smalls, pasted }
+import ./test_helpers/page_reader { Patch, Point, Sheet, Span }
+import ./test_helpers/picture_model { Path, Truth, rounding }
 
 type Number = i32 where -1000 <= it <= 1000
 type Numbers = List<Number> where 2 <= it.size <= 120
@@ -42,7 +42,7 @@ fn Trial.expect_drawn(self, path: Path) {
 
   dots = @drawn.patches().flat_map(patch => patch.dots)
   for place in path.samples() {
-    expect dots.any(dot => truth.distance(dot, place) < rounding + 0.5)
+    expect dots.any(dot => picture_model.distance(dot, place) < rounding + 0.5)
   }
 }
 
@@ -93,7 +93,7 @@ test "the future has the past's time scale, unless it says that it's a close up"
   width: Width,
 ) {
   tried = diary_trial(diary, width)
-  (past, labels) = (tried.drawn.past, tried.drawn.text(sheet.time_row))
+  (past, labels) = (tried.drawn.past, tried.drawn.text(page_reader.time_row))
   first_name = diary.entries()[0].name else "the start"
   expect labels.find_bytes(first_name[..4]) == past.left
   expect past.width() < first_name.size or labels.contains(first_name)
@@ -112,12 +112,12 @@ test "the future has the past's time scale, unless it says that it's a close up"
 
 // The one or two rows that a height may be in, as it's rounded to a dot.
 fn Trial.rows_of(self, height: Height) -> List<Int> {
-  sheet.nearest(truth.level(@trip, height)).map(y => y / 4)
+  page_reader.nearest(picture_model.level(@trip, height)).map(y => y / 4)
 }
 
 test "each label, house and bus stop is at its true height" (diary: Diary, width: Width) {
   tried = diary_trial(diary, width)
-  for row in 0..sheet.grass_row {
+  for row in 0..page_reader.grass_row {
     text = tried.drawn.text(row)
     label = text[..tried.drawn.past.left - 7].trim()
     if label != "" { expect tried.rows_of(height.parse(label)).has(row) }
@@ -219,7 +219,7 @@ data Trace { number: Int, path: Path, ink: Ink }
 fn Trial.traces(self) -> List<Trace> {
   var traces = List<Trace>()
   for at, source in @meant.sources {
-    color = truth.color_of_bus(at + 1)
+    color = picture_model.color_of_bus(at + 1)
     traces.push(Trace { number: at + 1, path: source, ink: :glowing(color) })
     traces.push(Trace { number: at + 1, path: @meant.replays[at], ink: :pale(color) })
   }
@@ -242,7 +242,7 @@ fn Trial.expect_true_inks(self) {
   colored = patches.filter(patch => patch.ink is not :crayon(_)).flat_map(patch => patch.dots)
   for trace in traces {
     for place in trace.path.corners + trace.path.samples() {
-      expect colored.any(dot => truth.distance(dot, place) < rounding + 0.5)
+      expect colored.any(dot => picture_model.distance(dot, place) < rounding + 0.5)
     }
   }
 }
@@ -250,12 +250,12 @@ fn Trial.expect_true_inks(self) {
 // Every column that it may touch, whichever way a tie is rounded.
 fn Trace.columns(self) -> Span {
   (first, last) = (@path.corners[0], @path.corners[@path.corners.size - 1])
-  Span { left: sheet.nearest(first.x)[0] / 2, end: sheet.nearest(last.x)[1] / 2 + 1 }
+  Span { left: page_reader.nearest(first.x)[0] / 2, end: page_reader.nearest(last.x)[1] / 2 + 1 }
 }
 
 // Without color, the numbered brackets are all that ties a ride to its source.
 fn Trial.expect_true_brackets(self) {
-  (traces, ruler) = (@traces(), @drawn.grid[sheet.ruler_row])
+  (traces, ruler) = (@traces(), @drawn.grid[page_reader.ruler_row])
   for column, cell in ruler {
     expect cell.char == ' ' or traces.any(trace => {
       trace.ink == cell.ink
@@ -269,7 +269,7 @@ fn Trial.expect_true_brackets(self) {
     (span, label) = (trace.columns(), "{trace.number}")
     own = ruler[span.left..span.end].filter(cell => cell.ink == trace.ink)
     expect own.size >= span.width() - 4 or span.width() < label.size + 4
-    expect sheet.text_of(own).contains(label) or span.width() < label.size + 4
+    expect page_reader.text_of(own).contains(label) or span.width() < label.size + 4
   }
 }
 
@@ -291,7 +291,8 @@ test "each bus is parked in the future, in its own color" (diary: Diary, width: 
   tried = diary_trial(diary, width)
   for number in 1..=tried.meant.replays.size {
     for (column, cell) in tried.drawn.find("|{number} [][") {
-      expect column >= tried.drawn.past.end + 12 and cell.ink == :pale(truth.color_of_bus(number))
+      expect column >= tried.drawn.past.end + 12
+        and cell.ink == :pale(picture_model.color_of_bus(number))
     }
   }
 }

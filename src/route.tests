@@ -1,5 +1,5 @@
 import ./height { whole }
-import ./helpers { Small, Smalls }
+import ./test_helpers/small_series { Small, Smalls }
 
 type ShortLimit = Int where 1 <= it <= 14
 

@@ -1,5 +1,5 @@
-import ./diary { Diary }
-import ./helpers { pasted }
+import ./test_helpers/diary_generator { Diary }
+import ./test_helpers/small_series { pasted }
 
 // Lists each number after its time.
 fn timeline(text: Str) -> Text {

@@ -1,13 +1,13 @@
 import sim
-import ./bank { Ask, Bank, Payment, Wish }
+import ./test_helpers/statement_model { Ask, Bank, Payment, Wish }
 import ./crayon
-import ./diary { Diary }
+import ./test_helpers/diary_generator { Diary }
 import ./height { Height }
-import ./helpers { Small }
-import ./jottings { Jotting, Jottings, Meaning }
+import ./test_helpers/small_series { Small }
+import ./test_helpers/paste_model { Jotting, Jottings, Meaning }
 import ./route { Trip }
 import ./series { Series }
-import ./spreadsheet { Cents, Custom, Saving, Spreadsheet }
+import ./test_helpers/spreadsheet_generator { Cents, Custom, Saving, Spreadsheet }
 import ./story { Caption }
 
 // Returns what's printed for these lines, and for the empty one that ends them.
@@ -76,7 +76,7 @@ test "a column is drawn as it was meant, or else i'm told and nothing changes" (
 // first. Then all of the other lines' numbers are drawn, or else I'm told why none are.
 fn Session.expect_paste(edit self, lines: [Jotting]) {
   (before, meant) = (copy self, Meaning.of(lines))
-  if jottings.find_table(lines) is some(start) {
+  if paste_model.find_table(lines) is some(start) {
     answer = @reply(lines.map(line => line.text()))
     expect answer.lines()[..start].all(remark => remark.contains("so i skipped"))
     expect answer.lines()[start].starts_with(" i can't find a column of numbers")
@@ -88,7 +88,7 @@ fn Session.expect_paste(edit self, lines: [Jotting]) {
   for at, line in lines {
     remark = text_of(@hear(line.text())).words().list().join(" ")
     own = if line.is_skipped() { 1 } else { 0 }
-    waiting = if jottings.may_be_headings(lines, at) { own } else { 0 }
+    waiting = if paste_model.may_be_headings(lines, at) { own } else { 0 }
     due = replace(edit owed, waiting) + own - waiting
     expect remark.count("so i skipped") == due and (due > 0 or remark == "")
   }

@@ -1,4 +1,4 @@
-import ./helpers { pasted }
+import ./test_helpers/small_series { pasted }
 
 fn told(text: Str) -> Text {
   series = pasted(text)

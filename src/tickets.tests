@@ -1,13 +1,13 @@
 // These read the printed captions back, and compare each with the ride that it tells of.
 import time { Date }
 import ./crayon
-import ./diary { Diary, Entry }
+import ./test_helpers/diary_generator { Diary, Entry }
 import ./height { Height, show }
 import ./picture { Row }
 import ./route { Ride }
-import ./sheet
+import ./test_helpers/page_reader
 import ./story
-import ./truth { rides_of }
+import ./test_helpers/picture_model { rides_of }
 
 type Width = Int where 60 <= it <= 120
 
@@ -24,7 +24,7 @@ fn read_tickets(rows: [Row]) -> List<Ticket> {
   for at, row in rows {
     number = crayon.print_row(row, :plain).cut('.').0.trim_prefix(" ").to_int() else continue
     if not one_line([row]).contains("he took") { continue }
-    expect row.any(stroke => stroke.ink == :glowing(truth.color_of_bus(number)))
+    expect row.any(stroke => stroke.ink == :glowing(picture_model.color_of_bus(number)))
 
     rest = rows[at + 1..]
     size =
@@ -86,7 +86,7 @@ test "each ticket has its own ride's heights and places" (diary: Diary, width: W
 
 test "the captions below a picture tell of the same trip" (diary: Diary, width: Width) {
   (entries, trip) = (diary.entries(), diary.trip())
-  rows = picture.page(diary.series(), trip, [], width)[sheet.time_row + 1..]
+  rows = picture.page(diary.series(), trip, [], width)[page_reader.time_row + 1..]
   (text, tickets, count) = (one_line(rows), read_tickets(rows), rides_of(trip).size)
 
   house = if trip.house == entries[0].height { "the house is at" } else { "i moved the house to" }

@@ -1,5 +1,5 @@
 // A bank's statement, the ways that it may be exported, and a plain model of what's drawn from it.
-import ./height { Height, whole }
+import ../height { Height, whole }
 
 type Amount = i32 where -9 <= it <= 9
 

@@ -1,10 +1,10 @@
 // Makes up somebody's numbers, and writes them out as that person might paste them.
 import random { Rng }
 import time { Date }
-import ./height { Height, whole }
-import ./helpers { pasted }
-import ./route { Trip }
-import ./series { Series }
+import ../height { Height, whole }
+import ./small_series { pasted }
+import ../route { Trip }
+import ../series { Series }
 
 type Teeth = Int where 1 <= it <= 14
 type Asks = Int where 0 <= it <= 2

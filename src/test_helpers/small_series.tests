@@ -1,5 +1,5 @@
-import ./reading
-import ./series { Series }
+import ../reading
+import ../series { Series }
 
 // There are few heights, so that ties and flat steps are common.
 pub type Small = i32 where -4 <= it <= 4

@@ -1,7 +1,7 @@
 // The lines that people paste, each with the numbers that its writer meant, and a plain model of
 // what a paste of them should come to.
-import ./height { Height, show, whole }
-import ./reading { Reading }
+import ../height { Height, show, whole }
+import ../reading { Reading }
 
 type Amount = i32 where -99 <= it <= 99
 type Amounts = List<Amount> where 2 <= it.size <= 40

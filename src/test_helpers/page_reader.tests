@@ -1,6 +1,6 @@
 // Reads a finished page back, as a user would. Nothing here comes from the program's layout: the
 // past and the future are found between the houses and the bus stop.
-import ./crayon { Ink, Stroke }
+import ../crayon { Ink, Stroke }
 
 pub const grass_row = 19
 pub const ruler_row = 20

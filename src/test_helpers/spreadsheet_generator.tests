@@ -1,6 +1,6 @@
 // A sheet of dates and numbers, and the ways that it may be saved or copied.
 import time { Date }
-import ./height { Height, whole }
+import ../height { Height, whole }
 
 type Amount = i32 where -99 <= it <= 99
 

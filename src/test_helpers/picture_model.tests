@@ -1,9 +1,9 @@
 // Works out where the line and the rides belong on a sheet, with floats and none of the program's
 // scales. The rides themselves come from the trip, whose route is proved.
-import ./crayon { BusColor }
-import ./height { Height }
-import ./route { Ride, Trip }
-import ./sheet { Point, Sheet, Span }
+import ../crayon { BusColor }
+import ../height { Height }
+import ../route { Ride, Trip }
+import ./page_reader { Point, Sheet, Span }
 
 // Rounding the ends of a stroke can move it 0.71 of a dot, and rounding along it 0.5.
 pub const rounding = 1.21
