@@ -1,4 +1,4 @@
-// A sheet of paper. The line goes on it in braille dots, and doodles and words in whole characters.
+// The paper. The line goes on it in braille dots, and doodles and words in whole characters.
 import ./crayon { Ink, Stroke }
 
 pub const dots_across = 2

@@ -1,28 +1,28 @@
 // These read the finished page back, as a user would, and compare it with the numbers.
-import ./test_helpers/diary_generator { Diary }
 import ./height { Height, whole }
-import ./test_helpers/small_series { Small, Smalls, pasted }
-import ./test_helpers/page_reader { Patch, Point, Sheet, Span }
+import ./test_helpers/diary_generator { Diary }
+import ./test_helpers/page_reader { Patch, Point, Page, Span }
 import ./test_helpers/picture_model { Path, Truth, rounding }
+import ./test_helpers/small_series { Small, Smalls, series_of }
 
 type Number = i32 where -1000 <= it <= 1000
 type Numbers = List<Number> where 2 <= it.size <= 120
 type Width = Int where 40 <= it <= 200
 
-fn drawing(text: Str, house: i32, width: Width) -> Sheet {
-  series = pasted(text)
-  Sheet.read(page(series, Trip.plan(series.line, whole(house)), [], width))
+fn drawing(text: Str, house: i32, width: Width) -> Page {
+  series = series_of(text)
+  Page.read(page(series, Trip.plan(series.line, whole(house)), [], width))
 }
 
 fn plan_of(numbers: [i32], house: i32) -> Layout {
-  series = pasted(listed(numbers))
+  series = series_of(listed(numbers))
   Layout.of(series, Trip.plan(series.line, whole(house)), 80)
 }
 
 fn listed(numbers: [i32]) -> Text { numbers.map(n => "{n}").join(" ") }
 
 // A page, and what it should show.
-data Trial { drawn: Sheet, meant: Truth, trip: Trip }
+data Trial { drawn: Page, meant: Truth, trip: Trip }
 
 fn trial(numbers: [i32], house: i32, width: Width) -> Trial {
   drawn = drawing(listed(numbers), house, width)
@@ -32,7 +32,7 @@ fn trial(numbers: [i32], house: i32, width: Width) -> Trial {
 
 fn diary_trial(diary: Diary, width: Width) -> Trial {
   trip = diary.trip()
-  drawn = Sheet.read(page(diary.series(), trip, [], width))
+  drawn = Page.read(page(diary.series(), trip, [], width))
   Trial { drawn, meant: Truth.of(diary.entries().map(entry => entry.time), trip, drawn), trip }
 }
 
@@ -203,7 +203,7 @@ fn inked_columns(rows: [Row], ink: Ink) -> List<Int> {
 }
 
 test "a source glows in its bus's color, and its copy is pale" {
-  series = pasted("0 1 2 3 4 9 6 3 0 9")
+  series = series_of("0 1 2 3 4 9 6 3 0 9")
   rows = page(series, Trip.plan(series.line, whole(0)), [], 80)
 
   // The past has 72 dots from column 11, so the ride runs from its dot 39 to its dot 63.
@@ -269,7 +269,7 @@ fn Trial.expect_true_brackets(self) {
     (span, label) = (trace.columns(), "{trace.number}")
     own = ruler[span.left..span.end].filter(cell => cell.ink == trace.ink)
     expect own.size >= span.width() - 4 or span.width() < label.size + 4
-    expect page_reader.text_of(own).contains(label) or span.width() < label.size + 4
+    expect page_reader.characters_of(own).contains(label) or span.width() < label.size + 4
   }
 }
 

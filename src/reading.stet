@@ -313,7 +313,7 @@ pub fn read_as_long_list(line: Str) -> List<Reading>? { read_as_tight_list(line,
 
 const empty_cells = ascii_set(",;\"")
 
-// Returns 2026 for a line that's written like "Savings 2026", even as a sheet's first cell. Whether
+// Returns 2026 for a line that's written like "Savings 2026", even in a spreadsheet's cell. Whether
 // it's really a title depends on its name and on the lines after it.
 pub fn title_year(line: Str) -> Int? {
   (name, some(digits)) = line.trim().trim_chars(empty_cells).cut_last(' ') else return none

@@ -1,9 +1,9 @@
 import ./test_helpers/diary_generator { Diary }
-import ./test_helpers/small_series { pasted }
+import ./test_helpers/small_series { series_of }
 
 // Lists each number after its time.
 fn timeline(text: Str) -> Text {
-  series = pasted(text)
+  series = series_of(text)
   List
     .filled_by(series.line.size, at => "{series.time(at)}:{height.show(series.line[at])}")
     .join(" ")
@@ -31,7 +31,7 @@ test "dates are only names unless every number has a clear one" {
 }
 
 test "a number with no name is counted" {
-  series = pasted("Mon 5\n3")
+  series = series_of("Mon 5\n3")
   expect series.name(0) == "Mon" and series.name(1) == "number 2"
 }
 
@@ -56,16 +56,16 @@ test "numbers that share a date keep their order, unless the paste ends earlier 
 
 test "three runs of digits are a date that i'm told of, but two aren't" {
   name = each("14/03/2026", "3-14-26", "14.03.2026", "1/2-3", "Sat(14/03/2026)", "1.2.3.4")
-  expect pasted("{name}: 4\n5").has_unused_dates
+  expect series_of("{name}: 4\n5").has_unused_dates
   other = each("14/03", "1..2.3", "1/2 3/4", "1-a-3-4", "9:30:15", "Mar 14")
-  expect not pasted("{other}: 4\n5").has_unused_dates
+  expect not series_of("{other}: 4\n5").has_unused_dates
 }
 
 test "one date is no news, however it's written" {
-  expect not pasted("2026-03-01 4\n1 March 2026 7\n2026.3.1 5").has_unused_dates
-  expect not pasted("2026-03 4\nMarch 2026 7").has_unused_dates
-  expect not pasted("14/03/2026 4").has_unused_dates
-  expect pasted("1/3/26 to 5/3/26: 4\n1/3/26 to 2/3/26: 7").has_unused_dates
+  expect not series_of("2026-03-01 4\n1 March 2026 7\n2026.3.1 5").has_unused_dates
+  expect not series_of("2026-03 4\nMarch 2026 7").has_unused_dates
+  expect not series_of("14/03/2026 4").has_unused_dates
+  expect series_of("1/3/26 to 5/3/26: 4\n1/3/26 to 2/3/26: 7").has_unused_dates
 }
 
 test "more numbers are spaced by date, if that leaves them on the end" {
@@ -76,7 +76,7 @@ test "more numbers are spaced by date, if that leaves them on the end" {
     ("2026-01 5\n2026-09 5", "2026-04 5", [0, 1, 2]),
     ("2026-01 5\n2026-09 5", "9999-12 5", [0, 8, 95_687]),
   )
-  (had, added) = (pasted(before), reading.read_line(more))
+  (had, added) = (series_of(before), reading.read_line(more))
   series = had.followed_by(added)
   expect series.line == had.line + [added[0].height]
   expect [series.time(0), series.time(1), series.time(2)] == wanted

@@ -1,24 +1,24 @@
 import sim
-import ./test_helpers/statement_model { Ask, Bank, Payment, Wish }
 import ./crayon
-import ./test_helpers/diary_generator { Diary }
 import ./height { Height }
-import ./test_helpers/small_series { Small }
-import ./test_helpers/paste_model { Jotting, Jottings, Meaning }
 import ./route { Trip }
 import ./series { Series }
-import ./test_helpers/spreadsheet_generator { Cents, Custom, Saving, Spreadsheet }
 import ./story { Caption }
+import ./test_helpers/diary_generator { Diary }
+import ./test_helpers/paste_model { Jotting, Jottings, Meaning }
+import ./test_helpers/small_series { Small }
+import ./test_helpers/spreadsheet_generator { Cents, Custom, Saving, Spreadsheet }
+import ./test_helpers/statement_model { Ask, Bank, Payment, Wish }
 
 // Returns what's printed for these lines, and for the empty one that ends them.
 fn Session.reply(edit self, lines: [Text]) -> Text {
   var rows = List<Row>()
   for line in lines { rows += @hear(line) }
   rows += @hear("")
-  text_of(rows)
+  plain_text(rows)
 }
 
-fn text_of(rows: [Row]) -> Text { rows.map(row => crayon.print_row(row, :plain)).join("\n") }
+fn plain_text(rows: [Row]) -> Text { rows.map(row => crayon.print_row(row, :plain)).join("\n") }
 
 // A session whose house and route aren't the ones that it began with.
 fn under_way() -> Session {
@@ -86,7 +86,7 @@ fn Session.expect_paste(edit self, lines: [Jotting]) {
 
   var owed = 0
   for at, line in lines {
-    remark = text_of(@hear(line.text())).words().list().join(" ")
+    remark = plain_text(@hear(line.text())).words().list().join(" ")
     own = if line.is_skipped() { 1 } else { 0 }
     waiting = if paste_model.may_be_headings(lines, at) { own } else { 0 }
     due = replace(edit owed, waiting) + own - waiting
@@ -144,7 +144,7 @@ fn page_text(series: Series, trip: Trip, left_out: Size) -> Text {
     notes.push(:said(dates_unused))
   }
 
-  text_of(picture.page(series, trip, notes, 80))
+  plain_text(picture.page(series, trip, notes, 80))
 }
 
 test "none of my numbers is left out without my being told" (
@@ -201,7 +201,7 @@ fn Session.expect_request(edit self, request: Request) {
     :tickets => is_redrawn = false
   }
 
-  text = text_of(@hear(request.words()))
+  text = plain_text(@hear(request.words()))
   @expect_drawing(series, wanted, left_out)
   expect if is_redrawn {
     text == page_text(series, wanted, left_out)
@@ -210,7 +210,7 @@ fn Session.expect_request(edit self, request: Request) {
   }
 
   if request is :tickets and wanted.way is :buses(rides) and not rides.is_empty() {
-    expect text == text_of(picture.captions(story.tickets(series, rides), 80))
+    expect text == plain_text(picture.captions(story.tickets(series, rides), 80))
   }
 }
 
@@ -229,7 +229,7 @@ fn Session.expect_also(edit self, line: Jotting) {
   expect drawn.series.names == had.series.names + [added.name]
   expect drawn.trip == Trip.plan(drawn.series.line, had.series.line[0])
   expect drawn.left_out == had.left_out
-  expect text.starts_with(text_of(picture.page(drawn.series, drawn.trip, [], 80)))
+  expect text.starts_with(plain_text(picture.page(drawn.series, drawn.trip, [], 80)))
   expect text.contains("i left out") == (had.left_out > 0)
 }
 
@@ -271,7 +271,7 @@ test "a command ends a paste just as an empty line does" (lines: Jottings, has_d
 }
 
 type Year = Int where 1900 <= it <= 2099
-type Naming = unnamed | days | months | days_and_months
+type NamesBelowTitle = unnamed | days | months | days_and_months
 type Numbers = List<Digit> where 2 <= it.size <= 5
 
 // Lines that give no number.
@@ -284,7 +284,7 @@ table Clutter | line: Str {
 type Clutters = List<Clutter> where it.size <= 2
 
 // The dates repeat and are out of order.
-fn Naming.write(self, numbers: [Digit]) -> List<Text> {
+fn NamesBelowTitle.write(self, numbers: [Digit]) -> List<Text> {
   numbers.map(n => match self {
     :unnamed => "{n}"
     :days => "{n} March 2026: {n}"
@@ -307,14 +307,14 @@ fn expect_title(above: [Text], title: Str, year: Year, below: [Text]) {
 
 test "a title changes nothing that's drawn" (
   year: Year,
-  naming: Naming,
+  names: NamesBelowTitle,
   numbers: Numbers,
   above: Clutters,
   between: Clutters,
   after: Clutters,
 ) {
   title = sim.one_of(["Savings {year}", " my naps,  {year} ", "March {year}"])
-  below = clutter_lines(between) + naming.write(numbers) + clutter_lines(after)
+  below = clutter_lines(between) + names.write(numbers) + clutter_lines(after)
   expect_title(clutter_lines(above), title, year, below)
 }
 
@@ -353,7 +353,7 @@ test "a line that isn't written like a title is a number" {
     "Dec 2025 2026",
     "31 December 2025 2026",
   )
-  expect_no_title(first, each(Naming.all).write([3, 5]))
+  expect_no_title(first, each(NamesBelowTitle.all).write([3, 5]))
 }
 
 test "a title needs two numbers after it, with no names or else all with dates" {
@@ -550,12 +550,12 @@ test "two slips are a paste" { expect drawn_from("1 2 3\n\nhous 4\nhous 4") == "
 
 test "a title is set aside when a sheet saves it in a cell" (
   year: Year,
-  naming: Naming,
+  names: NamesBelowTitle,
   numbers: Numbers,
 ) {
   cell = each("Savings {year}", "\"Savings {year}\"")
   empty_cells = each("", ",", ",,", ";", ",\"\"", ";\"\"")
-  expect_title([], cell + empty_cells, year, naming.write(numbers))
+  expect_title([], cell + empty_cells, year, names.write(numbers))
 }
 
 // Two names can only be seen to have the same date if they're of one kind.
@@ -640,7 +640,7 @@ fn Session.expect_view(self, text: Str, statement: Bank, wish: Wish) {
   if not rows.map(row => row.0).is_sorted() {
     expect drawing.series.calendar is :undated
     expect drawing.trip == Trip.plan(drawing.series.line, rows[0].1)
-    bare = text_of(picture.page(drawing.series, drawing.trip, [], 80))
+    bare = plain_text(picture.page(drawing.series, drawing.trip, [], 80))
     expect text.starts_with(bare)
     expect text[bare.size..].words().list().join(" ") == "{statement.captions(wish)} {dates_unused}"
     return
@@ -703,13 +703,13 @@ fn expect_statement(statement: Bank, asks: [(Ask, Request)]) {
   talk.expect_view(first_page, statement, wish)
   for (ask, request) in asks {
     // The house and the route may have changed since, but the captions stay.
-    again = text_of(talk.hear(request.words())).words().list().join(" ")
+    again = plain_text(talk.hear(request.words())).words().list().join(" ")
     is_in_order = statement.drawn(wish)?.map(row => row.0).is_sorted() else panic("it's drawn")
     captions = statement.captions(wish) + if is_in_order { "" } else { " {dates_unused}" }
     expect again.ends_with(captions) == again.contains("i drew your")
 
     (before, (words, wanted)) = (copy talk, wish.after(ask))
-    text = text_of(talk.hear(words))
+    text = plain_text(talk.hear(words))
     if statement.drawn(wanted) is none {
       expect text.starts_with(" i can't draw that") and talk == before
     } else {
@@ -810,7 +810,7 @@ fn Session.reply_to_file(edit self, lines: [Text]) -> Text {
     rows += @add_to_paste("")
   }
 
-  text_of(rows + @end_paste())
+  plain_text(rows + @end_paste())
 }
 
 test "a table is drawn the same with or without lines of only words above it" (

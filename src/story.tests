@@ -1,7 +1,7 @@
-import ./test_helpers/small_series { pasted }
+import ./test_helpers/small_series { series_of }
 
 fn told(text: Str) -> Text {
-  series = pasted(text)
+  series = series_of(text)
   tell(series, Trip.plan(series.line, series.line[0]))
     .map(caption => match caption {
       :said(words) => words

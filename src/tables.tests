@@ -1,13 +1,13 @@
 import ./height { show }
 
-fn pasted(text: Str) -> Table? {
+fn table_in(text: Str) -> Table? {
   lines = text.lines()
   var found = try Table.start(lines[0], lines[1])
   for line in lines[2..] { found.add(line) }
   found
 }
 
-fn table_of(text: Str) -> Table { pasted(text) else panic("that's a table") }
+fn table_of(text: Str) -> Table { table_in(text) else panic("that's a table") }
 
 // The column that's drawn first, as it was pasted.
 fn first_readings(text: Str) -> Text? {
@@ -17,16 +17,16 @@ fn first_readings(text: Str) -> Text? {
 }
 
 test "a table has two headings, and then as many cells with a date among them" {
-  expect pasted(each("a,b\n2026-03,", "a,b,,\nx,14/03/2026,,", ";a;b\n1;Mar 2026;x")) is not none
+  expect table_in(each("a,b\n2026-03,", "a,b,,\nx,14/03/2026,,", ";a;b\n1;Mar 2026;x")) is not none
 }
 
 test "other pastes aren't tables" {
   first = each("a", "a,", ",a", "a,\"b", "a,5", "a,(5)", "a,1234567890123456", "03/14/2026,a")
-  expect pasted("{first}\n2026-03,5") is none
+  expect table_in("{first}\n2026-03,5") is none
 
   second = each("2026-03", "2026-03,5,6", "Mon,5", "31/02/2026,5", "2026-03,\"5", "2026-03;5")
-  expect pasted("a,b\n{second}") is none
-  expect pasted("March 14, 2026 6.5\nMarch 15, 2026 7") is none
+  expect table_in("a,b\n{second}") is none
+  expect table_in("March 14, 2026 6.5\nMarch 15, 2026 7") is none
 }
 
 test "the second line's first date marks the date column" {

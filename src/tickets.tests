@@ -1,12 +1,12 @@
 // These read the printed captions back, and compare each with the ride that it tells of.
 import time { Date }
 import ./crayon
-import ./test_helpers/diary_generator { Diary, Entry }
 import ./height { Height, show }
 import ./picture { Row }
 import ./route { Ride }
-import ./test_helpers/page_reader
 import ./story
+import ./test_helpers/diary_generator { Diary, Entry }
+import ./test_helpers/page_reader
 import ./test_helpers/picture_model { rides_of }
 
 type Width = Int where 60 <= it <= 120

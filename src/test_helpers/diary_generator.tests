@@ -2,9 +2,9 @@
 import random { Rng }
 import time { Date }
 import ../height { Height, whole }
-import ./small_series { pasted }
 import ../route { Trip }
 import ../series { Series }
+import ./small_series { series_of }
 
 type Teeth = Int where 1 <= it <= 14
 type Asks = Int where 0 <= it <= 2
@@ -108,7 +108,7 @@ pub fn Diary.lines(self) -> List<Text> {
   lines
 }
 
-pub fn Diary.series(self) -> Series { pasted(@lines().join("\n")) }
+pub fn Diary.series(self) -> Series { series_of(@lines().join("\n")) }
 
 // The house is at the first number or anywhere near the line. If he can't get there, it usually
 // moves to the nearest place that he can.

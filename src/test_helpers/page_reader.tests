@@ -11,17 +11,17 @@ pub data Cell { char: Char, ink: Ink }
 // The columns from `left` up to, but not including, `end`.
 pub data Span { left: Int, end: Int }
 
-pub data Sheet { grid: List<List<Cell>>, past: Span, future: Span? }
+pub data Page { grid: List<List<Cell>>, past: Span, future: Span? }
 
 // A place on the paper, counted in dots from its top left corner.
 pub data Point { x: F64, y: F64 }
 
-pub fn Sheet.read(rows: [List<Stroke>]) -> Sheet {
+pub fn Page.read(rows: [List<Stroke>]) -> Page {
   grid = rows.map(row => cells_of(row))
   houses = find_in(grid, "|__|_||").map(found => found.0)
   [(stop, _)] = find_in(grid, "======") else panic("there's one bus stop")
   future = houses.get(1).map(end => Span { left: stop + 12, end })
-  Sheet { grid, past: Span { left: houses[0] + 7, end: stop }, future }
+  Page { grid, past: Span { left: houses[0] + 7, end: stop }, future }
 }
 
 fn cells_of(row: [Stroke]) -> List<Cell> {
@@ -43,21 +43,21 @@ fn find_in(grid: [List<Cell>], doodle: Str) -> List<(Int, Cell)> {
   found
 }
 
-pub fn Sheet.find(self, doodle: Str) -> List<(Int, Cell)> { find_in(@grid, doodle) }
+pub fn Page.find(self, doodle: Str) -> List<(Int, Cell)> { find_in(@grid, doodle) }
 
-pub fn text_of(cells: [Cell]) -> Text { cells.map(cell => "{cell.char}").join("") }
+pub fn characters_of(cells: [Cell]) -> Text { cells.map(cell => "{cell.char}").join("") }
 
-pub fn Sheet.text(self, row: Int) -> Text { text_of(@grid[row]) }
+pub fn Page.text(self, row: Int) -> Text { characters_of(@grid[row]) }
 
 // Decodes braille from the Unicode chart, whose dots are numbered 1237 down the left and 4568 down
 // the right.
-pub fn Sheet.has_dot(self, x: Int, y: Int) -> Bool {
+pub fn Page.has_dot(self, x: Int, y: Int) -> Bool {
   code = Int(@grid[y / 4][x / 2].char) - 0x2800
   dot_number = [[1, 2, 3, 7], [4, 5, 6, 8]][x % 2][y % 4]
   0 <= code < 256 and ((code >> (dot_number - 1)) & 1) == 1
 }
 
-pub fn Sheet.has_dot_near(self, place: Point) -> Bool {
+pub fn Page.has_dot_near(self, place: Point) -> Bool {
   nearest(place.x).any(x => nearest(place.y).any(y => @has_dot(x, y)))
 }
 
@@ -69,7 +69,7 @@ pub fn nearest(place: F64) -> List<Int> {
 // A character that has some of the line in it.
 pub data Patch { column: Int, ink: Ink, dots: List<Point> }
 
-pub fn Sheet.patches(self) -> List<Patch> {
+pub fn Page.patches(self) -> List<Patch> {
   var patches = List<Patch>()
   for row, cells in @grid {
     for column, cell in cells {

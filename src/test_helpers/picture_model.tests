@@ -1,9 +1,9 @@
-// Works out where the line and the rides belong on a sheet, with floats and none of the program's
+// Works out where the line and the rides belong on a page, with floats and none of the program's
 // scales. The rides themselves come from the trip, whose route is proved.
 import ../crayon { BusColor }
 import ../height { Height }
 import ../route { Ride, Trip }
-import ./page_reader { Point, Sheet, Span }
+import ./page_reader { Point, Page, Span }
 
 // Rounding the ends of a stroke can move it 0.71 of a dot, and rounding along it 0.5.
 pub const rounding = 1.21
@@ -16,7 +16,7 @@ pub data Truth { line: Path, sources: List<Path>, replays: List<Path> }
 
 data Turn { time: F64, height: Height }
 
-pub fn Truth.of(times: [Int], trip: Trip, paper: Sheet) -> Truth {
+pub fn Truth.of(times: [Int], trip: Trip, paper: Page) -> Truth {
   numbers = List.filled_by(times.size, at => Turn { time: F64(times[at]), height: trip.line[at] })
   sources = rides_of(trip).map(ride => stretch(numbers, ride))
 

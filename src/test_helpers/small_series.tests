@@ -1,3 +1,4 @@
+// A few small numbers to generate, and the series that some lines make.
 import ../reading
 import ../series { Series }
 
@@ -5,6 +6,6 @@ import ../series { Series }
 pub type Small = i32 where -4 <= it <= 4
 pub type Smalls = List<Small> where 1 <= it.size <= 14
 
-pub fn pasted(text: Str) -> Series {
+pub fn series_of(text: Str) -> Series {
   Series.of(text.lines().flat_map(line => reading.read_line(line)))
 }

@@ -1,4 +1,4 @@
-// A sheet of dates and numbers, and the ways that it may be saved or copied.
+// Makes up a spreadsheet of dates and numbers, and the ways that it may be saved or copied.
 import time { Date }
 import ../height { Height, whole }
 
