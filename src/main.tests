@@ -1,6 +1,13 @@
 // These tests run the real main on a simulated machine.
 import extra/tui
 import server/scenarios { CommandResult, becomes_true, run_command, start_command, write_file }
+import ./test_helpers/expected_words {
+  another, cant_draw, dates_unused, greeting, not_numbers, one_left_out, one_number_only,
+  wont_guess,
+}
+import ./test_helpers/program_runner {
+  all_words, exact_output, expected_table_words, words_after, words_on_terminal,
+}
 
 fn with_tool(scene: fn()) {
   files: List<(Str, [u8])> = [
@@ -11,61 +18,41 @@ fn with_tool(scene: fn()) {
   scenarios.run(main, autostart: false, files: files, scene)
 }
 
-fn printed(input: [u8], arguments: Str = "") -> Text {
-  result = run_command(arguments, input: input)
-  expect result.exit_code == 0 and result.stderr == ""
-  result.stdout
-}
-
-// Returns what's printed, as one line, so that it doesn't matter where captions wrap.
-fn reply(input: [u8], arguments: Str = "") -> Text {
-  printed(input, arguments).words().list().join(" ")
-}
-
 const staircase = "0 9 8 7 6 5 4 3 2 1 0 9\n"
 
 test "a paste ends at an empty line, a command or the end of the input" with scenarios {
   with_tool(() => {
-    expect reply(each("1 5 1\n4", "1\n5\n1\n4\n\n", "1 5 1 4\nhelp")).count("i drew your 4 numbers")
+    expect all_words(each("1 5 1\n4", "1\n5\n1\n4\n\n", "1 5 1 4\nhelp"))
+        .count("i drew your 4 numbers")
       == 1
-    expect reply("1 2\n\n3 4 5").contains("i drew your 3 numbers")
-    expect not reply("").contains("i drew")
-    expect not reply("quit\n1 2\n").contains("i drew")
+    expect all_words("1 2\n\n3 4 5").contains("i drew your 3 numbers")
+    expect not all_words("").contains("i drew")
+    expect not all_words("quit\n1 2\n").contains("i drew")
   })
 }
 
 test "commas mark thousands, unless that leaves only one number" with scenarios {
   with_tool(() => {
-    expect reply("120,135,150").contains("your 3 numbers. the house is at 120,")
-    expect reply(each("[120,135,150]", "120,135,150,"))
+    expect all_words("120,135,150").contains("your 3 numbers. the house is at 120,")
+    expect all_words(each("[120,135,150]", "120,135,150,"))
       .contains("your 3 numbers. the house is at 120,")
-    expect reply("120,135,150\n99").contains("your 2 numbers. the house is at 120,135,150,")
-    expect reply(each("1,200", "1,000,000")).contains("your 1 number.")
+    expect all_words("120,135,150\n99").contains("your 2 numbers. the house is at 120,135,150,")
+    expect all_words(each("1,200", "1,000,000")).contains("your 1 number.")
   })
-}
-
-const greeting = """
-   paste some numbers and then an empty line, and i will draw them.
-   or say "sample", or "help".
-
-  """
-
-fn wont_guess(line: Int) -> Text {
-  " line {line} has two numbers and i won't guess, so i didn't draw these.\n"
-    + " put one on each line, like \"7.5\" or \"2019: 50\".\n"
 }
 
 test "two numbers on a line aren't guessed at" with scenarios {
   with_tool(() => {
-    expect printed("2026-01-01\t7,5\n2026-01-02\t6,5\n2026-01-03\t8\n") == greeting + wont_guess(1)
-    expect printed("", "years.csv")
+    expect exact_output("2026-01-01\t7,5\n2026-01-02\t6,5\n2026-01-03\t8\n")
+      == greeting + wont_guess(1)
+    expect exact_output("", "years.csv")
       == " \"count\" isn't a number, so i skipped that line. you can say \"help\".\n"
         + wont_guess(3)
         + greeting
 
-    before = printed("{staircase}fewer")
-    with_tickets = printed("{staircase}fewer\ntickets")
-    expect printed("{staircase}fewer\n900\n1 200\n1 350\ntickets\n")
+    before = exact_output("{staircase}fewer")
+    with_tickets = exact_output("{staircase}fewer\ntickets")
+    expect exact_output("{staircase}fewer\n900\n1 200\n1 350\ntickets\n")
       == before + wont_guess(2) + with_tickets[before.size..]
   })
 }
@@ -73,16 +60,16 @@ test "two numbers on a line aren't guessed at" with scenarios {
 test "the line with two numbers is counted from the start of its own paste" with scenarios {
   with_tool(() => {
     earlier = each("", "\n\n", "1 2 3\n\n", "1 2\n3\n\n", "naps\n\n", "sample\n", "5\nhelp\n")
-    expect printed("{earlier}hours\n7\nn/a\n,\n6,5\n8,5").ends_with(wont_guess(5))
-    expect printed("{earlier}{"1\n".repeat(1200)}2 3").ends_with(wont_guess(1201))
+    expect exact_output("{earlier}hours\n7\nn/a\n,\n6,5\n8,5").ends_with(wont_guess(5))
+    expect exact_output("{earlier}{"1\n".repeat(1200)}2 3").ends_with(wont_guess(1201))
   })
 }
 
 test "one line, or a line of three numbers, is still a list" with scenarios {
   with_tool(() => {
-    expect reply("1 4 1\n7 3\n6\n").contains("i drew your 6 numbers. the house is at 1,")
-    expect reply(each("7,5", "naps\n7 5\nn/a")).contains("your 2 numbers. the house is at 7,")
-    expect reply("1,200\n1,350").contains("your 2 numbers. the house is at 1,200,")
+    expect all_words("1 4 1\n7 3\n6\n").contains("i drew your 6 numbers. the house is at 1,")
+    expect all_words(each("7,5", "naps\n7 5\nn/a")).contains("your 2 numbers. the house is at 7,")
+    expect all_words("1,200\n1,350").contains("your 2 numbers. the house is at 1,200,")
   })
 }
 
@@ -90,11 +77,11 @@ test "a title's year isn't drawn" with scenarios {
   with_tool(() => {
     months = "2026-01 900\n2026-02 1200\n2026-03 400\n2026-04 1100\n"
     remark = " i think 2026 is part of your title, so i didn't draw it.\n"
-    without_title = printed("{months}house 400")
-    expect printed("Savings 2026\n{months}house 400")
+    without_title = exact_output("{months}house 400")
+    expect exact_output("Savings 2026\n{months}house 400")
       == greeting + remark + without_title[greeting.size..]
 
-    text = reply("Savings 2026\n{months}")
+    text = all_words("Savings 2026\n{months}")
     expect text.contains("i drew your 4 numbers. the house is at 900, where you began.")
     expect text.contains("last February to March") and text.contains("with no changes")
   })
@@ -102,7 +89,7 @@ test "a title's year isn't drawn" with scenarios {
 
 test "nor is it in a sheet that was saved with commas" with scenarios {
   with_tool(() => {
-    text = reply("Savings 2026,\n2026-01,900\n2026-02,400")
+    text = all_words("Savings 2026,\n2026-01,900\n2026-02,400")
     expect text.contains("i think 2026 is part of your title")
     expect text.contains("i drew your 2 numbers. the house is at 900,")
   })
@@ -110,21 +97,21 @@ test "nor is it in a sheet that was saved with commas" with scenarios {
 
 test "a title's line is counted in a refusal, which has no remark on it" with scenarios {
   with_tool(() => {
-    expect printed("Naps 2026\n8\n7,5") == greeting + wont_guess(3)
+    expect exact_output("Naps 2026\n8\n7,5") == greeting + wont_guess(3)
   })
 }
 
 test "a first number that only looks like a year is drawn" with scenarios {
   with_tool(() => {
-    expect reply("Jan 2000\nFeb 1900\nMar 2080\nApr 2050\n")
+    expect all_words("Jan 2000\nFeb 1900\nMar 2080\nApr 2050\n")
       .contains("i drew your 4 numbers. the house is at 2,000, where you began.")
-    expect reply("Savings 2026\n5").contains("i drew your 2 numbers. the house is at 2,026,")
+    expect all_words("Savings 2026\n5").contains("i drew your 2 numbers. the house is at 2,026,")
   })
 }
 
 test "a month with no number isn't drawn as its year" with scenarios {
   with_tool(() => {
-    text = reply(
+    text = all_words(
       each(
         "\"Jan 2026\",\"900\"\n\"Feb 2026\",\"\"\n\"Mar 2026\",\"400\"",
         "Jan 2026;900\nFeb 2026;\nMar 2026;400",
@@ -137,7 +124,7 @@ test "a month with no number isn't drawn as its year" with scenarios {
 
 test "a piece of a number isn't drawn" with scenarios {
   with_tool(() => {
-    text = reply(
+    text = all_words(
       each(
         "Jan;7,5\nFeb;6,5",
         "₹1,20,000\n₹1,35,500",
@@ -151,28 +138,28 @@ test "a piece of a number isn't drawn" with scenarios {
 
 test "a debt isn't drawn as savings" with scenarios {
   with_tool(() => {
-    text = reply("Jan -£ 500\nFeb £ 300\nMar £ 200")
+    text = all_words("Jan -£ 500\nFeb £ 300\nMar £ 200")
     expect text.contains(`"-£" isn't a number`) and text.contains("i left out 1 line ")
   })
 }
 
 test "a statement that starts with its newest month isn't drawn backward" with scenarios {
   with_tool(() => {
-    text = reply(each("2026-03 $ 400\n2026-02 $ 900", "\"2026-03\"\t400\n\"2026-02\"\t900"))
+    text = all_words(each("2026-03 $ 400\n2026-02 $ 900", "\"2026-03\"\t400\n\"2026-02\"\t900"))
     expect text.contains("the house is at 900, where you began. the pigeon is at 400.")
   })
 }
 
 test "a tab in a list doesn't lose the numbers before it" with scenarios {
   with_tool(() => {
-    expect reply("1\t4\t1\t7\n3\t6").contains("i drew your 6 numbers")
-    expect reply("1 2 3\t4 5 6").contains("so i skipped")
+    expect all_words("1\t4\t1\t7\n3\t6").contains("i drew your 6 numbers")
+    expect all_words("1 2 3\t4 5 6").contains("so i skipped")
   })
 }
 
 test "a sheet that was saved for an old Mac isn't one number" with scenarios {
   with_tool(() => {
-    expect reply("Mon,1\rTue,5\rWed,3").contains("i drew your 3 numbers")
+    expect all_words("Mon,1\rTue,5\rWed,3").contains("i drew your 3 numbers")
   })
 }
 
@@ -180,11 +167,11 @@ test "it doesn't matter how the lines end, in a paste or in a file" with scenari
   with_tool(() => {
     text = each("day,hours\nMon,1\n\nTue,5\nn/a\nWed,3", "1\n\n\n2\n7,5\n", "1 4 1 3\nquit\n5 6\n")
     other = text.replace("\n", each("\r\n", "\r"))
-    expect printed(other) == printed(text)
+    expect exact_output(other) == exact_output(text)
 
     write_file("ours", text)
     write_file("theirs", other)
-    expect printed("", "theirs") == printed("", "ours")
+    expect exact_output("", "theirs") == exact_output("", "ours")
   })
 }
 
@@ -192,51 +179,50 @@ const mixed_up = "that line has words and numbers mixed up, so i skipped it."
 
 test "half of a number isn't drawn after a month" with scenarios {
   with_tool(() => {
-    text = reply("Jan 7,5\nFeb 1200,50\nMar,5,60\nApr 8\nMay 6.5\n")
+    text = all_words("Jan 7,5\nFeb 1200,50\nMar,5,60\nApr 8\nMay 6.5\n")
     expect text.count(mixed_up) == 3 and text.contains("i drew your 2 numbers. the house is at 8,")
     expect text.ends_with("i left out 3 lines that i couldn't read.")
-    expect reply("Mar 2026,40\nFeb 2026,25\nJan 2026,30\n")
-      == reply("Jan 2026: 30\nFeb 2026: 25\nMar 2026: 40\n")
+    expect all_words("Mar 2026,40\nFeb 2026,25\nJan 2026,30\n")
+      == all_words("Jan 2026: 30\nFeb 2026: 25\nMar 2026: 40\n")
   })
 }
 
 test "my minutes aren't drawn as my sleep" with scenarios {
   with_tool(() => {
-    text = reply("1 4 1 7 3 6\n\nMon 7h 30\nTue 6h 45\n5k 7k 6\ntickets\n")
+    text = all_words("1 4 1 7 3 6\n\nMon 7h 30\nTue 6h 45\n5k 7k 6\ntickets\n")
     expect text.count(mixed_up) == 3 and text.count("i drew your") == 1
-    expect reply("Mon 7h 30\nTue 8\nWed 6").ends_with("i left out 1 line that i couldn't read.")
-    expect reply("Mar 13 7\nMar 14, 5\nMar 15,9.5\n9AM 4\n1st 8\n5k: 6\n2026Q1 5\n")
-      == reply("Mar 13: 7\nMar 14: 5\nMar 15: 9.5\n9AM: 4\n1st: 8\n5k: 6\n2026Q1: 5\n")
+    expect all_words("Mon 7h 30\nTue 8\nWed 6").ends_with("i left out 1 line that i couldn't read.")
+    expect all_words("Mar 13 7\nMar 14, 5\nMar 15,9.5\n9AM 4\n1st 8\n5k: 6\n2026Q1 5\n")
+      == all_words("Mar 13: 7\nMar 14: 5\nMar 15: 9.5\n9AM: 4\n1st: 8\n5k: 6\n2026Q1: 5\n")
   })
 }
 
-const dates_unused = "i couldn't use your dates, so i drew the numbers in the order they came."
-
 test "i'm told when my statement may be backward" with scenarios {
   with_tool(() => {
-    text = printed("14/03/2026 4\n14/02/2026 7\nn/a\n14/01/2026 5\nhouse 6\n")
+    text = exact_output("14/03/2026 4\n14/02/2026 7\nn/a\n14/01/2026 5\nhouse 6\n")
     expect text.contains("i drew your 3 numbers. the house is at 4,")
     expect text.count(" i left out 1 line that i couldn't read.\n {dates_unused}\n\n") == 2
 
     one_bad_date = "2026-03-01 4\n2026-02-30 7\n2026-01-01 5\n"
-    expect reply(one_bad_date).ends_with(dates_unused)
-    expect reply("{one_bad_date}\n2026-03-01 4\n2026-03-01 7\n").ends_with("he is looking at you.")
+    expect all_words(one_bad_date).ends_with(dates_unused)
+    expect all_words("{one_bad_date}\n2026-03-01 4\n2026-03-01 7\n")
+      .ends_with("he is looking at you.")
   })
 }
 
 test "a long list with no spaces isn't skipped as one number" with scenarios {
   with_tool(() => {
-    expect printed("120,135,150,165,180,195") == printed("120 135 150 165 180 195")
-    expect printed("120,135,150,165,180,195,\n210,125\n")
-      == printed("120 135 150 165 180 195 210 125")
-    expect reply("1,000,000,000,000,000").contains("has more digits than my crayon")
+    expect exact_output("120,135,150,165,180,195") == exact_output("120 135 150 165 180 195")
+    expect exact_output("120,135,150,165,180,195,\n210,125\n")
+      == exact_output("120 135 150 165 180 195 210 125")
+    expect all_words("1,000,000,000,000,000").contains("has more digits than my crayon")
   })
 }
 
 test "a bare date is only left out in another date's year, or next to it" with scenarios {
   with_tool(() => {
     year = each(2023..=2029)
-    text = reply("2026-01 900\n2026-02 400\nMar {year}\n")
+    text = all_words("2026-01 900\n2026-02 400\nMar {year}\n")
     if year is 2025..=2027 {
       expect text.contains("i drew your 2 numbers") and text.contains("i left out 1 line ")
     } else {
@@ -249,88 +235,89 @@ test "a bare date is only left out in another date's year, or next to it" with s
 test "a named number that makes no date is kept among dates" with scenarios {
   with_tool(() => {
     line = each("guess 700", "guess 2026", "Mar 700", "Mar -2026", "Mar 2026.5", "2026: 3")
-    expect reply("2026-01 900\n{line}\n2026-02 400").contains("i drew your 3 numbers")
+    expect all_words("2026-01 900\n{line}\n2026-02 400").contains("i drew your 3 numbers")
   })
 }
 
 test "the house can be moved and put back" with scenarios {
   with_tool(() => {
-    expect reply("1 5 3 4\nMove the house to 3.5").contains("4 down to 3.5:")
-    expect reply("1 5 3 4\nhouse 3.5\nhouse").count("the house is at 1,") == 2
-    expect reply("1 5 3 4\nhouse up").contains(`"up" isn't a number`)
+    expect all_words("1 5 3 4\nMove the house to 3.5").contains("4 down to 3.5:")
+    expect all_words("1 5 3 4\nhouse 3.5\nhouse").count("the house is at 1,") == 2
+    expect all_words("1 5 3 4\nhouse up").contains(`"up" isn't a number`)
   })
 }
 
 test "there are other ways to ask for the house" with scenarios {
   with_tool(() => {
-    expect printed("1 4 1 7 3 6\n\nhouse at 4\nput the house at 3\n")
-      == printed("1 4 1 7 3 6\n\nhouse 4\nhouse 3\n")
+    expect exact_output("1 4 1 7 3 6\n\nhouse at 4\nput the house at 3\n")
+      == exact_output("1 4 1 7 3 6\n\nhouse 4\nhouse 3\n")
 
     (words, before) = (each("house at", "Put the house at"), each("", "1 4 1 7 3 6\n"))
     place = each("4", "-$1,200.5", "up")
-    expect printed("{before}{words} {place}") == printed("{before}house {place}")
+    expect exact_output("{before}{words} {place}") == exact_output("{before}house {place}")
   })
 }
 
 test "a slip doesn't wipe my drawing" with scenarios {
   with_tool(() => {
-    before = printed("1 4 1 7 3 6\n\n")
-    with_tickets = printed("1 4 1 7 3 6\n\ntickets\n")
+    before = exact_output("1 4 1 7 3 6\n\n")
+    with_tickets = exact_output("1 4 1 7 3 6\n\ntickets\n")
     remark = " that's only one number, so i kept the old picture. you can say \"help\".\n"
-    expect printed("1 4 1 7 3 6\n\nhous 4\ntickets\n")
+    expect exact_output("1 4 1 7 3 6\n\nhous 4\ntickets\n")
       == before + remark + with_tickets[before.size..]
   })
 }
 
 test "he takes fewer buses until he can't, and can go back" with scenarios {
   with_tool(() => {
-    text = reply("{staircase}fewer\nfewer changes\nfewer\nusual")
+    text = all_words("{staircase}fewer\nfewer changes\nfewer\nusual")
     expect text.count("with 2 changes") == 2 and text.count("with 1 change.") == 1
     expect text.contains("with no changes") and text.contains("it's only one bus")
-    expect reply("1 4 1 7 3 6\nfewer").contains("can't do it with fewer than 1 change.")
-    expect reply("1 2\nfewer").contains("no buses home at all")
-    expect reply("1 1\nfewer").contains("he isn't taking any buses")
+    expect all_words("1 4 1 7 3 6\nfewer").contains("can't do it with fewer than 1 change.")
+    expect all_words("1 2\nfewer").contains("no buses home at all")
+    expect all_words("1 1\nfewer").contains("he isn't taking any buses")
   })
 }
 
 test "tickets lists every bus" with scenarios {
   with_tool(() => {
-    expect reply("0 1 0 2 1 3 2 4 3 5 4 6 5 7 6 8 7 9 8 9\ntickets").count("4 down to 3:") == 1
-    expect reply("1 2\ntickets").contains("hasn't got any tickets")
+    expect all_words("0 1 0 2 1 3 2 4 3 5 4 6 5 7 6 8 7 9 8 9\ntickets").count("4 down to 3:") == 1
+    expect all_words("1 2\ntickets").contains("hasn't got any tickets")
   })
 }
 
 test "the samples show a trip, fewer changes and a wait" with scenarios {
   with_tool(() => {
-    savings = reply("sample\nfewer")
+    savings = all_words("sample\nfewer")
     expect savings.contains("he took last March again. he was the only one on it.")
     expect savings.contains("with 3 changes") and savings.contains("with 2 changes")
-    expect reply("sample sleep").contains("then he was home")
-    expect reply("sample tall").contains("he is looking at you")
-    expect not reply("sample\nsample sleep\nsample tall").contains("skipped")
+    expect all_words("sample sleep").contains("then he was home")
+    expect all_words("sample tall").contains("he is looking at you")
+    expect not all_words("sample\nsample sleep\nsample tall").contains("skipped")
   })
 }
 
 test "a command needs a drawing" with scenarios {
   with_tool(() => {
-    expect reply(each("fewer", "house 3", "usual", "tickets")).contains("haven't drawn anything")
+    expect all_words(each("fewer", "house 3", "usual", "tickets"))
+      .contains("haven't drawn anything")
   })
 }
 
 test "a line that's left out is owned up to, under every picture" with scenarios {
   with_tool(() => {
-    text = reply("1\n2..5\nn/a\n1 2 x 3\n3\nhouse 2")
+    text = all_words("1\n2..5\nn/a\n1 2 x 3\n3\nhouse 2")
     expect text.contains(`"2..5" isn't a number`) and text.contains("mixed up")
     expect text.count("i left out 3 lines") == 2
-    expect reply(['1', '\n', 0xff, '\n', '2']).contains("i left out 1 line ")
+    expect all_words(['1', '\n', 0xff, '\n', '2']).contains("i left out 1 line ")
   })
 }
 
 test "a file is one paste, and commands can follow it" with scenarios {
   with_tool(() => {
-    text = reply("house 2", "naps.csv")
+    text = all_words("house 2", "naps.csv")
     expect text.count("i drew your 4 numbers") == 2 and not text.contains("left out")
-    expect reply("", "empty").contains("paste some numbers")
+    expect all_words("", "empty").contains("paste some numbers")
     expect run_command("x")
       == CommandResult { exit_code: 2, stderr: "pigeon: \"x\": no such file or folder\n" }
     expect run_command("--width 5").exit_code == 2
@@ -339,8 +326,8 @@ test "a file is one paste, and commands can follow it" with scenarios {
 
 test "there's color on request, and none in a pipe" with scenarios {
   with_tool(() => {
-    expect not reply(staircase).has(0x1b)
-    expect reply(staircase, "--color").has(0x1b)
+    expect not all_words(staircase).has(0x1b)
+    expect all_words(staircase, "--color").has(0x1b)
   })
 }
 
@@ -353,9 +340,9 @@ fn picture_width(output: Str) -> Int {
 
 test "the picture is 80 wide in a pipe, or as wide as it's asked to be" with scenarios {
   with_tool(() => {
-    expect picture_width(printed(staircase)) == 80
+    expect picture_width(exact_output(staircase)) == 80
     width = each(60, 61, 150, 1000)
-    expect picture_width(printed(staircase, "--width {width}")) == width
+    expect picture_width(exact_output(staircase, "--width {width}")) == width
   })
 }
 
@@ -389,20 +376,6 @@ test "it answers each line as it comes" with scenarios {
   })
 }
 
-// What's printed for a table: the picture of these lines, with these captions at its end.
-fn table_page(lines: Str, captions: Str) -> Text {
-  "{reply(lines)[greeting.words().list().join(" ").size + 1..]} {captions}"
-}
-
-// What's printed for `input`, after all that's printed for `before`.
-fn answer(before: Str, input: Str, arguments: Str = "") -> Text {
-  (earlier, all) = (reply(before, arguments), reply("{before}{input}", arguments))
-  expect all.starts_with(earlier)
-  all[earlier.size..].trim()
-}
-
-const another = `say "column" and a name for another:`
-
 test "a table's balance is drawn, and its bad rows are only counted" with scenarios {
   with_tool(() => {
     months = """
@@ -416,7 +389,7 @@ test "a table's balance is drawn, and its bad rows are only counted" with scenar
       2026-13, ok, 3, 50
       Jul 2026, , 2, 1100
       """
-    expect answer("", months) == table_page(
+    expect words_after("", months) == expected_table_words(
       "2026-01 900\n2026-04 1300\n2026-06 600\n2026-07 1100",
       "this is the \"Closing balance\" column. {another} In. i left out 4 lines that i couldn't read.",
     )
@@ -427,28 +400,29 @@ test "a table with no column of numbers is refused" with scenarios {
   with_tool(() => {
     hours = "Date;Hours\n2026-01-01;7,5\n2026-01-02;6,5\n2026-01-03;8\n\n"
     before = each("{staircase}house 1\n", "Date,Fee\n2026-01,1\n2026-02,2\nhouse 1\n")
-    expect answer(before, "{hours}usual")
-      == "i can't find a column of numbers in that, so i didn't draw it. {answer(before, "usual")}"
+    expect words_after(before, "{hours}usual")
+      == "i can't find a column of numbers in that, so i didn't draw it. {words_after(before, "usual")}"
   })
 }
 
 test "a file's empty lines aren't rows" with scenarios {
   with_tool(() => {
     write_file("fees", "\u{feff}\nDate,Fee\n \n2026-01,1\n\n2026-02,2\n\n")
-    expect reply("", "fees") == table_page("2026-01 1\n2026-02 2", "this is the \"Fee\" column.")
+    expect all_words("", "fees")
+      == expected_table_words("2026-01 1\n2026-02 2", "this is the \"Fee\" column.")
   })
 }
 
 test "i'm told when a table's days and months are mixed" with scenarios {
   with_tool(() => {
-    expect reply("Date,Fee\n2026-03-01,1\nn/a\n2026-02,2")
+    expect all_words("Date,Fee\n2026-03-01,1\nn/a\n2026-02,2")
       .ends_with("\"Fee\" column. i left out 1 line that i couldn't read. {dates_unused}")
   })
 }
 
 test "a heading can't send codes to my terminal" with scenarios {
   with_tool(() => {
-    expect not printed("Date,\u{1b}[2J,\u{1b}[1m\n2026-01,1,1\n2026-02,2,2").has(0x1b)
+    expect not exact_output("Date,\u{1b}[2J,\u{1b}[1m\n2026-01,1,1\n2026-02,2,2").has(0x1b)
   })
 }
 
@@ -456,19 +430,18 @@ test "headings with no table below them are still remarked on, first" with scena
   with_tool(() => {
     remark = `"Wed" isn't a number, so i skipped that line. you can say "help".`
     below = each("", "\n1 2 3", "help", "7,9,5,8", "n/a\n2026-01,1,2")
-    expect answer("", "Mon,Tue,Wed\n{below}") == "{remark} {answer("", below)}".trim()
+    expect words_after("", "Mon,Tue,Wed\n{below}") == "{remark} {words_after("", below)}".trim()
   })
 }
 
 test "a date and the front of its number aren't a table's date" with scenarios {
   with_tool(() => {
     rest = each("", "-14 09:30")
-    expect reply("month,amount\n2026-01{rest} 1,200\n2026-02{rest} 1,350")
+    expect all_words("month,amount\n2026-01{rest} 1,200\n2026-02{rest} 1,350")
       .contains("the house is at 1,200,")
   })
 }
 
-const cant_draw = "i can't draw that, so i kept the old picture."
 const no_table = "that only works on a table. paste one with its headings."
 
 const statement = [
@@ -485,19 +458,21 @@ const statement = [
 test "i can draw another column of my statement, and go back" with scenarios {
   with_tool(() => {
     write_file("bank.csv", statement[..].join("\r\n"))
-    balance = table_page(
+    balance = expected_table_words(
       "2026-02-02 350\n2026-02-25 1250\n2026-03-01 550\n2026-03-01 300\n2026-03-25 1200\n2026-03-28 1157.9",
       "this is the \"Balance\" column. {another} Paid out, Paid in. i left out 1 line that i couldn't read.",
     )
-    expect reply("", "bank.csv") == balance
+    expect all_words("", "bank.csv") == balance
 
     captions = "this is the \"Paid out\" column. {another} Paid in, Balance. i left out 3 lines that i couldn't read."
-    expect answer("", "column paid OUT", "bank.csv")
-      == table_page("2026-02-02 700\n2026-03-01 700\n2026-03-01 250\n2026-03-28 42.1", captions)
+    expect words_after("", "column paid OUT", "bank.csv") == expected_table_words(
+      "2026-02-02 700\n2026-03-01 700\n2026-03-01 250\n2026-03-28 42.1",
+      captions,
+    )
 
     moved = "column paid OUT\nhouse 250\n"
-    expect reply(moved, "bank.csv").count(captions) == 2
-    expect answer(moved, "column Description\ncolumn Fees\ncolumn Balance", "bank.csv")
+    expect all_words(moved, "bank.csv").count(captions) == 2
+    expect words_after(moved, "column Description\ncolumn Fees\ncolumn Balance", "bank.csv")
       == "{cant_draw} {cant_draw} {balance}"
   })
 }
@@ -509,16 +484,18 @@ test "a column is asked for by all of its heading" with scenarios {
       + "2026-03-04 11:40PM\t2026-03-05\t30\t\t6:45\n"
       + "2026-03-03 22:15\t2026-03-04\t8\t8\t8:10\n"
       + "2026-03-01 23:00\t2026-03-02\t15\t6.5\t7:00\n"
-    minutes = table_page(
+    minutes = expected_table_words(
       "2026-03-01 15\n2026-03-03 8\n2026-03-04 30\n2026-03-05 12",
       "this is the \"Time to sleep\" column. {another} Hours.",
     )
-    hours = table_page(
+    hours = expected_table_words(
       "2026-03-01 6.5\n2026-03-03 8\n2026-03-05 7.25",
       "this is the \"Hours\" column. {another} Time to sleep. i left out 1 line that i couldn't read.",
     )
-    expect answer("", "{sleep}column hours\ncolumn In bed\ncolumn Time\n COLUMN  Time to sleep ")
-      == "{minutes} {hours} {cant_draw} {cant_draw} {minutes}"
+    expect words_after(
+      "",
+      "{sleep}column hours\ncolumn In bed\ncolumn Time\n COLUMN  Time to sleep ",
+    ) == "{minutes} {hours} {cant_draw} {cant_draw} {minutes}"
   })
 }
 
@@ -526,8 +503,8 @@ test "only the first column with a heading can be asked for, in any alphabet's c
     with scenarios {
   with_tool(() => {
     twins = "Date,a,DÉBIT,débit,b,b\n2026-01,1,2,3,,5\n2026-02,1,2,3,,5\n"
-    expect answer(twins, "column débit").contains("the house is at 2,")
-    expect answer(twins, "column b") == cant_draw
+    expect words_after(twins, "column débit").contains("the house is at 2,")
+    expect words_after(twins, "column b") == cant_draw
   })
 }
 
@@ -535,14 +512,16 @@ test "a table's commands need a table" with scenarios {
   with_tool(() => {
     fees = "Date,Fee\n2026-01,1\n2026-02,2\n\n"
     before = each("", staircase, "{fees}Mon,Tue,Wed\n7,9,5,8\n", "{fees}sample\n")
-    expect answer(before, each("column Fee", "add up", "add up from 5", "day first", "month first"))
-      == no_table
+    expect words_after(
+      before,
+      each("column Fee", "add up", "add up from 5", "day first", "month first"),
+    ) == no_table
   })
 }
 
 test "other lines that start like a table's command are read as before" with scenarios {
   with_tool(() => {
-    expect reply("column\ncolumns 5\ncolumn: 7").contains("i drew your 2 numbers")
+    expect all_words("column\ncolumns 5\ncolumn: 7").contains("i drew your 2 numbers")
   })
 }
 
@@ -556,19 +535,19 @@ test "a column is added up in drawn order, afresh each time" with scenarios {
       CREDIT,03/02/2026,GIFT,50,,
       CREDIT,02/25/2026,PAY,0.2,
       """
-    amounts = table_page(
+    amounts = expected_table_words(
       "2026-02-25 0.2\n2026-03-02 50\n2026-03-02 -700\n2026-03-25 900\n2026-03-28 -42.1",
       "this is the \"Amount\" column.",
     )
-    from_1200 = table_page(
+    from_1200 = expected_table_words(
       "2026-02-25 1200.2\n2026-03-02 1250.2\n2026-03-02 550.2\n2026-03-25 1450.2\n2026-03-28 1408.1",
       "this is the \"Amount\" column, added up from 1,200.",
     )
-    from_0 = table_page(
+    from_0 = expected_table_words(
       "2026-02-25 0.2\n2026-03-02 50.2\n2026-03-02 -649.8\n2026-03-25 250.2\n2026-03-28 208.1",
       "this is the \"Amount\" column, added up from 0.",
     )
-    expect answer("", "{card}\nadd up from 1,200\nadd up\ncolumn amount")
+    expect words_after("", "{card}\nadd up from 1,200\nadd up\ncolumn amount")
       == "{amounts} {from_1200} {from_0} {amounts}"
   })
 }
@@ -577,10 +556,11 @@ test "a total that's too long is refused, even if it's only on the way" with sce
   with_tool(() => {
     before = "Date,Fee\n2026-01,5\n2026-02,-9\nadd up from -$2\nhouse 0\n"
     start = each("999,999,999,999,995", "-999999999999996", "1000000000000000")
-    expect answer(before, "add up from {start}\nusual") == "{cant_draw} {answer(before, "usual")}"
-    expect answer(before, "add up from 999,999,999,999,994.9")
+    expect words_after(before, "add up from {start}\nusual")
+      == "{cant_draw} {words_after(before, "usual")}"
+    expect words_after(before, "add up from 999,999,999,999,994.9")
       .contains("the house is at 999,999,999,999,999.9,")
-    expect answer(before, "add up from here").starts_with(`"here" isn't a number`)
+    expect words_after(before, "add up from here").starts_with(`"here" isn't a number`)
   })
 }
 
@@ -589,22 +569,23 @@ const day_was_first = `i put the day first. say "month first" if that's wrong.`
 test "i'm told that the day was put first, until i choose" with scenarios {
   with_tool(() => {
     saved = "Date;Saved\n01.03.2026;-40\n01.02.2026;100\n02.01.2026;30\n\n"
-    expect answer("", saved) == table_page(
+    expect words_after("", saved) == expected_table_words(
       "2026-01-02 30\n2026-02-01 100\n2026-03-01 -40",
       "this is the \"Saved\" column. {day_was_first}",
     )
 
     added = "this is the \"Saved\" column, added up from 0."
     by_day = "2026-01-02 30\n2026-02-01 130\n2026-03-01 90"
-    by_month = table_page("2026-01-02 100\n2026-01-03 60\n2026-02-01 90", added)
-    expect answer(saved, "add up\nmonth first\nhouse 100")
-      == "{table_page(by_day, "{added} {day_was_first}")} {by_month} {by_month}"
-    expect answer("{saved}add up\nmonth first\n", "day first") == table_page(by_day, added)
+    by_month = expected_table_words("2026-01-02 100\n2026-01-03 60\n2026-02-01 90", added)
+    expect words_after(saved, "add up\nmonth first\nhouse 100")
+      == "{expected_table_words(by_day, "{added} {day_was_first}")} {by_month} {by_month}"
+    expect words_after("{saved}add up\nmonth first\n", "day first")
+      == expected_table_words(by_day, added)
 
     // My choice lasts until the next paste is drawn.
     chosen = "{saved}month first\n"
-    expect answer("{chosen}5\n\n", "column saved") == answer(saved, "month first")
-    expect answer(chosen, saved) == answer("", saved)
+    expect words_after("{chosen}5\n\n", "column saved") == words_after(saved, "month first")
+    expect words_after(chosen, saved) == words_after("", saved)
   })
 }
 
@@ -613,10 +594,10 @@ test "what's refused keeps my table, my house and my dates" with scenarios {
     housed = "Date,Amount,Fee\n13/01/2026,5,1\n14/01/2026,-3,2\n02/02/2026,4,1\nhouse 0\n"
     refused = "month first\nadd up from 999,999,999,999,999\n"
       + "Date;Hours\n2026-01-01;7,5\n2026-01-02;6,5\n2026-01-03;8\n\n"
-    expect answer(housed, refused)
+    expect words_after(housed, refused)
       == "{cant_draw} {cant_draw} i can't find a column of numbers in that, so i didn't draw it."
-    expect answer(housed + refused, "usual") == answer(housed, "house 0")
-    expect answer(housed + refused, "column Fee") == table_page(
+    expect words_after(housed + refused, "usual") == words_after(housed, "house 0")
+    expect words_after(housed + refused, "column Fee") == expected_table_words(
       "2026-01-13 1\n2026-01-14 2\n2026-02-02 1",
       "this is the \"Fee\" column. {another} Amount.",
     )
@@ -625,7 +606,7 @@ test "what's refused keeps my table, my house and my dates" with scenarios {
 
 test "help lists a table's commands, and fits the narrowest picture" with scenarios {
   with_tool(() => {
-    text = printed("help", "--width 60")
+    text = exact_output("help", "--width 60")
     expect text.contains(each("column ", "add up from", "day first", "month first"))
     expect text.lines().all(line => line.size <= 60)
   })
@@ -636,7 +617,7 @@ test "a row that reads like a command is drawn or counted" with scenarios {
     shops = "Shop,Date,Fee\nColumn Cafe,2026-01,1\nColumn Cafe,soon,3\nColumn Cafe,2026-02,2\n"
     tabs =
       "Shop\tDate\tFee\nCafe\t2026-01\t1\n{each("House\t\t500", "Quit\t\t")}\nCafe\t2026-02\t2\n"
-    expect answer("", each(shops, tabs)) == table_page(
+    expect words_after("", each(shops, tabs)) == expected_table_words(
       "2026-01 1\n2026-02 2",
       "this is the \"Fee\" column. i left out 1 line that i couldn't read.",
     )
@@ -647,19 +628,20 @@ test "a command with a comma still ends a table" with scenarios {
   with_tool(() => {
     fees = "Date,Fee,\"Tax, GBP\"\n2026-01,1,3\n2026-02,2,4\n"
     (order, caption) = each(("column Tax, GBP", "\"Tax, GBP\" column"), ("house 1,200", "legs"))
-    expect answer(fees, order).contains(caption)
-    expect answer(fees, order) == answer("{fees}\n", order)
+    expect words_after(fees, order).contains(caption)
+    expect words_after(fees, order) == words_after("{fees}\n", order)
   })
 }
 
 test "headings that read like a command need a row below them" with scenarios {
   with_tool(() => {
     fees = "Column 1,Column 2\n2026-01,1\n2026-02,2\n\n"
-    page = table_page("2026-01 1\n2026-02 2", "this is the \"Column 2\" column.")
-    expect answer("", fees + fees) == "{page} {page}"
+    page = expected_table_words("2026-01 1\n2026-02 2", "this is the \"Column 2\" column.")
+    expect words_after("", fees + fees) == "{page} {page}"
 
     below = each("", "usual", "1 2 3", "7\n7,5", fees)
-    expect answer(fees, "column Tax, GBP\n{below}") == "{cant_draw} {answer(fees, below)}".trim()
+    expect words_after(fees, "column Tax, GBP\n{below}")
+      == "{cant_draw} {words_after(fees, below)}".trim()
   })
 }
 
@@ -667,13 +649,13 @@ test "a blank row doesn't end a table with tabs, and isn't counted" with scenari
   with_tool(() => {
     above = "Date\tSleep\tNaps\n2026-01-01\t7\t1\n2026-01-02\t5\t0\n"
     below = "2026-01-03\t8\t2\n2026-01-04\t6\t1\n"
-    page = table_page(
+    page = expected_table_words(
       "2026-01-01 7\n2026-01-02 5\n2026-01-03 8\n2026-01-04 6",
       "this is the \"Sleep\" column. {another} Naps.",
     )
-    expect answer("", "{above}\t\t\n \t\n{below}\n1 3 2\n\t\n5 4 6\n")
-      == "{page} {answer("", "1 3 2\n\n5 4 6")}"
-    expect printed("{above} \n{below}") == printed("{above}\n{below}")
+    expect words_after("", "{above}\t\t\n \t\n{below}\n1 3 2\n\t\n5 4 6\n")
+      == "{page} {words_after("", "1 3 2\n\n5 4 6")}"
+    expect exact_output("{above} \n{below}") == exact_output("{above}\n{below}")
   })
 }
 
@@ -681,20 +663,19 @@ test "a line of tabs still ends any other paste" with scenarios {
   with_tool(() => {
     above = each("Date,Fee\n2026-01,1", "Date;Fee\n2026-01;1", "Date\tFee", "Mon\t1\nTue\t2")
     below = "2026-02\t2\n2026-03\t3"
-    expect printed("{above}\n{each("\t", " \t\t")}\n{below}") == printed("{above}\n\n{below}")
+    expect exact_output("{above}\n{each("\t", " \t\t")}\n{below}")
+      == exact_output("{above}\n\n{below}")
   })
 }
 
-const one_number_only = `i can only add one number, like "also 2026-04: 50".`
-
 test "one more number is drawn as if i had pasted them all" with scenarios {
   with_tool(() => {
-    expect answer("1 4 1 7 3 6\n\n", "also 2") == answer("", "1 4 1 7 3 6 2")
+    expect words_after("1 4 1 7 3 6\n\n", "also 2") == words_after("", "1 4 1 7 3 6 2")
 
     months = "2026-01: 1,200\n2026-02: 1,900\n2026-03: 2,600\n2026-04: 3,400\n"
     (may, june) = ("2026-05: $800\n", "2026-06: 2,000\n")
-    expect answer("", "{months}also {may}also {june}")
-      == answer("", "{months}\n{months}{may}\n{months}{may}{june}")
+    expect words_after("", "{months}also {may}also {june}")
+      == words_after("", "{months}\n{months}{may}\n{months}{may}{june}")
   })
 }
 
@@ -702,44 +683,46 @@ test "it's said in any case, and puts the house back" with scenarios {
   with_tool(() => {
     days = "2026-03-09: 80\n2026-03-05: 83\n2026-03-04: 78\n2026-03-01: 79\n"
     (next, last) = ("12 March 2026, 82.5\n", "2026-03-20 81\n")
-    expect answer("{days}\nhouse 81\n", "ALSO {next} Also\t{last}")
-      == answer("", "{next}{days}\n{last}{next}{days}")
+    expect words_after("{days}\nhouse 81\n", "ALSO {next} Also\t{last}")
+      == words_after("", "{next}{days}\n{last}{next}{days}")
   })
 }
 
 test "it keeps the count of lines left out, until the next paste" with scenarios {
   with_tool(() => {
     weeks = "week 1: 6\nweek 2: 9\nweek 3: 7h\nweek 4: 5\n"
-    text = answer("{weeks}\n", "also week 5: 8")
+    text = words_after("{weeks}\n", "also week 5: 8")
     expect text.ends_with("i left out 1 line that i couldn't read.")
-    expect reply("{weeks}week 5: 8").ends_with(text)
-    expect answer("{weeks}\nalso week 5: 8\n3 1 2\n\n", "also -1") == answer("", "3 1 2 -1")
+    expect all_words("{weeks}week 5: 8").ends_with(text)
+    expect words_after("{weeks}\nalso week 5: 8\n3 1 2\n\n", "also -1")
+      == words_after("", "3 1 2 -1")
   })
 }
 
 test "it needs a drawing, and then exactly one number" with scenarios {
   with_tool(() => {
     nothing = "i haven't drawn anything yet. paste some numbers first."
-    expect answer("", "also 5\nalso lots") == "{nothing} {nothing}"
+    expect words_after("", "also 5\nalso lots") == "{nothing} {nothing}"
 
     housed = "1 4 1 7 3 6\n\nhouse 2\n"
     words = each("", " lots", " 7,5", " Mon 7h 30", " 1000000000000000", " 120,135,150,165,180,195")
-    expect answer(housed, "also{words}\ntickets") == "{one_number_only} {answer(housed, "tickets")}"
+    expect words_after(housed, "also{words}\ntickets")
+      == "{one_number_only} {words_after(housed, "tickets")}"
   })
 }
 
 test "a month with no number isn't added as its year" with scenarios {
   with_tool(() => {
     months = "2026-01 900\n2026-02 400\n\n"
-    expect answer(months, "also Mar {each(2025..=2027)}") == one_number_only
-    expect answer(months, "also Mar 2028").contains("the pigeon is at 2,028.")
+    expect words_after(months, "also Mar {each(2025..=2027)}") == one_number_only
+    expect words_after(months, "also Mar 2028").contains("the pigeon is at 2,028.")
   })
 }
 
 test "an added number goes on the end whatever its date, and then i'm told" with scenarios {
   with_tool(() => {
     number = each("5", "2026-02 5", "2025-12 5", "2026-04-01 5")
-    text = answer("2026-03 9\n2026-01 1\n\n", "also {number}")
+    text = words_after("2026-03 9\n2026-01 1\n\n", "also {number}")
     expect text.contains("3 numbers. the house is at 1, where you began. the pigeon is at 5.")
     expect text.ends_with(dates_unused)
   })
@@ -748,21 +731,21 @@ test "an added number goes on the end whatever its date, and then i'm told" with
 test "in a file, or with no space after it, also is only a name" with scenarios {
   with_tool(() => {
     write_file("naps.txt", "first 3\nalso 1\nlast 4\n")
-    expect answer("", "also extra: 2", "naps.txt")
-      == answer("", "first 3\nalso: 1\nlast 4\nextra: 2")
-    expect reply("also: 1\nalsop 2\nalso,3").contains("i drew your 3 numbers")
+    expect words_after("", "also extra: 2", "naps.txt")
+      == words_after("", "first 3\nalso: 1\nlast 4\nextra: 2")
+    expect all_words("also: 1\nalsop 2\nalso,3").contains("i drew your 3 numbers")
   })
 }
 
 test "help lists also" with scenarios {
-  with_tool(() => { expect reply("help").contains("also 2026-04: 50") })
+  with_tool(() => { expect all_words("help").contains("also 2026-04: 50") })
 }
 
 const accounts = "Date,In,Out\n2026-02,20,4\nsoon,1,1\n2026-01,10,3\n\n"
 
 fn accounts_page(lines: Str, column: Str, adding: Str = "") -> Text {
   other = if column == "In" { "Out" } else { "In" }
-  table_page(
+  expected_table_words(
     lines,
     "this is the \"{column}\" column{adding}. {another} {other}. i left out 1 line that i couldn't read.",
   )
@@ -773,9 +756,9 @@ test "a number that's added to a table stays with its own column" with scenarios
     paid_in = accounts_page("2026-01 10\n2026-02 20\n2026-03 5", "In")
     paid_out = accounts_page("2026-01 3\n2026-02 4", "Out")
     totals = accounts_page("2026-01 10\n2026-02 30\n2026-03 35", "In", ", added up from 0")
-    expect answer(accounts, "also 2026-03: 5\ncolumn out\ncolumn in\nmonth first\nadd up")
+    expect words_after(accounts, "also 2026-03: 5\ncolumn out\ncolumn in\nmonth first\nadd up")
       == "{paid_in} {paid_out} {paid_in} {paid_in} {totals}"
-    expect answer("{accounts}also 5\n", accounts) == answer("", accounts)
+    expect words_after("{accounts}also 5\n", accounts) == words_after("", accounts)
   })
 }
 
@@ -783,15 +766,15 @@ test "a number that's added to a running total is a total" with scenarios {
   with_tool(() => {
     from_0 = accounts_page("2026-01 10\n2026-02 30\n2026-03 5", "In", ", added up from 0")
     from_1 = accounts_page("2026-01 11\n2026-02 31\n2026-03 5", "In", ", added up from 1")
-    expect answer("{accounts}add up\n", "also 2026-03: 5\nadd up from 1\ncolumn in\nadd up")
-      == "{from_0} {from_1} {answer("", accounts)} {from_0}"
+    expect words_after("{accounts}add up\n", "also 2026-03: 5\nadd up from 1\ncolumn in\nadd up")
+      == "{from_0} {from_1} {words_after("", accounts)} {from_0}"
   })
 }
 
 test "an added number can make a total too long, and then it's kept" with scenarios {
   with_tool(() => {
     before = "{accounts}also 999,999,999,999,970\n"
-    expect answer(before, "add up\ncolumn in") == "{cant_draw} {answer(before, "usual")}"
+    expect words_after(before, "add up\ncolumn in") == "{cant_draw} {words_after(before, "usual")}"
   })
 }
 
@@ -799,7 +782,7 @@ test "a row that starts with also is drawn or counted" with scenarios {
   with_tool(() => {
     bad_row = each("Also Cafe,soon,3", "Also Cafe,,3", "also 14,Mar 2026,n/a")
     shops = "Shop,Date,Fee\nAlso Cafe,2026-01,1\n{bad_row}\nALSO ,2026-02,2\nAlso 14,Mar 2026,3\n"
-    expect answer("", shops.replace(",", each(",", ";", "\t"))) == table_page(
+    expect words_after("", shops.replace(",", each(",", ";", "\t"))) == expected_table_words(
       "2026-01 1\n2026-02 2\n2026-03 3",
       "this is the \"Fee\" column. i left out 1 line that i couldn't read.",
     )
@@ -810,27 +793,22 @@ test "also still ends a table, though it has the table's separator" with scenari
   with_tool(() => {
     fees = "Date,Fee\n2026-01,1\n2026-02,2\n".replace(",", each(",", ";", "\t"))
     words = each("5,300", "2026-04: $5,300.50", "March 12, 2026: 5", "2026-04;5", "Apr\t5", "7,5")
-    expect answer(fees, "also {words}") == answer("{fees}\n", "also {words}")
-    expect answer(fees, "also {words}").contains(if words == "7,5" { "only add" } else { "your 3" })
+    expect words_after(fees, "also {words}") == words_after("{fees}\n", "also {words}")
+    expect words_after(fees, "also {words}")
+      .contains(if words == "7,5" { "only add" } else { "your 3" })
   })
 }
 
 test "headings that start with also need a row below them" with scenarios {
   with_tool(() => {
     fees = "Also known as,Date,Fee\nBob,2026-01,1\nBob,2026-02,2\n\n"
-    page = table_page("2026-01 1\n2026-02 2", "this is the \"Fee\" column.")
-    expect answer("", fees + fees) == "{page} {page}"
+    page = expected_table_words("2026-01 1\n2026-02 2", "this is the \"Fee\" column.")
+    expect words_after("", fees + fees) == "{page} {page}"
 
     below = each("", "usual", "also 5", "1 2 3")
-    expect answer(fees, "also lots, please\n{below}")
-      == "{one_number_only} {answer(fees, below)}".trim()
+    expect words_after(fees, "also lots, please\n{below}")
+      == "{one_number_only} {words_after(fees, below)}".trim()
   })
-}
-
-fn not_numbers(words: [Str]) -> Text {
-  words
-    .map(word => "\"{word}\" isn't a number, so i skipped that line. you can say \"help\".")
-    .join(" ")
 }
 
 test "a number doesn't lose its thousands to its name" with scenarios {
@@ -838,16 +816,16 @@ test "a number doesn't lose its thousands to its name" with scenarios {
     lines =
       "Jan 900\nFeb A$1,350\nMar:2,100\nApr –1,200\nMay R$1.200,50\n₩1,200\nJun $1,400\nJul 700"
     remarks = not_numbers(["A$1,350", "Mar:2,100", "–1,200", "R$1.200,50", "₩1,200"])
-    page = answer("", "Jan 900\nJun 1400\nJul 700")
-    expect answer("", lines) == "{remarks} {page} i left out 5 lines that i couldn't read."
+    page = words_after("", "Jan 900\nJun 1400\nJul 700")
+    expect words_after("", lines) == "{remarks} {page} i left out 5 lines that i couldn't read."
   })
 }
 
 const four_months = "2026-01: 5,000\n2026-02: 5,400\n2026-03: 4,900\n2026-04: 5,200\n\nhouse 5100\n"
 
 fn expect_not_added(words: Str) {
-  expect answer(four_months, "also {words}\ntickets")
-    == "{one_number_only} {answer(four_months, "tickets")}"
+  expect words_after(four_months, "also {words}\ntickets")
+    == "{one_number_only} {words_after(four_months, "tickets")}"
 }
 
 test "nor does one that i add" with scenarios {
@@ -858,8 +836,8 @@ test "a name may still end in digits or a time, before a comma" with scenarios {
   with_tool(() => {
     lines = "Q1,200\nweek2,350\nJan-26,500\n14/03/26,100\n14.03.2026,450\n#6,150\n"
       + "2026-03-14 09:30,250\n2026-04,300\n"
-    expect printed(lines) == printed(lines.replace(",", ": "))
-    expect reply(lines).contains("i drew your 8 numbers. the house is at 200,")
+    expect exact_output(lines) == exact_output(lines.replace(",", ": "))
+    expect all_words(lines).contains("i drew your 8 numbers. the house is at 200,")
   })
 }
 
@@ -867,41 +845,31 @@ test "a debt in any currency isn't drawn as savings" with scenarios {
   with_tool(() => {
     lines = "Jan R$ 500\nFeb R$ 700\nMar -R$ 200\nApr –€ 50\n−CHF 1,200\n-rent: 300\nMon - 600"
     remarks = not_numbers(["-R$", "–€", "−CHF"])
-    page = answer("", "Jan R$: 500\nFeb R$: 700\n-rent: 300\nMon -: 600")
-    expect answer("", lines) == "{remarks} {page} i left out 3 lines that i couldn't read."
+    page = words_after("", "Jan R$: 500\nFeb R$: 700\n-rent: 300\nMon -: 600")
+    expect words_after("", lines) == "{remarks} {page} i left out 3 lines that i couldn't read."
     expect_not_added("-CHF 200")
   })
 }
 
-// Like `answer`, for what's typed or pasted into a terminal.
-fn terminal_answer(input: Str) -> Text {
-  process = start_command("", has_piped_output: true, has_terminal: true)
-  process.type_text(input)
-  process.close_input()
-  expect process.wait_for_exit(1s) == 0
-  process.stdout().trim_prefix(greeting).words().list().join(" ")
-}
-
 const too_long = "that line is too long for a terminal, so i skipped it. put it in a file."
-const one_left_out = "i left out 1 line that i couldn't read."
 
 fn long_list() -> Text { List.filled_by(1000, at => "{5000 + at}").join(", ") }
 
 test "a list that a terminal has cut short isn't drawn" with scenarios {
   with_tool(() => {
     cut = long_list()[..4095]
-    expect terminal_answer("1 4 1\n{cut}\n7 3 6\n\n")
-      == "{too_long} {answer("", "1 4 1 7 3 6")} {one_left_out}"
+    expect words_on_terminal("1 4 1\n{cut}\n7 3 6\n\n")
+      == "{too_long} {words_after("", "1 4 1 7 3 6")} {one_left_out}"
 
     drawn = "1 4 1 7 3 6\n\n"
-    expect terminal_answer("{drawn}{cut}\n\ntickets\n")
-      == "{answer("", drawn)} {too_long} {answer(drawn, "tickets")}"
+    expect words_on_terminal("{drawn}{cut}\n\ntickets\n")
+      == "{words_after("", drawn)} {too_long} {words_after(drawn, "tickets")}"
   })
 }
 
 test "one that's a byte shorter is, and so is any in a pipe or a file" with scenarios {
   with_tool(() => {
-    expect terminal_answer("{long_list()[..4094]}\n")
+    expect words_on_terminal("{long_list()[..4094]}\n")
       .contains("683 numbers. the house is at 5,000, where you began. the pigeon is at 56.")
 
     write_file("long", long_list())
@@ -912,7 +880,7 @@ test "one that's a byte shorter is, and so is any in a pipe or a file" with scen
     }
 
     expect becomes_true(1s, () => process.stdout().contains("i drew your 1,000 numbers"))
-    expect reply(long_list()).contains("the pigeon is at 5,999.")
+    expect all_words(long_list()).contains("the pigeon is at 5,999.")
   })
 }
 
@@ -931,10 +899,10 @@ test "no part of a line that a terminal may have cut is drawn or obeyed" with sc
     )
     front = each("5 6", "\u{feff}5 6", "{"é".repeat(2040)} 5", "2026-03,5", "also 5", "house 5")
     cut = front + " ".repeat(4095 - front.size)
-    text = terminal_answer("{above}{cut}\n{below}\n")
+    text = words_on_terminal("{above}{cut}\n{below}\n")
     expect text.count(too_long) == 1
     expect text.replace("{too_long} ", "")
-      == answer("", "{above}2..5\n{below}\n").replace("{not_numbers(["2..5"])} ", "")
+      == words_after("", "{above}2..5\n{below}\n").replace("{not_numbers(["2..5"])} ", "")
   })
 }
 
@@ -969,12 +937,15 @@ test "with 16 colors, nothing in the sample is the color of its background" with
 test "a slip doesn't spoil my next table" with scenarios {
   with_tool(() => {
     paid = "Date,Out,In\n2026-01-01,40,\n2026-01-02,,900\n2026-01-03,25,\n"
-    page = table_page("2026-01-01 40\n2026-01-03 25", "this is the \"Out\" column. {one_left_out}")
-    expect answer("1 4 1 7 3 6\n\n", "fewr\n{paid}") == "{not_numbers(["fewr"])} {page}"
+    page = expected_table_words(
+      "2026-01-01 40\n2026-01-03 25",
+      "this is the \"Out\" column. {one_left_out}",
+    )
+    expect words_after("1 4 1 7 3 6\n\n", "fewr\n{paid}") == "{not_numbers(["fewr"])} {page}"
 
     bank = "{statement[..3].join("\n")}\n01/03/2026,RENT,700.00,,300.00\ncolumn Paid out\n"
-    expect answer("", "tikets\nfewr, please\n{bank}")
-      == "{not_numbers(["tikets", "please"])} {answer("", bank)}"
+    expect words_after("", "tikets\nfewr, please\n{bank}")
+      == "{not_numbers(["tikets", "please"])} {words_after("", bank)}"
   })
 }
 
@@ -984,8 +955,8 @@ test "nor do words at the top of its file" with scenarios {
       "Date\tSleep\tNaps\n2026-01-01\t7\t1\n2026-01-02\t5\t0\n2026-01-03\t\t2\n2026-01-04\t8\t1\n"
     write_file("plain", sleep)
     write_file("titled", "My sleep\n\n{sleep}")
-    expect reply("column naps", "titled")
-      == "{not_numbers(["sleep"])} {reply("column naps", "plain")}"
+    expect all_words("column naps", "titled")
+      == "{not_numbers(["sleep"])} {all_words("column naps", "plain")}"
   })
 }
 
@@ -994,39 +965,41 @@ const two_fees = "Date,Fee\n2026-01,1\n2026-02,2\n"
 test "nor do words that are too long for a terminal" with scenarios {
   with_tool(() => {
     above = each("", "fewr\n", "fewr, please\n", "column 1, b\n") + "{"blah ".repeat(819)}\n"
-    expect terminal_answer(above + two_fees).ends_with("{too_long} {answer("", two_fees)}")
-    expect terminal_answer("{above}1 2 3\n").ends_with(one_left_out)
+    expect words_on_terminal(above + two_fees).ends_with("{too_long} {words_after("", two_fees)}")
+    expect words_on_terminal("{above}1 2 3\n").ends_with(one_left_out)
   })
 }
 
 test "a line with a digit above the headings stops a table, and so do empty cells" with scenarios {
   with_tool(() => {
     above = each("Savings 2026", "2..5", "Q1, please", "Q1, please\nfewr", "fewr\nhous 4", ",,")
-    expect not reply("{above}\n{two_fees}").contains("this is the")
+    expect not all_words("{above}\n{two_fees}").contains("this is the")
   })
 }
 
 test "usual undoes fewer on the sample, and nothing is heard after quit" with scenarios {
   with_tool(() => {
     about = "this is somebody's savings. last March the boiler broke."
-    expect answer("help\n", "fewer") == "i haven't drawn anything yet. paste some numbers first."
+    expect words_after("help\n", "fewer")
+      == "i haven't drawn anything yet. paste some numbers first."
 
     before = "help\nfewer\nsample\n"
-    expect answer(before, "fewer changes please")
+    expect words_after(before, "fewer changes please")
       .contains("2. then he took November 2024 to May 2025 again. he paid with a crumb.")
-    expect "{about} {answer("{before}fewer changes please\n", "usual\nquit\n1 2 3\n")}"
-      == "{answer("", "sample")} bye. the pigeon says nothing."
+    expect "{about} {words_after("{before}fewer changes please\n", "usual\nquit\n1 2 3\n")}"
+      == "{words_after("", "sample")} bye. the pigeon says nothing."
   })
 }
 
 test "i'm told why a trip of no buses or one can't have fewer" with scenarios {
   with_tool(() => {
     (stuck, one_bus) = ("1 5 3 4\n", "1 5 3 4\nfewer\ntickets\nmove the house to 3\n")
-    expect answer(stuck, "fewer\ntickets", "--width 60")
+    expect words_after(stuck, "fewer\ntickets", "--width 60")
       == "there are no buses home at all. he is still looking at you. he hasn't got any tickets."
-    expect reply(one_bus, "--width 60").contains("4 down to 3: got on before number 2, off at")
-    expect answer(one_bus, "fewer", "--width 60") == "it's only one bus. he doesn't change at all."
-    expect answer("{one_bus}fewer\n", "house 4", "--width 60")
+    expect all_words(one_bus, "--width 60").contains("4 down to 3: got on before number 2, off at")
+    expect words_after(one_bus, "fewer", "--width 60")
+      == "it's only one bus. he doesn't change at all."
+    expect words_after("{one_bus}fewer\n", "house 4", "--width 60")
       .ends_with("he is home already. he just likes the bus stop.")
   })
 }
@@ -1034,11 +1007,11 @@ test "i'm told why a trip of no buses or one can't have fewer" with scenarios {
 test "a trip of nine buses has six captions and nine tickets" with scenarios {
   with_tool(() => {
     zigzag = "0 1 0 2 1 3 2 4 3 5 4 6 5 7 6 8 7 9 8 9\n"
-    page = reply(zigzag)
+    page = all_words(zigzag)
     expect page.count("he took") == 6
     expect page.contains(`then 3 more buses. my hand hurts. say "tickets" to see them all. 9. then`)
 
-    text = answer(zigzag, "tickets\nfewer")
+    text = words_after(zigzag, "tickets\nfewer")
     expect text.count("he took") == 9
     expect text.ends_with("i tried all the ways. he can't do it with fewer than 8 changes.")
   })
@@ -1047,7 +1020,7 @@ test "a trip of nine buses has six captions and nine tickets" with scenarios {
 test "a column's totals include what was added to it, and then an added total" with scenarios {
   with_tool(() => {
     totals = "2026-01 10\n2026-02 30\n2026-03 35\n2026-04 10"
-    expect answer(
+    expect words_after(
       "{accounts.trim()}\nalso 2026-03: 5\ncolumn out\ncolumn in\nadd up\n",
       "also 2026-04: 10",
     ) == accounts_page(totals, "In", ", added up from 0")
@@ -1058,10 +1031,10 @@ test "each line that isn't headings after all is answered, in order" with scenar
   with_tool(() => {
     shops =
       "Column 1,Column 2,Column 3\nColumn Cafe,2026-01,4\nAlso Cafe,2026-02,7\nShop,2026-03,2\n\n"
-    expect answer("", shops)
-      == table_page("2026-01 4\n2026-02 7\n2026-03 2", "this is the \"Column 3\" column.")
-    expect printed("{shops}column Tax, GBP\nalso lots, please\nMon,Tue\n7\n7,5\ntickets\n")
-      == printed(shops)
+    expect words_after("", shops)
+      == expected_table_words("2026-01 4\n2026-02 7\n2026-03 2", "this is the \"Column 3\" column.")
+    expect exact_output("{shops}column Tax, GBP\nalso lots, please\nMon,Tue\n7\n7,5\ntickets\n")
+      == exact_output(shops)
         + " {cant_draw}\n {one_number_only}\n {not_numbers(["Tue"])}\n"
         + wont_guess(3)
         + " he hasn't got any tickets.\n"
@@ -1072,13 +1045,13 @@ test "a cell's time may be impossible, but a name's has to be real" with scenari
   with_tool(() => {
     hours = "When;Hours\n14 March 2026 9 PM;8\n2026-03-12T23:10:00+01:00;5\n13/03/2026 9am;9\n"
       + "2026-03-15 25:61;4\n\n"
-    expect answer("", hours) == table_page(
+    expect words_after("", hours) == expected_table_words(
       "2026-03-12 5\n2026-03-13 9\n2026-03-14 8\n2026-03-15 4",
       "this is the \"Hours\" column.",
     )
 
     lines = "2026-03-14T09:30,250\nMon-09:30,250\n25:61,300\n9:30:15,100\n-$: 5\n-R$: 6\n"
-    text = answer(hours, lines)
+    text = words_after(hours, lines)
     expect text.starts_with(not_numbers(["Mon-09:30,250", "25:61,300", "-$"]))
     expect text.contains("3 numbers. the house is at 250, where you began. the pigeon is at 6.")
     expect text.ends_with("i left out 3 lines that i couldn't read. {dates_unused}")
@@ -1088,9 +1061,9 @@ test "a cell's time may be impossible, but a name's has to be real" with scenari
 test "a file may have a title over a grid, with lines that end in CR" with scenarios {
   with_tool(() => {
     write_file("grid.txt", "Naps 2026\r1\t4\t1\t7\r\r3\t6\r")
-    expect printed("", "grid.txt")
+    expect exact_output("", "grid.txt")
       == " i think 2026 is part of your title, so i didn't draw it.\n"
-        + printed("1 4 1 7 3 6").trim_prefix(greeting)
+        + exact_output("1 4 1 7 3 6").trim_prefix(greeting)
   })
 }
 

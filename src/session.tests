@@ -1,11 +1,12 @@
 import sim
-import ./crayon
 import ./height { Height }
 import ./route { Trip }
 import ./series { Series }
 import ./story { Caption }
 import ./test_helpers/diary_generator { Diary }
+import ./test_helpers/expected_words { dates_unused }
 import ./test_helpers/paste_model { Jotting, Jottings, Meaning }
+import ./test_helpers/printed_text { plain_text, unwrapped }
 import ./test_helpers/small_series { Small }
 import ./test_helpers/spreadsheet_generator { Cents, Custom, Saving, Spreadsheet }
 import ./test_helpers/statement_model { Ask, Bank, Payment, Wish }
@@ -17,8 +18,6 @@ fn Session.reply(edit self, lines: [Text]) -> Text {
   rows += @hear("")
   plain_text(rows)
 }
-
-fn plain_text(rows: [Row]) -> Text { rows.map(row => crayon.print_row(row, :plain)).join("\n") }
 
 // A session whose house and route aren't the ones that it began with.
 fn under_way() -> Session {
@@ -86,7 +85,7 @@ fn Session.expect_paste(edit self, lines: [Jotting]) {
 
   var owed = 0
   for at, line in lines {
-    remark = plain_text(@hear(line.text())).words().list().join(" ")
+    remark = unwrapped(plain_text(@hear(line.text())))
     own = if line.is_skipped() { 1 } else { 0 }
     waiting = if paste_model.may_be_headings(lines, at) { own } else { 0 }
     due = replace(edit owed, waiting) + own - waiting
@@ -125,8 +124,6 @@ fn Session.expect_drawing(self, series: Series, trip: Trip, left_out: Size) {
   expect drawn.series == series and drawn.trip == trip
   expect drawn.left_out == left_out and drawn.view is none
 }
-
-const dates_unused = "i couldn't use your dates, so i drew the numbers in the order they came."
 
 fn page_text(series: Series, trip: Trip, left_out: Size) -> Text {
   note =
@@ -418,7 +415,7 @@ fn expect_sheet(sheet: Spreadsheet) {
 // Either just these numbers are drawn, or I'm told what wasn't, and nothing else is.
 fn expect_drawn_or_told(lines: [Text], meant: [Height]) {
   var talk = Session(80)
-  text = talk.reply(lines).words().list().join(" ")
+  text = unwrapped(talk.reply(lines))
   drawn = talk.drawing.map(drawing => copy drawing.series.line[..]) else []
   expect drawn.all(number => meant.has(number))
   expect drawn == meant or text.contains("so i skipped") or text.contains("i didn't draw these")
@@ -642,13 +639,13 @@ fn Session.expect_view(self, text: Str, statement: Bank, wish: Wish) {
     expect drawing.trip == Trip.plan(drawing.series.line, rows[0].1)
     bare = plain_text(picture.page(drawing.series, drawing.trip, [], 80))
     expect text.starts_with(bare)
-    expect text[bare.size..].words().list().join(" ") == "{statement.captions(wish)} {dates_unused}"
+    expect unwrapped(text[bare.size..]) == "{statement.captions(wish)} {dates_unused}"
     return
   }
 
   plain = Session(80).reply(rows.map(((date, number)) => "{date} {height.show(number)}"))
   expect text.starts_with(plain)
-  expect text[plain.size..].words().list().join(" ") == statement.captions(wish)
+  expect unwrapped(text[plain.size..]) == statement.captions(wish)
 }
 
 type Asks = List<(Ask, Request)> where it.size <= 5
@@ -703,7 +700,7 @@ fn expect_statement(statement: Bank, asks: [(Ask, Request)]) {
   talk.expect_view(first_page, statement, wish)
   for (ask, request) in asks {
     // The house and the route may have changed since, but the captions stay.
-    again = plain_text(talk.hear(request.words())).words().list().join(" ")
+    again = unwrapped(plain_text(talk.hear(request.words())))
     is_in_order = statement.drawn(wish)?.map(row => row.0).is_sorted() else panic("it's drawn")
     captions = statement.captions(wish) + if is_in_order { "" } else { " {dates_unused}" }
     expect again.ends_with(captions) == again.contains("i drew your")
@@ -723,7 +720,7 @@ fn expect_statement(statement: Bank, asks: [(Ask, Request)]) {
 fn expect_whole_or_left_out(line: Str, meant: Height) {
   others = [height.whole(7), height.whole(8)]
   var pasted = Session(80), added = Session(80)
-  page = pasted.reply(["7", "8", "{line}"]).words().list().join(" ")
+  page = unwrapped(pasted.reply(["7", "8", "{line}"]))
   if page.contains("so i skipped") {
     expect pasted.drawing?.series.line == others[..] and page.contains("i left out 1 line ")
   } else if page.starts_with("line 3 has two numbers") {
