@@ -18,7 +18,7 @@ test "a cell in quotes may hold the separator, or a quote" {
   expect parted(each(`a,"b,c`, `a,"b""`, `"`)) is none
 }
 
-test "other quotes are kept as they're written" {
+test "quotes that don't enclose a cell are kept as they're written" {
   expect parted(`5" nails,"5"0,"a "b" c"`) == `5" nails|"5"0|"a "b" c"`
 }
 
@@ -46,7 +46,7 @@ test "a cell's number may have a symbol" {
   expect number(each("($1,200)", "( 1200 )", "-£1,200.00")) == whole(-1200)
 }
 
-test "other cells give none" {
+test "a cell that isn't just one number gives none" {
   cell = each("", "7:30", "72 kg", "7,5", "1 2", "$ 500", "(50", "()", "(-50)", "1234567890123456")
   expect number(cell) is none
 }

@@ -31,7 +31,7 @@ test "a date may only be real in one order" {
   expect is_date(each("14/03/2026", "03/14/2026", "29.2.2024"))
 }
 
-test "other cells have no date" {
+test "a cell that isn't just a real date has none" {
   expect not is_date(
     each("", "2026-13", "29/02/2026", "31/31/2026", "14/03/26", "2026.03.14", "9:30")
   )

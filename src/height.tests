@@ -14,7 +14,7 @@ test "numbers that are nearly the same stay apart" {
   expect parse("0.30000000000000004") > parse("0.3")
 }
 
-test "anything else is refused" {
+test "a word that isn't a number is refused" {
   word = each("", "-", ".", "$", "1.2.3", "1,20", "0,500", "1234,567", "1e5", "7:30", "--1", "2k")
   expect parse(word) fails :not_a_number
 }

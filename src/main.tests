@@ -87,7 +87,7 @@ test "a title's year isn't drawn" with scenarios {
   })
 }
 
-test "nor is it in a sheet that was saved with commas" with scenarios {
+test "a title's year isn't drawn from a sheet that was saved with commas" with scenarios {
   with_tool(() => {
     text = all_words("Savings 2026,\n2026-01,900\n2026-02,400")
     expect text.contains("i think 2026 is part of your title")
@@ -163,7 +163,7 @@ test "a sheet that was saved for an old Mac isn't one number" with scenarios {
   })
 }
 
-test "it doesn't matter how the lines end, in a paste or in a file" with scenarios {
+test "lines may end in LF, CR LF or CR, in a paste or in a file" with scenarios {
   with_tool(() => {
     text = each("day,hours\nMon,1\n\nTue,5\nn/a\nWed,3", "1\n\n\n2\n7,5\n", "1 4 1 3\nquit\n5 6\n")
     other = text.replace("\n", each("\r\n", "\r"))
@@ -346,7 +346,7 @@ test "the picture is 80 wide in a pipe, or as wide as it's asked to be" with sce
   })
 }
 
-test "on a terminal it's in color and as wide as the terminal, from 60 to 120" with scenarios {
+test "a terminal's picture is in color and as wide as it is, from 60 to 120" with scenarios {
   with_tool(() => {
     (columns, width) = each((40, 60), (100, 100), (300, 120))
     process = start_command("", has_terminal: true)
@@ -366,7 +366,7 @@ fn without_colors(output: Str) -> Text {
     .join("\n")
 }
 
-test "it answers each line as it comes" with scenarios {
+test "the program answers each line as it comes" with scenarios {
   with_tool(() => {
     process = start_command("")
     process.type_text("{staircase}\n")
@@ -519,7 +519,7 @@ test "a table's commands need a table" with scenarios {
   })
 }
 
-test "other lines that start like a table's command are read as before" with scenarios {
+test "a line that only starts like the column command is pasted" with scenarios {
   with_tool(() => {
     expect all_words("column\ncolumns 5\ncolumn: 7").contains("i drew your 2 numbers")
   })
@@ -679,7 +679,7 @@ test "one more number is drawn as if i had pasted them all" with scenarios {
   })
 }
 
-test "it's said in any case, and puts the house back" with scenarios {
+test "also is said in any case, and puts the house back" with scenarios {
   with_tool(() => {
     days = "2026-03-09: 80\n2026-03-05: 83\n2026-03-04: 78\n2026-03-01: 79\n"
     (next, last) = ("12 March 2026, 82.5\n", "2026-03-20 81\n")
@@ -688,7 +688,7 @@ test "it's said in any case, and puts the house back" with scenarios {
   })
 }
 
-test "it keeps the count of lines left out, until the next paste" with scenarios {
+test "also keeps the count of lines left out, until the next paste" with scenarios {
   with_tool(() => {
     weeks = "week 1: 6\nweek 2: 9\nweek 3: 7h\nweek 4: 5\n"
     text = words_after("{weeks}\n", "also week 5: 8")
@@ -699,7 +699,7 @@ test "it keeps the count of lines left out, until the next paste" with scenarios
   })
 }
 
-test "it needs a drawing, and then exactly one number" with scenarios {
+test "also needs a drawing, and then exactly one number" with scenarios {
   with_tool(() => {
     nothing = "i haven't drawn anything yet. paste some numbers first."
     expect words_after("", "also 5\nalso lots") == "{nothing} {nothing}"
@@ -828,7 +828,7 @@ fn expect_not_added(words: Str) {
     == "{one_number_only} {words_after(four_months, "tickets")}"
 }
 
-test "nor does one that i add" with scenarios {
+test "a number that i add doesn't lose its thousands to its name" with scenarios {
   with_tool(() => expect_not_added(each("2026-05:5,300", "2026-05:12,300", "~5,300", "US$5,300")))
 }
 
@@ -867,7 +867,7 @@ test "a list that a terminal has cut short isn't drawn" with scenarios {
   })
 }
 
-test "one that's a byte shorter is, and so is any in a pipe or a file" with scenarios {
+test "a terminal's line of 4,094 bytes is drawn, and any line in a pipe or a file" with scenarios {
   with_tool(() => {
     expect words_on_terminal("{long_list()[..4094]}\n")
       .contains("683 numbers. the house is at 5,000, where you began. the pigeon is at 56.")
@@ -906,7 +906,7 @@ test "no part of a line that a terminal may have cut is drawn or obeyed" with sc
   })
 }
 
-test "i'm told of such a line at once, even in a table" with scenarios {
+test "i'm told at once of a line that's too long, even in a table" with scenarios {
   with_tool(() => {
     process = start_command("", has_terminal: true)
     process.type_text(each("", "1 4 1\n", "Date,Fee\n", "Date,Fee\n2026-01,1\n"))
@@ -949,7 +949,7 @@ test "a slip doesn't spoil my next table" with scenarios {
   })
 }
 
-test "nor do words at the top of its file" with scenarios {
+test "words at the top of a file don't spoil its table" with scenarios {
   with_tool(() => {
     sleep =
       "Date\tSleep\tNaps\n2026-01-01\t7\t1\n2026-01-02\t5\t0\n2026-01-03\t\t2\n2026-01-04\t8\t1\n"
@@ -962,7 +962,7 @@ test "nor do words at the top of its file" with scenarios {
 
 const two_fees = "Date,Fee\n2026-01,1\n2026-02,2\n"
 
-test "nor do words that are too long for a terminal" with scenarios {
+test "words that are too long for a terminal don't spoil my next table" with scenarios {
   with_tool(() => {
     above = each("", "fewr\n", "fewr, please\n", "column 1, b\n") + "{"blah ".repeat(819)}\n"
     expect words_on_terminal(above + two_fees).ends_with("{too_long} {words_after("", two_fees)}")

@@ -54,7 +54,7 @@ test "a comma after a month's only number may be a decimal comma" {
   ) fails :unclear_name
 }
 
-test "but not after a year, before a point, or with anything else between" {
+test "a comma isn't a decimal one after a year, before a point, or beside a mark" {
   year = each(1900, 2026, 2099)
   expect read_line("Jan {year},50") == called("Jan {year}", 50)
   expect read_line("13 Mar 1850,7") == called("13 Mar 1850", 7)
@@ -86,7 +86,7 @@ test "a word that may be one amount is quoted whole" {
   expect read_line(line) fails :bad_word(quoted, :not_a_number) and quoted == word
 }
 
-test "its front is a name if more than a comma comes between the digits" {
+test "an amount's front is a name if more than a comma comes between the digits" {
   expect read_line("A$1" + each(", 200", " ,200", ",,200", ",$200", ";200", ": 200"))
     == called("A$1", 200)
 }
@@ -97,13 +97,13 @@ test "digits after a letter, a space, a separator or a name's own marks are the 
   expect read_line(each("", "[", "|", ",") + "{name},200") == called(name, 200)
 }
 
-test "so are those of a time" {
+test "the digits of a time are the name's" {
   clock = each("9:30", "00:00", "23:59:59", "09:30:15.250", "09:30+01:00", "09:30:15+0100")
   name = each("{clock}", "Mon {clock}", "2026-03-14T{clock}", "{clock} -05:00")
   expect read_line("{name},200") == called(name, 200)
 }
 
-test "but a colon alone doesn't make a time" {
+test "a colon alone doesn't make a time" {
   name = each(
     "2026-04:12",
     "24:12",
@@ -127,12 +127,12 @@ test "a word that may start a debt is only a name before a colon or a tab" {
   expect read_line("{word}:,6") == called("{word}:", 6)
 }
 
-test "any other dash is part of the name" {
+test "a dash that can't start a debt is part of the name" {
   name = each("Mon -", "Mon –", "- rent", "-rent paid", "Mon --", "Mon ->", "check-in")
   expect read_line("{name} 5") == called(name, 5)
 }
 
-test "any other fault in the line is the one that's remarked on" {
+test "a line's other faults are remarked on before a split amount or a lost sign" {
   expect read_line(each("A$1,200,300", "7h A$1,200", "5 -R$ 200")) fails :unclear_name
   expect read_line("Jan: A$1,200") fails :bad_word("A$1", :not_a_number)
 }

@@ -154,7 +154,7 @@ test "none of my numbers is left out without my being told" (
 }
 
 // Generated pastes seldom have just the few lines that titles and tight lists depend on.
-test "nor in any paste of four lines or fewer, of a few kinds" {
+test "no number is lost from any paste of four lines or fewer, of a few kinds" {
   kinds: List<Jotting> = [
     :title,
     :smudge(:heading),
@@ -446,12 +446,12 @@ test "an amount in a cell of its own is never drawn in pieces" (
   expect_drawn_or_told(cells, meant)
 }
 
-test "nor is an amount in a list with no spaces" (amounts: [Cents; 3]) {
+test "an amount in a list with no spaces is never drawn in pieces" (amounts: [Cents; 3]) {
   line = amounts[..].map(cents => "${Custom.english.write(cents)}").join(",")
   expect_drawn_or_told([line], amounts[..].map(cents => height.whole(cents) / 100))
 }
 
-test "nor is an amount with a decimal comma, whatever is between it and its month" {
+test "an amount with a decimal comma is never drawn in pieces after its month" {
   name = each("Jan ", "march,", "rent for Sept., ", "Jan $ ")
   cents: i32 = each(5, 750, 3199, 12_050, 120_050, 189_999, 210_000)
   line = name + Custom.ungrouped.write(cents) + each("", "€", "%", " ;")
@@ -597,12 +597,12 @@ test "different dates are drawn in order, or else i'm told" (
   )
 }
 
-test "so are any two styles of date" {
+test "any two styles of date are drawn in order, or else i'm told" {
   expect_in_order_or_told([(2, each(DateStyle.all)), (each(1, 2), each(DateStyle.all))])
 }
 
 // The first two are pasted, and the others are added.
-test "added dates are in order too, or else i'm told" {
+test "dates that i add are drawn in order, or else i'm told" {
   styles: List<DateStyle> = [:digits, :month, :british, :unnamed]
   (usual, last) = (each(styles), each(styles))
   rows: List<(Month, DateStyle)> = [
@@ -658,7 +658,7 @@ test "each row of my table is drawn on its own date or counted, whatever i ask f
 }
 
 // Generated statements seldom have all of their columns drawable in both orders.
-test "so it is after any three commands, on a statement whose dates tie" {
+test "each row is drawn or counted after any three commands, when the dates tie" {
   more: List<Payment> = [
     Payment { halves: (:thirteen, :one), amounts: [4, 5, 6], flaw: :sound },
     Payment { halves: (:one, :thirteen), amounts: [7, -8, none], flaw: :sound },
@@ -755,12 +755,12 @@ test "an amount keeps all its digits after any mark, or else i'm told" (
   expect_whole_or_left_out("{name}{mark}{amount}", meant)
 }
 
-test "so does one after a mark that i can read" {
+test "an amount after a minus sign or a dollar sign is whole, or else i'm told" {
   expect_whole_or_left_out("Monday −1,000", height.whole(-1000))
   expect_whole_or_left_out("week 3: $1000,25", height.whole(100_025) / 100)
 }
 
-test "so does one that's hard against its name's colon" {
+test "an amount that's hard against its name's colon is whole, or else i'm told" {
   name = each("Jan", "Q1", "week2", "2026", "2026-04", "2026-04-09", "9.4.26", "day 45")
   units: i32 = each(1200, 12_300, 75_000, 123_456, 1_234_567)
   expect_whole_or_left_out("{name}:{Int(units).with_commas()}", height.whole(units))

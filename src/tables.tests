@@ -20,7 +20,7 @@ test "a table has two headings, and then as many cells with a date among them" {
   expect table_in(each("a,b\n2026-03,", "a,b,,\nx,14/03/2026,,", ";a;b\n1;Mar 2026;x")) is not none
 }
 
-test "other pastes aren't tables" {
+test "a paste with no headings, or no date below them, isn't a table" {
   first = each("a", "a,", ",a", "a,\"b", "a,5", "a,(5)", "a,1234567890123456", "03/14/2026,a")
   expect table_in("{first}\n2026-03,5") is none
 
