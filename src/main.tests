@@ -8,8 +8,9 @@ import ./test_helpers/expected_words {
 import ./test_helpers/program_runner {
   all_words, exact_output, expected_table_words, words_after, words_on_terminal,
 }
+import ./test_helpers/shared_inputs { bank_export, staircase, two_fees }
 
-fn with_tool(scene: fn()) {
+pub fn with_tool(scene: fn()) {
   files: List<(Str, [u8])> = [
     ("naps.csv", "day,hours\r\nMon,1\r\n\r\nTue,5\r\nWed,1\r\nThu,4"),
     ("years.csv", "year,count\n\n2019,50\n2020,25\n2021,18\n"),
@@ -17,8 +18,6 @@ fn with_tool(scene: fn()) {
   ]
   scenarios.run(main, autostart: false, files: files, scene)
 }
-
-const staircase = "0 9 8 7 6 5 4 3 2 1 0 9\n"
 
 test "a paste ends at an empty line, a command or the end of the input" with scenarios {
   with_tool(() => {
@@ -444,20 +443,9 @@ test "a date and the front of its number aren't a table's date" with scenarios {
 
 const no_table = "that only works on a table. paste one with its headings."
 
-const statement = [
-  `Date,Description,Paid out,Paid in,Balance`,
-  `28/03/2026,"TESCO, LEEDS",42.10,,"1,157.90"`,
-  `25/03/2026,SALARY,,900.00,"1,200.00"`,
-  `01/03/2026,"THE ""OLD"" BOILER",250.00,,300.00`,
-  `01/03/2026,RENT,700.00,,550.00`,
-  `25/02/2026,SALARY,,900.00,"1,250.00"`,
-  `02/02/2026,RENT,700.00,,350.00`,
-  `Total,,"1,692.10","1,800.00",`,
-]
-
 test "i can draw another column of my statement, and go back" with scenarios {
   with_tool(() => {
-    write_file("bank.csv", statement[..].join("\r\n"))
+    write_file("bank.csv", bank_export[..].join("\r\n"))
     balance = expected_table_words(
       "2026-02-02 350\n2026-02-25 1250\n2026-03-01 550\n2026-03-01 300\n2026-03-25 1200\n2026-03-28 1157.9",
       "this is the \"Balance\" column. {another} Paid out, Paid in. i left out 1 line that i couldn't read.",
@@ -943,7 +931,7 @@ test "a slip doesn't spoil my next table" with scenarios {
     )
     expect words_after("1 4 1 7 3 6\n\n", "fewr\n{paid}") == "{not_numbers(["fewr"])} {page}"
 
-    bank = "{statement[..3].join("\n")}\n01/03/2026,RENT,700.00,,300.00\ncolumn Paid out\n"
+    bank = "{bank_export[..3].join("\n")}\n01/03/2026,RENT,700.00,,300.00\ncolumn Paid out\n"
     expect words_after("", "tikets\nfewr, please\n{bank}")
       == "{not_numbers(["tikets", "please"])} {words_after("", bank)}"
   })
@@ -959,8 +947,6 @@ test "words at the top of a file don't spoil its table" with scenarios {
       == "{not_numbers(["sleep"])} {all_words("column naps", "plain")}"
   })
 }
-
-const two_fees = "Date,Fee\n2026-01,1\n2026-02,2\n"
 
 test "words that are too long for a terminal don't spoil my next table" with scenarios {
   with_tool(() => {

@@ -15,7 +15,7 @@ import ./view { Change, View }
 pub type Session {
   width: Size,
   paste: Paste = Paste(),
-  drawing: Drawing? = none,
+  pub readonly drawing: Drawing? = none,
   pub readonly is_over: Bool = false,
 }
   // Whatever is said, the drawn numbers are never wiped, and only give way to two or more.

@@ -7,26 +7,10 @@ import ./test_helpers/diary_generator { Diary }
 import ./test_helpers/expected_words { dates_unused }
 import ./test_helpers/paste_model { Jotting, Jottings, Meaning }
 import ./test_helpers/printed_text { plain_text, unwrapped }
-import ./test_helpers/small_series { Small }
+import ./test_helpers/session_driver { drawn_from, first_reply, reply, under_way }
+import ./test_helpers/shared_inputs { Digit, Letters, Request }
 import ./test_helpers/spreadsheet_generator { Cents, Custom, Saving, Spreadsheet }
 import ./test_helpers/statement_model { Ask, Bank, Payment, Wish }
-
-// Returns what's printed for these lines, and for the empty one that ends them.
-fn Session.reply(edit self, lines: [Text]) -> Text {
-  var rows = List<Row>()
-  for line in lines { rows += @hear(line) }
-  rows += @hear("")
-  plain_text(rows)
-}
-
-// A session whose house and route aren't the ones that it began with.
-fn under_way() -> Session {
-  var talk = Session(80)
-  _ = talk.reply(["0 9 8 7 6 5 4 3 2 1 0 9", "house 1", "fewer"])
-  talk
-}
-
-type Digit = Int where 1 <= it <= 9
 
 // The ways that people write one number on a line.
 type Style =
@@ -64,7 +48,7 @@ test "a column is drawn as it was meant, or else i'm told and nothing changes" (
   var talk = if has_drawn { under_way() } else { Session(80) }
   before = copy talk
   written = column.map(((style, n)) => style.write(n))
-  if talk.reply(written.map(pair => pair.0)).contains("i didn't draw these") {
+  if reply(edit talk, written.map(pair => pair.0)).contains("i didn't draw these") {
     expect talk == before
   } else {
     expect talk.drawing?.series.line == written.map(pair => height.parse(pair.1))
@@ -76,7 +60,7 @@ test "a column is drawn as it was meant, or else i'm told and nothing changes" (
 fn Session.expect_paste(edit self, lines: [Jotting]) {
   (before, meant) = (copy self, Meaning.of(lines))
   if paste_model.find_table(lines) is some(start) {
-    answer = @reply(lines.map(line => line.text()))
+    answer = reply(edit self, lines.map(line => line.text()))
     expect answer.lines()[..start].all(remark => remark.contains("so i skipped"))
     expect answer.lines()[start].starts_with(" i can't find a column of numbers")
     expect self == before
@@ -92,7 +76,7 @@ fn Session.expect_paste(edit self, lines: [Jotting]) {
     expect remark.count("so i skipped") == due and (due > 0 or remark == "")
   }
 
-  var text = @reply([])
+  var text = reply(edit self, [])
   if owed > 0 {
     expect text == ` "amount" isn't a number, so i skipped that line. you can say "help".`
     text = ""
@@ -170,19 +154,8 @@ test "no number is lost from any paste of four lines or fewer, of a few kinds" {
   talk.expect_paste(List.filled_by(each(1..=4), _ => each(kinds)))
 }
 
-type Request = house_at(Small) | house_back | usual | fewer | tickets
 type Turn = paste(Jottings) | diary(Diary, has_typo: Bool) | request(Request) | also(Jotting)
 type Conversation = List<Turn> where it.size <= 8
-
-fn Request.words(self) -> Text {
-  match self {
-    :house_at(place) => "house {place}"
-    :house_back => "house"
-    :usual => "usual"
-    :fewer => "fewer"
-    :tickets => "tickets"
-  }
-}
 
 // A request never changes my numbers, and each picture still owns up to what was left out.
 fn Session.expect_request(edit self, request: Request) {
@@ -215,7 +188,7 @@ fn Session.expect_request(edit self, request: Request) {
 fn Session.expect_also(edit self, line: Jotting) {
   before = copy self
   had = before.drawing else panic("there's a drawing")
-  text = @reply(["also {line.text()}"])
+  text = reply(edit self, ["also {line.text()}"])
   [added] = line.readings(6) else {
     expect text == ` i can only add one number, like "also 2026-04: 50".` and self == before
     return
@@ -238,7 +211,7 @@ test "each picture in a conversation is of my latest numbers, house and route" (
     match turn {
       :paste(lines) => talk.expect_paste(lines)
       :diary(diary, has_typo) => {
-        _ = talk.reply(if has_typo { diary.lines() + ["2..5"] } else { diary.lines() })
+        _ = reply(edit talk, if has_typo { diary.lines() + ["2..5"] } else { diary.lines() })
         expect talk.drawing?.series == diary.series()
         expect talk.drawing?.left_out == if has_typo { 1 } else { 0 }
       }
@@ -251,7 +224,7 @@ test "each picture in a conversation is of my latest numbers, house and route" (
 test "any three requests keep my numbers, and the count of lines left out" {
   requests: List<Request> = [:house_at(1), :house_back, :usual, :fewer, :tickets]
   var talk = Session(80)
-  _ = talk.reply(["0 9 8 7 6 5 4 3 2 1 0 9", "2..5"])
+  _ = reply(edit talk, ["0 9 8 7 6 5 4 3 2 1 0 9", "2..5"])
   for _ in 0..3 { talk.expect_request(each(requests)) }
 }
 
@@ -297,8 +270,8 @@ fn expect_title(above: [Text], title: Str, year: Year, below: [Text]) {
   var titled = Session(80), untitled = Session(80)
   for line in above + ["{title}"] + below { _ = titled.hear(line) }
   for line in above + below { _ = untitled.hear(line) }
-  expect titled.reply([])
-    == " i think {year} is part of your title, so i didn't draw it.\n{untitled.reply([])}"
+  expect reply(edit titled, [])
+    == " i think {year} is part of your title, so i didn't draw it.\n{reply(edit untitled, [])}"
   expect titled == untitled
 }
 
@@ -322,7 +295,7 @@ test "a list of one line may have a title" {
 // The first line's number is drawn, and the heading after it may have been a number too.
 fn expect_no_title(first: Str, below: [Text]) {
   var talk = Session(80)
-  text = talk.reply(["{first}", "n/a"] + below)
+  text = reply(edit talk, ["{first}", "n/a"] + below)
   expect not text.contains("title") and text.contains("i left out 1 line")
   expect text.contains("i drew your {1 + below.size} numbers")
 }
@@ -360,20 +333,20 @@ test "a title needs two numbers after it, with no names or else all with dates" 
 
 test "a list that ends in a year isn't a title" {
   var talk = Session(80)
-  expect talk.reply(["1 2 2026", "3", "5"]).contains("i drew your 5 numbers")
+  expect reply(edit talk, ["1 2 2026", "3", "5"]).contains("i drew your 5 numbers")
 }
 
 test "a lone number is only drawn if nothing else has been" {
   lines = each("4", "hous 4", "1,200", "Savings 2026", "naps\n4\nn/a").lines().map(line => "{line}")
   var talk = under_way(), fresh = Session(80)
-  expect talk.reply(lines).contains("that's only one number") and talk == under_way()
-  expect fresh.reply(lines).contains("i drew your 1 number.")
-  expect fresh.reply(["5"]).contains("that's only one number")
+  expect reply(edit talk, lines).contains("that's only one number") and talk == under_way()
+  expect reply(edit fresh, lines).contains("i drew your 1 number.")
+  expect reply(edit fresh, ["5"]).contains("that's only one number")
 }
 
 test "one line of several numbers still replaces the drawing" {
   var talk = under_way()
-  expect talk.reply([each("7,5", "120,135,150")]).contains("i drew your")
+  expect reply(edit talk, [each("7,5", "120,135,150")]).contains("i drew your")
 }
 
 test "a sheet's numbers are drawn and no others, however it was saved" (sheet: Spreadsheet) {
@@ -394,7 +367,7 @@ test "a sheet may have no row that's clear" {
 
 fn expect_sheet(sheet: Spreadsheet) {
   var talk = Session(80)
-  text = talk.reply(sheet.lines())
+  text = reply(edit talk, sheet.lines())
 
   // "Sep 14,5" may be one number, so it's skipped.
   is_unclear = sheet.saving is :commas and sheet.dating is :no_year
@@ -415,7 +388,7 @@ fn expect_sheet(sheet: Spreadsheet) {
 // Either just these numbers are drawn, or I'm told what wasn't, and nothing else is.
 fn expect_drawn_or_told(lines: [Text], meant: [Height]) {
   var talk = Session(80)
-  text = unwrapped(talk.reply(lines))
+  text = unwrapped(reply(edit talk, lines))
   drawn = talk.drawing.map(drawing => copy drawing.series.line[..]) else []
   expect drawn.all(number => meant.has(number))
   expect drawn == meant or text.contains("so i skipped") or text.contains("i didn't draw these")
@@ -458,9 +431,6 @@ test "an amount with a decimal comma is never drawn in pieces after its month" {
   expect_drawn_or_told([line, "7"], [height.whole(cents) / 100, height.whole(7)])
 }
 
-type Letter = u8 where 'a' <= it <= 'z'
-type Letters = List<Letter> where 1 <= it.size <= 4
-
 test "a number with a unit is never lost in a name" (
   amount: Height,
   letters: Letters,
@@ -473,7 +443,7 @@ test "a number with a unit is never lost in a name" (
   line = name + sim.one_of([" ", ", ", ";", " | "]) + "{last}"
 
   var talk = Session(80)
-  text = talk.reply([line, "0"])
+  text = reply(edit talk, [line, "0"])
   is_unit = ending is not "st" | "nd" | "rd" | "th" | "am" | "pm"
   expect text.starts_with(" that line has words and numbers mixed up") == is_unit
   expect talk.drawing?.left_out == if is_unit { 1 } else { 0 }
@@ -495,7 +465,7 @@ test "a list that's wrapped into a grid is drawn whole" (
 ) {
   numbers = first[..] + more
   var talk = Session(80)
-  _ = talk.reply(numbers.chunks(width).map(row => row.map(n => "{n}").join("\t")))
+  _ = reply(edit talk, numbers.chunks(width).map(row => row.map(n => "{n}").join("\t")))
   expect talk.drawing?.series.line == numbers.map(n => height.whole(i32(n)))
 }
 
@@ -508,15 +478,8 @@ test "brackets or a last comma never change what a list comes to" (
   numbers = (first[..] + more).map(n => "{n}")
   list = numbers.join(each(",", ", "))
   var plain = Session(80), dressed = Session(80)
-  expect dressed.reply([each("[{list}]", "{list},", " [ {list} ],")]) == plain.reply([list])
-}
-
-// The numbers that are drawn for these lines, after any that came before them.
-fn drawn_from(text: Str) -> Text {
-  var talk = Session(80)
-  _ = talk.reply(text.lines().map(line => "{line}"))
-  drawing = talk.drawing else return ""
-  drawing.series.line.map(number => height.show(number)).join(" ")
+  expect reply(edit dressed, [each("[{list}]", "{list},", " [ {list} ],")])
+    == reply(edit plain, [list])
 }
 
 test "a long tight list only makes lists of the tight lines below it, in its own paste" {
@@ -577,7 +540,7 @@ type Statement = List<(Month, Bool)> where 1 <= it.size <= 5
 // Each line's number is its month's, so date order is rising order.
 fn expect_in_order_or_told(rows: [(Month, DateStyle)]) {
   var talk = Session(80)
-  text = talk.reply(rows.map(((n, style)) => "{style.pattern.replace("#", "{n}")} {n}"))
+  text = reply(edit talk, rows.map(((n, style)) => "{style.pattern.replace("#", "{n}")} {n}"))
   pasted = rows.map(row => height.whole(row.0))
   can_sort = rows.all(row => row.1 is :digits | :slashes) or rows.all(row => row.1 is :month)
   expect talk.drawing?.series.line == if can_sort { pasted.sorted() } else { pasted }
@@ -614,8 +577,8 @@ test "dates that i add are drawn in order, or else i'm told" {
   lines = rows.map(((n, style)) => "{style.pattern.replace("#", "{n}")} {n}")
 
   var talk = Session(80)
-  _ = talk.reply(lines[..2] + ["also {lines[2]}"])
-  text = talk.reply(["also {lines[3]}"])
+  _ = reply(edit talk, lines[..2] + ["also {lines[2]}"])
+  text = reply(edit talk, ["also {lines[3]}"])
   series = talk.drawing?.series else panic("there's a drawing")
   expect series.line[2..] == rows[2..].map(row => height.whole(row.0))
 
@@ -643,7 +606,7 @@ fn Session.expect_view(self, text: Str, statement: Bank, wish: Wish) {
     return
   }
 
-  plain = Session(80).reply(rows.map(((date, number)) => "{date} {height.show(number)}"))
+  plain = first_reply(rows.map(((date, number)) => "{date} {height.show(number)}"))
   expect text.starts_with(plain)
   expect unwrapped(text[plain.size..]) == statement.captions(wish)
 }
@@ -686,12 +649,12 @@ test "blank rows make no difference to a table with tabs" (statement: Bank) {
   }
 
   var talk = under_way(), plain = under_way()
-  expect talk.reply(gappy) == plain.reply(lines) and talk == plain
+  expect reply(edit talk, gappy) == reply(edit plain, lines) and talk == plain
 }
 
 fn expect_statement(statement: Bank, asks: [(Ask, Request)]) {
   var talk = under_way()
-  first_page = talk.reply(statement.lines())
+  first_page = reply(edit talk, statement.lines())
   var wish = statement.first_wish() else {
     expect first_page.starts_with(" i can't find a column") and talk == under_way()
     return
@@ -720,7 +683,7 @@ fn expect_statement(statement: Bank, asks: [(Ask, Request)]) {
 fn expect_whole_or_left_out(line: Str, meant: Height) {
   others = [height.whole(7), height.whole(8)]
   var pasted = Session(80), added = Session(80)
-  page = unwrapped(pasted.reply(["7", "8", "{line}"]))
+  page = unwrapped(reply(edit pasted, ["7", "8", "{line}"]))
   if page.contains("so i skipped") {
     expect pasted.drawing?.series.line == others[..] and page.contains("i left out 1 line ")
   } else if page.starts_with("line 3 has two numbers") {
@@ -730,7 +693,7 @@ fn expect_whole_or_left_out(line: Str, meant: Height) {
     expect pasted.drawing?.series.line == others[..] + [meant]
   }
 
-  is_refused = added.reply(["7", "8", "also {line}"]).contains("i can only add one number")
+  is_refused = reply(edit added, ["7", "8", "also {line}"]).contains("i can only add one number")
   expect added.drawing?.series.line
     == if is_refused { copy others[..] } else { others[..] + [meant] }
 }
@@ -818,8 +781,8 @@ test "a table is drawn the same with or without lines of only words above it" (
   above = slips.map(slip => slip_line(slip))
   lines = above + statement.lines()
   var talk = under_way(), plain = under_way()
-  text = if is_file { talk.reply_to_file(lines) } else { talk.reply(lines) }
-  remarks = above.map(line => Session(80).reply([line])).join("\n")
-  expect text == "{remarks}\n{plain.reply(statement.lines())}"
+  text = if is_file { talk.reply_to_file(lines) } else { reply(edit talk, lines) }
+  remarks = above.map(line => first_reply([line])).join("\n")
+  expect text == "{remarks}\n{reply(edit plain, statement.lines())}"
   expect talk == plain
 }
