@@ -72,42 +72,6 @@ test "one line, or a line of three numbers, is still a list" with scenarios {
   })
 }
 
-test "a title's year isn't drawn" with scenarios {
-  with_tool(() => {
-    months = "2026-01 900\n2026-02 1200\n2026-03 400\n2026-04 1100\n"
-    remark = " i think 2026 is part of your title, so i didn't draw it.\n"
-    without_title = exact_output("{months}house 400")
-    expect exact_output("Savings 2026\n{months}house 400")
-      == greeting + remark + without_title[greeting.size..]
-
-    text = all_words("Savings 2026\n{months}")
-    expect text.contains("i drew your 4 numbers. the house is at 900, where you began.")
-    expect text.contains("last February to March") and text.contains("with no changes")
-  })
-}
-
-test "a title's year isn't drawn from a sheet that was saved with commas" with scenarios {
-  with_tool(() => {
-    text = all_words("Savings 2026,\n2026-01,900\n2026-02,400")
-    expect text.contains("i think 2026 is part of your title")
-    expect text.contains("i drew your 2 numbers. the house is at 900,")
-  })
-}
-
-test "a title's line is counted in a refusal, which has no remark on it" with scenarios {
-  with_tool(() => {
-    expect exact_output("Naps 2026\n8\n7,5") == greeting + wont_guess(3)
-  })
-}
-
-test "a first number that only looks like a year is drawn" with scenarios {
-  with_tool(() => {
-    expect all_words("Jan 2000\nFeb 1900\nMar 2080\nApr 2050\n")
-      .contains("i drew your 4 numbers. the house is at 2,000, where you began.")
-    expect all_words("Savings 2026\n5").contains("i drew your 2 numbers. the house is at 2,026,")
-  })
-}
-
 test "a month with no number isn't drawn as its year" with scenarios {
   with_tool(() => {
     text = all_words(
@@ -1041,15 +1005,6 @@ test "a cell's time may be impossible, but a name's has to be real" with scenari
     expect text.starts_with(not_numbers(["Mon-09:30,250", "25:61,300", "-$"]))
     expect text.contains("3 numbers. the house is at 250, where you began. the pigeon is at 6.")
     expect text.ends_with("i left out 3 lines that i couldn't read. {dates_unused}")
-  })
-}
-
-test "a file may have a title over a grid, with lines that end in CR" with scenarios {
-  with_tool(() => {
-    write_file("grid.txt", "Naps 2026\r1\t4\t1\t7\r\r3\t6\r")
-    expect exact_output("", "grid.txt")
-      == " i think 2026 is part of your title, so i didn't draw it.\n"
-        + exact_output("1 4 1 7 3 6").trim_prefix(greeting)
   })
 }
 

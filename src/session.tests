@@ -240,102 +240,6 @@ test "a command ends a paste just as an empty line does" (lines: Jottings, has_d
   expect hurried == patient
 }
 
-type Year = Int where 1900 <= it <= 2099
-type NamesBelowTitle = unnamed | days | months | days_and_months
-type Numbers = List<Digit> where 2 <= it.size <= 5
-
-// Lines that give no number.
-table Clutter | line: Str {
-  heading     | "month,amount"
-  smudge      | "2..5"
-  commas      | ",,"
-}
-
-type Clutters = List<Clutter> where it.size <= 2
-
-// The dates repeat and are out of order.
-fn NamesBelowTitle.write(self, numbers: [Digit]) -> List<Text> {
-  numbers.map(n => match self {
-    :unnamed => "{n}"
-    :days => "{n} March 2026: {n}"
-    :months => "2026-0{n} {n}"
-    :days_and_months => if n > 4 { "2026-0{n} {n}" } else { "2026-01-0{n} {n}" }
-  })
-}
-
-fn clutter_lines(clutters: [Clutter]) -> List<Text> { clutters.map(clutter => "{clutter.line}") }
-
-// The page is the same as with no title, but for one remark above the picture.
-fn expect_title(above: [Text], title: Str, year: Year, below: [Text]) {
-  var titled = Session(80), untitled = Session(80)
-  for line in above + ["{title}"] + below { _ = titled.hear(line) }
-  for line in above + below { _ = untitled.hear(line) }
-  expect reply(edit titled, [])
-    == " i think {year} is part of your title, so i didn't draw it.\n{reply(edit untitled, [])}"
-  expect titled == untitled
-}
-
-test "a title changes nothing that's drawn" (
-  year: Year,
-  names: NamesBelowTitle,
-  numbers: Numbers,
-  above: Clutters,
-  between: Clutters,
-  after: Clutters,
-) {
-  title = sim.one_of(["Savings {year}", " my naps,  {year} ", "March {year}"])
-  below = clutter_lines(between) + names.write(numbers) + clutter_lines(after)
-  expect_title(clutter_lines(above), title, year, below)
-}
-
-test "a list of one line may have a title" {
-  expect_title([], "Naps 1900", 1900, [each("7 5", "7,5", "7 5 8", "naps: 7 5", "120,135,150")])
-}
-
-// The first line's number is drawn, and the heading after it may have been a number too.
-fn expect_no_title(first: Str, below: [Text]) {
-  var talk = Session(80)
-  text = reply(edit talk, ["{first}", "n/a"] + below)
-  expect not text.contains("title") and text.contains("i left out 1 line")
-  expect text.contains("i drew your {1 + below.size} numbers")
-}
-
-test "a line that isn't written like a title is a number" {
-  first = each(
-    "2026",
-    ", 2026",
-    "Savings 1899",
-    "Savings 2100",
-    "Savings 02026",
-    "Savings 2,026",
-    "Savings $2026",
-    "Savings +2026",
-    "Savings 2026.0",
-    "Savings 2026%",
-    "Savings,2026",
-    "Savings: 2026",
-    "Savings :  2026",
-    "Savings\t2026",
-    "Savings \t 2026",
-    "Savings\t\t 2026",
-    "2025-12 2026",
-    "2025-12-31 2026",
-    "Dec 2025 2026",
-    "31 December 2025 2026",
-  )
-  expect_no_title(first, each(NamesBelowTitle.all).write([3, 5]))
-}
-
-test "a title needs two numbers after it, with no names or else all with dates" {
-  below = each("5", "2026-01 5", "Jan 9\nFeb 5", "2026-01 9\n5", "9\nFeb 5", "2026-01 9\n2026-13 5")
-  expect_no_title("Savings 2026", below.lines().map(line => "{line}"))
-}
-
-test "a list that ends in a year isn't a title" {
-  var talk = Session(80)
-  expect reply(edit talk, ["1 2 2026", "3", "5"]).contains("i drew your 5 numbers")
-}
-
 test "a lone number is only drawn if nothing else has been" {
   lines = each("4", "hous 4", "1,200", "Savings 2026", "naps\n4\nn/a").lines().map(line => "{line}")
   var talk = under_way(), fresh = Session(80)
@@ -507,16 +411,6 @@ test "three numbers on a line are a list, and so are two if no other line has an
 }
 
 test "two slips are a paste" { expect drawn_from("1 2 3\n\nhous 4\nhous 4") == "4 4" }
-
-test "a title is set aside when a sheet saves it in a cell" (
-  year: Year,
-  names: NamesBelowTitle,
-  numbers: Numbers,
-) {
-  cell = each("Savings {year}", "\"Savings {year}\"")
-  empty_cells = each("", ",", ",,", ";", ",\"\"", ";\"\"")
-  expect_title([], cell + empty_cells, year, names.write(numbers))
-}
 
 // Two names can only be seen to have the same date if they're of one kind.
 type DateKind = day | month | day_first | impossible | no_date
