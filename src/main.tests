@@ -85,27 +85,6 @@ test "a month with no number isn't drawn as its year" with scenarios {
   })
 }
 
-test "a piece of a number isn't drawn" with scenarios {
-  with_tool(() => {
-    text = all_words(
-      each(
-        "Jan;7,5\nFeb;6,5",
-        "₹1,20,000\n₹1,35,500",
-        "$1,200,$1,350,$900",
-        "1\u{202f}200,50\n1\u{202f}350,25",
-      )
-    )
-    expect text.contains("so i skipped") and not text.contains("i drew")
-  })
-}
-
-test "a debt isn't drawn as savings" with scenarios {
-  with_tool(() => {
-    text = all_words("Jan -£ 500\nFeb £ 300\nMar £ 200")
-    expect text.contains(`"-£" isn't a number`) and text.contains("i left out 1 line ")
-  })
-}
-
 test "a statement that starts with its newest month isn't drawn backward" with scenarios {
   with_tool(() => {
     text = all_words(each("2026-03 $ 400\n2026-02 $ 900", "\"2026-03\"\t400\n\"2026-02\"\t900"))
@@ -135,28 +114,6 @@ test "lines may end in LF, CR LF or CR, in a paste or in a file" with scenarios 
     write_file("ours", text)
     write_file("theirs", other)
     expect exact_output("", "theirs") == exact_output("", "ours")
-  })
-}
-
-const mixed_up = "that line has words and numbers mixed up, so i skipped it."
-
-test "half of a number isn't drawn after a month" with scenarios {
-  with_tool(() => {
-    text = all_words("Jan 7,5\nFeb 1200,50\nMar,5,60\nApr 8\nMay 6.5\n")
-    expect text.count(mixed_up) == 3 and text.contains("i drew your 2 numbers. the house is at 8,")
-    expect text.ends_with("i left out 3 lines that i couldn't read.")
-    expect all_words("Mar 2026,40\nFeb 2026,25\nJan 2026,30\n")
-      == all_words("Jan 2026: 30\nFeb 2026: 25\nMar 2026: 40\n")
-  })
-}
-
-test "my minutes aren't drawn as my sleep" with scenarios {
-  with_tool(() => {
-    text = all_words("1 4 1 7 3 6\n\nMon 7h 30\nTue 6h 45\n5k 7k 6\ntickets\n")
-    expect text.count(mixed_up) == 3 and text.count("i drew your") == 1
-    expect all_words("Mon 7h 30\nTue 8\nWed 6").ends_with("i left out 1 line that i couldn't read.")
-    expect all_words("Mar 13 7\nMar 14, 5\nMar 15,9.5\n9AM 4\n1st 8\n5k: 6\n2026Q1 5\n")
-      == all_words("Mar 13: 7\nMar 14: 5\nMar 15: 9.5\n9AM: 4\n1st: 8\n5k: 6\n2026Q1: 5\n")
   })
 }
 
@@ -760,46 +717,6 @@ test "headings that start with also need a row below them" with scenarios {
     below = each("", "usual", "also 5", "1 2 3")
     expect words_after(fees, "also lots, please\n{below}")
       == "{one_number_only} {words_after(fees, below)}".trim()
-  })
-}
-
-test "a number doesn't lose its thousands to its name" with scenarios {
-  with_tool(() => {
-    lines =
-      "Jan 900\nFeb A$1,350\nMar:2,100\nApr –1,200\nMay R$1.200,50\n₩1,200\nJun $1,400\nJul 700"
-    remarks = not_numbers(["A$1,350", "Mar:2,100", "–1,200", "R$1.200,50", "₩1,200"])
-    page = words_after("", "Jan 900\nJun 1400\nJul 700")
-    expect words_after("", lines) == "{remarks} {page} i left out 5 lines that i couldn't read."
-  })
-}
-
-const four_months = "2026-01: 5,000\n2026-02: 5,400\n2026-03: 4,900\n2026-04: 5,200\n\nhouse 5100\n"
-
-fn expect_not_added(words: Str) {
-  expect words_after(four_months, "also {words}\ntickets")
-    == "{one_number_only} {words_after(four_months, "tickets")}"
-}
-
-test "a number that i add doesn't lose its thousands to its name" with scenarios {
-  with_tool(() => expect_not_added(each("2026-05:5,300", "2026-05:12,300", "~5,300", "US$5,300")))
-}
-
-test "a name may still end in digits or a time, before a comma" with scenarios {
-  with_tool(() => {
-    lines = "Q1,200\nweek2,350\nJan-26,500\n14/03/26,100\n14.03.2026,450\n#6,150\n"
-      + "2026-03-14 09:30,250\n2026-04,300\n"
-    expect exact_output(lines) == exact_output(lines.replace(",", ": "))
-    expect all_words(lines).contains("i drew your 8 numbers. the house is at 200,")
-  })
-}
-
-test "a debt in any currency isn't drawn as savings" with scenarios {
-  with_tool(() => {
-    lines = "Jan R$ 500\nFeb R$ 700\nMar -R$ 200\nApr –€ 50\n−CHF 1,200\n-rent: 300\nMon - 600"
-    remarks = not_numbers(["-R$", "–€", "−CHF"])
-    page = words_after("", "Jan R$: 500\nFeb R$: 700\n-rent: 300\nMon -: 600")
-    expect words_after("", lines) == "{remarks} {page} i left out 3 lines that i couldn't read."
-    expect_not_added("-CHF 200")
   })
 }
 

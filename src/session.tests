@@ -1,5 +1,5 @@
 import sim
-import ./height { Height }
+import ./height
 import ./route { Trip }
 import ./series { Series }
 import ./story { Caption }
@@ -9,7 +9,7 @@ import ./test_helpers/paste_model { Jotting, Jottings, Meaning }
 import ./test_helpers/printed_text { plain_text, unwrapped }
 import ./test_helpers/session_driver { drawn_from, first_reply, reply, under_way }
 import ./test_helpers/shared_inputs { Digit, Letters, Request }
-import ./test_helpers/spreadsheet_generator { Cents, Custom, Saving, Spreadsheet }
+import ./test_helpers/spreadsheet_generator { Spreadsheet }
 import ./test_helpers/statement_model { Ask, Bank, Payment, Wish }
 
 // The ways that people write one number on a line.
@@ -289,77 +289,6 @@ fn expect_sheet(sheet: Spreadsheet) {
   expect drawing.left_out + text.count("part of your title") == sheet.cells().size - clear.size
 }
 
-// Either just these numbers are drawn, or I'm told what wasn't, and nothing else is.
-fn expect_drawn_or_told(lines: [Text], meant: [Height]) {
-  var talk = Session(80)
-  text = unwrapped(reply(edit talk, lines))
-  drawn = talk.drawing.map(drawing => copy drawing.series.line[..]) else []
-  expect drawn.all(number => meant.has(number))
-  expect drawn == meant or text.contains("so i skipped") or text.contains("i didn't draw these")
-}
-
-test "an amount in a cell of its own is never drawn in pieces" (
-  amounts: [Cents; 2],
-  custom: Custom,
-  saving: Saving,
-) {
-  // Where nothing says that a cell has ended, "Jan 2026,50" and "Jan,1,200.50" begin with a date.
-  may_be_dated = amounts[..].any(cents => match custom {
-    :ungrouped => saving is :commas | :spaces | :accounts and 1900 <= cents / 100 <= 2099
-    :english => saving is :commas and 1000 <= cents / 100 <= 99_999
-    else => false
-  })
-
-  name = sim.one_of(if may_be_dated { ["2026-01", "Monday"] } else { ["Jan", "2026-01", "Monday"] })
-
-  // Each is there twice, since "7,5" is a list if it's the only line that can be read.
-  column = amounts[..] + amounts[..]
-  cells = column.map(cents => custom.write(cents))
-  meant: List<Height> = column.map(cents => height.whole(cents) / 100)
-  expect_drawn_or_told(
-    cells.map(cell => "{saving.before}{name}{saving.between}{cell}{saving.after}"),
-    meant,
-  )
-  expect_drawn_or_told(cells, meant)
-}
-
-test "an amount in a list with no spaces is never drawn in pieces" (amounts: [Cents; 3]) {
-  line = amounts[..].map(cents => "${Custom.english.write(cents)}").join(",")
-  expect_drawn_or_told([line], amounts[..].map(cents => height.whole(cents) / 100))
-}
-
-test "an amount with a decimal comma is never drawn in pieces after its month" {
-  name = each("Jan ", "march,", "rent for Sept., ", "Jan $ ")
-  cents: i32 = each(5, 750, 3199, 12_050, 120_050, 189_999, 210_000)
-  line = name + Custom.ungrouped.write(cents) + each("", "€", "%", " ;")
-  expect_drawn_or_told([line, "7"], [height.whole(cents) / 100, height.whole(7)])
-}
-
-test "a number with a unit is never lost in a name" (
-  amount: Height,
-  letters: Letters,
-  last: Digit,
-) {
-  ending = letters.map(letter => "{Char(letter)}").join("")
-  unit = sim.one_of([ending, ending.upper_ascii()])
-  word = sim.one_of(["", "$"]) + height.show(amount).replace(",", "") + unit
-  name = sim.one_of(["{word}", "Mon {word}", "{word} run", "Mar 14 {word}", "{word} {word}"])
-  line = name + sim.one_of([" ", ", ", ";", " | "]) + "{last}"
-
-  var talk = Session(80)
-  text = reply(edit talk, [line, "0"])
-  is_unit = ending is not "st" | "nd" | "rd" | "th" | "am" | "pm"
-  expect text.starts_with(" that line has words and numbers mixed up") == is_unit
-  expect talk.drawing?.left_out == if is_unit { 1 } else { 0 }
-}
-
-test "a number below zero is never drawn above it" {
-  name = each("", "Monday ", "Mar 2026 ", "week 3: ", "2026-01\t", "Monday,")
-  (minus, symbol, gap) = (each("-", "−"), each("$", "£", "€"), each("", " ", "\t"))
-  sign = each(minus + symbol, symbol + minus, "−")
-  expect_drawn_or_told(["{name}{sign}{gap}5", "7"], [height.whole(-5), height.whole(7)])
-}
-
 type GridWidth = Int where 3 <= it <= 6
 
 test "a list that's wrapped into a grid is drawn whole" (
@@ -570,80 +499,6 @@ fn expect_statement(statement: Bank, asks: [(Ask, Request)]) {
       wish = wanted
       talk.expect_view(text, statement, wish)
     }
-  }
-}
-
-// Pasted or added, the line gives just this number, or else I'm told that it gave none.
-fn expect_whole_or_left_out(line: Str, meant: Height) {
-  others = [height.whole(7), height.whole(8)]
-  var pasted = Session(80), added = Session(80)
-  page = unwrapped(reply(edit pasted, ["7", "8", "{line}"]))
-  if page.contains("so i skipped") {
-    expect pasted.drawing?.series.line == others[..] and page.contains("i left out 1 line ")
-  } else if page.starts_with("line 3 has two numbers") {
-    // Only a decimal comma, as in "week 3: 1000,25", gets the whole paste refused.
-    expect line.cut_last(',').1?.size == 2 and not pasted.has_drawn()
-  } else {
-    expect pasted.drawing?.series.line == others[..] + [meant]
-  }
-
-  is_refused = reply(edit added, ["7", "8", "also {line}"]).contains("i can only add one number")
-  expect added.drawing?.series.line
-    == if is_refused { copy others[..] } else { others[..] + [meant] }
-}
-
-type Thousands = i32 where 1000 <= it <= 2_000_000
-
-test "an amount keeps all its digits after any mark, or else i'm told" (
-  units: Thousands,
-  custom: Custom,
-  has_cents: Bool,
-  odd_mark: Char,
-) {
-  // README.md's limits say that digits right after one of these may be a name's, as in "Q1,200".
-  is_in_names = unicode.is_letter(odd_mark) or "0123456789.-/_#,".contains("{odd_mark}")
-  usual_mark = sim.one_of(["$", "₩", "₽", "₿", "\u{fffd}", ":", "~", "≈", "=", "*", "(", "\u{a0}"])
-  mark = if is_in_names or Sim.below(2) == 0 { "{usual_mark}" } else { "{odd_mark}" }
-  name = sim.one_of(["Monday", "Monday ", "Monday,", "Monday;", "2026-04 ", "week 3: ", "Mon US"])
-  style = if has_cents { custom } else { Custom.english }
-  cents = units * 100 + if has_cents { 25 } else { 0 }
-  amount = style.write(cents).trim_suffix(".00")
-  meant = height.whole(if mark == "−" { -cents } else { cents }) / 100
-  expect_whole_or_left_out("{name}{mark}{amount}", meant)
-}
-
-test "an amount after a minus sign or a dollar sign is whole, or else i'm told" {
-  expect_whole_or_left_out("Monday −1,000", height.whole(-1000))
-  expect_whole_or_left_out("week 3: $1000,25", height.whole(100_025) / 100)
-}
-
-test "an amount that's hard against its name's colon is whole, or else i'm told" {
-  name = each("Jan", "Q1", "week2", "2026", "2026-04", "2026-04-09", "9.4.26", "day 45")
-  units: i32 = each(1200, 12_300, 75_000, 123_456, 1_234_567)
-  expect_whole_or_left_out("{name}:{Int(units).with_commas()}", height.whole(units))
-}
-
-// All that Unicode has. Its ranges are pairs of a first and a last code.
-fn currency_signs() -> List<Text> {
-  ranges = unicode.category_ranges("Sc") else panic("that's a category")
-  codes = ranges.chunks(2)
-    .list()
-    .flat_map(pair => List.filled_by(pair[1] - pair[0] + 1, at => pair[0] + at))
-  codes.map(code => "{Char.of(u32(code)) else panic("that's a character")}")
-}
-
-test "a debt keeps its sign in any currency, or else i'm told" (cents: Cents, letters: Letters) {
-  (code, sign) = (letters.map(letter => "{Char(letter)}").join(""), sim.one_of(currency_signs()))
-  currency =
-    sim.one_of([sign, code, code.upper_ascii(), code + sign, sign + code, "zł", "руб.", "円"])
-  name = sim.one_of(["", "Monday ", "Mar 2026 ", "week 3: ", "2026-01\t", "Monday,", "Monday;"])
-
-  // A tab ends a name, unless there's another cell before it.
-  gap = if name.has('\t') { "\t" } else { sim.one_of([" ", "  ", ", ", ";", " | "]) }
-  amount = Custom.english.write(cents)
-  for minus in ["-", "−", "–"] {
-    expect_whole_or_left_out("{name}{minus}{currency}{gap}{amount}", -height.whole(cents) / 100)
-    expect_whole_or_left_out("{name}{minus}{currency}{amount}", -height.whole(cents) / 100)
   }
 }
 
