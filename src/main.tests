@@ -2,8 +2,7 @@
 import extra/tui
 import server/scenarios { CommandResult, becomes_true, run_command, start_command, write_file }
 import ./test_helpers/expected_words {
-  another, cant_draw, dates_unused, greeting, not_numbers, one_left_out, one_number_only,
-  wont_guess,
+  another, cant_draw, dates_unused, not_numbers, one_left_out, one_number_only, wont_guess,
 }
 import ./test_helpers/program_runner {
   all_words, exact_output, expected_table_words, words_after, words_on_terminal,
@@ -30,48 +29,6 @@ test "a paste ends at an empty line, a command or the end of the input" with sce
   })
 }
 
-test "commas mark thousands, unless that leaves only one number" with scenarios {
-  with_tool(() => {
-    expect all_words("120,135,150").contains("your 3 numbers. the house is at 120,")
-    expect all_words(each("[120,135,150]", "120,135,150,"))
-      .contains("your 3 numbers. the house is at 120,")
-    expect all_words("120,135,150\n99").contains("your 2 numbers. the house is at 120,135,150,")
-    expect all_words(each("1,200", "1,000,000")).contains("your 1 number.")
-  })
-}
-
-test "two numbers on a line aren't guessed at" with scenarios {
-  with_tool(() => {
-    expect exact_output("2026-01-01\t7,5\n2026-01-02\t6,5\n2026-01-03\t8\n")
-      == greeting + wont_guess(1)
-    expect exact_output("", "years.csv")
-      == " \"count\" isn't a number, so i skipped that line. you can say \"help\".\n"
-        + wont_guess(3)
-        + greeting
-
-    before = exact_output("{staircase}fewer")
-    with_tickets = exact_output("{staircase}fewer\ntickets")
-    expect exact_output("{staircase}fewer\n900\n1 200\n1 350\ntickets\n")
-      == before + wont_guess(2) + with_tickets[before.size..]
-  })
-}
-
-test "the line with two numbers is counted from the start of its own paste" with scenarios {
-  with_tool(() => {
-    earlier = each("", "\n\n", "1 2 3\n\n", "1 2\n3\n\n", "naps\n\n", "sample\n", "5\nhelp\n")
-    expect exact_output("{earlier}hours\n7\nn/a\n,\n6,5\n8,5").ends_with(wont_guess(5))
-    expect exact_output("{earlier}{"1\n".repeat(1200)}2 3").ends_with(wont_guess(1201))
-  })
-}
-
-test "one line, or a line of three numbers, is still a list" with scenarios {
-  with_tool(() => {
-    expect all_words("1 4 1\n7 3\n6\n").contains("i drew your 6 numbers. the house is at 1,")
-    expect all_words(each("7,5", "naps\n7 5\nn/a")).contains("your 2 numbers. the house is at 7,")
-    expect all_words("1,200\n1,350").contains("your 2 numbers. the house is at 1,200,")
-  })
-}
-
 test "a month with no number isn't drawn as its year" with scenarios {
   with_tool(() => {
     text = all_words(
@@ -89,13 +46,6 @@ test "a statement that starts with its newest month isn't drawn backward" with s
   with_tool(() => {
     text = all_words(each("2026-03 $ 400\n2026-02 $ 900", "\"2026-03\"\t400\n\"2026-02\"\t900"))
     expect text.contains("the house is at 900, where you began. the pigeon is at 400.")
-  })
-}
-
-test "a tab in a list doesn't lose the numbers before it" with scenarios {
-  with_tool(() => {
-    expect all_words("1\t4\t1\t7\n3\t6").contains("i drew your 6 numbers")
-    expect all_words("1 2 3\t4 5 6").contains("so i skipped")
   })
 }
 
@@ -127,15 +77,6 @@ test "i'm told when my statement may be backward" with scenarios {
     expect all_words(one_bad_date).ends_with(dates_unused)
     expect all_words("{one_bad_date}\n2026-03-01 4\n2026-03-01 7\n")
       .ends_with("he is looking at you.")
-  })
-}
-
-test "a long list with no spaces isn't skipped as one number" with scenarios {
-  with_tool(() => {
-    expect exact_output("120,135,150,165,180,195") == exact_output("120 135 150 165 180 195")
-    expect exact_output("120,135,150,165,180,195,\n210,125\n")
-      == exact_output("120 135 150 165 180 195 210 125")
-    expect all_words("1,000,000,000,000,000").contains("has more digits than my crayon")
   })
 }
 

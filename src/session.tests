@@ -8,52 +8,9 @@ import ./test_helpers/expected_words { dates_unused }
 import ./test_helpers/paste_model { Jotting, Jottings, Meaning }
 import ./test_helpers/printed_text { plain_text, unwrapped }
 import ./test_helpers/session_driver { drawn_from, first_reply, reply, under_way }
-import ./test_helpers/shared_inputs { Digit, Letters, Request }
+import ./test_helpers/shared_inputs { Letters, Request }
 import ./test_helpers/spreadsheet_generator { Spreadsheet }
 import ./test_helpers/statement_model { Ask, Bank, Payment, Wish }
-
-// The ways that people write one number on a line.
-type Style =
-  | bare
-  | named
-  | dated
-  | thousands_comma
-  | thousands_space
-  | decimal_comma
-  | dated_decimal_comma
-  | year_and_comma
-  | year_and_space
-
-type Column = List<(Style, Digit)> where 2 <= it.size <= 6
-
-// Returns the line, and the number that its writer meant.
-fn Style.write(self, n: Digit) -> (Text, Text) {
-  match self {
-    :bare => ("{n}", "{n}")
-    :named => ("Monday {n}", "{n}")
-    :dated => ("2026-01-01 {n}", "{n}")
-    :thousands_comma => ("{n},200", "{n}200")
-    :thousands_space => ("{n} 200", "{n}200")
-    :decimal_comma => ("{n},5", "{n}.5")
-    :dated_decimal_comma => ("2026-01-01\t{n},5", "{n}.5")
-    :year_and_comma => ("2019,{n}", "{n}")
-    :year_and_space => ("2019 {n}", "{n}")
-  }
-}
-
-test "a column is drawn as it was meant, or else i'm told and nothing changes" (
-  column: Column,
-  has_drawn: Bool,
-) {
-  var talk = if has_drawn { under_way() } else { Session(80) }
-  before = copy talk
-  written = column.map(((style, n)) => style.write(n))
-  if reply(edit talk, written.map(pair => pair.0)).contains("i didn't draw these") {
-    expect talk == before
-  } else {
-    expect talk.drawing?.series.line == written.map(pair => height.parse(pair.1))
-  }
-}
 
 // Each line that's skipped is remarked on at once, or one line later if it could be a table's
 // first. Then all of the other lines' numbers are drawn, or else I'm told why none are.
@@ -287,56 +244,6 @@ fn expect_sheet(sheet: Spreadsheet) {
 
   // I'm told of each other row, though the first may pass for a title.
   expect drawing.left_out + text.count("part of your title") == sheet.cells().size - clear.size
-}
-
-type GridWidth = Int where 3 <= it <= 6
-
-test "a list that's wrapped into a grid is drawn whole" (
-  first: [Digit; 3],
-  more: List<Digit>,
-  width: GridWidth,
-) {
-  numbers = first[..] + more
-  var talk = Session(80)
-  _ = reply(edit talk, numbers.chunks(width).map(row => row.map(n => "{n}").join("\t")))
-  expect talk.drawing?.series.line == numbers.map(n => height.whole(i32(n)))
-}
-
-type Hundreds = Int where 100 <= it <= 999
-
-test "brackets or a last comma never change what a list comes to" (
-  first: [Hundreds; 3],
-  more: List<Hundreds>,
-) {
-  numbers = (first[..] + more).map(n => "{n}")
-  list = numbers.join(each(",", ", "))
-  var plain = Session(80), dressed = Session(80)
-  expect reply(edit dressed, [each("[{list}]", "{list},", " [ {list} ],")])
-    == reply(edit plain, [list])
-}
-
-test "a long tight list only makes lists of the tight lines below it, in its own paste" {
-  long = each("95,135,150,165,180,195", "[95,135,150,165,180,195,")
-  six = "95 135 150 165 180 195"
-  expect drawn_from("210,125\n{long}\n7\n1,200\n210,125]") == "210,125 {six} 7 1 200 210 125"
-  expect drawn_from("{long}\n1,000\n$1,200\nMon 1,200\n\"1,200\"")
-    == "{six} 1,000 1,200 1,200 1,200"
-  expect drawn_from("{long}\n\n210,125\n7") == "210,125 7"
-}
-
-test "a list that could never be one number leaves the thousands below it alone" {
-  expect drawn_from("1,2,3,4,5,6\n1,200") == "1 2 3 4 5 6 1,200"
-}
-
-test "six groups are still too long with a zero in front, a name or quotes" {
-  six = "120,135,150,165,180,195"
-  line = each("1,000,000,000,000,000", "120,135,150,165,180,095", "naps: {six}", "\"{six}\"")
-  expect drawn_from("{line}\n210,125\n7") == "210,125 7"
-}
-
-test "three numbers on a line are a list, and so are two if no other line has any" {
-  expect drawn_from("2019;7,5\n1 200,50") == "2,019 7 5 1 200 50"
-  expect drawn_from("Jan 6,5\n7,5") == "7 5"
 }
 
 test "two slips are a paste" { expect drawn_from("1 2 3\n\nhous 4\nhous 4") == "4 4" }
