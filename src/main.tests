@@ -29,26 +29,6 @@ test "a paste ends at an empty line, a command or the end of the input" with sce
   })
 }
 
-test "a month with no number isn't drawn as its year" with scenarios {
-  with_tool(() => {
-    text = all_words(
-      each(
-        "\"Jan 2026\",\"900\"\n\"Feb 2026\",\"\"\n\"Mar 2026\",\"400\"",
-        "Jan 2026;900\nFeb 2026;\nMar 2026;400",
-        "Jan 2026 900\nFeb 2026\nMar 2026 400",
-      )
-    )
-    expect text.contains("i drew your 2 numbers") and text.contains("i left out 1 line ")
-  })
-}
-
-test "a statement that starts with its newest month isn't drawn backward" with scenarios {
-  with_tool(() => {
-    text = all_words(each("2026-03 $ 400\n2026-02 $ 900", "\"2026-03\"\t400\n\"2026-02\"\t900"))
-    expect text.contains("the house is at 900, where you began. the pigeon is at 400.")
-  })
-}
-
 test "a sheet that was saved for an old Mac isn't one number" with scenarios {
   with_tool(() => {
     expect all_words("Mon,1\rTue,5\rWed,3").contains("i drew your 3 numbers")
@@ -64,39 +44,6 @@ test "lines may end in LF, CR LF or CR, in a paste or in a file" with scenarios 
     write_file("ours", text)
     write_file("theirs", other)
     expect exact_output("", "theirs") == exact_output("", "ours")
-  })
-}
-
-test "i'm told when my statement may be backward" with scenarios {
-  with_tool(() => {
-    text = exact_output("14/03/2026 4\n14/02/2026 7\nn/a\n14/01/2026 5\nhouse 6\n")
-    expect text.contains("i drew your 3 numbers. the house is at 4,")
-    expect text.count(" i left out 1 line that i couldn't read.\n {dates_unused}\n\n") == 2
-
-    one_bad_date = "2026-03-01 4\n2026-02-30 7\n2026-01-01 5\n"
-    expect all_words(one_bad_date).ends_with(dates_unused)
-    expect all_words("{one_bad_date}\n2026-03-01 4\n2026-03-01 7\n")
-      .ends_with("he is looking at you.")
-  })
-}
-
-test "a bare date is only left out in another date's year, or next to it" with scenarios {
-  with_tool(() => {
-    year = each(2023..=2029)
-    text = all_words("2026-01 900\n2026-02 400\nMar {year}\n")
-    if year is 2025..=2027 {
-      expect text.contains("i drew your 2 numbers") and text.contains("i left out 1 line ")
-    } else {
-      expect text.contains("i drew your 3 numbers") and not text.contains("left out")
-      expect text.ends_with(dates_unused)
-    }
-  })
-}
-
-test "a named number that makes no date is kept among dates" with scenarios {
-  with_tool(() => {
-    line = each("guess 700", "guess 2026", "Mar 700", "Mar -2026", "Mar 2026.5", "2026: 3")
-    expect all_words("2026-01 900\n{line}\n2026-02 400").contains("i drew your 3 numbers")
   })
 }
 

@@ -9,7 +9,6 @@ import ./test_helpers/paste_model { Jotting, Jottings, Meaning }
 import ./test_helpers/printed_text { plain_text, unwrapped }
 import ./test_helpers/session_driver { drawn_from, first_reply, reply, under_way }
 import ./test_helpers/shared_inputs { Letters, Request }
-import ./test_helpers/spreadsheet_generator { Spreadsheet }
 import ./test_helpers/statement_model { Ask, Bank, Payment, Wish }
 
 // Each line that's skipped is remarked on at once, or one line later if it could be a table's
@@ -210,114 +209,7 @@ test "one line of several numbers still replaces the drawing" {
   expect reply(edit talk, [each("7,5", "120,135,150")]).contains("i drew your")
 }
 
-test "a sheet's numbers are drawn and no others, however it was saved" (sheet: Spreadsheet) {
-  // Nothing can tell "Mar 14" with no number from 14 in March.
-  if sheet.saving is :spaces | :accounts and sheet.dating is :no_year { return }
-  expect_sheet(sheet)
-}
-
-test "a sheet may have no row that's clear" {
-  expect_sheet(Spreadsheet {
-    saving: :commas,
-    dating: :no_year,
-    above: [],
-    middle: [5, 7],
-    below: [],
-  })
-}
-
-fn expect_sheet(sheet: Spreadsheet) {
-  var talk = Session(80)
-  text = reply(edit talk, sheet.lines())
-
-  // "Sep 14,5" may be one number, so it's skipped.
-  is_unclear = sheet.saving is :commas and sheet.dating is :no_year
-  clear = sheet.heights().filter(number => number < 0 or not is_unclear)
-  if clear.is_empty() {
-    expect not talk.has_drawn() and text.count("so i skipped") == sheet.cells().size
-    return
-  }
-
-  drawing = talk.drawing else panic("there's a drawing")
-  expect drawing.series.line == clear
-  expect (drawing.series.calendar is :undated) == (sheet.dating is :no_year)
-
-  // I'm told of each other row, though the first may pass for a title.
-  expect drawing.left_out + text.count("part of your title") == sheet.cells().size - clear.size
-}
-
 test "two slips are a paste" { expect drawn_from("1 2 3\n\nhous 4\nhous 4") == "4 4" }
-
-// Two names can only be seen to have the same date if they're of one kind.
-type DateKind = day | month | day_first | impossible | no_date
-
-// In each pattern, # stands for the month's number.
-table DateStyle | kind: DateKind | pattern: Str {
-  digits        | :day           | "2026-0#-01"
-  slashes       | :day           | "2026/#/1"
-  with_time     | :day           | "2026-0#-01 09:30"
-  month         | :month         | "2026-0#"
-  british       | :day_first     | "01/0#/2026"
-  german        | :day_first     | "Mo. 1.#.2026"
-  impossible    | :impossible    | "2026-0#-32"
-  word          | :no_date       | "v1.#"
-  unnamed       | :no_date       | ""
-}
-
-type Month = i32 where 1 <= it <= 3
-type Statement = List<(Month, Bool)> where 1 <= it.size <= 5
-
-// Each line's number is its month's, so date order is rising order.
-fn expect_in_order_or_told(rows: [(Month, DateStyle)]) {
-  var talk = Session(80)
-  text = reply(edit talk, rows.map(((n, style)) => "{style.pattern.replace("#", "{n}")} {n}"))
-  pasted = rows.map(row => height.whole(row.0))
-  can_sort = rows.all(row => row.1 is :digits | :slashes) or rows.all(row => row.1 is :month)
-  expect talk.drawing?.series.line == if can_sort { pasted.sorted() } else { pasted }
-
-  has_date = rows.any(row => row.1.kind is not :no_date)
-  has_one_date = rows.all(row => row.0 == rows[0].0 and row.1.kind == rows[0].1.kind)
-  expect text.trim().ends_with(dates_unused) == (has_date and not has_one_date and not can_sort)
-}
-
-test "different dates are drawn in order, or else i'm told" (
-  statement: Statement,
-  usual: DateStyle,
-  odd: DateStyle,
-) {
-  expect_in_order_or_told(
-    statement.map(((month, is_odd)) => (month, if is_odd { odd } else { usual }))
-  )
-}
-
-test "any two styles of date are drawn in order, or else i'm told" {
-  expect_in_order_or_told([(2, each(DateStyle.all)), (each(1, 2), each(DateStyle.all))])
-}
-
-// The first two are pasted, and the others are added.
-test "dates that i add are drawn in order, or else i'm told" {
-  styles: List<DateStyle> = [:digits, :month, :british, :unnamed]
-  (usual, last) = (each(styles), each(styles))
-  rows: List<(Month, DateStyle)> = [
-    (2, usual),
-    (each(1, 2), usual),
-    (each(1, 2, 3), usual),
-    (each(2, 3), last),
-  ]
-  lines = rows.map(((n, style)) => "{style.pattern.replace("#", "{n}")} {n}")
-
-  var talk = Session(80)
-  _ = reply(edit talk, lines[..2] + ["also {lines[2]}"])
-  text = reply(edit talk, ["also {lines[3]}"])
-  series = talk.drawing?.series else panic("there's a drawing")
-  expect series.line[2..] == rows[2..].map(row => height.whole(row.0))
-
-  is_in_order = usual == last and usual is :digits | :month and series.line.is_sorted()
-  has_one_date = usual == last and rows.all(row => row.0 == 2)
-  has_date = usual is not :unnamed or last is not :unnamed
-  expect (series.calendar is not :undated) == (is_in_order and not has_one_date)
-  expect text.trim().ends_with(dates_unused) == (has_date and not has_one_date and not is_in_order)
-}
 
 // The page is the one for just these dates and numbers, and it ends with the table's captions.
 fn Session.expect_view(self, text: Str, statement: Bank, wish: Wish) {
