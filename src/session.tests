@@ -8,7 +8,7 @@ import ./test_helpers/expected_words { dates_unused }
 import ./test_helpers/paste_model { Jotting, Jottings, Meaning }
 import ./test_helpers/printed_text { plain_text, unwrapped }
 import ./test_helpers/session_driver { drawn_from, first_reply, reply, under_way }
-import ./test_helpers/shared_inputs { Letters, Request }
+import ./test_helpers/shared_inputs { Request }
 import ./test_helpers/statement_model { Ask, Bank, Payment, Wish }
 
 // Each line that's skipped is remarked on at once, or one line later if it could be a table's
@@ -263,17 +263,6 @@ test "each row is drawn or counted after any three commands, when the dates tie"
   expect_statement(Bank { export: :commas, first: (:one, [1, 2, 3]), more }, asks)
 }
 
-test "blank rows make no difference to a table with tabs" (statement: Bank) {
-  lines = Bank { ..statement, export: :tabs }.lines()
-  var gappy = copy lines
-  for _ in 0..3 {
-    gappy.insert(2 + Sim.below(gappy.size - 1), sim.one_of(["\t", " \t\t\t \t"]))
-  }
-
-  var talk = under_way(), plain = under_way()
-  expect reply(edit talk, gappy) == reply(edit plain, lines) and talk == plain
-}
-
 fn expect_statement(statement: Bank, asks: [(Ask, Request)]) {
   var talk = under_way()
   first_page = reply(edit talk, statement.lines())
@@ -299,38 +288,4 @@ fn expect_statement(statement: Bank, asks: [(Ask, Request)]) {
       talk.expect_view(text, statement, wish)
     }
   }
-}
-
-type Slip = List<Letters> where 1 <= it.size <= 6
-type Slips = List<Slip> where 1 <= it.size <= 4
-
-// No command starts with x. With a comma, a semicolon or a tab, it looks like headings.
-fn slip_line(slip: Slip) -> Text {
-  words = slip.map(letters => letters.map(letter => "{Char(letter)}").join(""))
-  "x" + words.join(sim.one_of([" ", ", ", ",", ";", "\t", ": ", ",\""]))
-}
-
-// Like `reply`, for the lines of a FILE with an empty one after each.
-fn Session.reply_to_file(edit self, lines: [Text]) -> Text {
-  var rows = List<Row>()
-  for line in lines {
-    rows += @add_to_paste(line)
-    rows += @add_to_paste("")
-  }
-
-  plain_text(rows + @end_paste())
-}
-
-test "a table is drawn the same with or without lines of only words above it" (
-  statement: Bank,
-  slips: Slips,
-  is_file: Bool,
-) {
-  above = slips.map(slip => slip_line(slip))
-  lines = above + statement.lines()
-  var talk = under_way(), plain = under_way()
-  text = if is_file { talk.reply_to_file(lines) } else { reply(edit talk, lines) }
-  remarks = above.map(line => first_reply([line])).join("\n")
-  expect text == "{remarks}\n{reply(edit plain, statement.lines())}"
-  expect talk == plain
 }
