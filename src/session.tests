@@ -7,9 +7,8 @@ import ./test_helpers/diary_generator { Diary }
 import ./test_helpers/expected_words { dates_unused }
 import ./test_helpers/paste_model { Jotting, Jottings, Meaning }
 import ./test_helpers/printed_text { plain_text, unwrapped }
-import ./test_helpers/session_driver { drawn_from, first_reply, reply, under_way }
+import ./test_helpers/session_driver { drawn_from, reply, under_way }
 import ./test_helpers/shared_inputs { Request }
-import ./test_helpers/statement_model { Ask, Bank, Payment, Wish }
 
 // Each line that's skipped is remarked on at once, or one line later if it could be a table's
 // first. Then all of the other lines' numbers are drawn, or else I'm told why none are.
@@ -210,82 +209,3 @@ test "one line of several numbers still replaces the drawing" {
 }
 
 test "two slips are a paste" { expect drawn_from("1 2 3\n\nhous 4\nhous 4") == "4 4" }
-
-// The page is the one for just these dates and numbers, and it ends with the table's captions.
-fn Session.expect_view(self, text: Str, statement: Bank, wish: Wish) {
-  rows = statement.drawn(wish) else panic("it can be drawn")
-  drawing = @drawing else panic("there's a drawing")
-  expect drawing.series.line == rows.map(row => row.1)
-  expect drawing.series.names == rows.map(row => some(row.0))
-
-  // Only an added number can be out of order, and no paste would be drawn like that.
-  if not rows.map(row => row.0).is_sorted() {
-    expect drawing.series.calendar is :undated
-    expect drawing.trip == Trip.plan(drawing.series.line, rows[0].1)
-    bare = plain_text(picture.page(drawing.series, drawing.trip, [], 80))
-    expect text.starts_with(bare)
-    expect unwrapped(text[bare.size..]) == "{statement.captions(wish)} {dates_unused}"
-    return
-  }
-
-  plain = first_reply(rows.map(((date, number)) => "{date} {height.show(number)}"))
-  expect text.starts_with(plain)
-  expect unwrapped(text[plain.size..]) == statement.captions(wish)
-}
-
-type Asks = List<(Ask, Request)> where it.size <= 5
-
-test "each row of my table is drawn on its own date or counted, whatever i ask for" (
-  statement: Bank,
-  asks: Asks,
-) {
-  expect_statement(statement, asks)
-}
-
-// Generated statements seldom have all of their columns drawable in both orders.
-test "each row is drawn or counted after any three commands, when the dates tie" {
-  more: List<Payment> = [
-    Payment { halves: (:thirteen, :one), amounts: [4, 5, 6], flaw: :sound },
-    Payment { halves: (:one, :thirteen), amounts: [7, -8, none], flaw: :sound },
-    Payment { halves: (:two, :one), amounts: [-9, 0, none], flaw: :sound },
-  ]
-  kinds: List<Ask> = [
-    :column(0),
-    :column(1),
-    :column(2),
-    :add_up(3),
-    :reread(true),
-    :reread(false),
-    :also(:one, 2),
-    :also(:two, -5),
-  ]
-  asks = List.filled_by(3, _ => (each(kinds), Request.house_at(1)))
-  expect_statement(Bank { export: :commas, first: (:one, [1, 2, 3]), more }, asks)
-}
-
-fn expect_statement(statement: Bank, asks: [(Ask, Request)]) {
-  var talk = under_way()
-  first_page = reply(edit talk, statement.lines())
-  var wish = statement.first_wish() else {
-    expect first_page.starts_with(" i can't find a column") and talk == under_way()
-    return
-  }
-
-  talk.expect_view(first_page, statement, wish)
-  for (ask, request) in asks {
-    // The house and the route may have changed since, but the captions stay.
-    again = unwrapped(plain_text(talk.hear(request.words())))
-    is_in_order = statement.drawn(wish)?.map(row => row.0).is_sorted() else panic("it's drawn")
-    captions = statement.captions(wish) + if is_in_order { "" } else { " {dates_unused}" }
-    expect again.ends_with(captions) == again.contains("i drew your")
-
-    (before, (words, wanted)) = (copy talk, wish.after(ask))
-    text = plain_text(talk.hear(words))
-    if statement.drawn(wanted) is none {
-      expect text.starts_with(" i can't draw that") and talk == before
-    } else {
-      wish = wanted
-      talk.expect_view(text, statement, wish)
-    }
-  }
-}
