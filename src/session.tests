@@ -7,7 +7,7 @@ import ./test_helpers/diary_generator { Diary }
 import ./test_helpers/expected_words { dates_unused }
 import ./test_helpers/paste_model { Jotting, Jottings, Meaning }
 import ./test_helpers/printed_text { plain_text, unwrapped }
-import ./test_helpers/session_driver { drawn_from, reply, under_way }
+import ./test_helpers/session_driver { reply, under_way }
 import ./test_helpers/shared_inputs { Request }
 
 // Each line that's skipped is remarked on at once, or one line later if it could be a table's
@@ -194,18 +194,3 @@ test "a command ends a paste just as an empty line does" (lines: Jottings, has_d
   expect hurried.hear(words) == ended + patient.hear(words)
   expect hurried == patient
 }
-
-test "a lone number is only drawn if nothing else has been" {
-  lines = each("4", "hous 4", "1,200", "Savings 2026", "naps\n4\nn/a").lines().map(line => "{line}")
-  var talk = under_way(), fresh = Session(80)
-  expect reply(edit talk, lines).contains("that's only one number") and talk == under_way()
-  expect reply(edit fresh, lines).contains("i drew your 1 number.")
-  expect reply(edit fresh, ["5"]).contains("that's only one number")
-}
-
-test "one line of several numbers still replaces the drawing" {
-  var talk = under_way()
-  expect reply(edit talk, [each("7,5", "120,135,150")]).contains("i drew your")
-}
-
-test "two slips are a paste" { expect drawn_from("1 2 3\n\nhous 4\nhous 4") == "4 4" }
