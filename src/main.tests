@@ -1,4 +1,5 @@
-// These tests run the real main on a simulated machine.
+// Runs the real main on a simulated machine. The tests here are of its input, files, options and
+// terminal. Those of what it says about my numbers are in topics/, and use `with_tool` too.
 import extra/tui
 import server/scenarios { CommandResult, becomes_true, run_command, start_command, write_file }
 import ./test_helpers/program_runner { all_words, exact_output }
@@ -24,6 +25,25 @@ test "a paste ends at an empty line, a command or the end of the input" with sce
   })
 }
 
+test "the program answers each line as it comes" with scenarios {
+  with_tool(() => {
+    process = start_command("")
+    process.type_text("{staircase}\n")
+    expect becomes_true(1s, () => process.stdout().contains("then he was home"))
+    process.type_text("quit\n")
+    expect process.wait_for_exit(1s) == 0
+  })
+}
+
+test "a line that's left out is owned up to, under every picture" with scenarios {
+  with_tool(() => {
+    text = all_words("1\n2..5\nn/a\n1 2 x 3\n3\nhouse 2")
+    expect text.contains(`"2..5" isn't a number`) and text.contains("mixed up")
+    expect text.count("i left out 3 lines") == 2
+    expect all_words(['1', '\n', 0xff, '\n', '2']).contains("i left out 1 line ")
+  })
+}
+
 test "a sheet that was saved for an old Mac isn't one number" with scenarios {
   with_tool(() => {
     expect all_words("Mon,1\rTue,5\rWed,3").contains("i drew your 3 numbers")
@@ -42,15 +62,6 @@ test "lines may end in LF, CR LF or CR, in a paste or in a file" with scenarios 
   })
 }
 
-test "a line that's left out is owned up to, under every picture" with scenarios {
-  with_tool(() => {
-    text = all_words("1\n2..5\nn/a\n1 2 x 3\n3\nhouse 2")
-    expect text.contains(`"2..5" isn't a number`) and text.contains("mixed up")
-    expect text.count("i left out 3 lines") == 2
-    expect all_words(['1', '\n', 0xff, '\n', '2']).contains("i left out 1 line ")
-  })
-}
-
 test "a file is one paste, and commands can follow it" with scenarios {
   with_tool(() => {
     text = all_words("house 2", "naps.csv")
@@ -59,6 +70,13 @@ test "a file is one paste, and commands can follow it" with scenarios {
     expect run_command("x")
       == CommandResult { exit_code: 2, stderr: "pigeon: \"x\": no such file or folder\n" }
     expect run_command("--width 5").exit_code == 2
+  })
+}
+
+test "a missing file ends the program before it hears anything" with scenarios {
+  with_tool(() => {
+    expect run_command("missing.txt", input: "1 2 3\n")
+      == CommandResult { exit_code: 2, stderr: "pigeon: \"missing.txt\": no such file or folder\n" }
   })
 }
 
@@ -84,17 +102,6 @@ test "the picture is 80 wide in a pipe, or as wide as it's asked to be" with sce
   })
 }
 
-test "a terminal's picture is in color and as wide as it is, from 60 to 120" with scenarios {
-  with_tool(() => {
-    (columns, width) = each((40, 60), (100, 100), (300, 120))
-    process = start_command("", has_terminal: true)
-    process.resize(columns, 50)
-    process.type_text("{staircase}quit\n")
-    expect process.wait_for_exit(1s) == 0 and process.stdout().has(0x1b)
-    expect picture_width(without_colors(process.stdout())) == width
-  })
-}
-
 fn without_colors(output: Str) -> Text {
   output.split(0x1b)
     .map(part => part.cut('m').1 else "")
@@ -104,13 +111,14 @@ fn without_colors(output: Str) -> Text {
     .join("\n")
 }
 
-test "the program answers each line as it comes" with scenarios {
+test "a terminal's picture is in color and as wide as it is, from 60 to 120" with scenarios {
   with_tool(() => {
-    process = start_command("")
-    process.type_text("{staircase}\n")
-    expect becomes_true(1s, () => process.stdout().contains("then he was home"))
-    process.type_text("quit\n")
-    expect process.wait_for_exit(1s) == 0
+    (columns, width) = each((40, 60), (100, 100), (300, 120))
+    process = start_command("", has_terminal: true)
+    process.resize(columns, 50)
+    process.type_text("{staircase}quit\n")
+    expect process.wait_for_exit(1s) == 0 and process.stdout().has(0x1b)
+    expect picture_width(without_colors(process.stdout())) == width
   })
 }
 
@@ -129,12 +137,5 @@ test "with 16 colors, nothing in the sample is the color of its background" with
       style = style.after_codes(codes)
       expect style.color != style.background or (text else "").is_blank()
     }
-  })
-}
-
-test "a missing file ends the program before it hears anything" with scenarios {
-  with_tool(() => {
-    expect run_command("missing.txt", input: "1 2 3\n")
-      == CommandResult { exit_code: 2, stderr: "pigeon: \"missing.txt\": no such file or folder\n" }
   })
 }

@@ -1,3 +1,5 @@
+// Compares whole pastes and conversations with a plain model. The tests of each kind of line or
+// command are in topics/.
 import sim
 import ./height
 import ./route { Trip }
@@ -9,6 +11,31 @@ import ./test_helpers/paste_model { Jotting, Jottings, Meaning }
 import ./test_helpers/printed_text { plain_text, unwrapped }
 import ./test_helpers/session_driver { reply, under_way }
 import ./test_helpers/shared_inputs { Request }
+
+fn Session.expect_drawing(self, series: Series, trip: Trip, left_out: Size) {
+  drawn = @drawing else panic("there's a drawing")
+  expect drawn.series == series and drawn.trip == trip
+  expect drawn.left_out == left_out and drawn.view is none
+}
+
+fn page_text(series: Series, trip: Trip, left_out: Size) -> Text {
+  note =
+    "i left out {left_out} {if left_out == 1 { "line" } else { "lines" }} that i couldn't read."
+  var notes: List<Caption> = if left_out == 0 { [] } else { [:said(note)] }
+
+  // Of the jottings' names, just the dates have 2026 in them, and each is only written one way.
+  // A diary's dates begin in 2023.
+  has_date = series.names.any(
+    name => name is some(text) and (text.contains("2026") or text.contains("2023"))
+  )
+  if series.calendar is :undated
+      and has_date
+      and series.names.any(name => name != series.names[0]) {
+    notes.push(:said(dates_unused))
+  }
+
+  plain_text(picture.page(series, trip, notes, 80))
+}
 
 // Each line that's skipped is remarked on at once, or one line later if it could be a table's
 // first. Then all of the other lines' numbers are drawn, or else I'm told why none are.
@@ -56,31 +83,6 @@ fn Session.expect_paste(edit self, lines: [Jotting]) {
 
     expect text == title + page_text(series, trip, meant.left_out)
   }
-}
-
-fn Session.expect_drawing(self, series: Series, trip: Trip, left_out: Size) {
-  drawn = @drawing else panic("there's a drawing")
-  expect drawn.series == series and drawn.trip == trip
-  expect drawn.left_out == left_out and drawn.view is none
-}
-
-fn page_text(series: Series, trip: Trip, left_out: Size) -> Text {
-  note =
-    "i left out {left_out} {if left_out == 1 { "line" } else { "lines" }} that i couldn't read."
-  var notes: List<Caption> = if left_out == 0 { [] } else { [:said(note)] }
-
-  // Of the jottings' names, just the dates have 2026 in them, and each is only written one way.
-  // A diary's dates begin in 2023.
-  has_date = series.names.any(
-    name => name is some(text) and (text.contains("2026") or text.contains("2023"))
-  )
-  if series.calendar is :undated
-      and has_date
-      and series.names.any(name => name != series.names[0]) {
-    notes.push(:said(dates_unused))
-  }
-
-  plain_text(picture.page(series, trip, notes, 80))
 }
 
 test "none of my numbers is left out without my being told" (
