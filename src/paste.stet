@@ -30,7 +30,7 @@ pub fn Paste.headed_by(line: Str, refusal: Refusal) -> Paste {
 pub fn Paste.add(edit self, line: Str) -> List<Text> {
   claim @follows(old self, line, result)
 
-  if not is_blank(line) and @table_started_by(line) is some(table) {
+  if @table_started_by(line) is some(table) {
     self = :table(table)
     return []
   }
@@ -117,7 +117,8 @@ pub fn Paste.takes_as_row(self, line: Str, order: Command) -> Bool {
 
 fn Paste.table_started_by(self, row: Str) -> Table? {
   :plain(_, lookout) = self else return none
-  Table.start((try lookout.headings).line, row)
+  first = try lookout.headings
+  if is_blank(row) { none } else { Table.start(first.line, row) }
 }
 
 // Moves past a line that didn't start a table, and returns the remarks that are now due. A line has

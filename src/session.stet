@@ -299,6 +299,7 @@ fn Session.refuse(self, refusal: Refusal) -> List<Row> { @say(refusal.words()) }
 fn Session.say_each(self, due: [Text]) -> List<Row> {
   claim if due.is_empty() { result.is_empty() }
 
+  if due.is_empty() { return [] }  // It nearly always is, and a paste may have a million lines.
   due.flat_map(words => @say(words))
 }
 
