@@ -112,6 +112,7 @@
   Spaces around a cell, inside its quotes or outside, and extra empty cells ending a row are ignored.
 - A cell in double quotes may hold the separator, and `""` for a quote. A quote that doesn't start its
   cell is only a character, and a cell with more after its closing quote is kept as written.
+- A cell gives a number if it's just one that isn't too long, alone or in parentheses.
 - In a cell, a date in digits can't have a space or a comma, since `1200,10` or `2026-01 1` is
   likelier to hold an amount.
 - The time after a cell's date starts like `9:30`, `9am` or `9 PM` after a space, and with a digit

@@ -198,7 +198,7 @@ is read as you meant it is only tested, and the limits above have cases where it
 - Unless a line is skipped, each word that's a number is taken, except in a name that a colon or tab
   ends, or as a day or a year beside a month's name. A list is never thrown away as another's name.
 - Either all of a line's numbers join the paste, or you get the remark that it was skipped, which may
-  wait for a later line. A skipped line with a digit in it is always counted.
+  wait for a later line or the paste's end. A skipped line with a digit in it is always counted.
 - A bare date, such as `Feb 2026`, is left out and counted if another line's date is in that year or
   next to it, unless it's the paste's first number. All the rest stay, in order.
 - Ending the paste either refuses those numbers and leaves the drawing alone, or draws just them, with
@@ -260,4 +260,6 @@ read the picture, the tickets and the colors back off the page, and compare them
 Examples alone cover the other remarks, the ways to word a command, files and options. The scripts in
 test/ run the built program on a million numbers, on huge tables and in a real terminal.
 
-`stet prove --thorough` checks the proofs, and `stet test --thorough --scripts` runs the tests.
+`stet prove --thorough` checks the proofs, and `stet test --thorough --scripts` runs the tests. A
+module's own tests are beside it in src/, those of one topic such as titles or amounts are in
+src/topics/, and their generators, models and other helpers are in src/test_helpers/.
